@@ -1,0 +1,38 @@
+// Six-dot cells, and the Unicode text that stands for them in requests and replies.
+
+// Dot n is bit n - 1, as in Unicode. Dots 1 to 3 run down the left side, and 4 to 6 down the right.
+pub type Cell = u8 where it < 64
+
+pub const blank: Cell = 0
+
+// The longest passage, which is five pages of 25 lines by 40 cells.
+pub const max_cells = 5_000
+
+// Text that has only cells in it. An ordinary space stands for the blank cell.
+pub type Braille = Text
+  where it.chars.all(c => cell_of(c) is not none), "must be six-dot braille cells and spaces"
+
+fn cell_of(c: Char) -> Cell? {
+  if c == ' ' { blank } else { Cell.of(try u8.of(Int(c) - 0x2800)) }
+}
+
+pub fn cells(text: Braille) -> List<Cell> {
+  text.chars.map(c => cell_of(c) else panic("Braille has only cells"))
+}
+
+pub fn text(cells: [Cell]) -> Text {
+  var written = ""
+  for cell in cells {
+    written.push_char(Char.of(0x2800 + u32(cell)) else panic("every cell is in Unicode"))
+  }
+
+  written
+}
+
+expect cells("⠁⠿ \u{2800}") == [1, 63, 0, 0]
+expect text([1, 63, 0]) == "⠁⠿\u{2800}"
+expect ["a", "⡀", "⟿", "⠁\n"].all(other => Braille.of(other) is none)
+
+test "cells read back from their text" (written: List<Cell>) {
+  expect cells(text(written)) == written
+}

@@ -1,0 +1,66 @@
+// These tests run the real server on a simulated network, disk and clock.
+import json
+import server/access_test { Customer }
+import server/request_search
+import server/scenarios { Reply, TestClient, anonymous, as_user }
+
+fn with_server(scenario: fn()) { scenarios.run(main, scenario) }
+
+fn sign_up(name: Str) -> TestClient {
+  as_user(name).with_login(anonymous().post("/join", "name={name}&password={name}+password", :form))
+}
+
+// "the quick brown fox jumps over the lazy dog and runs off down the road"
+const passage = "⠞⠓⠑ ⠟⠥⠊⠉⠅ ⠃⠗⠕⠺⠝ ⠋⠕⠭ ⠚⠥⠍⠏⠎ ⠕⠧⠑⠗ ⠞⠓⠑ ⠇⠁⠵⠽ ⠙⠕⠛ ⠁⠝⠙ ⠗⠥⠝⠎ ⠕⠋⠋ ⠙⠕⠺⠝ ⠞⠓⠑ ⠗⠕⠁⠙"
+
+// A scene starts at 09:00 on the day before this.
+const closing = "2027-03-02T09:00:00Z"
+
+fn new_trial(cells: Str = passage, per_kind: Int = 1, closes_at: Str = closing) -> Text {
+  json.object()
+    .put("title", "Spring trial")
+    .put("passage", cells)
+    .put("mistakes_per_kind", per_kind)
+    .put("closes_at", closes_at)
+    .finish()
+}
+
+fn refusal(reply: Reply) -> Text { "{reply.status()} {reply.text_at("error")}" }
+
+// ## Setting a trial
+
+test "a trial needs six-dot cells, some mistakes and a closing time to come" with scenarios {
+  with_server(() => {
+    eve = sign_up("eve")
+    expect eve.post("/trials", new_trial()).status() == 201
+    expect anonymous().post("/trials", new_trial()).status() == 401
+    expect eve.post("/trials", new_trial("{passage}⣿")).text_at("field") == "passage"
+    expect eve.post("/trials", new_trial(per_kind: 0)).text_at("field") == "mistakes_per_kind"
+    expect refusal(eve.post("/trials", new_trial(closes_at: "2027-03-01T08:00:00Z")))
+      == "400 already_past"
+
+    longest = "⠓⠑⠗⠑ ".repeat(1_000)
+    expect eve.post("/trials", new_trial(longest)).status() == 201
+    expect refusal(eve.post("/trials", new_trial("{longest}⠁"))) == "400 too_long"
+  })
+}
+
+// ## Every route
+
+fn set_up_customer(name: Str) -> Customer {
+  examiner = sign_up(name)
+  _ = examiner.post("/trials", new_trial())
+  spare = as_user(name)
+    .with_login(anonymous().post("/login", "name={name}&password={name}+password", :form))
+
+  Customer { people: [examiner], leavers: [(spare, spare.new_request("POST", "/logout", ""))] }
+}
+
+test "each route keeps one examiner's trials from another's" with scenarios {
+  set_time_limit(5m)
+  access_test.run(with_server, set_up_customer)
+}
+
+test "no sequence of requests breaks a rule" (seed: request_search.Seed) with scenarios {
+  request_search.run(with_server, seed, set_up_customer)
+}

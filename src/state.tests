@@ -1,0 +1,50 @@
+// These tests break each rule in `State.rules` on purpose. The routes never do, so nothing else
+// would notice if a rule were weakened or removed.
+
+const closing = Moment.epoch() + 1h
+
+fn trial_of(examiner: Str) -> Trial {
+  passage = braille.cells("⠓⠑ ⠙⠊⠙ ⠝⠕⠞ ⠎⠑⠑ ⠓⠑⠗ ⠙⠕⠛")
+  Trial {
+    terms: Terms { examiner, title: "A trial", passage, mistakes_per_kind: 1, closes_at: closing },
+  }
+}
+
+// Eve has set the trial "t".
+fn with_trial() -> State {
+  var state = State {}
+  state.trials.put("t", trial_of("eve"))
+  state
+}
+
+// Returns whether the rules let `user_id` make this edit.
+fn allows(before: State, user_id: Str, make_edit: fn(edit State)) -> Bool {
+  var after = copy before, tx = saved_state.fake_tx(user_id, Moment.epoch())
+  make_edit(edit after)
+  saved_state.run_rules(before, after, edit tx)
+  tx.broken_rule is none
+}
+
+test "a trial keeps the terms that its examiner set" {
+  before = with_trial()
+  expect allows(before, "ann", state => state.trials.put("u", trial_of("ann")))
+  expect not allows(before, "ann", state => state.trials.put("u", trial_of("eve")))
+  expect not allows(before, "eve", state => state.trials.remove("t"))
+  expect not allows(before, "eve", state => {
+    _ = state.trials.update("t", trial => { trial.terms.closes_at += 1h })
+  })
+}
+
+test "an examiner has at most 1,000 trials" {
+  before = with_trial()
+  expect allows(
+    before,
+    "eve",
+    state => for i in 1..1_000 { state.trials.put("{i}", trial_of("eve")) },
+  )
+  expect not allows(
+    before,
+    "eve",
+    state => for i in 1..1_001 { state.trials.put("{i}", trial_of("eve")) },
+  )
+}

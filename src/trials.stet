@@ -1,0 +1,43 @@
+// The routes by which an examiner sets a trial.
+import error
+import json { Json }
+import server/http { Created, Reply, Request, Response, SignedIn }
+import server/verbs { Verbs }
+import ./braille { Braille }
+import ./state { database, PerKind, Terms, Title, Trial }
+
+pub fn add_routes(edit router: http.Router<Text>) { router.write("POST /trials", create) }
+
+data NewTrial is Json {
+  title: Title,
+  passage: Braille,
+  mistakes_per_kind: PerKind,
+  closes_at: Moment,
+}
+
+data TrialId is Json { id: Text }
+
+fn create(caller: SignedIn<Text>, request: Request, new: NewTrial) -> Response {
+  passage = braille.cells(new.passage)
+  if passage.size > braille.max_cells {
+    fail error.bad_request("a passage has at most {braille.max_cells} cells", code: "too_long")
+  }
+
+  database.write(request, caller, (state, tx) => {
+    if new.closes_at <= tx.now {
+      fail error.bad_request("closes_at has to be in the future", code: "already_past")
+    }
+
+    id = tx.new_id()
+    terms = Terms {
+      examiner: tx.user_id,
+      title: new.title,
+      passage,
+      mistakes_per_kind: new.mistakes_per_kind,
+      closes_at: new.closes_at,
+    }
+
+    state.trials.insert(id, Trial { terms })
+    Created(TrialId { id }).respond()
+  })
+}
