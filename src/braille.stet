@@ -36,3 +36,16 @@ expect ["a", "⡀", "⟿", "⠁\n"].all(other => Braille.of(other) is none)
 test "cells read back from their text" (written: List<Cell>) {
   expect cells(text(written)) == written
 }
+
+// Returns, for each cell, where its word starts. A word includes the spaces after it.
+pub fn word_starts(passage: [Cell]) -> List<Size> {
+  var starts = List<Size>(), start: Size = 0
+  for at, cell in passage {
+    if cell != blank and passage.get(at - 1) == blank { start = at }
+    starts.push(start)
+  }
+
+  starts
+}
+
+expect word_starts(cells(" ⠁⠃  ⠉ ⠙")) == [0, 1, 1, 1, 1, 5, 5, 7]

@@ -3,6 +3,7 @@ import json
 import server/access_test { Customer }
 import server/request_search
 import server/scenarios { Reply, TestClient, anonymous, as_user }
+import ./samples
 
 fn with_server(scenario: fn()) { scenarios.run(main, scenario) }
 
@@ -10,13 +11,10 @@ fn sign_up(name: Str) -> TestClient {
   as_user(name).with_login(anonymous().post("/join", "name={name}&password={name}+password", :form))
 }
 
-// "the quick brown fox jumps over the lazy dog and runs off down the road"
-const passage = "⠞⠓⠑ ⠟⠥⠊⠉⠅ ⠃⠗⠕⠺⠝ ⠋⠕⠭ ⠚⠥⠍⠏⠎ ⠕⠧⠑⠗ ⠞⠓⠑ ⠇⠁⠵⠽ ⠙⠕⠛ ⠁⠝⠙ ⠗⠥⠝⠎ ⠕⠋⠋ ⠙⠕⠺⠝ ⠞⠓⠑ ⠗⠕⠁⠙"
-
 // A scene starts at 09:00 on the day before this.
 const closing = "2027-03-02T09:00:00Z"
 
-fn new_trial(cells: Str = passage, per_kind: Int = 1, closes_at: Str = closing) -> Text {
+fn new_trial(cells: Str = samples.fox, per_kind: Int = 1, closes_at: Str = closing) -> Text {
   json.object()
     .put("title", "Spring trial")
     .put("passage", cells)
@@ -34,7 +32,7 @@ test "a trial needs six-dot cells, some mistakes and a closing time to come" wit
     eve = sign_up("eve")
     expect eve.post("/trials", new_trial()).status() == 201
     expect anonymous().post("/trials", new_trial()).status() == 401
-    expect eve.post("/trials", new_trial("{passage}⣿")).text_at("field") == "passage"
+    expect eve.post("/trials", new_trial("{samples.fox}⣿")).text_at("field") == "passage"
     expect eve.post("/trials", new_trial(per_kind: 0)).text_at("field") == "mistakes_per_kind"
     expect refusal(eve.post("/trials", new_trial(closes_at: "2027-03-01T08:00:00Z")))
       == "400 already_past"
@@ -42,6 +40,14 @@ test "a trial needs six-dot cells, some mistakes and a closing time to come" wit
     longest = "⠓⠑⠗⠑ ".repeat(1_000)
     expect eve.post("/trials", new_trial(longest)).status() == 201
     expect refusal(eve.post("/trials", new_trial("{longest}⠁"))) == "400 too_long"
+  })
+}
+
+test "a passage without room for its mistakes is refused, with the reason" with scenarios {
+  with_server(() => {
+    reply = sign_up("eve").post("/trials", new_trial(per_kind: 5))
+    expect refusal(reply) == "400 too_short"
+    expect reply.contains("15 words have to be able to take a missing_space, and only 14 can")
   })
 }
 

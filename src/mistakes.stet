@@ -23,7 +23,6 @@ spec fn has_dot(cell: Cell, dot: Int) -> Bool { ((cell >> dot) & 1) == 1 }
 const dots: [Cell; 6] = [1, 2, 4, 8, 16, 32]
 
 // Returns each way in which a mistake of this kind could be written in place of the cell at `at`.
-// None of them can pass for another kind, or for a mistake at a neighboring cell.
 pub fn ways_to_plant(kind: Kind, passage: [Cell], at: Size) -> List<List<Cell>> {
   require at < passage.size
 
@@ -41,6 +40,7 @@ pub fn ways_to_plant(kind: Kind, passage: [Cell], at: Size) -> List<List<Cell>> 
 
       ways
     }
+    // In a run of equal cells, nobody could say which one was doubled.
     :doubled_cell => if cell != blank and left != cell and right != cell {
       [[cell, cell]]
     } else {

@@ -4,6 +4,7 @@ import json { Json }
 import server/http { Created, Reply, Request, Response, SignedIn }
 import server/verbs { Verbs }
 import ./braille { Braille }
+import ./planting
 import ./state { database, PerKind, Terms, Title, Trial }
 
 pub fn add_routes(edit router: http.Router<Text>) { router.write("POST /trials", create) }
@@ -21,6 +22,13 @@ fn create(caller: SignedIn<Text>, request: Request, new: NewTrial) -> Response {
   passage = braille.cells(new.passage)
   if passage.size > braille.max_cells {
     fail error.bad_request("a passage has at most {braille.max_cells} cells", code: "too_long")
+  }
+
+  if planting.shortage(passage, new.mistakes_per_kind) is some(short) {
+    fail error.bad_request(
+      "{short.needed} words have to be able to take a {short.kind}, and only {short.found} can",
+      code: "too_short",
+    )
   }
 
   database.write(request, caller, (state, tx) => {
