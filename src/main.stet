@@ -2,6 +2,9 @@
 //
 // What must never happen, and what stops it:
 // - A trial's passage or closing time changes under its candidates. `State.rules` refuses that.
+// - A copy has too few mistakes, or two that overlap. `State.rules` tests each one as it's saved.
+// - Two candidates get the same copy. `planting.new_copy` claims they don't, and an index refuses
+//   it.
 
 import cores
 import settings
@@ -12,12 +15,14 @@ import server/http
 import server/members
 import server/saved_state
 import ./accounts
+import ./invitations
 import ./state { database }
 import ./trials
 
 fn add_routes(edit router: http.Router<Text>) {
   accounts.add_routes(edit router)
   trials.add_routes(edit router)
+  invitations.add_routes(edit router)
   router.health("/healthz", () => true)
 }
 

@@ -2,7 +2,7 @@
 import json
 import server/access_test { Customer }
 import server/request_search
-import server/scenarios { Reply, TestClient, anonymous, as_user }
+import server/scenarios { Reply, TestClient, anonymous, as_user, day, wait }
 import ./samples
 
 fn with_server(scenario: fn()) { scenarios.run(main, scenario) }
@@ -51,11 +51,43 @@ test "a passage without room for its mistakes is refused, with the reason" with 
   })
 }
 
+// ## Entering
+
+fn set_trial(examiner: TestClient, body: Str = new_trial()) -> Text {
+  examiner.post("/trials", body).text_at("id")
+}
+
+fn invite(examiner: TestClient, id: Str) -> Reply { examiner.post("/trials/{id}/invitations", "") }
+
+test "only the examiner invites, and only until closing" with scenarios {
+  with_server(() => {
+    (eve, ann) = (sign_up("eve"), sign_up("ann"))
+    id = set_trial(eve)
+    expect invite(eve, id).text_at("code") != invite(eve, id).text_at("code")
+    expect invite(ann, id).status() == 404
+    wait(day)
+    expect refusal(invite(eve, id)) == "409 closed"
+  })
+}
+
+test "invitations stop at 200, or when the passage has no new copy left" with scenarios {
+  with_server(() => {
+    eve = sign_up("eve")
+    (roomy, tiny) = (set_trial(eve), set_trial(eve, new_trial("⠑ ⠑ ⠑ ⠑ ⠑")))
+    for _ in 0..200 { expect invite(eve, roomy).status() == 201 }
+    expect refusal(invite(eve, roomy)) == "409 full"
+
+    // It has just 24 copies.
+    for _ in 0..24 { _ = invite(eve, tiny) }
+    expect refusal(invite(eve, tiny)) == "409 no_more_copies"
+  })
+}
+
 // ## Every route
 
 fn set_up_customer(name: Str) -> Customer {
   examiner = sign_up(name)
-  _ = examiner.post("/trials", new_trial())
+  _ = invite(examiner, set_trial(examiner))
   spare = as_user(name)
     .with_login(anonymous().post("/login", "name={name}&password={name}+password", :form))
 

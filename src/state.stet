@@ -1,7 +1,10 @@
 // The stored data, and the rules that every change to it has to follow.
+import sha256
 import server/saved_state { Tx }
 import server/store
 import ./braille { Cell }
+import ./mistakes
+import ./planting { PlantedCopy }
 
 pub type Title = Text where not it.is_blank() and it.char_count() <= 200
 pub type PerKind = Int where 1 <= it <= 100
@@ -15,6 +18,11 @@ pub data Terms {
   closes_at: Moment,
 }
 
+fn Terms.allows(self, planted: PlantedCopy) -> Bool {
+  mistakes.is_fair(@passage, @mistakes_per_kind, planted.mistakes)
+    and planted.cells == mistakes.copy_with(@passage, planted.mistakes)
+}
+
 pub data Trial { terms: Terms }
 pub data TrialIndexes { examiner: store.Index<Text> }
 
@@ -22,8 +30,26 @@ pub TrialIndexes is store.Indexes<Text, Trial> {
   fn add_keys(edit self, _id: Text, trial: Trial) { @examiner.add(trial.terms.examiner) }
 }
 
+// A place in a trial is a copy and all that follows from it. Its key is the trial's id and an
+// alias, which is all that the examiner knows a candidate by until the marks are final.
+pub type Place = (Text, Text)
+
+pub data CopyIndexes { cells: store.Index<(Text, [u8; 32])> }
+
+pub CopyIndexes is store.Indexes<Place, PlantedCopy> {
+  // No two copies in a trial are the same.
+  fn add_keys(edit self, place: Place, planted: PlantedCopy) {
+    @cells.add_unique((place.0, sha256.sha256(braille.text(planted.cells))))
+  }
+}
+
+// An invitation that hasn't been used yet.
+pub data Invitation { trial_id: Text, alias: Text }
+
 pub type State {
   pub trials: store.Table<Text, Trial, store.InMemory, TrialIndexes> = store.Table(),
+  pub copies: store.Table<Place, PlantedCopy, store.InMemory, CopyIndexes> = store.Table(),
+  pub invitations: store.Table<[u8; 32], Invitation> = store.Table(),  // by the hash of its code
 }
 
 pub State is store.Tables
@@ -35,7 +61,7 @@ pub State is saved_state.Stored {
 
   fn rules(before: State, after: State, edit tx: Tx) {
     // A new table won't compile until it's listed here.
-    State { trials } = after
+    State { trials, copies, invitations: _ } = after
 
     terms_are_fixed = trials.all_changes(before.trials, (_, was, now) => match was {
       some(trial) => now?.terms == trial.terms
@@ -43,6 +69,15 @@ pub State is saved_state.Stored {
     })
 
     tx.guard_rule("a trial keeps the terms that its examiner set", terms_are_fixed)
+
+    copies_are_fair = copies.all_changes(before.copies, ((trial_id, _), was, now) => {
+      was is none
+        and now is some(planted)
+        and trials.get(trial_id) is some(trial)
+        and trial.terms.allows(planted)
+    })
+
+    tx.guard_rule("a copy is fair, and never changes", copies_are_fair)
 
     trial_count = trials.count_by(it => it.examiner, tx.user_id)
     tx.guard_rule(

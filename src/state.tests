@@ -1,5 +1,6 @@
 // These tests break each rule in `State.rules` on purpose. The routes never do, so nothing else
 // would notice if a rule were weakened or removed.
+import random
 
 const closing = Moment.epoch() + 1h
 
@@ -47,4 +48,31 @@ test "an examiner has at most 1,000 trials" {
     "eve",
     state => for i in 1..1_001 { state.trials.put("{i}", trial_of("eve")) },
   )
+}
+
+fn some_copy(seed: Int) -> PlantedCopy {
+  var rng = random.new(seed)
+  planting.new_copy(trial_of("eve").terms.passage, 1, [], edit rng) else panic("it's the first")
+}
+
+test "a copy is fair, and never changes" {
+  var before = with_trial()
+  before.copies.put(("t", "a"), some_copy(1))
+  fair = some_copy(2)
+  fewer = copy fair.mistakes[1..]
+  short = PlantedCopy {
+    mistakes: fewer,
+    cells: mistakes.copy_with(trial_of("eve").terms.passage, fewer),
+  }
+
+  expect allows(before, "eve", state => state.copies.put(("t", "b"), fair))
+  expect not allows(before, "eve", state => state.copies.put(("t", "b"), short))
+  expect not allows(before, "eve", state => state.copies.put(("t", "b"), PlantedCopy {
+    ..fair,
+    cells: short.cells,
+  }))
+
+  expect not allows(before, "eve", state => state.copies.put(("t", "a"), fair))
+  expect not allows(before, "eve", state => state.copies.remove(("t", "a")))
+  expect before.copies.has_conflict(("t", "b"), some_copy(1))
 }
