@@ -1,7 +1,7 @@
 // Who may see and do what. Handlers find rows through these functions, and don't test the caller
 // themselves. Whoever has no part in a trial gets 404, as if it didn't exist.
 import error
-import ./state { State, Trial }
+import ./state { Place, State, Trial }
 
 pub fn own_trial(state: State, user_id: Str, trial_id: Str) -> Trial {
   claim if succeeds { result.terms.examiner == user_id }
@@ -9,4 +9,28 @@ pub fn own_trial(state: State, user_id: Str, trial_id: Str) -> Trial {
   trial = error.found(state.trials.get(trial_id))
   if trial.terms.examiner != user_id { fail error.not_found() }
   trial
+}
+
+// A candidate's own place in a trial.
+pub check Entry { pub trial: Trial, pub place: Place }
+
+pub fn own_entry(state: State, user_id: Str, trial_id: Str) -> Entry {
+  claim if succeeds {
+    result.place.0 == trial_id and state.entries.row((trial_id, user_id)) == result.place.1
+  }
+
+  alias = error.found(state.entries.get((trial_id, user_id)))
+  trial = state.trials.get(trial_id) else panic("an entry's trial is never removed")
+  Entry { trial, place: (trial_id, alias) }
+}
+
+// A second copy would give away the mistakes in the first, and the examiner has the original.
+pub fn check_may_enter(state: State, user_id: Str, trial_id: Str, trial: Trial) {
+  if trial.terms.examiner == user_id {
+    fail error.forbidden("an examiner can't enter their own trial", code: "own_trial")
+  }
+
+  if state.entries.has((trial_id, user_id)) {
+    fail error.conflict("you have already entered this trial", code: "already_entered")
+  }
 }

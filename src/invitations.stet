@@ -1,4 +1,4 @@
-// The routes by which a candidate gets into a trial.
+// The route by which an examiner invites a candidate.
 import clock
 import codec
 import error
@@ -22,8 +22,9 @@ data Code is Json { code: Text }
 // The copy is made now, so that if the passage has none left, it's the examiner who is told.
 fn invite(caller: SignedIn<Text>, request: Request, id: Str) -> Response {
   database.write(request, caller, (state, tx) => {
-    terms = access.own_trial(state, tx.user_id, id).terms
-    if tx.now >= terms.closes_at { fail error.conflict("the trial has closed", code: "closed") }
+    trial = access.own_trial(state, tx.user_id, id)
+    trial.check_open(tx.now)
+    terms = trial.terms
 
     earlier = state.copies.all().under(id).values()
     if earlier.size >= max_candidates {

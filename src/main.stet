@@ -15,6 +15,7 @@ import server/http
 import server/members
 import server/saved_state
 import ./accounts
+import ./entries
 import ./invitations
 import ./state { database }
 import ./trials
@@ -23,6 +24,7 @@ fn add_routes(edit router: http.Router<Text>) {
   accounts.add_routes(edit router)
   trials.add_routes(edit router)
   invitations.add_routes(edit router)
+  entries.add_routes(edit router)
   router.health("/healthz", () => true)
 }
 

@@ -1,8 +1,10 @@
 // These tests run the real server on a simulated network, disk and clock.
 import json
+import tasks
 import server/access_test { Customer }
 import server/request_search
 import server/scenarios { Reply, TestClient, anonymous, as_user, day, wait }
+import ./braille
 import ./samples
 
 fn with_server(scenario: fn()) { scenarios.run(main, scenario) }
@@ -83,20 +85,64 @@ test "invitations stop at 200, or when the passage has no new copy left" with sc
   })
 }
 
+fn enter(client: TestClient, code: Str, name: Str = "A Candidate") -> Reply {
+  client.post("/entries", json.object().put("code", code).put("name", name).finish())
+}
+
+test "a candidate gets one copy, which is theirs alone" with scenarios {
+  with_server(() => {
+    (eve, ann, bo) = (sign_up("eve"), sign_up("ann"), sign_up("bo"))
+    id = set_trial(eve)
+    (first, second) = (invite(eve, id).text_at("code"), invite(eve, id).text_at("code"))
+    anns = enter(ann, first).text_at("passage")
+    expect anns != braille.text(braille.cells(samples.fox))
+    expect ann.get("/entries/{id}").text_at("passage") == anns
+    expect bo.get("/entries/{id}").status() == 404 and eve.get("/entries/{id}").status() == 404
+
+    expect refusal(enter(ann, second)) == "409 already_entered"
+    expect refusal(enter(eve, second)) == "403 own_trial"
+    expect enter(bo, first).status() == 404
+    expect enter(bo, second).text_at("passage") != anns
+  })
+}
+
+test "an invitation lapses at closing" with scenarios {
+  with_server(() => {
+    (eve, ann) = (sign_up("eve"), sign_up("ann"))
+    code = invite(eve, set_trial(eve)).text_at("code")
+    wait(day)
+    expect refusal(enter(ann, code)) == "409 closed"
+  })
+}
+
+test "when two people use one code at once, only one gets in" with scenarios {
+  with_server(() => {
+    eve = sign_up("eve")
+    rivals = [sign_up("ann"), sign_up("bo")]
+    code = invite(eve, set_trial(eve)).text_at("code")
+    statuses = simulate(only: [], () => tasks.map_index(2, i => enter(rivals[i], code).status()))
+    expect statuses.sorted() == [201, 404]
+  })
+}
+
 // ## Every route
 
 fn set_up_customer(name: Str) -> Customer {
   examiner = sign_up(name)
-  _ = invite(examiner, set_trial(examiner))
+  candidate = sign_up("{name}2")
+  _ = enter(candidate, invite(examiner, set_trial(examiner)).text_at("code"), name)
   spare = as_user(name)
     .with_login(anonymous().post("/login", "name={name}&password={name}+password", :form))
 
-  Customer { people: [examiner], leavers: [(spare, spare.new_request("POST", "/logout", ""))] }
+  Customer {
+    people: [examiner, candidate],
+    leavers: [(spare, spare.new_request("POST", "/logout", ""))],
+  }
 }
 
 test "each route keeps one examiner's trials from another's" with scenarios {
   set_time_limit(5m)
-  access_test.run(with_server, set_up_customer)
+  access_test.run(with_server, set_up_customer, [:shared_input("POST /entries", "code")])
 }
 
 test "no sequence of requests breaks a rule" (seed: request_search.Seed) with scenarios {

@@ -1,5 +1,7 @@
 // The stored data, and the rules that every change to it has to follow.
+import error
 import sha256
+import server/private_rows { Private }
 import server/saved_state { Tx }
 import server/store
 import ./braille { Cell }
@@ -7,6 +9,7 @@ import ./mistakes
 import ./planting { PlantedCopy }
 
 pub type Title = Text where not it.is_blank() and it.char_count() <= 200
+pub type Name = Text where not it.is_blank() and it.char_count() <= 200
 pub type PerKind = Int where 1 <= it <= 100
 
 // What the examiner set, which never changes.
@@ -24,6 +27,13 @@ fn Terms.allows(self, planted: PlantedCopy) -> Bool {
 }
 
 pub data Trial { terms: Terms }
+
+pub fn Trial.is_open(self, now: Moment) -> Bool { now < @terms.closes_at }
+
+pub fn Trial.check_open(self, now: Moment) {
+  if not @is_open(now) { fail error.conflict("the trial has closed", code: "closed") }
+}
+
 pub data TrialIndexes { examiner: store.Index<Text> }
 
 pub TrialIndexes is store.Indexes<Text, Trial> {
@@ -50,6 +60,10 @@ pub type State {
   pub trials: store.Table<Text, Trial, store.InMemory, TrialIndexes> = store.Table(),
   pub copies: store.Table<Place, PlantedCopy, store.InMemory, CopyIndexes> = store.Table(),
   pub invitations: store.Table<[u8; 32], Invitation> = store.Table(),  // by the hash of its code
+  pub entries: store.Table<(Text, Text), Text> = store.Table(),  // aliases, by trial and member
+
+  // These can only be read through access.stet. Their owner is the trial.
+  pub names: store.Table<Place, Private<Name>> = store.Table(),
 }
 
 pub State is store.Tables
@@ -61,7 +75,7 @@ pub State is saved_state.Stored {
 
   fn rules(before: State, after: State, edit tx: Tx) {
     // A new table won't compile until it's listed here.
-    State { trials, copies, invitations: _ } = after
+    State { trials, copies, invitations: _, entries, names } = after
 
     terms_are_fixed = trials.all_changes(before.trials, (_, was, now) => match was {
       some(trial) => now?.terms == trial.terms
@@ -78,6 +92,22 @@ pub State is saved_state.Stored {
     })
 
     tx.guard_rule("a copy is fair, and never changes", copies_are_fair)
+
+    entries_are_own = entries.all_changes(before.entries, ((trial_id, user_id), was, _) => {
+      was is none
+        and user_id == tx.user_id
+        and before.trials.get(trial_id) is some(trial)
+        and trial.is_open(tx.now)
+        and trial.terms.examiner != user_id
+    })
+
+    tx.guard_rule(
+      "a candidate enters once, before closing, and isn't the examiner",
+      entries_are_own,
+    )
+
+    names_are_fixed = names.all_old_rows(before.names, _ => false)
+    tx.guard_rule("a place never passes to someone else", names_are_fixed)
 
     trial_count = trials.count_by(it => it.examiner, tx.user_id)
     tx.guard_rule(

@@ -19,8 +19,13 @@ fn with_trial() -> State {
 }
 
 // Returns whether the rules let `user_id` make this edit.
-fn allows(before: State, user_id: Str, make_edit: fn(edit State)) -> Bool {
-  var after = copy before, tx = saved_state.fake_tx(user_id, Moment.epoch())
+fn allows(
+  before: State,
+  user_id: Str,
+  now: Moment = Moment.epoch(),
+  make_edit: fn(edit State),
+) -> Bool {
+  var after = copy before, tx = saved_state.fake_tx(user_id, now)
   make_edit(edit after)
   saved_state.run_rules(before, after, edit tx)
   tx.broken_rule is none
@@ -75,4 +80,26 @@ test "a copy is fair, and never changes" {
   expect not allows(before, "eve", state => state.copies.put(("t", "a"), fair))
   expect not allows(before, "eve", state => state.copies.remove(("t", "a")))
   expect before.copies.has_conflict(("t", "b"), some_copy(1))
+}
+
+// Ann has entered Eve's trial, with the alias "a".
+fn with_entry() -> State {
+  var state = with_trial()
+  state.copies.put(("t", "a"), some_copy(1))
+  state.entries.put(("t", "ann"), "a")
+  state.names.put(("t", "a"), Private("t", "Ann"))
+  state
+}
+
+test "a candidate enters once, before closing, and isn't the examiner" {
+  before = with_entry()
+  expect allows(before, "bo", closing - 1ms, state => state.entries.put(("t", "bo"), "b"))
+  expect not allows(before, "bo", closing, state => state.entries.put(("t", "bo"), "b"))
+  expect not allows(before, "ann", state => state.entries.put(("t", "bo"), "b"))
+  expect not allows(before, "ann", state => state.entries.put(("t", "ann"), "b"))
+  expect not allows(before, "eve", state => state.entries.put(("t", "eve"), "b"))
+}
+
+test "a place never passes to someone else" {
+  expect not allows(with_entry(), "bo", state => state.names.put(("t", "a"), Private("t", "Bo")))
 }
