@@ -1,0 +1,147 @@
+import random { Rng }
+import ./mistakes { Kind }
+import ./planting
+import ./samples
+
+fn mistake(kind: Kind, at: Size, cells: braille.Braille) -> Mistake {
+  Mistake { kind, at, planted: braille.cells(cells) }
+}
+
+// Marks a correction of "⠓⠊ ⠙⠊⠙⠝⠕⠞ ⠎⠎⠑⠑ ⠓⠑⠇ ⠙⠕⠛".
+fn marked(text: braille.Braille) -> Text {
+  original = braille.cells("⠓⠑ ⠙⠊⠙ ⠝⠕⠞ ⠎⠑⠑ ⠓⠑⠗ ⠙⠕⠛")
+  four = [
+    mistake(:mirrored_cell, 1, "⠊"),
+    mistake(:missing_space, 6, ""),
+    mistake(:doubled_cell, 11, "⠎⠎"),
+    mistake(:dropped_dot, 17, "⠇"),
+  ]
+
+  seen = compare(original, four, braille.cells(text))
+  outcomes = seen.findings.map(finding => "{finding.outcome.name}")
+  (outcomes + seen.flags.map(flag => "flag:{flag.word}")).join(" ")
+}
+
+test "a mistake is missed, found or repaired" {
+  expect marked("⠓⠊ ⠙⠊⠙⠝⠕⠞ ⠎⠎⠑⠑ ⠓⠑⠇ ⠙⠕⠛") == "missed missed missed missed"
+  expect marked("⠓⠑ ⠙⠊⠙ ⠝⠕⠞ ⠎⠑⠑ ⠓⠑⠗ ⠙⠕⠛") == "repaired repaired repaired repaired"
+  expect marked("⠓⠁ ⠙⠊⠙⠤⠝⠕⠞ ⠎⠏⠑⠑ ⠓⠑⠏ ⠙⠕⠛") == "found found found found"
+  expect marked("⠓ ⠙⠊⠙⠝⠕⠞ ⠑⠑ ⠓⠑⠗ ⠙⠕⠛") == "found missed found repaired"
+}
+
+test "a false alarm beside a repair doesn't take its credit away" {
+  expect marked("⠁⠑ ⠙⠊ ⠝⠕⠞ ⠎⠑⠑ ⠓⠑⠗⠎ ⠙⠕⠛")
+    == "repaired repaired repaired repaired flag:0 flag:3 flag:15"
+}
+
+test "a space in the wrong place is a false alarm" {
+  expect marked("⠓⠊ ⠙⠊⠙⠝ ⠕⠞ ⠎⠎⠑⠑ ⠓⠑⠇ ⠙⠕⠛") == "missed missed missed missed flag:7"
+}
+
+test "a word is one false alarm, however much of it was changed" {
+  ending = each("⠉⠁⠞", "⠙", "", "⠙⠕⠛⠛⠊⠑", "⠠⠙⠕⠛⠲", "⠙⠕⠛ ⠞⠕⠕")
+  expect marked("⠓⠊ ⠙⠊⠙⠝⠕⠞ ⠎⠎⠑⠑ ⠓⠑⠇ {ending}") == "missed missed missed missed flag:19"
+}
+
+test "deleting a word doesn't also count against the one before, which ends as it begins" {
+  flags = compare(braille.cells("⠉⠁⠞ ⠞⠑⠁ ⠊⠎"), [], braille.cells("⠉⠁⠞ ⠊⠎")).flags
+  expect flags == [Flag { word: 4, reading: [] }]
+}
+
+fn points_of(seen: Comparison) -> Int {
+  seen.findings.sum(finding => finding.outcome.points) - 2 * seen.flags.size
+}
+
+// Returns a confusing passage that's as full of mistakes as one can be, and those mistakes.
+fn crowded(edit rng: Rng) -> (List<Cell>, List<Mistake>) {
+  var cells = List<Cell>()
+  per_kind = rng.between(1, 3)
+  while planting.shortage(cells, per_kind) is not none {
+    cells.extend(samples.confusing_cells(1, edit rng))
+  }
+
+  made = planting.new_copy(cells, per_kind, [], edit rng) else panic("it's the first")
+  (cells, made.mistakes)
+}
+
+test "just the mistakes that were undone are repaired, with no false alarm" (seed: Int) {
+  var rng = random.new(seed)
+  (cells, all) = crowded(edit rng)
+  left = all.filter(_ => rng.chance(0.5))
+  seen = compare(cells, all, mistakes.copy_with(cells, left))
+  expect seen.flags.is_empty() and seen.findings.size == all.size
+  for index, finding in seen.findings {
+    expect finding.outcome == if left.has(all[index]) { :missed } else { :repaired }
+  }
+}
+
+test "one slip in a perfect report costs at most a false alarm" (seed: Int, slip: [Cell; 1]) {
+  var rng = random.new(seed)
+  (cells, all) = crowded(edit rng)
+  at = rng.below(cells.size)
+  text = cells[..at] + slip[..rng.below(2)] + cells[at + rng.below(2)..]
+  expect points_of(compare(cells, all, text)) >= 2 * all.size - 2
+}
+
+test "changing every word on the off chance earns nothing" (seed: Int) {
+  var rng = random.new(seed)
+  (cells, all) = crowded(edit rng)
+  guesses = mistakes.copy_with(cells, all).flat_map(cell => [0, cell, 1, 8, 9, 3, 24, 2, 16])
+  expect points_of(compare(cells, all, guesses)) <= 0
+  expect points_of(compare(cells, all, [])) <= 0
+}
+
+// Tries every account of how `text` came from the copy of `cells[at..]`. Returns the fewest wrong
+// edits, and the fewest points lost with that many. `is_flagged` is about the word so far.
+fn best_account(
+  cells: [Cell],
+  all: [Mistake],
+  at: Int,
+  text: [Cell],
+  is_flagged: Bool,
+) -> (Int, Int) {
+  if at == cells.size {
+    return (text.size, if text.is_empty() or is_flagged { 0 } else { 2 })
+  }
+
+  starts_word = at + 1 < cells.size and cells[at] == 0 and cells[at + 1] != 0
+  alarm = if is_flagged { 0 } else { 2 }
+  var accounts = List<(Int, Int)>()
+  if not text.is_empty() {
+    (edits, lost) = best_account(cells, all, at, text[1..], true)
+    accounts.push((edits + 1, lost + alarm))
+  }
+
+  here = all.first_where(one => one.at == at)
+  for size in 0..=min(text.size, if here?.kind == :doubled_cell { 2 } else { 1 }) {
+    (edits_here, lost_here, flags) = if text[..size] == [cells[at]] {
+      (0, 0, false)
+    } else if here is some(one) {
+      if text[..size] == one.planted { (0, 2, false) } else { (1, 1, false) }
+    } else {
+      (1, alarm, true)
+    }
+
+    (edits, lost) =
+      best_account(cells, all, at + 1, text[size..], (is_flagged or flags) and not starts_word)
+    accounts.push((edits + edits_here, lost + lost_here))
+  }
+
+  accounts.min() else panic("a cell can always be deleted")
+}
+
+test "the marks are those of the best account, as a search of all of them finds" (seed: Int) {
+  var rng = random.new(seed), all = List<Mistake>()
+  cells = samples.confusing_cells(rng.between(1, 7), edit rng)
+  for at in 0..cells.size {
+    kind = Kind.all[rng.below(4)]
+    is_apart = all.last() is none or (all.last() is some(last) and cells[last.at + 1..at].has(0))
+    if is_apart and rng.choice(mistakes.ways_to_plant(kind, cells, at)) is some(way) {
+      all.push(Mistake { kind, at, planted: way })
+    }
+  }
+
+  text = samples.confusing_cells(rng.below(7), edit rng)
+  expect points_of(compare(cells, all, text))
+    == 2 * all.size - best_account(cells, all, 0, text, false).1
+}
