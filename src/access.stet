@@ -1,6 +1,8 @@
 // Who may see and do what. Handlers find rows through these functions, and don't test the caller
 // themselves. Whoever has no part in a trial gets 404, as if it didn't exist.
 import error
+import server/private_rows
+import ./braille { Cell }
 import ./state { Place, State, Trial }
 
 pub fn own_trial(state: State, user_id: Str, trial_id: Str) -> Trial {
@@ -12,7 +14,7 @@ pub fn own_trial(state: State, user_id: Str, trial_id: Str) -> Trial {
 }
 
 // A candidate's own place in a trial.
-pub check Entry { pub trial: Trial, pub place: Place }
+pub check Entry { pub readonly trial: Trial, pub readonly place: Place }
 
 pub fn own_entry(state: State, user_id: Str, trial_id: Str) -> Entry {
   claim if succeeds {
@@ -33,4 +35,13 @@ pub fn check_may_enter(state: State, user_id: Str, trial_id: Str, trial: Trial) 
   if state.entries.has((trial_id, user_id)) {
     fail error.conflict("you have already entered this trial", code: "already_entered")
   }
+}
+
+pub data Receipt { sealed_at: Moment, corrected: List<Cell> }
+
+// Returns what the candidate handed in, without anything that would tell them how they did.
+pub fn own_receipt(state: State, entry: Entry) -> Receipt? {
+  stored = try state.reports.get(entry.place)
+  report = stored.read(private_rows.read_as(entry.place.0)) else panic("a trial owns its reports")
+  Receipt { sealed_at: report.sealed_at, corrected: report.corrected }
 }

@@ -6,25 +6,43 @@ import server/http { Created, Reply, Request, Response, SignedIn }
 import server/private_rows { Private }
 import server/verbs { Verbs }
 import ./access { Entry }
-import ./braille
-import ./state { database, Name, State }
+import ./braille { Braille }
+import ./comparison
+import ./corrections { Correction, Unusable }
+import ./state { database, Name, Report, State }
 
 pub fn add_routes(edit router: http.Router<Text>) {
   // The code mustn't be kept with the request's idempotency key.
   router.with(http.Options { sensitive: true }, group => group.write("POST /entries", enter))
   router.read("GET /entries/:id", show)
+
+  // There's room to correct every cell of the longest passage one at a time.
+  router.with(http.Options { max_body: 1 << 20 }, group => {
+    group.write("POST /entries/:id/report", seal_report)
+  })
 }
 
 // `id` is the trial's.
-data EntryView is Json { id: Text, title: Text, closes_at: Moment, passage: Text }
+data EntryView is Json {
+  id: Text,
+  title: Text,
+  closes_at: Moment,
+  passage: Text,
+  report: ReportView?,
+}
+
+data ReportView is Json { sealed_at: Moment, corrected: Text }
 
 fn view(state: State, entry: Entry) -> EntryView {
-  planted = state.copies.get(entry.place) else panic("every place has a copy")
   EntryView {
     id: entry.place.0,
     title: entry.trial.terms.title,
     closes_at: entry.trial.terms.closes_at,
-    passage: braille.text(planted.cells),
+    passage: braille.text(state.copy_at(entry.place).cells),
+    report: access.own_receipt(state, entry).map(receipt => ReportView {
+      sealed_at: receipt.sealed_at,
+      corrected: braille.text(receipt.corrected),
+    }),
   }
 }
 
@@ -49,4 +67,49 @@ fn enter(caller: SignedIn<Text>, request: Request, new: NewEntry) -> Response {
 
 fn show(caller: SignedIn<Text>, request: Request, id: Str) -> EntryView {
   database.read(request, state => view(state, access.own_entry(state, caller.id, id)))
+}
+
+data NewCorrection is Json { position: Size, length: Size = 1, cells: Braille }
+data NewReport is Json { corrections: List<NewCorrection> }
+
+fn seal_report(caller: SignedIn<Text>, request: Request, id: Str, new: NewReport) -> Response {
+  // Neither the original nor the copy ever changes, so they can be read ahead of the write.
+  (original, planted) = database.read(request, state => {
+    entry = access.own_entry(state, caller.id, id)
+    (copy entry.trial.terms.passage, state.copy_at(entry.place))
+  })
+
+  written = new.corrections.map(one => Correction {
+    position: one.position,
+    length: one.length,
+    cells: braille.cells(one.cells),
+  })
+
+  corrected = corrections.apply(planted.cells, written) catch why { fail refusal(why) }
+  compared = request.compute(() => comparison.compare(original, planted.mistakes, corrected))
+  database.write(request, caller, (state, tx) => {
+    entry = access.own_entry(state, tx.user_id, id)
+    if state.reports.has(entry.place) {
+      fail error.conflict("your report is already sealed", code: "already_sealed")
+    }
+
+    entry.trial.check_open(tx.now)
+    report = Report { sealed_at: tx.now, corrected, comparison: compared }
+    state.reports.insert(entry.place, Private(id, report))
+    Created(view(state, entry)).respond()
+  })
+}
+
+fn refusal(why: Unusable) -> error.Error {
+  match why {
+    :past_the_end(at) => error.bad_request(
+      "the correction at {at} runs past the end of the copy",
+      code: "past_the_end",
+    )
+    :overlap(at) => error.bad_request("the correction at {at} overlaps another", code: "overlap")
+    :too_long => error.bad_request(
+      "a corrected passage has at most {corrections.max_corrected_cells} cells",
+      code: "too_long",
+    )
+  }
 }

@@ -125,12 +125,75 @@ test "when two people use one code at once, only one gets in" with scenarios {
   })
 }
 
+// ## Reporting
+
+// The candidate's real name is their account's, followed by " Smith".
+fn admit(examiner: TestClient, id: Str, name: Str) -> TestClient {
+  candidate = sign_up(name)
+  expect enter(candidate, invite(examiner, id).text_at("code"), "{name} Smith").status() == 201
+  candidate
+}
+
+fn correction(position: Int, length: Int, cells: Str) -> Text {
+  json.object().put("position", position).put("length", length).put("cells", cells).finish()
+}
+
+fn report(candidate: TestClient, id: Str, corrections: [Text]) -> Reply {
+  candidate.post("/entries/{id}/report", `{"corrections":[` + corrections.join(",") + "]}")
+}
+
+// Reports that the whole copy should read `text`. A copy is as long as the original.
+fn retype(candidate: TestClient, id: Str, text: Str) -> Reply {
+  report(candidate, id, [correction(0, samples.fox.char_count(), text)])
+}
+
+test "a report is sealed once, and one that can't be applied doesn't count" with scenarios {
+  with_server(() => {
+    eve = sign_up("eve")
+    id = set_trial(eve)
+    ann = admit(eve, id, "ann")
+    expect refusal(report(ann, id, [correction(70, 1, "⠁")])) == "400 past_the_end"
+    expect refusal(report(ann, id, [correction(0, 2, ""), correction(1, 1, "")])) == "400 overlap"
+    expect refusal(retype(ann, id, "⠁".repeat(6_001))) == "400 too_long"
+    expect report(ann, id, [correction(-1, 1, "⠁")]).status() == 400
+    expect report(ann, id, [correction(0, 1, "a")]).status() == 400
+    expect report(eve, id, []).status() == 404
+
+    expect retype(ann, id, "⠁⠃").text_at("report.corrected") == "⠁⠃"
+    expect refusal(retype(ann, id, "⠉")) == "409 already_sealed"
+    expect ann.get("/entries/{id}").text_at("report.corrected") == "⠁⠃"
+  })
+}
+
+test "a late report is refused" with scenarios {
+  with_server(() => {
+    eve = sign_up("eve")
+    id = set_trial(eve)
+    ann = admit(eve, id, "ann")
+    wait(day)
+    expect refusal(report(ann, id, [])) == "409 closed"
+  })
+}
+
+test "of two reports sent at once, the one that's accepted is the one that's kept" with scenarios {
+  with_server(() => {
+    eve = sign_up("eve")
+    id = set_trial(eve)
+    (ann, texts) = (admit(eve, id, "ann"), ["⠁", "⠃"])
+    statuses = simulate(only: [], () => tasks.map_index(2, i => retype(ann, id, texts[i]).status()))
+    expect statuses.sorted() == [201, 409]
+    expect ann.get("/entries/{id}").text_at("report.corrected")
+      == texts[if statuses[0] == 201 { 0 } else { 1 }]
+  })
+}
+
 // ## Every route
 
 fn set_up_customer(name: Str) -> Customer {
   examiner = sign_up(name)
-  candidate = sign_up("{name}2")
-  _ = enter(candidate, invite(examiner, set_trial(examiner)).text_at("code"), name)
+  id = set_trial(examiner)
+  candidate = admit(examiner, id, "{name}2")
+  _ = report(candidate, id, [correction(0, 1, "⠿")])
   spare = as_user(name)
     .with_login(anonymous().post("/login", "name={name}&password={name}+password", :form))
 

@@ -5,6 +5,7 @@ import server/private_rows { Private }
 import server/saved_state { Tx }
 import server/store
 import ./braille { Cell }
+import ./comparison { Comparison }
 import ./mistakes
 import ./planting { PlantedCopy }
 
@@ -56,6 +57,10 @@ pub CopyIndexes is store.Indexes<Place, PlantedCopy> {
 // An invitation that hasn't been used yet.
 pub data Invitation { trial_id: Text, alias: Text }
 
+// The comparison is slow, so it's made as the report is sealed and not in the change that closes
+// the trial, which every other write would have to wait for.
+pub data Report { sealed_at: Moment, corrected: List<Cell>, comparison: Comparison }
+
 pub type State {
   pub trials: store.Table<Text, Trial, store.InMemory, TrialIndexes> = store.Table(),
   pub copies: store.Table<Place, PlantedCopy, store.InMemory, CopyIndexes> = store.Table(),
@@ -64,9 +69,14 @@ pub type State {
 
   // These can only be read through access.stet. Their owner is the trial.
   pub names: store.Table<Place, Private<Name>> = store.Table(),
+  pub reports: store.Table<Place, Private<Report>> = store.Table(),
 }
 
 pub State is store.Tables
+
+pub fn State.copy_at(self, place: Place) -> PlantedCopy {
+  @copies.get(place) else panic("every place has a copy")
+}
 
 pub const database = saved_state.Database<State>.new()
 
@@ -75,7 +85,7 @@ pub State is saved_state.Stored {
 
   fn rules(before: State, after: State, edit tx: Tx) {
     // A new table won't compile until it's listed here.
-    State { trials, copies, invitations: _, entries, names } = after
+    State { trials, copies, invitations: _, entries, names, reports } = after
 
     terms_are_fixed = trials.all_changes(before.trials, (_, was, now) => match was {
       some(trial) => now?.terms == trial.terms
@@ -108,6 +118,15 @@ pub State is saved_state.Stored {
 
     names_are_fixed = names.all_old_rows(before.names, _ => false)
     tx.guard_rule("a place never passes to someone else", names_are_fixed)
+
+    reports_are_sealed = reports.all_changes(before.reports, ((trial_id, alias), was, _) => {
+      was is none
+        and before.entries.get((trial_id, tx.user_id)) == alias
+        and before.trials.get(trial_id) is some(trial)
+        and trial.is_open(tx.now)
+    })
+
+    tx.guard_rule("a report is sealed once, by its candidate, before closing", reports_are_sealed)
 
     trial_count = trials.count_by(it => it.examiner, tx.user_id)
     tx.guard_rule(

@@ -103,3 +103,21 @@ test "a candidate enters once, before closing, and isn't the examiner" {
 test "a place never passes to someone else" {
   expect not allows(with_entry(), "bo", state => state.names.put(("t", "a"), Private("t", "Bo")))
 }
+
+fn report_of(cells: List<Cell>) -> Private<Report> {
+  seen = Comparison { findings: [], flags: [] }
+  Private("t", Report { sealed_at: Moment.epoch(), corrected: cells, comparison: seen })
+}
+
+test "a report is sealed once, by its candidate, before closing" {
+  var before = with_entry()
+  place: Place = ("t", "a")
+  report = report_of([1])
+  expect allows(before, "ann", closing - 1ms, state => state.reports.put(place, report))
+  expect not allows(before, "ann", closing, state => state.reports.put(place, report))
+  expect not allows(before, "eve", state => state.reports.put(place, report))
+
+  before.reports.put(place, report)
+  expect not allows(before, "ann", state => state.reports.put(place, report_of([2])))
+  expect not allows(before, "ann", state => state.reports.remove(place))
+}
