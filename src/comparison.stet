@@ -22,11 +22,9 @@ pub const false_alarm_penalty = 2
 // A word is known by where it starts in the original.
 pub data Finding { word: Size, outcome: Outcome }
 
-// A word that the candidate changed where nothing was planted, and how they left it.
-pub data Flag { word: Size, reading: List<Cell> }
-
-// It has a finding for each mistake, and at most one flag for each word, both in order.
-pub data Comparison { findings: List<Finding>, flags: List<Flag> }
+// It has a finding for each mistake, in order. `flags` has each word that the candidate changed
+// where nothing was planted, with how they left it.
+pub data Comparison { findings: List<Finding>, flags: Map<Size, List<Cell>> }
 
 // The mistakes have to be in order, and in different words.
 pub fn compare(passage: [Cell], planted: [Mistake], corrected: [Cell]) -> Comparison {
@@ -41,18 +39,16 @@ pub fn compare(passage: [Cell], planted: [Mistake], corrected: [Cell]) -> Compar
     pieces_by_word.push(paths.map(path => path.piece))
   }
 
-  var findings = List<Finding>(), flags = List<Flag>(), end = corrected.size
+  var findings = List<Finding>(), flags = Map<Size, List<Cell>>(), end = corrected.size
   for index, word in reverse words {
     piece = pieces_by_word[index][end]
     if piece.outcome is some(outcome) { findings.push(Finding { word: word.start, outcome }) }
-    if piece.is_flagged {
-      flags.push(Flag { word: word.start, reading: copy corrected[Int(piece.start)..end] })
-    }
+    if piece.is_flagged { flags[word.start] = copy corrected[Int(piece.start)..end] }
 
     end = Int(piece.start)
   }
 
-  Comparison { findings: findings.reversed(), flags: flags.reversed() }
+  Comparison { findings: findings.reversed(), flags }
 }
 
 data Word { start: Size, cells: List<Cell> = [], mistake: Mistake? = none }

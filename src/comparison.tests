@@ -19,7 +19,7 @@ fn marked(text: braille.Braille) -> Text {
 
   seen = compare(original, four, braille.cells(text))
   outcomes = seen.findings.map(finding => "{finding.outcome.name}")
-  (outcomes + seen.flags.map(flag => "flag:{flag.word}")).join(" ")
+  (outcomes + seen.flags.keys().sorted().map(word => "flag:{word}")).join(" ")
 }
 
 test "a mistake is missed, found or repaired" {
@@ -45,7 +45,7 @@ test "a word is one false alarm, however much of it was changed" {
 
 test "deleting a word doesn't also count against the one before, which ends as it begins" {
   flags = compare(braille.cells("⠉⠁⠞ ⠞⠑⠁ ⠊⠎"), [], braille.cells("⠉⠁⠞ ⠊⠎")).flags
-  expect flags == [Flag { word: 4, reading: [] }]
+  expect flags.keys() == [4] and flags[4].is_empty()
 }
 
 fn points_of(seen: Comparison) -> Int {

@@ -105,7 +105,7 @@ test "a place never passes to someone else" {
 }
 
 fn report_of(cells: List<Cell>) -> Private<Report> {
-  seen = Comparison { findings: [], flags: [] }
+  seen = Comparison { findings: [], flags: Map() }
   Private("t", Report { sealed_at: Moment.epoch(), corrected: cells, comparison: seen })
 }
 

@@ -1,0 +1,103 @@
+// Marking a trial's reports together: the questions for the examiner, and each candidate's score.
+import json { Json }
+import ./braille { Cell }
+import ./comparison { Comparison, Finding, Outcome, false_alarm_penalty }
+
+// Asks the examiner about the word of the original that starts at `word`.
+pub data Query { word: Size, flagged_by: Size, suggestions: List<Suggestion> }
+pub data Suggestion { cells: List<Cell>, suggested_by: Size }
+
+// Returns a query for each word that many of these reports flagged, in the passage's order.
+pub fn queries(passage_size: Size, reports: [Comparison]) -> List<Query> {
+  claim every word in 0..passage_size {
+    if is_flagged_by_many(word, reports) {
+      any query in result { query.word == word }
+    }
+  }
+
+  claim every query in result { is_flagged_by_many(query.word, reports) }
+
+  var asked = List<Query>()
+  for word in 0..passage_size {
+    flagged_by = reports.count(report => report.flags.has(word))
+    if flagged_by >= max(2, reports.size.ceil_div(3)) {
+      asked.push(Query { word, flagged_by, suggestions: suggestions(word, reports) })
+    }
+  }
+
+  asked
+}
+
+spec fn is_flagged_by_many(word: Size, reports: [Comparison]) -> Bool {
+  count = reports.count(report => report.flags.has(word))
+  count >= 2 and 3 * count >= reports.size
+}
+
+// What only one candidate wrote is left out, since it could be their name in braille.
+fn suggestions(word: Size, reports: [Comparison]) -> List<Suggestion> {
+  var counts = Map<List<Cell>, Int>()
+  for report in reports {
+    if report.flags.get(word) is some(reading) { counts.increment(reading) }
+  }
+
+  var agreed = List<Suggestion>()
+  for cells, count in counts {
+    if count >= 2 { agreed.push(Suggestion { cells, suggested_by: count }) }
+  }
+
+  agreed.sorted_by(one => (-one.suggested_by, one.cells[..]))
+}
+
+pub data Marks is Json {
+  finds: Size,         // planted mistakes that were changed, rightly or not
+  repairs: Size,       // those of them that were restored
+  false_alarms: Size,  // words that were changed where nothing was wrong
+  upheld_flags: Size,  // words that were changed where the original was wrong
+  excused: Size,       // mistakes that weren't restored, in words where the original was wrong
+  score: Int,
+}
+
+// `wrong_words` are those where the examiner has ruled that the original was wrong.
+pub fn marks(report: Comparison, wrong_words: Set<Size>) -> Marks {
+  claim result.score
+    == result.finds
+      + result.repairs
+      + result.upheld_flags
+      + 2 * result.excused
+      - 2 * result.false_alarms
+  claim result.repairs == report.findings.count(finding => finding.outcome == :repaired)
+
+  excused = report.findings.count(finding => is_excused(finding, wrong_words))
+  finds = report.findings.count(
+    finding => finding.outcome != :missed and not is_excused(finding, wrong_words)
+  )
+  repairs = report.findings.count(finding => finding.outcome == :repaired)
+  flagged = report.flags.keys()
+  upheld_flags = flagged.count(word => wrong_words.has(word))
+  false_alarms = flagged.count(word => not wrong_words.has(word))
+  score = report.findings.sum(finding => points(finding, wrong_words))
+    + flagged.sum(word => flag_points(word, wrong_words))
+
+  Marks { finds, repairs, false_alarms, upheld_flags, excused, score }
+}
+
+// Where the original was wrong, a planted mistake had no right answer.
+pub fn is_excused(finding: Finding, wrong_words: Set<Size>) -> Bool {
+  finding.outcome != :repaired and wrong_words.has(finding.word)
+}
+
+fn points(finding: Finding, wrong_words: Set<Size>) -> Int {
+  if is_excused(finding, wrong_words) { Outcome.repaired.points } else { finding.outcome.points }
+}
+
+fn flag_points(word: Size, wrong_words: Set<Size>) -> Int {
+  if wrong_words.has(word) { Outcome.found.points } else { -false_alarm_penalty }
+}
+
+pub proof fn admitting_a_fault_costs_nobody(report: Comparison, fewer: Set<Size>, more: Set<Size>) {
+  require every word in fewer { more.has(word) }
+  claim marks(report, more).score >= marks(report, fewer).score
+
+  sum_le(report.findings, finding => points(finding, fewer), finding => points(finding, more))
+  sum_le(report.flags.keys(), word => flag_points(word, fewer), word => flag_points(word, more))
+}

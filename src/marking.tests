@@ -1,0 +1,52 @@
+fn flagging(word: Size, reading: List<Cell> = [1]) -> Comparison {
+  Comparison { findings: [], flags: Map.of_pairs([(word, reading)]) }
+}
+
+fn is_queried(flaggers: Size, reports: Size) -> Bool {
+  quiet = Comparison { findings: [], flags: Map() }
+  not queries(9, List.filled(flaggers, flagging(8)) + List.filled(reports - flaggers, quiet))
+    .is_empty()
+}
+
+test "many is at least two, and at least a third" {
+  expect not is_queried(0, 0) and not is_queried(1, 1) and not is_queried(1, 3)
+  expect is_queried(2, 2) and is_queried(2, 6) and not is_queried(2, 7)
+  expect is_queried(67, 200) and not is_queried(66, 200)
+}
+
+test "a query shows what candidates agree on, and nothing that only one of them wrote" {
+  readings: List<List<Cell>> = [[1], [2], [3], [2], [3], [3]]
+  expect queries(9, readings.map(reading => flagging(4, reading))) == [
+    Query {
+      word: 4,
+      flagged_by: 6,
+      suggestions: [
+        Suggestion { cells: [3], suggested_by: 3 },
+        Suggestion { cells: [2], suggested_by: 2 },
+      ],
+    },
+  ]
+}
+
+fn mixed_report() -> Comparison {
+  Comparison {
+    findings: [
+      Finding { word: 0, outcome: :repaired },
+      Finding { word: 2, outcome: :found },
+      Finding { word: 4, outcome: :missed },
+    ],
+    flags: flagging(6).flags,
+  }
+}
+
+test "a find earns 1, its repair 1 more, and a false alarm costs 2" {
+  expect marks(mixed_report(), Set())
+    == Marks { finds: 2, repairs: 1, false_alarms: 1, upheld_flags: 0, excused: 0, score: 1 }
+}
+
+test "where the original was wrong, a flag earns 1 and a planted mistake earns 2" {
+  expect marks(mixed_report(), Set.of([6]))
+    == Marks { finds: 2, repairs: 1, false_alarms: 0, upheld_flags: 1, excused: 0, score: 4 }
+  expect marks(mixed_report(), Set.of([0, 2, 4]))
+    == Marks { finds: 1, repairs: 1, false_alarms: 1, upheld_flags: 0, excused: 2, score: 4 }
+}
