@@ -3,6 +3,7 @@
 import error
 import server/private_rows
 import ./braille { Cell }
+import ./comparison { Comparison }
 import ./state { Place, State, Trial }
 
 pub fn own_trial(state: State, user_id: Str, trial_id: Str) -> Trial {
@@ -44,4 +45,19 @@ pub fn own_receipt(state: State, entry: Entry) -> Receipt? {
   stored = try state.reports.get(entry.place)
   report = stored.read(private_rows.read_as(entry.place.0)) else panic("a trial owns its reports")
   Receipt { sealed_at: report.sealed_at, corrected: report.corrected }
+}
+
+// Returns what each of a closed trial's reports showed.
+pub fn opened_reports(state: State, trial_id: Str) -> List<(Place, Comparison)> {
+  claim if not result.is_empty() {
+    state.trials.row(trial_id) is some(trial) and trial.stage != :open
+  }
+
+  trial = state.trials.get(trial_id) else panic("a trial is never removed")
+  if trial.stage == :open { panic("reports are sealed until closing") }
+  reader = private_rows.read_as(trial_id)
+  state.reports.all().under(trial_id).to_list().map(((place, stored)) => {
+    report = stored.read(reader) else panic("a trial owns its reports")
+    (place, report.comparison)
+  })
 }

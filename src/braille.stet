@@ -40,12 +40,23 @@ test "cells read back from their text" (written: List<Cell>) {
 // Returns, for each cell, where its word starts. A word includes the spaces after it.
 pub fn word_starts(passage: [Cell]) -> List<Size> {
   var starts = List<Size>(), start: Size = 0
-  for at, cell in passage {
-    if cell != blank and passage.get(at - 1) == blank { start = at }
+  for at in 0..passage.size {
+    if starts_new_word(passage, at) { start = at }
     starts.push(start)
   }
 
   starts
 }
 
+pub fn word_at(passage: [Cell], start: Size) -> [Cell] {
+  var end = start + 1
+  while end < passage.size and not starts_new_word(passage, end) { end += 1 }
+  passage[start..end]
+}
+
+fn starts_new_word(passage: [Cell], at: Int) -> Bool {
+  passage[at] != blank and passage.get(at - 1) == blank
+}
+
+expect word_at(cells("⠁⠃  ⠉"), 0) == [1, 3, 0, 0] and word_at(cells("⠁⠃  ⠉"), 4) == [9]
 expect word_starts(cells(" ⠁⠃  ⠉ ⠙")) == [0, 1, 1, 1, 1, 5, 5, 7]

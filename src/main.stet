@@ -15,6 +15,7 @@ import server/http
 import server/members
 import server/saved_state
 import ./accounts
+import ./closing
 import ./entries
 import ./invitations
 import ./state { database }
@@ -25,6 +26,7 @@ fn add_routes(edit router: http.Router<Text>) {
   trials.add_routes(edit router)
   invitations.add_routes(edit router)
   entries.add_routes(edit router)
+  closing.add_routes(edit router)
   router.health("/healthz", () => true)
 }
 

@@ -3,7 +3,7 @@ import json
 import tasks
 import server/access_test { Customer }
 import server/request_search
-import server/scenarios { Reply, TestClient, anonymous, as_user, day, wait }
+import server/scenarios { Reply, TestClient, anonymous, as_user, day, kill, start, wait }
 import ./braille
 import ./samples
 
@@ -14,9 +14,9 @@ fn sign_up(name: Str) -> TestClient {
 }
 
 // A scene starts at 09:00 on the day before this.
-const closing = "2027-03-02T09:00:00Z"
+const closing_time = "2027-03-02T09:00:00Z"
 
-fn new_trial(cells: Str = samples.fox, per_kind: Int = 1, closes_at: Str = closing) -> Text {
+fn new_trial(cells: Str = samples.fox, per_kind: Int = 1, closes_at: Str = closing_time) -> Text {
   json.object()
     .put("title", "Spring trial")
     .put("passage", cells)
@@ -187,6 +187,56 @@ test "of two reports sent at once, the one that's accepted is the one that's kep
   })
 }
 
+// ## Closing
+
+fn close(examiner: TestClient, id: Str) -> Reply { examiner.post("/trials/{id}/close", "") }
+
+test "a trial closes by itself, even if the server was down, and marks every report"
+    with scenarios {
+  with_server(() => {
+    eve = sign_up("eve")
+    id = set_trial(eve, new_trial(per_kind: 2))
+    (ann, bo, _) = (admit(eve, id, "ann"), admit(eve, id, "bo"), admit(eve, id, "cy"))
+    _ = invite(eve, id)
+    _ = report(bo, id, [])
+    _ = retype(ann, id, samples.fox)
+    open = eve.get("/trials/{id}")
+    expect open.text_at("stage") == "open" and open.int_at("candidates.size") == 0
+    expect ["invited", "entered", "reported"].map(count => open.int_at(count)) == [4, 3, 2]
+    expect ann.get("/trials/{id}").status() == 404
+
+    kill()
+    wait(day)
+    start([])
+    wait(5s)
+    closed = eve.get("/trials/{id}")
+    expect closed.text_at("stage") == "review" and closed.int_at("queries.size") == 0
+    expect closed.int_at("candidates.size") == 3
+    expect closed.json_at("candidates.0.marks")
+      == `{"finds":8,"repairs":8,"false_alarms":0,"upheld_flags":0,"excused":0,"score":16}`
+    expect closed.int_at("candidates.1.marks.score") == 0
+    expect not closed.json_at("candidates.2").contains("marks")
+  })
+}
+
+test "a trial closes early only once everyone invited has reported" with scenarios {
+  with_server(() => {
+    (eve, bo) = (sign_up("eve"), sign_up("bo"))
+    id = set_trial(eve)
+    expect refusal(close(eve, id)) == "409 reports_due"
+    (ann, code) = (admit(eve, id, "ann"), invite(eve, id).text_at("code"))
+    _ = report(ann, id, [])
+    expect refusal(close(eve, id)) == "409 reports_due"
+    _ = enter(bo, code)
+    expect refusal(close(eve, id)) == "409 reports_due"
+    _ = report(bo, id, [])
+
+    expect close(ann, id).status() == 404
+    expect close(eve, id).text_at("stage") == "review"
+    expect refusal(close(eve, id)) == "409 closed" and refusal(invite(eve, id)) == "409 closed"
+  })
+}
+
 // ## Every route
 
 fn set_up_customer(name: Str) -> Customer {
@@ -194,6 +244,7 @@ fn set_up_customer(name: Str) -> Customer {
   id = set_trial(examiner)
   candidate = admit(examiner, id, "{name}2")
   _ = report(candidate, id, [correction(0, 1, "⠿")])
+  _ = close(examiner, id)
   spare = as_user(name)
     .with_login(anonymous().post("/login", "name={name}&password={name}+password", :form))
 

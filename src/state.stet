@@ -1,11 +1,13 @@
 // The stored data, and the rules that every change to it has to follow.
 import error
+import json { Json }
 import sha256
 import server/private_rows { Private }
 import server/saved_state { Tx }
 import server/store
 import ./braille { Cell }
 import ./comparison { Comparison }
+import ./marking { Marks, Query }
 import ./mistakes
 import ./planting { PlantedCopy }
 
@@ -27,18 +29,26 @@ fn Terms.allows(self, planted: PlantedCopy) -> Bool {
     and planted.cells == mistakes.copy_with(@passage, planted.mistakes)
 }
 
-pub data Trial { terms: Terms }
+// In `review`, the reports have been marked, and the examiner has to answer the queries.
+pub type Stage = open | review
+pub Stage is Json
 
-pub fn Trial.is_open(self, now: Moment) -> Bool { now < @terms.closes_at }
+pub data Trial { terms: Terms, stage: Stage = :open, queries: List<Query> = [] }
+
+// The job that closes a trial may run late, so this looks at the time as well.
+pub fn Trial.is_open(self, now: Moment) -> Bool { @stage == :open and now < @terms.closes_at }
 
 pub fn Trial.check_open(self, now: Moment) {
   if not @is_open(now) { fail error.conflict("the trial has closed", code: "closed") }
 }
 
-pub data TrialIndexes { examiner: store.Index<Text> }
+pub data TrialIndexes { examiner: store.Index<Text>, closes: store.Due }
 
 pub TrialIndexes is store.Indexes<Text, Trial> {
-  fn add_keys(edit self, _id: Text, trial: Trial) { @examiner.add(trial.terms.examiner) }
+  fn add_keys(edit self, _id: Text, trial: Trial) {
+    @examiner.add(trial.terms.examiner)
+    if trial.stage == :open { @closes.add(trial.terms.closes_at) }
+  }
 }
 
 // A place in a trial is a copy and all that follows from it. Its key is the trial's id and an
@@ -66,6 +76,7 @@ pub type State {
   pub copies: store.Table<Place, PlantedCopy, store.InMemory, CopyIndexes> = store.Table(),
   pub invitations: store.Table<[u8; 32], Invitation> = store.Table(),  // by the hash of its code
   pub entries: store.Table<(Text, Text), Text> = store.Table(),  // aliases, by trial and member
+  pub marks: store.Table<Place, Marks> = store.Table(),
 
   // These can only be read through access.stet. Their owner is the trial.
   pub names: store.Table<Place, Private<Name>> = store.Table(),
@@ -78,6 +89,13 @@ pub fn State.copy_at(self, place: Place) -> PlantedCopy {
   @copies.get(place) else panic("every place has a copy")
 }
 
+// A trial may close early if that cuts nobody short.
+pub fn State.may_close(self, trial_id: Str, now: Moment) -> Bool {
+  trial = @trials.get(trial_id) else return false
+  invited = @copies.count_under(trial_id)
+  now >= trial.terms.closes_at or (invited > 0 and @reports.count_under(trial_id) == invited)
+}
+
 pub const database = saved_state.Database<State>.new()
 
 pub State is saved_state.Stored {
@@ -85,7 +103,7 @@ pub State is saved_state.Stored {
 
   fn rules(before: State, after: State, edit tx: Tx) {
     // A new table won't compile until it's listed here.
-    State { trials, copies, invitations: _, entries, names, reports } = after
+    State { trials, copies, invitations: _, entries, marks, names, reports } = after
 
     terms_are_fixed = trials.all_changes(before.trials, (_, was, now) => match was {
       some(trial) => now?.terms == trial.terms
@@ -93,6 +111,17 @@ pub State is saved_state.Stored {
     })
 
     tx.guard_rule("a trial keeps the terms that its examiner set", terms_are_fixed)
+
+    stages_in_order = trials.all_changes(
+      before.trials,
+      (id, was, now) => match (was?.stage, now?.stage) {
+        (none, some(:open)) => true
+        (some(:open), some(:review)) => before.may_close(id, tx.now)
+        else => was == now
+      },
+    )
+
+    tx.guard_rule("a trial closes once, and cuts nobody short", stages_in_order)
 
     copies_are_fair = copies.all_changes(before.copies, ((trial_id, _), was, now) => {
       was is none
@@ -127,6 +156,12 @@ pub State is saved_state.Stored {
     })
 
     tx.guard_rule("a report is sealed once, by its candidate, before closing", reports_are_sealed)
+
+    marked_in_turn = marks.all_changes(before.marks, ((trial_id, _), _, _) => {
+      trials.get(trial_id)?.stage != :open
+    })
+
+    tx.guard_rule("there are no marks before closing", marked_in_turn)
 
     trial_count = trials.count_by(it => it.examiner, tx.user_id)
     tx.guard_rule(

@@ -121,3 +121,33 @@ test "a report is sealed once, by its candidate, before closing" {
   expect not allows(before, "ann", state => state.reports.put(place, report_of([2])))
   expect not allows(before, "ann", state => state.reports.remove(place))
 }
+
+fn State.set_stage(edit self, stage: Stage) {
+  _ = @trials.update("t", trial => { trial.stage = stage })
+}
+
+test "a trial closes once, and cuts nobody short" {
+  var before = with_entry()
+  expect allows(before, "", closing, state => state.set_stage(:review))
+  expect not allows(before, "eve", closing - 1ms, state => state.set_stage(:review))
+  expect not allows(with_trial(), "eve", state => state.set_stage(:review))
+
+  before.reports.put(("t", "a"), report_of([1]))
+  expect allows(before, "eve", state => state.set_stage(:review))
+
+  before.set_stage(:review)
+  expect not allows(before, "eve", state => state.set_stage(:open))
+}
+
+const no_marks = Marks {
+  finds: 0,
+  repairs: 0,
+  false_alarms: 0,
+  upheld_flags: 0,
+  excused: 0,
+  score: 0,
+}
+
+test "there are no marks before closing" {
+  expect not allows(with_entry(), "eve", state => state.marks.put(("t", "a"), no_marks))
+}

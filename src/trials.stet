@@ -1,4 +1,4 @@
-// The routes by which an examiner sets a trial.
+// The routes by which an examiner sets a trial and follows it.
 import error
 import json { Json }
 import server/http { Created, Reply, Request, Response, SignedIn }
@@ -6,8 +6,12 @@ import server/verbs { Verbs }
 import ./braille { Braille }
 import ./planting
 import ./state { database, PerKind, Terms, Title, Trial }
+import ./trial_view { TrialView }
 
-pub fn add_routes(edit router: http.Router<Text>) { router.write("POST /trials", create) }
+pub fn add_routes(edit router: http.Router<Text>) {
+  router.write("POST /trials", create)
+  router.read("GET /trials/:id", show)
+}
 
 data NewTrial is Json {
   title: Title,
@@ -15,8 +19,6 @@ data NewTrial is Json {
   mistakes_per_kind: PerKind,
   closes_at: Moment,
 }
-
-data TrialId is Json { id: Text }
 
 fn create(caller: SignedIn<Text>, request: Request, new: NewTrial) -> Response {
   passage = braille.cells(new.passage)
@@ -46,6 +48,10 @@ fn create(caller: SignedIn<Text>, request: Request, new: NewTrial) -> Response {
     }
 
     state.trials.insert(id, Trial { terms })
-    Created(TrialId { id }).respond()
+    Created(trial_view.for_examiner(state, tx.user_id, id)).respond()
   })
+}
+
+fn show(caller: SignedIn<Text>, request: Request, id: Str) -> TrialView {
+  database.read(request, state => trial_view.for_examiner(state, caller.id, id))
 }

@@ -1,0 +1,74 @@
+// A trial as its examiner sees it.
+import json { Json }
+import ./access
+import ./braille { Cell }
+import ./marking { Marks, Query }
+import ./state { Stage, State }
+
+pub data TrialView {
+  id: Text,
+  title: Text,
+  passage: Text,
+  mistakes_per_kind: Int,
+  closes_at: Moment,
+  stage: Stage,
+  invited: Int,
+  entered: Int,
+  reported: Int,
+  queries: List<QueryView>,
+  candidates: List<CandidateView>,
+}
+
+pub TrialView is Json
+
+pub data QueryView {
+  position: Int,
+  cells: Text,
+  flagged_by: Int,
+  suggestions: List<SuggestionView>,
+}
+
+pub data SuggestionView { cells: Text, suggested_by: Int }
+
+// A candidate who sent no report has no marks.
+pub data CandidateView { alias: Text, marks: Marks? }
+
+pub fn for_examiner(state: State, user_id: Str, id: Str) -> TrialView {
+  trial = access.own_trial(state, user_id, id)
+  terms = trial.terms
+  TrialView {
+    id,
+    title: terms.title,
+    passage: braille.text(terms.passage),
+    mistakes_per_kind: terms.mistakes_per_kind,
+    closes_at: terms.closes_at,
+    stage: trial.stage,
+    invited: state.copies.count_under(id),
+    entered: state.entries.count_under(id),
+    reported: state.reports.count_under(id),
+    queries: trial.queries.map(query => query_view(query, terms.passage)),
+
+    // An alias that showed up as someone entered would give away whose it was.
+    candidates: if trial.stage == :open { [] } else { ranking(state, id) },
+  }
+}
+
+fn query_view(query: Query, passage: [Cell]) -> QueryView {
+  QueryView {
+    position: query.word,
+    cells: braille.text(braille.word_at(passage, query.word)),
+    flagged_by: query.flagged_by,
+    suggestions: query.suggestions.map(one => SuggestionView {
+      cells: braille.text(one.cells),
+      suggested_by: one.suggested_by,
+    }),
+  }
+}
+
+// The best come first, and those who tie stay in the order of their aliases.
+fn ranking(state: State, id: Str) -> List<CandidateView> {
+  places = state.names.all().under(id).keys()
+  places
+    .map(place => CandidateView { alias: place.1, marks: state.marks.get(place) })
+    .sorted_by(one => (one.marks is none, -(one.marks?.score else 0)))
+}
