@@ -61,3 +61,14 @@ pub fn opened_reports(state: State, trial_id: Str) -> List<(Place, Comparison)> 
     (place, report.comparison)
   })
 }
+
+// Returns none until the marks are final.
+pub fn candidate_name(state: State, place: Place) -> Text? {
+  claim if result is not none {
+    state.trials.row(place.0) is some(trial) and trial.stage == :final
+  }
+
+  if state.trials.get(place.0)?.stage != :final { return none }
+  stored = try state.names.get(place)
+  some(stored.read(private_rows.read_as(place.0)) else panic("a trial owns its names"))
+}

@@ -1,12 +1,14 @@
-// Closing a trial, which opens its reports and marks them together.
+// Closing a trial, which opens its reports and marks them together, and then making the marks
+// final.
 import error
+import json { Json }
 import server/http { Request, Response, SignedIn }
 import server/jobs
 import server/saved_state { Tx }
 import server/verbs { Verbs }
 import ./access
 import ./marking
-import ./state { database, State }
+import ./state { database, Ruling, State }
 import ./trial_view
 
 pub fn add_routes(edit router: http.Router<Text>) {
@@ -14,6 +16,11 @@ pub fn add_routes(edit router: http.Router<Text>) {
     () => jobs.when_due(database, state => state.trials.times(it => it.closes), close)
   )
   router.write("POST /trials/:id/close", close_early)
+
+  // There's room for a ruling on every word of the longest passage.
+  router.with(http.Options { max_body: 1 << 20 }, group => {
+    group.write("POST /trials/:id/finalize", finalize)
+  })
 }
 
 fn close(edit state: State, edit _tx: Tx, id: Str) {
@@ -41,6 +48,35 @@ fn close_early(caller: SignedIn<Text>, request: Request, id: Str) -> Response {
     }
 
     close(edit state, edit tx, id)
+    http.json_of(200, trial_view.for_examiner(state, tx.user_id, id))
+  })
+}
+
+data NewRuling is Json { position: Size, original: Ruling }
+data NewRulings is Json { rulings: List<NewRuling> }
+
+fn finalize(caller: SignedIn<Text>, request: Request, id: Str, new: NewRulings) -> Response {
+  rulings = Map.of(new.rulings, one => (one.position, one.original))
+  database.write(request, caller, (state, tx) => {
+    var trial = access.own_trial(state, tx.user_id, id)
+    match trial.stage {
+      :open => fail error.conflict("the trial hasn't closed", code: "still_open")
+      :review => {}
+      :final => fail error.conflict("the marks are already final", code: "final")
+    }
+
+    trial.rulings = rulings
+    if rulings.size != new.rulings.size or not trial.has_all_rulings() {
+      fail error.bad_request("send one ruling for each query, and no others", code: "wrong_rulings")
+    }
+
+    wrong_words = trial.wrong_words()
+    for (place, report) in access.opened_reports(state, id) {
+      state.marks.put(place, marking.marks(report, wrong_words))
+    }
+
+    trial.stage = :final
+    state.trials.put(id, trial)
     http.json_of(200, trial_view.for_examiner(state, tx.user_id, id))
   })
 }

@@ -22,9 +22,15 @@ pub const false_alarm_penalty = 2
 // A word is known by where it starts in the original.
 pub data Finding { word: Size, outcome: Outcome }
 
-// It has a finding for each mistake, in order. `flags` has each word that the candidate changed
-// where nothing was planted, with how they left it.
-pub data Comparison { findings: List<Finding>, flags: Map<Size, List<Cell>> }
+pub data Comparison {
+  findings: List<Finding> = [],  // one for each mistake, in order
+
+  // How the candidate left each word that they changed where nothing was planted.
+  flags: Map<Size, List<Cell>> = Map(),
+
+  // The same for each other word whose mistake they found and didn't repair.
+  attempts: Map<Size, List<Cell>> = Map(),
+}
 
 // The mistakes have to be in order, and in different words.
 pub fn compare(passage: [Cell], planted: [Mistake], corrected: [Cell]) -> Comparison {
@@ -39,16 +45,22 @@ pub fn compare(passage: [Cell], planted: [Mistake], corrected: [Cell]) -> Compar
     pieces_by_word.push(paths.map(path => path.piece))
   }
 
-  var findings = List<Finding>(), flags = Map<Size, List<Cell>>(), end = corrected.size
+  var seen = Comparison {}, end = corrected.size
   for index, word in reverse words {
     piece = pieces_by_word[index][end]
-    if piece.outcome is some(outcome) { findings.push(Finding { word: word.start, outcome }) }
-    if piece.is_flagged { flags[word.start] = copy corrected[Int(piece.start)..end] }
+    reading = corrected[Int(piece.start)..end]
+    if piece.outcome is some(outcome) { seen.findings.push(Finding { word: word.start, outcome }) }
+    if piece.is_flagged {
+      seen.flags[word.start] = copy reading
+    } else if piece.outcome == :found {
+      seen.attempts[word.start] = copy reading
+    }
 
     end = Int(piece.start)
   }
 
-  Comparison { findings: findings.reversed(), flags }
+  seen.findings.reverse()
+  seen
 }
 
 data Word { start: Size, cells: List<Cell> = [], mistake: Mistake? = none }

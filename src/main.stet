@@ -13,13 +13,22 @@ import server/auth
 import server/config
 import server/http
 import server/members
+import server/private_rows
 import server/saved_state
+import ./access
 import ./accounts
 import ./closing
 import ./entries
 import ./invitations
 import ./state { database }
 import ./trials
+
+// Names and reports can only be read through these, whichever route asks.
+claim never uses private_rows.read_as except [
+  access.candidate_name,
+  access.opened_reports,
+  access.own_receipt,
+]
 
 fn add_routes(edit router: http.Router<Text>) {
   accounts.add_routes(edit router)

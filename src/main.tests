@@ -237,6 +237,64 @@ test "a trial closes early only once everyone invited has reported" with scenari
   })
 }
 
+// ## Final marks
+
+fn finalize(examiner: TestClient, id: Str, rulings: [(Int, Str)] = []) -> Reply {
+  list = rulings.map(
+    ((at, ruling)) => json.object().put("position", at).put("original", ruling).finish()
+  )
+  examiner.post("/trials/{id}/finalize", `{"rulings":[` + list.join(",") + "]}")
+}
+
+// Eve's passage has two spaces after "quick", which she means, and after "lazy", which she doesn't.
+// Nothing can be planted on those, so the marks don't depend on the copies. Ann and Bo mend "lazy",
+// Bo and Cy change "quick" in different ways, and all of them restore everything else. Returns the
+// id of the closed trial.
+fn disputed_trial(eve: TestClient) -> Text {
+  meant = samples.fox.replace("⠉⠅ ", "⠉⠅  ")
+  faulty = meant.replace("⠵⠽ ", "⠵⠽  ")
+  id = set_trial(eve, new_trial(faulty))
+  for (name, text) in [("cy", faulty.replace("⠉⠅  ", "⠉⠅")), ("bo", samples.fox), ("ann", meant)] {
+    _ = report(admit(eve, id, name), id, [correction(0, faulty.char_count(), text)])
+  }
+
+  expect refusal(finalize(eve, id)) == "409 still_open"
+  _ = close(eve, id)
+  id
+}
+
+test "the examiner rules on what many flagged, and only then sees the names" with scenarios {
+  with_server(() => {
+    eve = sign_up("eve")
+    id = disputed_trial(eve)
+    review = eve.get("/trials/{id}")
+    expect not review.contains("Smith")
+    expect review.int_at("queries.0.position") == 4
+      and review.int_at("queries.0.suggestions.size") == 0
+    expect review.int_at("queries.1.position") == 36 and review.int_at("queries.1.flagged_by") == 2
+    expect review.text_at("queries.1.cells") == "⠇⠁⠵⠽\u{2800}\u{2800}"
+    expect review.text_at("queries.1.suggestions.0.cells") == "⠇⠁⠵⠽\u{2800}"
+
+    partial: List<List<(Int, Str)>> = [
+      [(36, "wrong")],
+      [(0, "right"), (36, "wrong")],
+      [(4, "right"), (36, "wrong"), (0, "wrong")],
+      [(4, "right"), (36, "wrong"), (36, "right")],
+    ]
+
+    for rulings in partial {
+      expect refusal(finalize(eve, id, rulings)) == "400 wrong_rulings"
+    }
+
+    final = finalize(eve, id, [(4, "right"), (36, "wrong")])
+    expect final.text_at("stage") == "final" and final.text_at("queries.1.original") == "wrong"
+    expect [0, 1, 2].map(i => final.text_at("candidates.{i}.name"))
+      == ["ann Smith", "bo Smith", "cy Smith"]
+    expect [0, 1, 2].map(i => final.int_at("candidates.{i}.marks.score")) == [9, 7, 6]
+    expect refusal(finalize(eve, id, [(4, "wrong"), (36, "right")])) == "409 final"
+  })
+}
+
 // ## Every route
 
 fn set_up_customer(name: Str) -> Customer {
@@ -245,6 +303,7 @@ fn set_up_customer(name: Str) -> Customer {
   candidate = admit(examiner, id, "{name}2")
   _ = report(candidate, id, [correction(0, 1, "⠿")])
   _ = close(examiner, id)
+  _ = finalize(examiner, id)
   spare = as_user(name)
     .with_login(anonymous().post("/login", "name={name}&password={name}+password", :form))
 

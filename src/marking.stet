@@ -15,13 +15,11 @@ pub fn queries(passage_size: Size, reports: [Comparison]) -> List<Query> {
     }
   }
 
-  claim every query in result { is_flagged_by_many(query.word, reports) }
-
   var asked = List<Query>()
   for word in 0..passage_size {
-    flagged_by = reports.count(report => report.flags.has(word))
-    if flagged_by >= max(2, reports.size.ceil_div(3)) {
-      asked.push(Query { word, flagged_by, suggestions: suggestions(word, reports) })
+    readings = disputing_readings(word, reports)
+    if readings.size >= max(2, reports.size.ceil_div(3)) {
+      asked.push(Query { word, flagged_by: readings.size, suggestions: suggestions(readings) })
     }
   }
 
@@ -33,12 +31,20 @@ spec fn is_flagged_by_many(word: Size, reports: [Comparison]) -> Bool {
   count >= 2 and 3 * count >= reports.size
 }
 
+// Returns how each candidate who disputes the word left it. A mistake may have been planted right
+// on the original's fault, so a failed repair counts too, if it reads as someone's flag does.
+fn disputing_readings(word: Size, reports: [Comparison]) -> List<List<Cell>> {
+  claim result.size >= reports.count(report => report.flags.has(word))
+
+  flagged = reports.filter(report => report.flags.has(word)).map(report => report.flags[word])
+  attempts = reports.filter_map(report => report.attempts.get(word))
+  flagged + attempts.filter(reading => flagged.has(reading))
+}
+
 // What only one candidate wrote is left out, since it could be their name in braille.
-fn suggestions(word: Size, reports: [Comparison]) -> List<Suggestion> {
+fn suggestions(readings: [List<Cell>]) -> List<Suggestion> {
   var counts = Map<List<Cell>, Int>()
-  for report in reports {
-    if report.flags.get(word) is some(reading) { counts.increment(reading) }
-  }
+  for reading in readings { counts.increment(reading) }
 
   var agreed = List<Suggestion>()
   for cells, count in counts {

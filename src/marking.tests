@@ -1,9 +1,11 @@
+import ./mistakes { Mistake }
+
 fn flagging(word: Size, reading: List<Cell> = [1]) -> Comparison {
-  Comparison { findings: [], flags: Map.of_pairs([(word, reading)]) }
+  Comparison { flags: Map.of_pairs([(word, reading)]) }
 }
 
 fn is_queried(flaggers: Size, reports: Size) -> Bool {
-  quiet = Comparison { findings: [], flags: Map() }
+  quiet = Comparison {}
   not queries(9, List.filled(flaggers, flagging(8)) + List.filled(reports - flaggers, quiet))
     .is_empty()
 }
@@ -26,6 +28,17 @@ test "a query shows what candidates agree on, and nothing that only one of them 
       ],
     },
   ]
+}
+
+test "a mistake that's planted on the original's fault doesn't hide it" {
+  faulty = braille.cells("⠇⠁⠵⠚")
+  on_the_fault = [Mistake { kind: :dropped_dot, at: 3, planted: braille.cells("⠘") }]
+  flagger = comparison.compare(faulty, [], braille.cells("⠇⠁⠵⠽"))
+  agreeing = comparison.compare(faulty, on_the_fault, braille.cells("⠇⠁⠵⠽"))
+  guessing = comparison.compare(faulty, on_the_fault, braille.cells("⠇⠁⠵⠙"))
+  expect queries(4, [flagger, agreeing]).map(query => query.flagged_by) == [2]
+  expect queries(4, [flagger, guessing]).is_empty()
+  expect queries(4, [agreeing, agreeing]).is_empty()  // Nobody flagged an untouched cell.
 }
 
 fn mixed_report() -> Comparison {

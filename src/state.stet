@@ -30,10 +30,31 @@ fn Terms.allows(self, planted: PlantedCopy) -> Bool {
 }
 
 // In `review`, the reports have been marked, and the examiner has to answer the queries.
-pub type Stage = open | review
+pub type Stage = open | review | final
 pub Stage is Json
 
-pub data Trial { terms: Terms, stage: Stage = :open, queries: List<Query> = [] }
+// What the examiner says of the original, at a word that was queried.
+pub type Ruling = right | wrong
+pub Ruling is Json
+
+pub data Trial {
+  terms: Terms,
+  stage: Stage = :open,
+  queries: List<Query> = [],
+  rulings: Map<Size, Ruling> = Map(),
+}
+
+pub fn Trial.has_all_rulings(self) -> Bool {
+  claim if result {
+    every query in @queries { @rulings.has(query.word) }
+  }
+
+  @rulings.size == @queries.size and @queries.all(query => @rulings.has(query.word))
+}
+
+pub fn Trial.wrong_words(self) -> Set<Size> {
+  Set.of(@rulings.keys().filter(word => @rulings.get(word) == :wrong))
+}
 
 // The job that closes a trial may run late, so this looks at the time as well.
 pub fn Trial.is_open(self, now: Moment) -> Bool { @stage == :open and now < @terms.closes_at }
@@ -112,16 +133,22 @@ pub State is saved_state.Stored {
 
     tx.guard_rule("a trial keeps the terms that its examiner set", terms_are_fixed)
 
-    stages_in_order = trials.all_changes(
-      before.trials,
-      (id, was, now) => match (was?.stage, now?.stage) {
-        (none, some(:open)) => true
-        (some(:open), some(:review)) => before.may_close(id, tx.now)
-        else => was == now
-      },
-    )
+    stages_in_order = trials.all_changes(before.trials, (id, was, now) => {
+      trial = now else return false
+      earlier = was else return trial.stage == :open
+      match (earlier.stage, trial.stage) {
+        (:open, :review) => before.may_close(id, tx.now)
+        (:review, :final) => tx.user_id == trial.terms.examiner
+          and trial.queries == earlier.queries
+          and trial.has_all_rulings()
+        else => earlier == trial
+      }
+    })
 
-    tx.guard_rule("a trial closes once, and cuts nobody short", stages_in_order)
+    tx.guard_rule(
+      "a trial closes when it's due, and is final once its examiner has ruled on every query",
+      stages_in_order,
+    )
 
     copies_are_fair = copies.all_changes(before.copies, ((trial_id, _), was, now) => {
       was is none
@@ -158,10 +185,10 @@ pub State is saved_state.Stored {
     tx.guard_rule("a report is sealed once, by its candidate, before closing", reports_are_sealed)
 
     marked_in_turn = marks.all_changes(before.marks, ((trial_id, _), _, _) => {
-      trials.get(trial_id)?.stage != :open
+      trials.get(trial_id)?.stage != :open and before.trials.get(trial_id)?.stage != :final
     })
 
-    tx.guard_rule("there are no marks before closing", marked_in_turn)
+    tx.guard_rule("there are no marks before closing, and final marks never change", marked_in_turn)
 
     trial_count = trials.count_by(it => it.examiner, tx.user_id)
     tx.guard_rule(

@@ -105,8 +105,7 @@ test "a place never passes to someone else" {
 }
 
 fn report_of(cells: List<Cell>) -> Private<Report> {
-  seen = Comparison { findings: [], flags: Map() }
-  Private("t", Report { sealed_at: Moment.epoch(), corrected: cells, comparison: seen })
+  Private("t", Report { sealed_at: Moment.epoch(), corrected: cells, comparison: Comparison {} })
 }
 
 test "a report is sealed once, by its candidate, before closing" {
@@ -148,6 +147,30 @@ const no_marks = Marks {
   score: 0,
 }
 
-test "there are no marks before closing" {
-  expect not allows(with_entry(), "eve", state => state.marks.put(("t", "a"), no_marks))
+test "there are no marks before closing, and final marks never change" {
+  var before = with_entry()
+  expect not allows(before, "eve", state => state.marks.put(("t", "a"), no_marks))
+  before.set_stage(:review)
+  expect allows(before, "eve", state => state.marks.put(("t", "a"), no_marks))
+  before.set_stage(:final)
+  expect not allows(before, "eve", state => state.marks.put(("t", "a"), no_marks))
+  expect not allows(before, "eve", state => state.set_stage(:review))
+}
+
+test "a trial is final once its examiner has ruled on every query" {
+  var before = with_entry()
+  expect not allows(before, "eve", closing, state => state.set_stage(:final))
+
+  query = Query { word: 3, flagged_by: 2, suggestions: [] }
+  asked = Trial { ..trial_of("eve"), stage: :review, queries: [query] }
+  ruled = Trial { ..asked, stage: :final, rulings: Map.of_pairs([(3, :right)]) }
+  before.trials.put("t", asked)
+  expect allows(before, "eve", state => state.trials.put("t", ruled))
+  expect not allows(before, "ann", state => state.trials.put("t", ruled))
+  expect not allows(before, "eve", state => state.set_stage(:final))
+  expect not allows(before, "eve", state => state.trials.put("t", Trial {
+    ..asked,
+    stage: :final,
+    queries: [],
+  }))
 }

@@ -1,9 +1,9 @@
 // A trial as its examiner sees it.
 import json { Json }
 import ./access
-import ./braille { Cell }
+import ./braille
 import ./marking { Marks, Query }
-import ./state { Stage, State }
+import ./state { Ruling, Stage, State, Trial }
 
 pub data TrialView {
   id: Text,
@@ -26,12 +26,13 @@ pub data QueryView {
   cells: Text,
   flagged_by: Int,
   suggestions: List<SuggestionView>,
+  original: Ruling?,
 }
 
 pub data SuggestionView { cells: Text, suggested_by: Int }
 
 // A candidate who sent no report has no marks.
-pub data CandidateView { alias: Text, marks: Marks? }
+pub data CandidateView { alias: Text, name: Text?, marks: Marks? }
 
 pub fn for_examiner(state: State, user_id: Str, id: Str) -> TrialView {
   trial = access.own_trial(state, user_id, id)
@@ -46,22 +47,23 @@ pub fn for_examiner(state: State, user_id: Str, id: Str) -> TrialView {
     invited: state.copies.count_under(id),
     entered: state.entries.count_under(id),
     reported: state.reports.count_under(id),
-    queries: trial.queries.map(query => query_view(query, terms.passage)),
+    queries: trial.queries.map(query => query_view(query, trial)),
 
     // An alias that showed up as someone entered would give away whose it was.
     candidates: if trial.stage == :open { [] } else { ranking(state, id) },
   }
 }
 
-fn query_view(query: Query, passage: [Cell]) -> QueryView {
+fn query_view(query: Query, trial: Trial) -> QueryView {
   QueryView {
     position: query.word,
-    cells: braille.text(braille.word_at(passage, query.word)),
+    cells: braille.text(braille.word_at(trial.terms.passage, query.word)),
     flagged_by: query.flagged_by,
     suggestions: query.suggestions.map(one => SuggestionView {
       cells: braille.text(one.cells),
       suggested_by: one.suggested_by,
     }),
+    original: trial.rulings.get(query.word),
   }
 }
 
@@ -69,6 +71,10 @@ fn query_view(query: Query, passage: [Cell]) -> QueryView {
 fn ranking(state: State, id: Str) -> List<CandidateView> {
   places = state.names.all().under(id).keys()
   places
-    .map(place => CandidateView { alias: place.1, marks: state.marks.get(place) })
+    .map(place => CandidateView {
+      alias: place.1,
+      name: access.candidate_name(state, place),
+      marks: state.marks.get(place),
+    })
     .sorted_by(one => (one.marks is none, -(one.marks?.score else 0)))
 }
