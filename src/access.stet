@@ -3,7 +3,7 @@
 import error
 import server/private_rows
 import ./braille { Cell }
-import ./comparison { Comparison }
+import ./comparison { Comparison, Finding }
 import ./state { Place, State, Trial }
 
 pub fn own_trial(state: State, user_id: Str, trial_id: Str) -> Trial {
@@ -38,13 +38,16 @@ pub fn check_may_enter(state: State, user_id: Str, trial_id: Str, trial: Trial) 
   }
 }
 
-pub data Receipt { sealed_at: Moment, corrected: List<Cell> }
+pub data Receipt { sealed_at: Moment, corrected: List<Cell>, findings: List<Finding>? }
 
-// Returns what the candidate handed in, without anything that would tell them how they did.
+// Returns what the candidate handed in. It only says how they did once the marks are final.
 pub fn own_receipt(state: State, entry: Entry) -> Receipt? {
+  claim if result?.findings is not none { entry.trial.stage == :final }
+
   stored = try state.reports.get(entry.place)
   report = stored.read(private_rows.read_as(entry.place.0)) else panic("a trial owns its reports")
-  Receipt { sealed_at: report.sealed_at, corrected: report.corrected }
+  findings = if entry.trial.stage == :final { some(copy report.comparison.findings) } else { none }
+  Receipt { sealed_at: report.sealed_at, corrected: report.corrected, findings }
 }
 
 // Returns what each of a closed trial's reports showed.

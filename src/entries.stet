@@ -5,11 +5,12 @@ import sha256
 import server/http { Created, Reply, Request, Response, SignedIn }
 import server/private_rows { Private }
 import server/verbs { Verbs }
-import ./access { Entry }
+import ./access
 import ./braille { Braille }
 import ./comparison
 import ./corrections { Correction, Unusable }
-import ./state { database, Name, Report, State }
+import ./entry_view { EntryView }
+import ./state { database, Name, Report }
 
 pub fn add_routes(edit router: http.Router<Text>) {
   // The code mustn't be kept with the request's idempotency key.
@@ -20,30 +21,6 @@ pub fn add_routes(edit router: http.Router<Text>) {
   router.with(http.Options { max_body: 1 << 20 }, group => {
     group.write("POST /entries/:id/report", seal_report)
   })
-}
-
-// `id` is the trial's.
-data EntryView is Json {
-  id: Text,
-  title: Text,
-  closes_at: Moment,
-  passage: Text,
-  report: ReportView?,
-}
-
-data ReportView is Json { sealed_at: Moment, corrected: Text }
-
-fn view(state: State, entry: Entry) -> EntryView {
-  EntryView {
-    id: entry.place.0,
-    title: entry.trial.terms.title,
-    closes_at: entry.trial.terms.closes_at,
-    passage: braille.text(state.copy_at(entry.place).cells),
-    report: access.own_receipt(state, entry).map(receipt => ReportView {
-      sealed_at: receipt.sealed_at,
-      corrected: braille.text(receipt.corrected),
-    }),
-  }
 }
 
 data NewEntry is Json { code: Text, name: Name }
@@ -61,12 +38,15 @@ fn enter(caller: SignedIn<Text>, request: Request, new: NewEntry) -> Response {
     state.invitations.remove(code_hash)
     state.entries.insert((id, tx.user_id), alias)
     state.names.insert((id, alias), Private(id, new.name))
-    Created(view(state, access.own_entry(state, tx.user_id, id))).respond()
+    Created(entry_view.for_candidate(state, access.own_entry(state, tx.user_id, id))).respond()
   })
 }
 
 fn show(caller: SignedIn<Text>, request: Request, id: Str) -> EntryView {
-  database.read(request, state => view(state, access.own_entry(state, caller.id, id)))
+  database.read(
+    request,
+    state => entry_view.for_candidate(state, access.own_entry(state, caller.id, id)),
+  )
 }
 
 data NewCorrection is Json { position: Size, length: Size = 1, cells: Braille }
@@ -96,7 +76,7 @@ fn seal_report(caller: SignedIn<Text>, request: Request, id: Str, new: NewReport
     entry.trial.check_open(tx.now)
     report = Report { sealed_at: tx.now, corrected, comparison: compared }
     state.reports.insert(entry.place, Private(id, report))
-    Created(view(state, entry)).respond()
+    Created(entry_view.for_candidate(state, entry)).respond()
   })
 }
 

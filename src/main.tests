@@ -295,6 +295,37 @@ test "the examiner rules on what many flagged, and only then sees the names" wit
   })
 }
 
+test "a candidate learns where the mistakes were, and how they did, only once it's final"
+    with scenarios {
+  with_server(() => {
+    eve = sign_up("eve")
+    id = set_trial(eve, new_trial(per_kind: 3))
+    ann = admit(eve, id, "ann")
+    _ = report(ann, id, [])
+    _ = close(eve, id)
+    waiting = json.parse(ann.get("/entries/{id}").body).root().entries()
+    expect waiting.map(member => "{member.name}")
+      == ["id", "title", "closes_at", "stage", "passage", "report"]
+
+    _ = finalize(eve, id)
+    final = ann.get("/entries/{id}")
+    expect final.int_at("result.marks.score") == 0 and final.int_at("result.mistakes.size") == 12
+
+    // Undoing each mistake where it's said to be gives the original.
+    var cells = braille.cells(final.text_at("passage"))
+    for i in reverse 0..12 {
+      at = final.int_at("result.mistakes.{i}.position")
+      planted = braille.cells(final.text_at("result.mistakes.{i}.planted"))
+      original = braille.cells(final.text_at("result.mistakes.{i}.original"))
+      expect final.text_at("result.mistakes.{i}.outcome") == "missed"
+      expect cells[at..at + planted.size] == planted
+      cells = cells[..at] + original + cells[at + planted.size..]
+    }
+
+    expect cells == braille.cells(samples.fox)
+  })
+}
+
 // ## Every route
 
 fn set_up_customer(name: Str) -> Customer {

@@ -1,0 +1,72 @@
+// A trial as one of its candidates sees it.
+import json { Json }
+import ./access { Entry }
+import ./braille
+import ./comparison { Finding, Outcome }
+import ./marking { Marks }
+import ./mistakes { Kind }
+import ./state { Stage, State }
+
+// `id` is the trial's, and `passage` is the candidate's copy.
+pub data EntryView {
+  id: Text,
+  title: Text,
+  closes_at: Moment,
+  stage: Stage,
+  passage: Text,
+  report: ReportView?,
+  result: ResultView?,
+}
+
+pub EntryView is Json
+
+pub data ReportView { sealed_at: Moment, corrected: Text }
+pub data ResultView { marks: Marks, mistakes: List<MistakeView> }
+
+// `position` is in the candidate's copy, which has `planted` there in place of `original`.
+pub data MistakeView {
+  kind: Kind,
+  position: Int,
+  planted: Text,
+  original: Text,
+  outcome: Outcome,
+  is_excused: Bool,
+}
+
+pub fn for_candidate(state: State, entry: Entry) -> EntryView {
+  claim if result.result is not none { entry.trial.stage == :final }
+
+  receipt = access.own_receipt(state, entry)
+  EntryView {
+    id: entry.place.0,
+    title: entry.trial.terms.title,
+    closes_at: entry.trial.terms.closes_at,
+    stage: entry.trial.stage,
+    passage: braille.text(state.copy_at(entry.place).cells),
+    report: receipt.map(sent => ReportView {
+      sealed_at: sent.sealed_at,
+      corrected: braille.text(sent.corrected),
+    }),
+    result: receipt?.findings.map(findings => result_view(state, entry, findings)),
+  }
+}
+
+fn result_view(state: State, entry: Entry, findings: [Finding]) -> ResultView {
+  wrong_words = entry.trial.wrong_words()
+  var views = List<MistakeView>(), shift = 0  // how far the earlier mistakes have moved the cells
+  for index, mistake in state.copy_at(entry.place).mistakes {
+    views.push(MistakeView {
+      kind: mistake.kind,
+      position: mistake.at + shift,
+      planted: braille.text(mistake.planted),
+      original: braille.text([entry.trial.terms.passage[mistake.at]]),
+      outcome: findings[index].outcome,
+      is_excused: marking.is_excused(findings[index], wrong_words),
+    })
+
+    shift += mistake.planted.size - 1
+  }
+
+  marks = state.marks.get(entry.place) else panic("every report is marked at closing")
+  ResultView { marks, mistakes: views }
+}
