@@ -20,6 +20,7 @@ import ./accounts
 import ./closing
 import ./entries
 import ./invitations
+import ./listings
 import ./state { database }
 import ./trials
 
@@ -36,6 +37,7 @@ fn add_routes(edit router: http.Router<Text>) {
   invitations.add_routes(edit router)
   entries.add_routes(edit router)
   closing.add_routes(edit router)
+  listings.add_routes(edit router)
   router.health("/healthz", () => true)
 }
 

@@ -88,6 +88,13 @@ pub CopyIndexes is store.Indexes<Place, PlantedCopy> {
 // An invitation that hasn't been used yet.
 pub data Invitation { trial_id: Text, alias: Text }
 
+// An entry's key is a trial's id and a member's, and its row is that candidate's alias.
+pub data EntryIndexes { member: store.Index<Text> }
+
+pub EntryIndexes is store.Indexes<(Text, Text), Text> {
+  fn add_keys(edit self, key: (Text, Text), _alias: Text) { @member.add(key.1) }
+}
+
 // The comparison is slow, so it's made as the report is sealed and not in the change that closes
 // the trial, which every other write would have to wait for.
 pub data Report { sealed_at: Moment, corrected: List<Cell>, comparison: Comparison }
@@ -96,7 +103,7 @@ pub type State {
   pub trials: store.Table<Text, Trial, store.InMemory, TrialIndexes> = store.Table(),
   pub copies: store.Table<Place, PlantedCopy, store.InMemory, CopyIndexes> = store.Table(),
   pub invitations: store.Table<[u8; 32], Invitation> = store.Table(),  // by the hash of its code
-  pub entries: store.Table<(Text, Text), Text> = store.Table(),  // aliases, by trial and member
+  pub entries: store.Table<(Text, Text), Text, store.InMemory, EntryIndexes> = store.Table(),
   pub marks: store.Table<Place, Marks> = store.Table(),
 
   // These can only be read through access.stet. Their owner is the trial.
