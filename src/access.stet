@@ -38,6 +38,11 @@ pub fn check_may_enter(state: State, user_id: Str, trial_id: Str, trial: Trial) 
   }
 }
 
+pub fn own_name(state: State, entry: Entry) -> Text {
+  stored = state.names.get(entry.place) else panic("every entry has a name")
+  stored.read(private_rows.read_as(entry.place.0)) else panic("a trial owns its names")
+}
+
 pub data Receipt { sealed_at: Moment, corrected: List<Cell>, findings: List<Finding>? }
 
 // Returns what the candidate handed in. It only says how they did once the marks are final.

@@ -13,6 +13,7 @@ pub data EntryView {
   title: Text,
   closes_at: Moment,
   stage: Stage,
+  name: Text,
   passage: Text,
   report: ReportView?,
   result: ResultView?,
@@ -42,6 +43,7 @@ pub fn for_candidate(state: State, entry: Entry) -> EntryView {
     title: entry.trial.terms.title,
     closes_at: entry.trial.terms.closes_at,
     stage: entry.trial.stage,
+    name: access.own_name(state, entry),
     passage: braille.text(state.copy_at(entry.place).cells),
     report: receipt.map(sent => ReportView {
       sealed_at: sent.sealed_at,

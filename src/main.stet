@@ -28,6 +28,7 @@ import ./trials
 claim never uses private_rows.read_as except [
   access.candidate_name,
   access.opened_reports,
+  access.own_name,
   access.own_receipt,
 ]
 

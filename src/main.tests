@@ -4,6 +4,7 @@ import tasks
 import server/access_test { Customer }
 import server/request_search
 import server/scenarios { Reply, TestClient, anonymous, as_user, day, kill, start, wait }
+import server/two_worlds
 import ./braille
 import ./samples
 
@@ -16,9 +17,14 @@ fn sign_up(name: Str) -> TestClient {
 // A scene starts at 09:00 on the day before this.
 const closing_time = "2027-03-02T09:00:00Z"
 
-fn new_trial(cells: Str = samples.fox, per_kind: Int = 1, closes_at: Str = closing_time) -> Text {
+fn new_trial(
+  cells: Str = samples.fox,
+  per_kind: Int = 1,
+  closes_at: Str = closing_time,
+  title: Str = "Spring trial",
+) -> Text {
   json.object()
-    .put("title", "Spring trial")
+    .put("title", title)
     .put("passage", cells)
     .put("mistakes_per_kind", per_kind)
     .put("closes_at", closes_at)
@@ -305,7 +311,7 @@ test "a candidate learns where the mistakes were, and how they did, only once it
     _ = close(eve, id)
     waiting = json.parse(ann.get("/entries/{id}").body).root().entries()
     expect waiting.map(member => "{member.name}")
-      == ["id", "title", "closes_at", "stage", "passage", "report"]
+      == ["id", "title", "closes_at", "stage", "name", "passage", "report"]
 
     _ = finalize(eve, id)
     final = ann.get("/entries/{id}")
@@ -344,15 +350,110 @@ test "a member lists the trials that they set, and those that they entered" with
   })
 }
 
+// ## Secrets
+
+// Each of these runs in two worlds, and fails if anything that an outsider is sent differs.
+test "until the marks are final, nobody else can tell who a candidate is" with scenarios {
+  two_worlds.run(
+    with_server,
+    worlds => {
+      (eve, ann) = (sign_up("eve"), sign_up("ann"))
+      id = set_trial(eve)
+      bo = admit(eve, id, "bo")
+      code = invite(eve, id).text_at("code")
+      _ = worlds.secretly_either(
+        owner: ann,
+        outsiders: [eve, bo, anonymous()],
+        () => enter(ann, code, "Ann Archer"),
+        () => enter(ann, code, "Ann Baker"),
+      )
+
+      _ = report(ann, id, [])
+      _ = report(bo, id, [])
+      expect close(eve, id).text_at("stage") == "review"
+    },
+    except: ["POST /trials/:id/finalize"],
+  )
+}
+
+test "until closing, nobody else can tell what a report says" with scenarios {
+  two_worlds.run(with_server, worlds => {
+    eve = sign_up("eve")
+    id = set_trial(eve)
+    (ann, bo) = (admit(eve, id, "ann"), admit(eve, id, "bo"))
+    _ = invite(eve, id)  // This keeps the trial from being closed early.
+    _ = worlds.secretly_either(
+      owner: ann,
+      outsiders: [eve, bo, anonymous()],
+      () => retype(ann, id, samples.fox),
+      () => retype(ann, id, "⠁"),
+    )
+
+    expect close(eve, id).status() == 409 and finalize(eve, id).status() == 409
+  })
+}
+
+// ## Races and failures
+
+test "a report that arrives just as the trial closes is either marked or refused" with scenarios {
+  with_server(() => {
+    eve = sign_up("eve")
+    closes_at = Moment.from_ms((Clock.now() + 1m).ms())
+    id = set_trial(eve, new_trial(closes_at: "{closes_at}"))
+    candidates = ["ann", "bo", "cy"].map(name => admit(eve, id, name))
+    wait(closes_at - Clock.now() - 1s)
+    statuses = simulate(only: [], () => tasks.map_index(3, i => {
+      wait(closes_at - Clock.now() + 2ms * (i - 1))
+      retype(candidates[i], id, samples.fox).status()
+    }))
+
+    wait(5s)
+    closed = eve.get("/trials/{id}")
+    expect statuses.all(status => status == 201 or status == 409) and statuses[2] == 409
+    expect closed.text_at("stage") == "review"
+    expect closed.body.count(`"score":8`) == statuses.count(status => status == 201)
+  })
+}
+
+// This runs many times, with a crash, a power loss, a full disk or a failed sync at each write.
+test "whatever fails, a report that was acknowledged is kept and is marked in full" with scenarios {
+  with_server(() => {
+    eve = sign_up("eve")
+    id = set_trial(eve)
+    candidates = [admit(eve, id, "ann"), admit(eve, id, "bo")]
+    replies = simulate(() => {
+      sent = tasks.map_index(2, i => retype(candidates[i], id, samples.fox))
+      _ = close(eve, id)
+      _ = finalize(eve, id)
+      sent
+    })
+
+    for i, reply in replies {
+      retry = retype(candidates[i], id, samples.fox)
+      if reply.end is :status(201) { expect refusal(retry) == "409 already_sealed" }
+    }
+
+    _ = close(eve, id)
+    _ = finalize(eve, id)
+    final = eve.get("/trials/{id}")
+    expect final.text_at("stage") == "final"
+    expect [0, 1].map(i => final.int_at("candidates.{i}.marks.score")) == [8, 8]
+  })
+}
+
 // ## Every route
 
 fn set_up_customer(name: Str) -> Customer {
   examiner = sign_up(name)
-  id = set_trial(examiner)
+  id = set_trial(examiner, new_trial(title: "{name}'s trial"))
   candidate = admit(examiner, id, "{name}2")
   _ = report(candidate, id, [correction(0, 1, "⠿")])
   _ = close(examiner, id)
   _ = finalize(examiner, id)
+
+  // They swap parts in a second trial, which stays open.
+  second = set_trial(candidate, new_trial(title: "{name}'s second trial"))
+  _ = enter(examiner, invite(candidate, second).text_at("code"), name)
   spare = as_user(name)
     .with_login(anonymous().post("/login", "name={name}&password={name}+password", :form))
 
