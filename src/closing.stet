@@ -23,8 +23,16 @@ pub fn add_routes(edit router: http.Router<Text>) {
   })
 }
 
-fn close(edit state: State, edit _tx: Tx, id: Str) {
+fn close(edit state: State, edit tx: Tx, id: Str) {
   var trial = state.trials.get(id) else panic("a trial is never removed")
+  if trial.stage != :open { fail error.conflict("the trial has closed", code: "closed") }
+  if not state.may_close(id, tx.now) {
+    fail error.conflict(
+      "a trial closes early only once everyone invited has reported",
+      code: "reports_due",
+    )
+  }
+
   trial.stage = :review
   state.trials.put(id, trial)  // The reports can't be opened until this is done.
 
@@ -36,17 +44,7 @@ fn close(edit state: State, edit _tx: Tx, id: Str) {
 
 fn close_early(caller: SignedIn<Text>, request: Request, id: Str) -> Response {
   database.write(request, caller, (state, tx) => {
-    if access.own_trial(state, tx.user_id, id).stage != :open {
-      fail error.conflict("the trial has closed", code: "closed")
-    }
-
-    if not state.may_close(id, tx.now) {
-      fail error.conflict(
-        "a trial closes early only once everyone invited has reported",
-        code: "reports_due",
-      )
-    }
-
+    _ = access.own_trial(state, tx.user_id, id)
     close(edit state, edit tx, id)
     http.json_of(200, trial_view.for_examiner(state, tx.user_id, id))
   })

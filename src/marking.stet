@@ -15,6 +15,8 @@ pub fn queries(passage_size: Size, reports: [Comparison]) -> List<Query> {
     }
   }
 
+  claim every query in result { reports.count(report => report.flags.has(query.word)) > 0 }
+
   var asked = List<Query>()
   for word in 0..passage_size {
     readings = disputing_readings(word, reports)
@@ -35,6 +37,7 @@ spec fn is_flagged_by_many(word: Size, reports: [Comparison]) -> Bool {
 // on the original's fault, so a failed repair counts too, if it reads as someone's flag does.
 fn disputing_readings(word: Size, reports: [Comparison]) -> List<List<Cell>> {
   claim result.size >= reports.count(report => report.flags.has(word))
+  claim if result.size > 0 { reports.count(report => report.flags.has(word)) > 0 }
 
   flagged = reports.filter(report => report.flags.has(word)).map(report => report.flags[word])
   attempts = reports.filter_map(report => report.attempts.get(word))

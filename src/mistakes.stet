@@ -25,6 +25,7 @@ const dots: [Cell; 6] = [1, 2, 4, 8, 16, 32]
 // Returns each way in which a mistake of this kind could be written in place of the cell at `at`.
 pub fn ways_to_plant(kind: Kind, passage: [Cell], at: Size) -> List<List<Cell>> {
   require at < passage.size
+  claim every way in result { way != [passage[at]] }
 
   cell = passage[at]
   (left, right) = (passage.get(at - 1), passage.get(at + 1))

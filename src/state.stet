@@ -57,7 +57,12 @@ pub fn Trial.wrong_words(self) -> Set<Size> {
 }
 
 // The job that closes a trial may run late, so this looks at the time as well.
-pub fn Trial.is_open(self, now: Moment) -> Bool { @stage == :open and now < @terms.closes_at }
+pub fn Trial.is_open(self, now: Moment) -> Bool {
+  // The rules and the routes both call this, so only this claim would notice a slip in it.
+  claim if now >= @terms.closes_at or @stage != :open { not result }
+
+  @stage == :open and now < @terms.closes_at
+}
 
 pub fn Trial.check_open(self, now: Moment) {
   if not @is_open(now) { fail error.conflict("the trial has closed", code: "closed") }
@@ -119,6 +124,10 @@ pub fn State.copy_at(self, place: Place) -> PlantedCopy {
 
 // A trial may close early if that cuts nobody short.
 pub fn State.may_close(self, trial_id: Str, now: Moment) -> Bool {
+  claim if result and @trials.row(trial_id) is some(trial) and now < trial.terms.closes_at {
+    @reports.count_under(trial_id) == @copies.count_under(trial_id)
+  }
+
   trial = @trials.get(trial_id) else return false
   invited = @copies.count_under(trial_id)
   now >= trial.terms.closes_at or (invited > 0 and @reports.count_under(trial_id) == invited)
@@ -138,7 +147,9 @@ pub State is saved_state.Stored {
       none => now?.terms.examiner == tx.user_id
     })
 
-    tx.guard_rule("a trial keeps the terms that its examiner set", terms_are_fixed)
+    kept_terms_are_fixed =
+      tx.keeps_rule("a trial keeps the terms that its examiner set", terms_are_fixed)
+    proved require kept_terms_are_fixed
 
     stages_in_order = trials.all_changes(before.trials, (id, was, now) => {
       trial = now else return false
@@ -152,10 +163,11 @@ pub State is saved_state.Stored {
       }
     })
 
-    tx.guard_rule(
+    kept_stages_in_order = tx.keeps_rule(
       "a trial closes when it's due, and is final once its examiner has ruled on every query",
       stages_in_order,
     )
+    proved require kept_stages_in_order
 
     copies_are_fair = copies.all_changes(before.copies, ((trial_id, _), was, now) => {
       was is none
@@ -174,13 +186,15 @@ pub State is saved_state.Stored {
         and trial.terms.examiner != user_id
     })
 
-    tx.guard_rule(
+    kept_entries_are_own = tx.keeps_rule(
       "a candidate enters once, before closing, and isn't the examiner",
       entries_are_own,
     )
+    proved require kept_entries_are_own
 
     names_are_fixed = names.all_old_rows(before.names, _ => false)
-    tx.guard_rule("a place never passes to someone else", names_are_fixed)
+    kept_names_are_fixed = tx.keeps_rule("a place never passes to someone else", names_are_fixed)
+    proved require kept_names_are_fixed
 
     reports_are_sealed = reports.all_changes(before.reports, ((trial_id, alias), was, _) => {
       was is none
@@ -189,13 +203,19 @@ pub State is saved_state.Stored {
         and trial.is_open(tx.now)
     })
 
-    tx.guard_rule("a report is sealed once, by its candidate, before closing", reports_are_sealed)
+    kept_reports_are_sealed =
+      tx.keeps_rule("a report is sealed once, by its candidate, before closing", reports_are_sealed)
+    proved require kept_reports_are_sealed
 
     marked_in_turn = marks.all_changes(before.marks, ((trial_id, _), _, _) => {
       trials.get(trial_id)?.stage != :open and before.trials.get(trial_id)?.stage != :final
     })
 
-    tx.guard_rule("there are no marks before closing, and final marks never change", marked_in_turn)
+    kept_marked_in_turn = tx.keeps_rule(
+      "there are no marks before closing, and final marks never change",
+      marked_in_turn,
+    )
+    proved require kept_marked_in_turn
 
     trial_count = trials.count_by(it => it.examiner, tx.user_id)
     tx.guard_rule(
