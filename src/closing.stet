@@ -15,10 +15,10 @@ pub fn add_routes(edit router: http.Router<Text>) {
   router.background(
     () => jobs.when_due(database, state => state.trials.times(it => it.closes), close)
   )
-  router.write("POST /trials/:id/close", close_early)
 
-  // There's room for a ruling on every word of the longest passage.
-  router.with(http.Options { max_body: 1 << 20 }, group => {
+  // The largest trial has half a million flags to go through, and a ruling on each of 2,500 words.
+  router.with(http.Options { max_body: 1 << 20, cpu: 2s }, group => {
+    group.write("POST /trials/:id/close", close_early)
     group.write("POST /trials/:id/finalize", finalize)
   })
 }

@@ -17,8 +17,9 @@ pub fn add_routes(edit router: http.Router<Text>) {
   router.with(http.Options { sensitive: true }, group => group.write("POST /entries", enter))
   router.read("GET /entries/:id", show)
 
-  // There's room to correct every cell of the longest passage one at a time.
-  router.with(http.Options { max_body: 1 << 20 }, group => {
+  // There's room to correct every cell of the longest passage one at a time, and time to compare it
+  // on a busy server.
+  router.with(http.Options { max_body: 1 << 20, cpu: 5s }, group => {
     group.write("POST /entries/:id/report", seal_report)
   })
 }

@@ -39,7 +39,7 @@ fn disputing_readings(word: Size, reports: [Comparison]) -> List<List<Cell>> {
   claim result.size >= reports.count(report => report.flags.has(word))
   claim if result.size > 0 { reports.count(report => report.flags.has(word)) > 0 }
 
-  flagged = reports.filter(report => report.flags.has(word)).map(report => report.flags[word])
+  flagged = reports.filter_map(report => report.flags.get(word))
   attempts = reports.filter_map(report => report.attempts.get(word))
   flagged + attempts.filter(reading => flagged.has(reading))
 }
