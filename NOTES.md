@@ -14,6 +14,8 @@ Each has the answer that the program gives today.
   the passage is short for the number of candidates.
 - **Who may examine, and who may enter?** Any member may set a trial. Entering takes an invitation
   that works once, since someone with two copies could find the mistakes by comparing them.
+- **How long is data kept?** For good. Nothing deletes a trial or an account, or withdraws an
+  invitation, so a trial with an unused invitation waits for its closing time.
 
 ## Rules that must always hold
 1. My copy has as many of each kind of mistake as everyone else's, and no two of them overlap.
@@ -23,3 +25,25 @@ Each has the answer that the program gives today.
 5. The examiner doesn't see my name until the marks are final, and final marks never change.
 6. If many of us flagged a spot, the examiner has to rule on it before the marks are final, and a
    ruling that the original was wrong never costs me marks.
+
+## Other rules
+- A passage is one run of cells, with no line breaks.
+- A word has at most one mistake, and a missing space takes both of the words that it joins.
+- A passage is refused unless, for each mistake of a kind, it has 3 words that could take a missing
+  space, 3 a mirrored cell, 4 a dropped dot and 5 a doubled cell.
+- A cell is mirrored left to right, and only if that changes it. It never loses its last dot, and
+  isn't doubled beside an equal cell. Only a single space between two words goes missing.
+- An invitation is refused if 50 tries find no new copy, which takes a very short passage.
+- An examiner can't enter their own trial, and a member can enter a trial only once.
+- Candidates aren't told how many mistakes there are, or their marks, until the trial is final.
+- A report has to be saved before the closing time. One whose corrections overlap, run past the end
+  or leave more than 6,000 cells is refused, and the candidate may send another.
+- A correction that changes nothing earns and costs nothing.
+- Where a corrected text can be read in several ways, it's marked by the one with the fewest wrong
+  edits, and among those, by the one that earns most.
+- A failed repair counts toward a query if it leaves the word just as someone who flagged it did,
+  since a mistake may have been planted on the original's own fault.
+- A query shows only the suggestions that at least two candidates made, since one person's could
+  spell their name.
+- A trial with no queries still waits for its examiner to make it final.
+- A candidate who sent no report has no marks, and is listed last. Ties aren't broken.

@@ -5,6 +5,13 @@
 // - A copy has too few mistakes, or two that overlap. `State.rules` tests each one as it's saved.
 // - Two candidates get the same copy. `planting.new_copy` claims they don't, and an index refuses
 //   it.
+// - A correction that restores the original goes uncredited. Only the corrected text is marked, and
+//   comparison.tests tries that on generated copies.
+// - A report is changed, or handed in late. `State.rules` refuses that.
+// - A report is read before closing, or a name before the marks are final. The claim below and
+//   those in access.stet rule that out.
+// - A spot that many flagged is passed over, or final marks change. `marking.queries` claims to
+//   find every such spot, and `State.rules` refuses the rest.
 
 import cores
 import settings
