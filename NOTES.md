@@ -33,7 +33,8 @@ Each has the answer that the program gives today.
   space, 3 a mirrored cell, 4 a dropped dot and 5 a doubled cell.
 - A cell is mirrored left to right, and only if that changes it. It never loses its last dot, and
   isn't doubled beside an equal cell. Only a single space between two words goes missing.
-- An invitation is refused if 50 tries find no new copy, which takes a very short passage.
+- An invitation is refused if 1,000 tries find no new copy, which takes a passage with very little
+  room for mistakes.
 - An examiner can't enter their own trial, and a member can enter a trial only once.
 - Candidates aren't told how many mistakes there are, or their marks, until the trial is final.
 - A report has to be saved before the closing time. One whose corrections overlap, run past the end

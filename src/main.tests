@@ -86,7 +86,7 @@ test "invitations stop at 200, or when the passage has no new copy left" with sc
     expect refusal(invite(eve, roomy)) == "409 full"
 
     // It has just 24 copies.
-    for _ in 0..24 { _ = invite(eve, tiny) }
+    for _ in 0..24 { expect invite(eve, tiny).status() == 201 }
     expect refusal(invite(eve, tiny)) == "409 no_more_copies"
   })
 }

@@ -38,7 +38,8 @@ fn places_for(kind: Kind, passage: [Cell]) -> List<Size> {
   places
 }
 
-const max_tries = 50
+// Fifty tries would miss the last of 24 copies about one time in eight.
+const max_tries = 1_000
 
 // Returns a copy that's unlike all the `earlier` ones, or none if the passage has all but run out
 // of them. The passage mustn't have a shortage.
@@ -57,8 +58,9 @@ pub fn new_copy(
     for mistake in other.mistakes { uses[mistake.at] += 1 }
   }
 
+  room = room_in(passage)
   for _ in 0..max_tries {
-    chosen = choose(passage, per_kind, uses, edit rng)
+    chosen = choose(passage, room, per_kind, uses, edit rng)
     cells = mistakes.copy_with(passage, chosen)
     if earlier.all(other => other.cells != cells) { return PlantedCopy { mistakes: chosen, cells } }
 
@@ -69,13 +71,23 @@ pub fn new_copy(
   none
 }
 
+// Where each cell's word starts, and where each kind of mistake could go. Every try shares these.
+data Room { word_of: List<Size>, places: Map<Kind, List<Size>> }
+
+fn room_in(passage: [Cell]) -> Room {
+  Room {
+    word_of: braille.word_starts(passage),
+    places: Map.of(Kind.all, kind => (kind, places_for(kind, passage))),
+  }
+}
+
 // Picks at random among the cells with the fewest `uses`, so that copies share as little as they
 // can.
-fn choose(passage: [Cell], per_kind: Int, uses: [Int], edit rng: Rng) -> List<Mistake> {
-  word_of = braille.word_starts(passage)
+fn choose(passage: [Cell], room: Room, per_kind: Int, uses: [Int], edit rng: Rng) -> List<Mistake> {
+  word_of = room.word_of
   var chosen = List<Mistake>(), taken_words = Set<Size>()
   for kind in Kind.all {
-    var places = places_for(kind, passage), wanted = per_kind
+    var places = room.places[kind], wanted = per_kind
     rng.shuffle(edit places)
     places.sort_by_int(at => uses[at])
     for at in places {

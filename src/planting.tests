@@ -51,12 +51,16 @@ test "copies share no mistake while the passage has room" (seed: Int) {
   expect Set.of(places).size == 6 * 4
 }
 
-test "a tiny passage runs out of copies, and never repeats one" {
+test "a tiny passage gives every copy that it has, and never repeats one" (seed: Int) {
   // A missing space looks just like a doubled cell here. So of a copy's four words, one is mirrored
   // and another has lost either of two dots, which makes 4 * 3 * 2 copies.
-  made = copies(braille.cells("⠑ ⠑ ⠑ ⠑ ⠑"), 1, 100, seed: 1)
+  made = copies(braille.cells("⠑ ⠑ ⠑ ⠑ ⠑"), 1, 100, seed)
   expect made.size == 24
   expect Set.of(made.map(each_copy => each_copy.cells)).size == made.size
+}
+
+test "the last copy is found after a long run of repeats" {
+  expect copies(braille.cells("⠑ ⠑ ⠑ ⠑ ⠑"), 1, 100, seed: 12).size == 24
 }
 
 test "a shortage names the kind that has too few words" {
