@@ -25,6 +25,12 @@ pub data Terms {
 }
 
 fn Terms.allows(self, planted: PlantedCopy) -> Bool {
+  claim if result {
+    mistakes.has_equal_numbers(planted.mistakes, @mistakes_per_kind)
+      and mistakes.are_well_planted(@passage, planted.mistakes)
+      and planted.cells == mistakes.copied(@passage, planted.mistakes, @passage.size)
+  }
+
   mistakes.is_fair(@passage, @mistakes_per_kind, planted.mistakes)
     and planted.cells == mistakes.copy_with(@passage, planted.mistakes)
 }
