@@ -16,6 +16,24 @@ pub fn queries(passage_size: Size, reports: [Comparison]) -> List<Query> {
   }
 
   claim every query in result { reports.count(report => report.flags.has(query.word)) > 0 }
+  claim every word in 0..passage_size {
+    (any query in result { query.word == word }) == are_many(disputers(word, reports), reports.size)
+  }
+
+  claim every query in result {
+    query.word < passage_size and query.flagged_by == disputers(query.word, reports)
+  }
+
+  // No word is asked about twice, or the examiner couldn't send one ruling for each query.
+  claim every i in 1..result.size { result[i - 1].word < result[i].word }
+
+  // One candidate alone can't raise a query, or put cells of their own before the examiner.
+  claim every query in result { query.flagged_by >= 2 }
+  claim every query in result {
+    every one in query.suggestions {
+      reports.count(report => reading_of(query.word, report) == one.cells) >= 2
+    }
+  }
 
   var asked = List<Query>()
   for word in 0..passage_size {
@@ -29,8 +47,23 @@ pub fn queries(passage_size: Size, reports: [Comparison]) -> List<Query> {
 }
 
 spec fn is_flagged_by_many(word: Size, reports: [Comparison]) -> Bool {
-  count = reports.count(report => report.flags.has(word))
-  count >= 2 and 3 * count >= reports.size
+  are_many(reports.count(report => report.flags.has(word)), reports.size)
+}
+
+spec fn are_many(count: Int, total: Int) -> Bool { count >= 2 and 3 * count >= total }
+
+// How many candidates left the word just as someone who flagged it did, counting each once.
+spec fn disputers(word: Size, reports: [Comparison]) -> Int {
+  reports.count(report => disputes(word, report, reports))
+}
+
+spec fn disputes(word: Size, report: Comparison, reports: [Comparison]) -> Bool {
+  reading_of(word, report) is some(reading)
+    and any other in reports { other.flags.get(word) == reading }
+}
+
+spec fn reading_of(word: Size, report: Comparison) -> List<Cell>? {
+  if report.flags.has(word) { report.flags.get(word) } else { report.attempts.get(word) }
 }
 
 // Returns how each candidate who disputes the word left it. A mistake may have been planted right
@@ -38,16 +71,44 @@ spec fn is_flagged_by_many(word: Size, reports: [Comparison]) -> Bool {
 fn disputing_readings(word: Size, reports: [Comparison]) -> List<List<Cell>> {
   claim result.size >= reports.count(report => report.flags.has(word))
   claim if result.size > 0 { reports.count(report => report.flags.has(word)) > 0 }
+  claim result.size == disputers(word, reports)
+  claim every cells: List<Cell> {
+    result.count_of(cells) <= reports.count(report => reading_of(word, report) == cells)
+  }
 
   flagged = reports.filter_map(report => report.flags.get(word))
-  attempts = reports.filter_map(report => report.attempts.get(word))
-  flagged + attempts.filter(reading => flagged.has(reading))
+  var readings = List<List<Cell>>()
+  for index, report in reports {
+    invariant readings.size == reports[..index].count(one => disputes(word, one, reports))
+
+    prove if report.attempts.get(word) is some(reading) {
+      flagged.has(reading) == any other in reports { other.flags.get(word) == reading }
+    }
+
+    if report.flags.get(word) is some(reading) {
+      readings.push(reading)
+    } else if report.attempts.get(word) is some(reading) and flagged.has(reading) {
+      readings.push(reading)
+    }
+  }
+
+  readings
 }
 
 // What only one candidate wrote is left out, since it could be their name in braille.
 fn suggestions(readings: [List<Cell>]) -> List<Suggestion> {
+  claim every one in result {
+    one.suggested_by >= 2 and one.suggested_by == readings.count_of(one.cells)
+  }
+
   var counts = Map<List<Cell>, Int>()
-  for reading in readings { counts.increment(reading) }
+  for index, reading in readings {
+    invariant every cells: List<Cell> {
+      (counts.get(cells) else 0) == readings[..index].count_of(cells)
+    }
+
+    counts.increment(reading)
+  }
 
   var agreed = List<Suggestion>()
   for cells, count in counts {
@@ -75,6 +136,24 @@ pub fn marks(report: Comparison, wrong_words: Set<Size>) -> Marks {
       + 2 * result.excused
       - 2 * result.false_alarms
   claim result.repairs == report.findings.count(finding => finding.outcome == :repaired)
+  claim result.finds
+    == result.repairs + report.findings.count(
+      finding => finding.outcome == :found and not wrong_words.has(finding.word)
+    )
+  claim result.excused == report.findings.count(
+    finding => finding.outcome != :repaired and wrong_words.has(finding.word)
+  )
+  claim result.upheld_flags == report.flags.keys().count(word => wrong_words.has(word))
+  claim result.false_alarms == report.flags.size - result.upheld_flags
+
+  // No mistake or flag earns more than it's worth, and a report that changes nothing earns nothing
+  // unless the original was wrong.
+  claim result.score <= 2 * report.findings.size + result.upheld_flags
+  claim if wrong_words.is_empty()
+      and report.flags.is_empty()
+      and every finding in report.findings { finding.outcome == :missed } {
+    result.score == 0
+  }
 
   excused = report.findings.count(finding => is_excused(finding, wrong_words))
   finds = report.findings.count(
