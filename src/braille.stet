@@ -39,6 +39,9 @@ test "cells read back from their text" (written: List<Cell>) {
 
 // Returns, for each cell, where its word starts. A word includes the spaces after it.
 pub fn word_starts(passage: [Cell]) -> List<Size> {
+  claim result.size == passage.size
+  claim every at, start in result { is_in_word(passage, at, start) }
+
   var starts = List<Size>(), start: Size = 0
   for at in 0..passage.size {
     if starts_new_word(passage, at) { start = at }
@@ -46,6 +49,17 @@ pub fn word_starts(passage: [Cell]) -> List<Size> {
   }
 
   starts
+}
+
+// Whether the cell at `at` is in the word that starts at `start`.
+pub spec fn is_in_word(passage: [Cell], at: Int, start: Int) -> Bool {
+  0 <= start <= at < passage.size
+    and (start == 0 or follows_a_space(passage, start))
+    and every later in start + 1..at + 1 { not follows_a_space(passage, later) }
+}
+
+pub spec fn follows_a_space(passage: [Cell], at: Int) -> Bool {
+  0 < at < passage.size and passage[at - 1] == blank and passage[at] != blank
 }
 
 pub fn word_at(passage: [Cell], start: Size) -> [Cell] {

@@ -3,6 +3,8 @@
 // The text is split into one piece for each word of the original. Of all the ways to do that, the
 // one that's used supposes the fewest wrong edits, and among those, is worth most to the candidate.
 // It takes time in proportion to the product of the two sizes.
+part proofs/rows, proofs/credit
+
 import json { Json }
 import ./braille { Cell }
 import ./corrections { max_corrected_cells }
@@ -34,20 +36,147 @@ pub data Comparison {
 
 // The mistakes have to be in order, and in different words.
 pub fn compare(passage: [Cell], planted: [Mistake], corrected: [Cell]) -> Comparison {
-  require corrected.size <= max_corrected_cells
+  require corrected.size <= max_corrected_cells, 0 < passage.size <= braille.max_cells
+  claim if mistakes.are_well_planted(passage, planted) {
+    has_each_finding(result, passage, planted)
+  }
+
+  // If the text is the original but for some of the mistakes, each of the others is credited.
+  claim if mistakes.are_well_planted(passage, planted) {
+    every left: List<Mistake> {
+      if is_part_of(left, planted) and corrected == mistakes.copied(passage, left, passage.size) {
+        misses_only(result, planted, left)
+      }
+    }
+  }
+
+  // Nothing but the original passes as perfect.
+  claim if mistakes.are_well_planted(passage, planted) and misses_only(result, planted, []) {
+    corrected == passage
+  }
 
   words = words_of(passage, planted)
+  pieces = best_split(words, corrected)
+  seen = read_pieces(words, pieces, corrected)
+  proof split_is_fair(passage, planted, corrected, words, pieces, seen)
+  seen
+}
+
+// There's one finding for each mistake, in order, and it names the mistake's word.
+spec fn has_each_finding(seen: Comparison, passage: [Cell], planted: [Mistake]) -> Bool {
+  seen.findings.size == planted.size and every i, finding in seen.findings {
+    braille.is_in_word(passage, planted[i].at, finding.word)
+  }
+}
+
+pub spec fn is_part_of(left: [Mistake], planted: [Mistake]) -> Bool {
+  every mistake in left { planted.has(mistake) }
+}
+
+// The mistakes in `left` are missed, all the others are repaired, and there's no false alarm.
+pub spec fn misses_only(seen: Comparison, planted: [Mistake], left: [Mistake]) -> Bool {
+  seen.flags.is_empty()
+    and seen.findings.size == planted.size
+    and every i, finding in seen.findings {
+      finding.outcome == if left.has(planted[i]) { :missed } else { :repaired }
+    }
+}
+
+data Word { start: Size, cells: List<Cell> = [], mistake: Mistake? = none }
+
+fn words_of(passage: [Cell], planted: [Mistake]) -> List<Word> {
+  claim cover(result, passage, passage.size)
+  claim if mistakes.are_well_planted(passage, planted) { hold(result, planted) }
+
+  var words = List<Word>()
+  for at, start in braille.word_starts(passage) {
+    invariant cover(words, passage, at)
+    invariant if mistakes.are_well_planted(passage, planted) { hold(words, planted) }
+
+    if start == at { words.push(Word { start }) }
+    edit word = words[words.size - 1]
+    word.cells.push(passage[at])
+    if planted.first_where(mistake => mistake.at == at) is some(mistake) { word.mistake = mistake }
+    proof a_word_has_one_mistake(passage, planted, at, start)
+  }
+
+  words
+}
+
+// Returns each word's piece of the corrected text.
+fn best_split(words: [Word], corrected: [Cell]) -> List<Piece> {
+  proved require corrected.size <= max_corrected_cells and 0 < words.size <= braille.max_cells
+  proved require every word in words { 0 < word.cells.size <= braille.max_cells }
+  claim is_split(result, words, corrected)
+  claim if could_be(words, words.size, corrected, corrected.size) {
+    every piece in result { is_clean(piece) }
+  }
+
   var costs = List.filled(corrected.size + 1, impossible), pieces_by_word = List<List<Piece>>()
   costs[0] = 0
+  spec var history: List<List<Int>> = [costs]
   for index, word in words {
+    invariant costs.size == corrected.size + 1 and pieces_by_word.size == index
+    invariant history.size == index + 1 and history[index] == costs
+    invariant history[0].size == costs.size and every end in 0..costs.size {
+      history[0][end] == if end == 0 { 0 } else { impossible }
+    }
+
+    invariant every i in 0..index {
+      leads_to(history[i + 1], pieces_by_word[i], words[i], history[i], corrected)
+    }
+
+    invariant every end in 0..costs.size {
+      if could_be(words, index, corrected, end) { costs[end] <= 2 * index }
+    }
+
+    invariant every i in 0..index + 1 {
+      every cost in history[i] { cost >= 0 }
+    }
+
     paths = paths_through(word, costs, corrected, is_last: index == words.size - 1)
     costs = paths.map(path => path.cost)
     pieces_by_word.push(paths.map(path => path.piece))
+    prove leads_to(costs, pieces_by_word[index], word, history[index], corrected)
+    spec history += [costs]
   }
 
-  var seen = Comparison {}, end = corrected.size
-  for index, word in reverse words {
-    piece = pieces_by_word[index][end]
+  var pieces = List.filled(words.size, Piece { start: 0 }), end = corrected.size
+  for index in reverse 0..words.size {
+    invariant pieces.size == words.size and 0 <= end <= corrected.size
+    invariant end == end_of(pieces, index - 1, corrected)
+    invariant every i in index..words.size {
+      is_true_of(pieces[i], words[i], corrected, end_of(pieces, i, corrected))
+    }
+
+    invariant index > 0 or end == 0
+    invariant if could_be(words, words.size, corrected, corrected.size) {
+      history[index][end] < edit_cost and every i in index..words.size { is_clean(pieces[i]) }
+    }
+
+    prove leads_to(
+      history[index + 1],
+      pieces_by_word[index],
+      words[index],
+      history[index],
+      corrected,
+    )
+    pieces[index] = pieces_by_word[index][end]
+    end = Int(pieces[index].start)
+  }
+
+  pieces
+}
+
+fn read_pieces(words: [Word], pieces: [Piece], corrected: [Cell]) -> Comparison {
+  claim shows(result, words, pieces, words.size)
+
+  var seen = Comparison {}
+  for index, word in words {
+    invariant shows(seen, words, pieces, index)
+
+    piece = pieces[index]
+    end = if index + 1 < pieces.size { Int(pieces[index + 1].start) } else { corrected.size }
     reading = corrected[Int(piece.start)..end]
     if piece.outcome is some(outcome) { seen.findings.push(Finding { word: word.start, outcome }) }
     if piece.is_flagged {
@@ -55,26 +184,9 @@ pub fn compare(passage: [Cell], planted: [Mistake], corrected: [Cell]) -> Compar
     } else if piece.outcome == :found {
       seen.attempts[word.start] = copy reading
     }
-
-    end = Int(piece.start)
   }
 
-  seen.findings.reverse()
   seen
-}
-
-data Word { start: Size, cells: List<Cell> = [], mistake: Mistake? = none }
-
-fn words_of(passage: [Cell], planted: [Mistake]) -> List<Word> {
-  var words = List<Word>()
-  for at, start in braille.word_starts(passage) {
-    if start == at { words.push(Word { start }) }
-    edit word = words[words.size - 1]
-    word.cells.push(passage[at])
-    if planted.first_where(mistake => mistake.at == at) is some(mistake) { word.mistake = mistake }
-  }
-
-  words
 }
 
 // Where a word's piece of the corrected text starts, and what it shows. One is kept for each word
@@ -99,6 +211,17 @@ fn cheaper(a: Path, b: Path) -> Path {
 // A word is only penalized once, so it's followed in two rows. One pays for a false alarm at the
 // start and may then edit any cell, and the other may only touch the planted mistake.
 fn paths_through(word: Word, costs: [Int], corrected: [Cell], is_last: Bool) -> List<Path> {
+  proved require costs.size == corrected.size + 1
+  proved require corrected.size <= max_corrected_cells and 0 < word.cells.size <= braille.max_cells
+  claim result.size == costs.size
+  claim every end, path in result {
+    is_true_of(path.piece, word, corrected, end)
+      and path.cost >= costs[path.piece.start] + if is_clean(path.piece) { 0 } else { edit_cost }
+      and path.cost < costs[0] + impossible
+  }
+
+  claim Scan { word, count: word.cells.size, costs, text: corrected }.gives_credit(result)
+
   var clean =
     List.filled_by(costs.size, at => Path { cost: costs[at], piece: Piece { start: u16(at) } })
   var flagged = clean.map(path => Path {
@@ -106,8 +229,16 @@ fn paths_through(word: Word, costs: [Int], corrected: [Cell], is_last: Bool) -> 
     piece: Piece { ..path.piece, is_flagged: true },
   })
 
+  spec var scan = Scan { word, count: 0, costs, text: corrected }
   for offset, cell in word.cells {
+    invariant scan == Scan { word, count: offset, costs, text: corrected }
+    invariant scan.is_honest(clean, false) and scan.gives_credit(clean)
+    invariant scan.is_honest(flagged, true) and scan.is_ready(flagged)
+
+    spec (clean_before, before_insertions) = (clean, flagged)
     allow_insertions(edit flagged)
+    spec flagged_before = flagged
+    proof insertions_are_paid(scan, flagged, before_insertions)
     if word.mistake is some(mistake) and mistake.at == word.start + offset {
       pass_mistake(edit clean, cell, mistake.planted, corrected)
       pass_mistake(edit flagged, cell, mistake.planted, corrected)
@@ -115,20 +246,37 @@ fn paths_through(word: Word, costs: [Int], corrected: [Cell], is_last: Bool) -> 
       pass_cell(edit clean, cell, corrected, change_cost: impossible)
       pass_cell(edit flagged, cell, corrected, change_cost: edit_cost)
     }
+
+    proof step_is_sound(scan, clean, clean_before, false)
+    proof step_is_sound(scan, flagged, flagged_before, true)
+    spec scan.count += 1
   }
 
   // What's inserted between two words counts against the second, if there is one.
-  if is_last { allow_insertions(edit flagged) }
+  spec flagged_before = flagged
+  if is_last {
+    allow_insertions(edit flagged)
+    proof insertions_are_paid(scan, flagged, flagged_before)
+  }
+
   for end, path in flagged { clean[end] = cheaper(clean[end], path) }
   clean
 }
 
 fn allow_insertions(edit row: List<Path>) {
+  claim has_insertions(row, old row)
+
   for end in 1..row.size { row[end] = cheaper(row[end], row[end - 1].plus(edit_cost)) }
 }
 
 // Moves the row past an untouched cell, which was kept, replaced or deleted.
 fn pass_cell(edit row: List<Path>, cell: Cell, corrected: [Cell], change_cost: Int) {
+  proved require row.size == corrected.size + 1
+  claim row.size == (old row).size
+  claim every end in 0..row.size {
+    is_past_cell(row[end], old row, end, cell, corrected, change_cost)
+  }
+
   for end in reverse 1..row.size {
     written = row[end - 1].plus(if corrected[end - 1] == cell { 0 } else { change_cost })
     row[end] = cheaper(written, row[end].plus(change_cost))
@@ -139,13 +287,41 @@ fn pass_cell(edit row: List<Path>, cell: Cell, corrected: [Cell], change_cost: I
 
 // Moves the row past the original's `cell`, which the copy had as `planted`.
 fn pass_mistake(edit row: List<Path>, cell: Cell, planted: [Cell], corrected: [Cell]) {
+  proved require row.size == corrected.size + 1
+  claim row.size == (old row).size
+  claim every end in 0..row.size {
+    is_past_mistake(row[end], old row, end, cell, planted, corrected)
+  }
+
   for end in reverse 0..row.size {
+    invariant row.size == (old row).size and every at in 0..end { row[at] == (old row)[at] }
+    invariant every at in end..row.size {
+      is_past_mistake(row[at], old row, at, cell, planted, corrected)
+    }
+
     var best = row[end].plus(impossible)
-    for size in 0..=min(max(planted.size, 1), end) {
+    for size in 0..min(max(planted.size, 1), end) + 1 {
+      invariant if size == 0 {
+        best.cost == row[end].cost + impossible
+      } else {
+        best.cost <= row[end].cost + 2 + edit_cost and any from in 0..end + 1 {
+          is_reading(best, row[from], corrected[from..end], cell, planted)
+        }
+      }
+
+      invariant if size > 1 and reads(corrected, end - 1, end, [cell]) {
+        best.cost <= row[end - 1].cost
+      }
+
+      invariant if size > planted.size and reads(corrected, end - planted.size, end, planted) {
+        best.cost <= row[end - planted.size].cost + 2
+      }
+
       outcome = outcome_of(corrected[end - size..end], cell, planted)
       lost = Outcome.repaired.points - outcome.points
       var path = row[end - size].plus(if outcome == :found { lost + edit_cost } else { lost })
       path.piece.outcome = outcome
+      prove is_reading(path, row[end - size], corrected[end - size..end], cell, planted)
       best = cheaper(best, path)
     }
 

@@ -83,6 +83,26 @@ test "one slip in a perfect report costs at most a false alarm" (seed: Int, slip
   expect points_of(compare(cells, all, text)) >= 2 * all.size - 2
 }
 
+// The claims on `compare` say nothing of a report that has slips as well as repairs.
+test "slips in other words are flagged there, and take no repair's credit away" (seed: Int) {
+  var rng = random.new(seed)
+  cells = braille.cells(samples.fox)
+  made = planting.new_copy(cells, rng.between(1, 3), [], edit rng) else panic("it's the first")
+  left = made.mistakes.filter(_ => rng.chance(0.5))
+
+  // Each slip spoils the first cell of a word that has no mistake.
+  word_of = braille.word_starts(cells)
+  untouched =
+    Set.of(word_of).keys().filter(word => made.mistakes.all(one => word_of[one.at] != word))
+  slips = untouched.filter(_ => rng.chance(0.5))
+  spoiled = List.filled_by(cells.size, at => if slips.has(at) { Cell(63) } else { cells[at] })
+
+  seen = compare(cells, made.mistakes, mistakes.copy_with(spoiled, left))
+  expect seen.flags.keys().sorted() == slips
+  expect seen.findings.map(finding => finding.outcome)
+    == made.mistakes.map(one => if left.has(one) { Outcome.missed } else { :repaired })
+}
+
 test "changing every word on the off chance earns nothing" (seed: Int) {
   var rng = random.new(seed)
   (cells, all) = crowded(edit rng)

@@ -2,6 +2,8 @@
 import json { Json }
 import ./braille { Cell }
 import ./comparison { Comparison, Finding, Outcome, false_alarm_penalty }
+import ./corrections { Correction }
+import ./mistakes { Mistake }
 
 // Asks the examiner about the word of the original that starts at `word`.
 pub data Query { word: Size, flagged_by: Size, suggestions: List<Suggestion> }
@@ -188,4 +190,36 @@ pub proof fn admitting_a_fault_costs_nobody(report: Comparison, fewer: Set<Size>
 
   sum_le(report.findings, finding => points(finding, fewer), finding => points(finding, more))
   sum_le(report.flags.keys(), word => flag_points(word, fewer), word => flag_points(word, more))
+}
+
+// However the corrections were written, if they undo some of a copy's mistakes and leave the rest,
+// each one that they undo earns its 2 points, and nothing is taken off.
+pub proof fn restoring_earns_credit(
+  passage: [Cell],
+  planted: [Mistake],
+  left: List<Mistake>,
+  written: [Correction],
+) {
+  require 0 < passage.size <= braille.max_cells
+  require mistakes.are_well_planted(passage, planted), comparison.is_part_of(left, planted)
+  claim if corrections.apply(mistakes.copy_with(passage, planted), written) returns corrected
+      and corrected == mistakes.copied(passage, left, passage.size) {
+    marks(comparison.compare(passage, planted, corrected), Set()).score
+      == 2 * planted.count(mistake => not left.has(mistake))
+  }
+
+  if corrections.apply(mistakes.copy_with(passage, planted), written) returns corrected
+      and corrected == mistakes.copied(passage, left, passage.size) {
+    repairs_earn_two_each(comparison.compare(passage, planted, corrected), planted, left)
+  }
+}
+
+proof fn repairs_earn_two_each(report: Comparison, planted: [Mistake], left: [Mistake]) {
+  require comparison.misses_only(report, planted, left)
+  claim marks(report, Set()).score == 2 * planted.count(mistake => not left.has(mistake))
+
+  prove every n in 0..planted.size + 1 {
+    report.findings[..n].count(finding => finding.outcome == :repaired)
+      == planted[..n].count(mistake => not left.has(mistake))
+  }
 }

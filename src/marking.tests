@@ -1,5 +1,3 @@
-import ./mistakes { Mistake }
-
 fn flagging(word: Size, reading: List<Cell> = [1]) -> Comparison {
   Comparison { flags: Map.of_pairs([(word, reading)]) }
 }

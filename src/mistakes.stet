@@ -184,7 +184,7 @@ pub spec fn copied_cell(passage: [Cell], mistakes: [Mistake], at: Int) -> [Cell]
   if mistakes.first_where(one => one.at == at) is some(one) { one.planted } else { [passage[at]] }
 }
 
-proof fn untouched_cells_are_copied(passage: [Cell], mistakes: [Mistake], from: Int, to: Int) {
+pub proof fn untouched_cells_are_copied(passage: [Cell], mistakes: [Mistake], from: Int, to: Int) {
   claim if 0 <= from <= to <= passage.size and every one in mistakes { not from <= one.at < to } {
     copied(passage, mistakes, to) == copied(passage, mistakes, from) + passage[from..to]
   }

@@ -1,0 +1,395 @@
+// Why `compare` credits just the mistakes that were undone. If the text is the original with some
+// mistakes left in, the best split needs no wrong edit. Such a split spells out the text, and no
+// other choice of mistakes gives that text, so its outcomes are the true ones.
+part of comparison
+
+// ## Words
+
+spec fn word_end(word: Word) -> Int { word.start + word.cells.size }
+
+// Where the first `count` words end.
+spec fn end_of_words(words: [Word], count: Int) -> Int {
+  if 0 < count <= words.size { word_end(words[count - 1]) } else { 0 }
+}
+
+// These are the words of the passage's first `size` cells.
+spec fn cover(words: [Word], passage: [Cell], size: Int) -> Bool {
+  words.size <= size and end_of_words(words, words.size) == size and every i, word in words {
+    word.start == end_of_words(words, i)
+      and word_end(word) <= size
+      and braille.is_in_word(passage, word_end(word) - 1, word.start)
+      and word.cells == passage[word.start..word_end(word)]
+  }
+}
+
+// Each word has the mistake that was planted in it.
+spec fn hold(words: [Word], planted: [Mistake]) -> Bool {
+  every word in words { holds(word, planted) }
+}
+
+spec fn holds(word: Word, planted: [Mistake]) -> Bool {
+  (if word.mistake is some(own) { planted.has(own) and word.start <= own.at < word_end(word) })
+    and every mistake in planted {
+      if word.start <= mistake.at < word_end(word) { word.mistake == mistake }
+    }
+}
+
+proof fn a_word_has_one_mistake(passage: [Cell], planted: [Mistake], at: Int, start: Int) {
+  require braille.is_in_word(passage, at, start)
+  claim if mistakes.are_well_planted(passage, planted) {
+    every j in 0..planted.size {
+      every i in 0..j {
+        planted[i].at < planted[j].at and not (start <= planted[i].at and planted[j].at <= at)
+      }
+    }
+  }
+
+  spaces_end_a_word(passage, at, start)
+}
+
+proof fn spaces_end_a_word(passage: [Cell], at: Int, start: Int) {
+  require braille.is_in_word(passage, at, start)
+  claim every later in start..at + 1 {
+    every space in start..later {
+      if passage[space] == 0 { passage[later] == 0 }
+    }
+  }
+}
+
+// ## The split
+
+// Where the piece at `index` ends, which is where the next one starts.
+spec fn end_of(pieces: [Piece], index: Int, text: [Cell]) -> Int {
+  if 0 <= index + 1 < pieces.size { pieces[index + 1].start } else { text.size }
+}
+
+spec fn is_split(pieces: [Piece], words: [Word], text: [Cell]) -> Bool {
+  pieces.size == words.size
+    and end_of(pieces, -1, text) == 0
+    and every i, piece in pieces { is_true_of(piece, words[i], text, end_of(pieces, i, text)) }
+}
+
+// Whether `text[..end]` is the first `count` words, each with its mistake left in or repaired.
+spec fn could_be(words: [Word], count: Int, text: [Cell], end: Int) -> Bool {
+  if not 0 < count <= words.size { return end == 0 }
+  word = words[count - 1]
+  (left, repaired) = (word.spelled(word.cells.size, true), word.spelled(word.cells.size, false))
+  (reads(text, end - left.size, end, left) and could_be(words, count - 1, text, end - left.size))
+    or (reads(text, end - repaired.size, end, repaired)
+      and could_be(words, count - 1, text, end - repaired.size))
+}
+
+// What `paths_through` found for one word: from `costs`, these pieces lead to the costs `after` it.
+spec fn leads_to(after: [Int], pieces: [Piece], word: Word, costs: [Int], text: [Cell]) -> Bool {
+  after.size == text.size + 1
+    and pieces.size == after.size
+    and costs.size == after.size
+    and every end, piece in pieces {
+      is_true_of(piece, word, text, end)
+        and after[end] >= costs[piece.start] + (if is_clean(piece) { 0 } else { edit_cost })
+        and after[end] < costs[0] + impossible
+    }
+}
+
+// ## The findings
+
+spec fn findings_of(words: [Word], pieces: [Piece], count: Int) -> [Finding] {
+  if not (0 < count <= words.size and count <= pieces.size) { return [] }
+  earlier = findings_of(words, pieces, count - 1)
+  outcome = pieces[count - 1].outcome else return earlier
+  earlier + [Finding { word: words[count - 1].start, outcome }]
+}
+
+// `seen` has the outcomes and flags of the first `count` pieces.
+spec fn shows(seen: Comparison, words: [Word], pieces: [Piece], count: Int) -> Bool {
+  count <= pieces.size
+    and seen.findings == findings_of(words, pieces, count)
+    and seen.flags.is_empty() == every i in 0..count { not pieces[i].is_flagged }
+}
+
+spec fn is_marked(
+  passage: [Cell],
+  planted: [Mistake],
+  text: [Cell],
+  words: [Word],
+  pieces: [Piece],
+) -> Bool {
+  mistakes.are_well_planted(passage, planted)
+    and cover(words, passage, passage.size)
+    and hold(words, planted)
+    and is_split(pieces, words, text)
+}
+
+// After `count` words, there's a finding for each mistake so far, with its word's outcome.
+proof fn findings_follow_mistakes(
+  passage: [Cell],
+  planted: [Mistake],
+  text: [Cell],
+  words: [Word],
+  pieces: [Piece],
+  count: Int,
+) {
+  require is_marked(passage, planted, text, words, pieces), 0 <= count <= words.size
+
+  spec found = findings_of(words, pieces, count)
+  claim found.size <= planted.size
+  claim every j, mistake in planted {
+    (j < found.size) == (mistake.at < end_of_words(words, count))
+  }
+
+  claim every j, finding in found {
+    any i in 0..count {
+      words[i].mistake == planted[j]
+        and words[i].start == finding.word
+        and pieces[i].outcome == finding.outcome
+    }
+  }
+
+  if count > 0 {
+    findings_follow_mistakes(passage, planted, text, words, pieces, count - 1)
+    prove mistakes.are_in_order(passage, planted)
+    prove holds(words[count - 1], planted)
+    prove is_true_of(pieces[count - 1], words[count - 1], text, end_of(pieces, count - 1, text))
+    next = findings_of(words, pieces, count - 1).size
+    if words[count - 1].mistake is some(own) { prove next < planted.size and planted[next] == own }
+  }
+}
+
+// ## Clean splits and copies
+
+spec fn is_left_in(word: Word, left: [Mistake]) -> Bool {
+  word.mistake is some(own) and left.has(own)
+}
+
+proof fn word_is_copied(
+  passage: [Cell],
+  planted: [Mistake],
+  left: [Mistake],
+  word: Word,
+  count: Int,
+) {
+  require is_part_of(left, planted), holds(word, planted), 0 <= count <= word.cells.size
+  require reads(passage, word.start, word_end(word), word.cells)
+  claim mistakes.copied(passage, left, word.start + count)
+    == mistakes.copied(passage, left, word.start) + word.spelled(count, is_left_in(word, left))
+
+  if count > 0 {
+    word_is_copied(passage, planted, left, word, count - 1)
+    prove mistakes.copied_cell(passage, left, word.start + count - 1)
+      == word.spelled_cell(count - 1, is_left_in(word, left))
+  }
+}
+
+proof fn copy_could_be(
+  passage: [Cell],
+  planted: [Mistake],
+  left: [Mistake],
+  words: [Word],
+  text: [Cell],
+  count: Int,
+) {
+  require is_part_of(left, planted),
+    cover(words, passage, passage.size),
+    hold(words, planted),
+    0 <= count <= words.size
+
+  spec cells = mistakes.copied(passage, left, end_of_words(words, count))
+
+  require cells.is_prefix_of(text)
+
+  claim could_be(words, count, text, cells.size)
+
+  if count > 0 {
+    word = words[count - 1]
+    word_is_copied(passage, planted, left, word, word.cells.size)
+    copy_could_be(passage, planted, left, words, text, count - 1)
+    prove reads(
+      text,
+      mistakes.copied(passage, left, word.start).size,
+      cells.size,
+      word.spelled(word.cells.size, is_left_in(word, left)),
+    )
+  }
+}
+
+proof fn clean_split_is_a_copy(
+  passage: [Cell],
+  planted: [Mistake],
+  text: [Cell],
+  words: [Word],
+  pieces: [Piece],
+  missed: [Mistake],
+  count: Int,
+) {
+  require is_marked(passage, planted, text, words, pieces),
+    is_part_of(missed, planted),
+    0 <= count <= words.size
+  require every i, piece in pieces {
+    is_clean(piece) and (piece.outcome == :missed) == is_left_in(words[i], missed)
+  }
+
+  claim reads(
+    text,
+    0,
+    end_of(pieces, count - 1, text),
+    mistakes.copied(passage, missed, end_of_words(words, count)),
+  )
+
+  if count > 0 {
+    word = words[count - 1]
+    clean_split_is_a_copy(passage, planted, text, words, pieces, missed, count - 1)
+    word_is_copied(passage, planted, missed, word, word.cells.size)
+    prove is_true_of(pieces[count - 1], word, text, end_of(pieces, count - 1, text))
+  }
+}
+
+// No two choices of which mistakes to leave give the same text.
+proof fn copies_differ(
+  passage: [Cell],
+  planted: [Mistake],
+  a: [Mistake],
+  b: [Mistake],
+  count: Int,
+) {
+  require mistakes.are_well_planted(passage, planted),
+    is_part_of(a, planted),
+    is_part_of(b, planted)
+  require 0 <= count <= passage.size,
+    mistakes.copied(passage, a, count) == mistakes.copied(passage, b, count)
+  claim every mistake in planted {
+    if mistake.at < count { a.has(mistake) == b.has(mistake) }
+  }
+
+  if count > 0 {
+    prove mistakes.are_in_order(passage, planted)
+    at = count - 1
+    if planted.first_where(one => one.at == at) is some(mistake) {
+      prove every other in planted { other == mistake or (other.at != at and other.at != at - 1) }
+      last_cells_tell(passage, a, mistake)
+      last_cells_tell(passage, b, mistake)
+      prove a.has(mistake) == b.has(mistake)
+    }
+
+    prove mistakes.copied_cell(passage, a, at) == mistakes.copied_cell(passage, b, at)
+    prove mistakes.copied(passage, a, at) == mistakes.copied(passage, b, at)
+    copies_differ(passage, planted, a, b, at)
+  }
+}
+
+// A copy that stops just after a mistake shows whether it was left in.
+proof fn last_cells_tell(passage: [Cell], left: [Mistake], mistake: Mistake) {
+  require mistakes.is_mistake(mistake.kind, passage, mistake.at, mistake.planted)
+  require every other in left {
+    other == mistake or (other.at != mistake.at and other.at != mistake.at - 1)
+  }
+
+  spec cells = mistakes.copied(passage, left, mistake.at + 1)
+  claim left.has(mistake)
+    != (cells.last() == passage[mistake.at]
+      and (mistake.kind != :doubled_cell
+        or cells.size < 2
+        or cells[cells.size - 2] != passage[mistake.at]))
+
+  prove mistakes.copied_cell(passage, left, mistake.at)
+    == if left.has(mistake) { mistake.planted } else { [passage[mistake.at]] }
+  prove if mistake.at > 0 {
+    mistakes.copied_cell(passage, left, mistake.at - 1) == [passage[mistake.at - 1]]
+  }
+
+  prove mistakes.copied(passage, left, mistake.at).last() == passage.get(mistake.at - 1)
+}
+
+spec fn missed_in(planted: [Mistake], words: [Word], pieces: [Piece]) -> [Mistake] {
+  planted.filter(mistake => any i in 0..min(words.size, pieces.size) {
+    words[i].mistake == mistake and pieces[i].outcome == :missed
+  })
+}
+
+proof fn words_are_in_order(passage: [Cell], words: [Word]) {
+  require cover(words, passage, passage.size)
+  claim every j in 0..words.size {
+    every i in 0..j { word_end(words[i]) <= words[j].start }
+  }
+}
+
+proof fn clean_split_shows_its_text(
+  passage: [Cell],
+  planted: [Mistake],
+  text: [Cell],
+  words: [Word],
+  pieces: [Piece],
+) {
+  require is_marked(passage, planted, text, words, pieces),
+    every piece in pieces { is_clean(piece) }
+
+  spec missed = missed_in(planted, words, pieces)
+  claim is_part_of(missed, planted) and text == mistakes.copied(passage, missed, passage.size)
+  claim every j, finding in findings_of(words, pieces, words.size) {
+    j < planted.size and finding.outcome == if missed.has(planted[j]) { :missed } else { :repaired }
+  }
+
+  words_are_in_order(passage, words)
+  prove every i, piece in pieces { (piece.outcome == :missed) == is_left_in(words[i], missed) }
+  clean_split_is_a_copy(passage, planted, text, words, pieces, missed, words.size)
+  findings_follow_mistakes(passage, planted, text, words, pieces, words.size)
+}
+
+proof fn outcomes_are_found(words: [Word], pieces: [Piece], count: Int) {
+  require 0 <= count <= words.size, count <= pieces.size
+  claim every i in 0..count {
+    if pieces[i].outcome is some(outcome) {
+      any finding in findings_of(words, pieces, count) { finding.outcome == outcome }
+    }
+  }
+}
+
+// These are the claims of `compare`.
+proof fn split_is_fair(
+  passage: [Cell],
+  planted: [Mistake],
+  text: [Cell],
+  words: [Word],
+  pieces: [Piece],
+  seen: Comparison,
+) {
+  require if mistakes.are_well_planted(passage, planted) {
+    is_marked(passage, planted, text, words, pieces)
+  }
+
+  require shows(seen, words, pieces, words.size)
+  require if could_be(words, words.size, text, text.size) {
+    every piece in pieces { is_clean(piece) }
+  }
+
+  claim if mistakes.are_well_planted(passage, planted) { has_each_finding(seen, passage, planted) }
+  claim if mistakes.are_well_planted(passage, planted) {
+    every left: List<Mistake> {
+      if is_part_of(left, planted) and text == mistakes.copied(passage, left, passage.size) {
+        misses_only(seen, planted, left)
+      }
+    }
+  }
+
+  claim if mistakes.are_well_planted(passage, planted) and misses_only(seen, planted, []) {
+    text == passage
+  }
+
+  if not mistakes.are_well_planted(passage, planted) { return }
+  findings_follow_mistakes(passage, planted, text, words, pieces, words.size)
+  prove seen.findings.size == planted.size
+  prove every left: List<Mistake> {
+    if is_part_of(left, planted) and text == mistakes.copied(passage, left, passage.size) {
+      misses_only(seen, planted, left)
+    }
+  } by {
+    copy_could_be(passage, planted, left, words, text, words.size)
+    clean_split_shows_its_text(passage, planted, text, words, pieces)
+    copies_differ(passage, planted, left, missed_in(planted, words, pieces), passage.size)
+  }
+
+  if misses_only(seen, planted, []) {
+    outcomes_are_found(words, pieces, words.size)
+    clean_split_is_a_copy(passage, planted, text, words, pieces, [], words.size)
+    mistakes.untouched_cells_are_copied(passage, [], 0, passage.size)
+  }
+}
