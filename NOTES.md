@@ -35,6 +35,8 @@ Each has the answer that the program gives today.
   isn't doubled beside an equal cell. Only a single space between two words goes missing.
 - An invitation is refused if 1,000 tries find no new copy, which takes a passage with very little
   room for mistakes.
+- Trying a code shows whether it has been used only to someone who could enter with it, so that the
+  examiner can't find out who has entered.
 - An examiner can't enter their own trial, and a member can enter a trial only once.
 - Candidates aren't told how many mistakes there are, or their marks, until the trial is final.
 - A report has to be saved before the closing time. One whose corrections overlap, run past the end

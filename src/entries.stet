@@ -29,19 +29,22 @@ data NewEntry is Json { code: Text, name: Name }
 fn enter(caller: SignedIn<Text>, request: Request, new: NewEntry) -> Response {
   code_hash = sha256.sha256(new.code)
   database.write(request, caller, (state, tx) => {
-    invitation = state.invitations.get(code_hash)
-      else fail error.not_found("that code is wrong, or has been used")
+    invitation = state.invitations.get(code_hash) else fail unusable_code()
     (id, alias) = (copy invitation.trial_id, copy invitation.alias)
     trial = state.trials.get(id) else panic("an invitation's trial is never removed")
     access.check_may_enter(state, tx.user_id, id, trial)
     trial.check_open(tx.now)
 
-    state.invitations.remove(code_hash)
+    // This comes last, so that the examiner can't try the codes to see who has entered.
+    if state.names.has((id, alias)) { fail unusable_code() }
+
     state.entries.insert((id, tx.user_id), alias)
     state.names.insert((id, alias), Private(id, new.name))
     Created(entry_view.for_candidate(state, access.own_entry(state, tx.user_id, id))).respond()
   })
 }
+
+fn unusable_code() -> error.Error { error.not_found("that code is wrong, or has been used") }
 
 fn show(caller: SignedIn<Text>, request: Request, id: Str) -> EntryView {
   database.read(

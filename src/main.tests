@@ -376,6 +376,25 @@ test "until the marks are final, nobody else can tell who a candidate is" with s
   )
 }
 
+// The examiner knows who was sent each code. If only one of them entered, that would name them.
+test "trying a code doesn't tell the examiner whether it has been used" with scenarios {
+  with_server(() => {
+    (eve, ann, stranger) = (sign_up("eve"), sign_up("ann"), sign_up("cy"))
+    id = set_trial(eve)
+    accomplice = admit(eve, id, "bo")
+    (used, unused) = (invite(eve, id).text_at("code"), invite(eve, id).text_at("code"))
+    expect enter(ann, used).status() == 201
+    for client in [eve, accomplice] {
+      expect enter(client, used).body == enter(client, unused).body
+    }
+
+    wait(day)
+    for client in [eve, accomplice, stranger] {
+      expect enter(client, used).body == enter(client, unused).body
+    }
+  })
+}
+
 test "until closing, nobody else can tell what a report says" with scenarios {
   two_worlds.run(with_server, worlds => {
     eve = sign_up("eve")

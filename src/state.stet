@@ -96,7 +96,7 @@ pub CopyIndexes is store.Indexes<Place, PlantedCopy> {
   }
 }
 
-// An invitation that hasn't been used yet.
+// An invitation has been used once its place has a name.
 pub data Invitation { trial_id: Text, alias: Text }
 
 // An entry's key is a trial's id and a member's, and its row is that candidate's alias.
@@ -197,6 +197,16 @@ pub State is saved_state.Stored {
       entries_are_own,
     )
     proved require kept_entries_are_own
+
+    places_are_free = entries.all_changes(before.entries, ((trial_id, _), _, now) => {
+      now is some(alias)
+        and not before.names.has((trial_id, alias))
+        and names.has((trial_id, alias))
+    })
+
+    kept_places_are_free =
+      tx.keeps_rule("a candidate takes a place that nobody has", places_are_free)
+    proved require kept_places_are_free
 
     names_are_fixed = names.all_old_rows(before.names, _ => false)
     kept_names_are_fixed = tx.keeps_rule("a place never passes to someone else", names_are_fixed)

@@ -91,13 +91,24 @@ fn with_entry() -> State {
   state
 }
 
+fn State.enter(edit self, user_id: Str, alias: Str) {
+  @entries.put(("t", user_id), alias)
+  if not @names.has(("t", alias)) { @names.put(("t", alias), Private("t", "A Candidate")) }
+}
+
 test "a candidate enters once, before closing, and isn't the examiner" {
   before = with_entry()
-  expect allows(before, "bo", closing - 1ms, state => state.entries.put(("t", "bo"), "b"))
-  expect not allows(before, "bo", closing, state => state.entries.put(("t", "bo"), "b"))
-  expect not allows(before, "ann", state => state.entries.put(("t", "bo"), "b"))
-  expect not allows(before, "ann", state => state.entries.put(("t", "ann"), "b"))
-  expect not allows(before, "eve", state => state.entries.put(("t", "eve"), "b"))
+  expect allows(before, "bo", closing - 1ms, state => state.enter("bo", "b"))
+  expect not allows(before, "bo", closing, state => state.enter("bo", "b"))
+  expect not allows(before, "ann", state => state.enter("bo", "b"))
+  expect not allows(before, "ann", state => state.enter("ann", "b"))
+  expect not allows(before, "eve", state => state.enter("eve", "b"))
+}
+
+test "a candidate takes a place that nobody has" {
+  before = with_entry()
+  expect not allows(before, "bo", state => state.enter("bo", "a"))
+  expect not allows(before, "bo", state => state.entries.put(("t", "bo"), "b"))
 }
 
 test "a place never passes to someone else" {
