@@ -4,8 +4,8 @@ import ./access { Entry }
 import ./braille
 import ./comparison { Finding, Outcome }
 import ./marking { Marks }
-import ./mistakes { Kind }
-import ./state { Stage, State }
+import ./mistakes { Kind, Mistake }
+import ./state { Stage, State, Trial }
 
 // `id` is the trial's, and `passage` is the candidate's copy.
 pub data EntryView {
@@ -37,6 +37,7 @@ pub data MistakeView {
 pub fn for_candidate(state: State, entry: Entry) -> EntryView {
   claim if result.result is not none { entry.trial.stage == :final }
 
+  given = state.copy_at(entry.place)
   receipt = access.own_receipt(state, entry)
   EntryView {
     id: entry.place.0,
@@ -44,24 +45,27 @@ pub fn for_candidate(state: State, entry: Entry) -> EntryView {
     closes_at: entry.trial.terms.closes_at,
     stage: entry.trial.stage,
     name: access.own_name(state, entry),
-    passage: braille.text(state.copy_at(entry.place).cells),
+    passage: braille.text(given.cells),
     report: receipt.map(sent => ReportView {
       sealed_at: sent.sealed_at,
       corrected: braille.text(sent.corrected),
     }),
-    result: receipt?.findings.map(findings => result_view(state, entry, findings)),
+    result: receipt?.findings.map(findings => ResultView {
+      marks: state.marks.get(entry.place) else panic("every report is marked at closing"),
+      mistakes: mistake_views(entry.trial, given.mistakes, findings),
+    }),
   }
 }
 
-fn result_view(state: State, entry: Entry, findings: [Finding]) -> ResultView {
-  wrong_words = entry.trial.wrong_words()
+fn mistake_views(trial: Trial, planted: [Mistake], findings: [Finding]) -> List<MistakeView> {
+  wrong_words = trial.wrong_words()
   var views = List<MistakeView>(), shift = 0  // how far the earlier mistakes have moved the cells
-  for index, mistake in state.copy_at(entry.place).mistakes {
+  for index, mistake in planted {
     views.push(MistakeView {
       kind: mistake.kind,
       position: mistake.at + shift,
       planted: braille.text(mistake.planted),
-      original: braille.text([entry.trial.terms.passage[mistake.at]]),
+      original: braille.text([trial.terms.passage[mistake.at]]),
       outcome: findings[index].outcome,
       is_excused: marking.is_excused(findings[index], wrong_words),
     })
@@ -69,6 +73,5 @@ fn result_view(state: State, entry: Entry, findings: [Finding]) -> ResultView {
     shift += mistake.planted.size - 1
   }
 
-  marks = state.marks.get(entry.place) else panic("every report is marked at closing")
-  ResultView { marks, mistakes: views }
+  views
 }

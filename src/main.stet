@@ -28,6 +28,7 @@ import ./closing
 import ./entries
 import ./invitations
 import ./listings
+import ./privacy
 import ./state { database }
 import ./trials
 

@@ -376,6 +376,40 @@ test "until the marks are final, nobody else can tell who a candidate is" with s
   )
 }
 
+// Enters a trial and hands in a perfect report.
+fn sit(candidate: TestClient, id: Str, code: Str, name: Str = "A Candidate") -> Reply {
+  expect enter(candidate, code, name).status() == 201
+  retype(candidate, id, samples.fox)
+}
+
+test "nobody else can tell which member entered, even one who was named in an earlier trial"
+    with scenarios {
+  two_worlds.run(
+    with_server,
+    worlds => {
+      (eve, ann, cy) = (sign_up("eve"), sign_up("ann"), sign_up("cy"))
+      earlier = set_trial(eve)
+      _ = sit(ann, earlier, invite(eve, earlier).text_at("code"), "Ann Archer")
+      _ = close(eve, earlier)
+      expect finalize(eve, earlier).text_at("candidates.0.name") == "Ann Archer"
+
+      id = set_trial(eve)
+      (bo, code) = (admit(eve, id, "bo"), invite(eve, id).text_at("code"))
+      _ = worlds.secretly_either(
+        owner: ann,
+        outsiders: [eve, bo, anonymous()],
+        () => sit(ann, id, code, "Ann Archer"),
+        () => sit(cy, id, code, "Cy Cooper"),
+      )
+
+      expect eve.get("/trials/{id}").int_at("reported") == 1
+      _ = report(bo, id, [])
+      expect close(eve, id).int_at("candidates.size") == 2
+    },
+    except: ["POST /trials/:id/finalize"],
+  )
+}
+
 // The examiner knows who was sent each code. If only one of them entered, that would name them.
 test "trying a code doesn't tell the examiner whether it has been used" with scenarios {
   with_server(() => {

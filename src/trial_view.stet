@@ -35,6 +35,13 @@ pub data SuggestionView { cells: Text, suggested_by: Int }
 pub data CandidateView { alias: Text, name: Text?, marks: Marks? }
 
 pub fn for_examiner(state: State, user_id: Str, id: Str) -> TrialView {
+  claim if succeeds and result.stage == :open { result.candidates.is_empty() }
+  claim if succeeds and result.stage != :final {
+    every one in result.candidates { one.name is none }
+  }
+
+  claim if succeeds { state.trials.row(id)?.stage == result.stage }
+
   trial = access.own_trial(state, user_id, id)
   terms = trial.terms
   TrialView {
