@@ -8,8 +8,8 @@ import sha256
 import server/http { Created, Reply, Request, Response, SignedIn }
 import server/verbs { Verbs }
 import ./access
-import ./planting
-import ./state { database, Invitation }
+import ./planting { PlantedCopy }
+import ./state { database, Invitation, State }
 
 pub fn add_routes(edit router: http.Router<Text>) {
   router.write("POST /trials/:id/invitations", invite)
@@ -35,11 +35,27 @@ fn invite(caller: SignedIn<Text>, request: Request, id: Str) -> Response {
     planted = planting.new_copy(terms.passage, terms.mistakes_per_kind, earlier, edit rng)
       else fail error.conflict("the passage is too short for another copy", code: "no_more_copies")
 
-    // The alias is random, so that it says nothing of the order in which people were invited.
-    (alias, code) = (codec.hex(Random.bytes(8)), codec.hex(Random.bytes(16)))
-    state.copies.insert((id, alias), planted)
-    state.invitations.insert(sha256.sha256(code), Invitation { trial_id: id, alias })
+    code = add_place(edit state, id, planted)
     tx.mark_response_secret()
     Created(Code { code }).respond()
   })
+}
+
+// Returns the code that lets someone take the new place.
+fn add_place(edit state: State, trial_id: Str, take planted: PlantedCopy) -> Text {
+  // The examiner knows who is sent which code, and in what order. So the alias is a random draw of
+  // its own, with nothing else in it, and the code is another.
+  claim any Random.bytes(size) returned drawn {
+    alias = codec.hex(drawn)
+    size == 8
+      and state.invitations.row(sha256.sha256(result)) == Invitation { trial_id, alias }
+      and state.copies.row((trial_id, alias)) == planted
+  }
+
+  claim any Random.bytes(size) returned drawn { size == 16 and result == codec.hex(drawn) }
+
+  (alias, code) = (codec.hex(Random.bytes(8)), codec.hex(Random.bytes(16)))
+  state.copies.insert((trial_id, alias), planted)
+  state.invitations.insert(sha256.sha256(code), Invitation { trial_id, alias })
+  code
 }

@@ -410,6 +410,56 @@ test "nobody else can tell which member entered, even one who was named in an ea
   )
 }
 
+// Eve sends the same number of invitations in each world, so she gets the same codes. But Ann's is
+// the first of her trial's in one, and the last in the other.
+test "the examiner can't tell which invitation an alias came from" with scenarios {
+  two_worlds.run(
+    with_server,
+    worlds => {
+      (eve, ann) = (sign_up("eve"), sign_up("ann"))
+      (id, other) = (set_trial(eve), set_trial(eve))
+      _ = worlds.secretly_either(
+        owner: ann,
+        outsiders: [eve],
+        () => invite_many(eve, other),
+        () => invite_many(eve, id),
+      )
+
+      _ = sit(ann, id, invite(eve, id).text_at("code"))
+      _ = worlds.secretly_either(
+        owner: ann,
+        outsiders: [eve],
+        () => invite_many(eve, id),
+        () => invite_many(eve, other),
+      )
+
+      wait(day + 5s)
+      expect eve.get("/trials/{id}").int_at("candidates.size") == 1
+      expect refusal(close(eve, id)) == "409 closed"
+    },
+    except: ["POST /trials/:id/close", "POST /trials/:id/finalize"],
+  )
+}
+
+fn invite_many(examiner: TestClient, id: Str) -> Reply {
+  for _ in 0..11 { expect invite(examiner, id).status() == 201 }
+  invite(examiner, id)
+}
+
+test "the examiner first sees an alias at closing, and it's no part of the code" with scenarios {
+  with_server(() => {
+    eve = sign_up("eve")
+    id = set_trial(eve)
+    invitation = invite(eve, id)
+    _ = sit(sign_up("ann"), id, invitation.text_at("code"))
+    earlier = [invitation, eve.get("/trials/{id}"), eve.get("/trials")]
+    alias = close(eve, id).text_at("candidates.0.alias")
+    for reply in earlier {
+      expect not reply.contains(alias[..8]) and not reply.contains(alias[8..])
+    }
+  })
+}
+
 // The examiner knows who was sent each code. If only one of them entered, that would name them.
 test "trying a code doesn't tell the examiner whether it has been used" with scenarios {
   with_server(() => {
