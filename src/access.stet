@@ -61,6 +61,18 @@ pub fn opened_reports(state: State, trial_id: Str) -> List<(Place, Comparison)> 
     state.trials.row(trial_id) is some(trial) and trial.stage != :open
   }
 
+  // It has every report of this trial, once each, and no others.
+  claim result.size == state.reports.count_in(:under(trial_id))
+  claim every (place, report) in result {
+    place.0 == trial_id and identical(report_at(state, place), some(report))
+  }
+
+  claim every alias: Text {
+    if state.reports.row((trial_id, alias)) is not none {
+      any (place, _) in result { place.1 == alias }
+    }
+  }
+
   trial = state.trials.get(trial_id) else panic("a trial is never removed")
   if trial.stage == :open { panic("reports are sealed until closing") }
   reader = private_rows.read_as(trial_id)
@@ -68,6 +80,12 @@ pub fn opened_reports(state: State, trial_id: Str) -> List<(Place, Comparison)> 
     report = stored.read(reader) else panic("a trial owns its reports")
     (place, report.comparison)
   })
+}
+
+// What a place's report showed. Only claims can call this.
+pub spec fn report_at(state: State, place: Place) -> Comparison? {
+  stored = try state.reports.row(place)
+  stored.read(private_rows.read_as(place.0))?.comparison
 }
 
 // Returns none until the marks are final.

@@ -7,8 +7,9 @@ import server/jobs
 import server/saved_state { Tx }
 import server/verbs { Verbs }
 import ./access
+import ./comparison { Comparison }
 import ./marking
-import ./state { database, Ruling, State }
+import ./state { database, Place, Ruling, State, Trial }
 import ./trial_view
 
 pub fn add_routes(edit router: http.Router<Text>) {
@@ -24,6 +25,19 @@ pub fn add_routes(edit router: http.Router<Text>) {
 }
 
 fn close(edit state: State, edit tx: Tx, id: Str) {
+  claim if succeeds { are_marked(state, id) }
+
+  // The queries come from all of the trial's reports.
+  claim if succeeds {
+    any access.opened_reports(_, trial_id) returned opened {
+      trial_id == id
+        and state.trials.row(id) is some(closed)
+        and closed.stage == :review
+        and closed.queries
+          == marking.queries(closed.terms.passage.size, opened.map(((_, report)) => report))
+    }
+  }
+
   var trial = state.trials.get(id) else panic("a trial is never removed")
   if trial.stage != :open { fail error.conflict("the trial has closed", code: "closed") }
   if not state.may_close(id, tx.now) {
@@ -39,7 +53,35 @@ fn close(edit state: State, edit tx: Tx, id: Str) {
   reports = access.opened_reports(state, id)
   trial.queries = marking.queries(trial.terms.passage.size, reports.map(((_, report)) => report))
   state.trials.put(id, trial)
-  for (place, report) in reports { state.marks.put(place, marking.marks(report, Set())) }
+  mark(edit state, reports, trial.wrong_words())
+}
+
+fn mark(edit state: State, reports: [(Place, Comparison)], wrong_words: Set<Size>) {
+  proved require every (place, report) in reports {
+    identical(access.report_at(state, place), some(report))
+  }
+
+  claim every (place, report) in reports {
+    state.marks.row(place) == marking.marks(report, wrong_words)
+  }
+
+  for done, (place, report) in reports {
+    invariant every i in 0..done {
+      state.marks.row(reports[i].0) == marking.marks(reports[i].1, wrong_words)
+    }
+
+    state.marks.put(place, marking.marks(report, wrong_words))
+  }
+}
+
+// Each of the trial's reports has the marks that it earns under the trial's rulings.
+spec fn are_marked(state: State, id: Str) -> Bool {
+  trial = state.trials.row(id) else return false
+  every alias: Text {
+    if access.report_at(state, (id, alias)) is some(report) {
+      state.marks.row((id, alias)) == marking.marks(report, trial.wrong_words())
+    }
+  }
 }
 
 fn close_early(caller: SignedIn<Text>, request: Request, id: Str) -> Response {
@@ -68,13 +110,15 @@ fn finalize(caller: SignedIn<Text>, request: Request, id: Str, new: NewRulings) 
       fail error.bad_request("send one ruling for each query, and no others", code: "wrong_rulings")
     }
 
-    wrong_words = trial.wrong_words()
-    for (place, report) in access.opened_reports(state, id) {
-      state.marks.put(place, marking.marks(report, wrong_words))
-    }
-
-    trial.stage = :final
-    state.trials.put(id, trial)
+    make_final(edit state, id, trial)
     http.json_of(200, trial_view.for_examiner(state, tx.user_id, id))
   })
+}
+
+fn make_final(edit state: State, id: Str, ruled: Trial) {
+  claim are_marked(state, id)
+  claim state.trials.row(id) == Trial { ..ruled, stage: :final }
+
+  mark(edit state, access.opened_reports(state, id), ruled.wrong_words())
+  state.trials.put(id, Trial { ..ruled, stage: :final })
 }

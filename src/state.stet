@@ -59,6 +59,8 @@ pub fn Trial.has_all_rulings(self) -> Bool {
 }
 
 pub fn Trial.wrong_words(self) -> Set<Size> {
+  claim every word: Size { result.has(word) == (@rulings.get(word) == :wrong) }
+
   Set.of(@rulings.keys().filter(word => @rulings.get(word) == :wrong))
 }
 
