@@ -332,6 +332,46 @@ test "a candidate learns where the mistakes were, and how they did, only once it
   })
 }
 
+type Style = retyped | cell_by_cell | deleted_and_inserted
+
+// Returns corrections that turn `given` into `wanted`, which is as long.
+fn corrections_in(style: Style, given: [braille.Cell], wanted: [braille.Cell]) -> List<Text> {
+  if style == :retyped { return [correction(0, given.size, braille.text(wanted))] }
+  var written = List<Text>()
+  for at in reverse 0..given.size {
+    if given[at] == wanted[at] { continue }
+    cell = braille.text([wanted[at]])
+    if style == :cell_by_cell {
+      written.push(json.object().put("position", at).put("cells", cell).finish())
+    } else {
+      written.extend([correction(at, 1, ""), correction(at, 0, cell)])
+    }
+  }
+
+  written
+}
+
+// The proofs start from a list of corrections and a copy. This covers the route that supplies them.
+test "corrections that restore the original earn the same, however they're written" with scenarios {
+  with_server(() => {
+    eve = sign_up("eve")
+    id = set_trial(eve, new_trial(per_kind: 3))
+    for style in Style.all {
+      candidate = admit(eve, id, style.name)
+      given = braille.cells(candidate.get("/entries/{id}").text_at("passage"))
+      written = corrections_in(style, given, braille.cells(samples.fox))
+      expect report(candidate, id, written).status() == 201
+    }
+
+    expect close(eve, id).int_at("queries.size") == 0
+    final = finalize(eve, id)
+    for i in 0..3 {
+      expect final.json_at("candidates.{i}.marks")
+        == `{"finds":12,"repairs":12,"false_alarms":0,"upheld_flags":0,"excused":0,"score":24}`
+    }
+  })
+}
+
 // ## Lists
 
 test "a member lists the trials that they set, and those that they entered" with scenarios {
