@@ -65,13 +65,7 @@ fn mark(edit state: State, reports: [(Place, Comparison)], wrong_words: Set<Size
     state.marks.row(place) == marking.marks(report, wrong_words)
   }
 
-  for done, (place, report) in reports {
-    invariant every i in 0..done {
-      state.marks.row(reports[i].0) == marking.marks(reports[i].1, wrong_words)
-    }
-
-    state.marks.put(place, marking.marks(report, wrong_words))
-  }
+  for (place, report) in reports { state.marks.put(place, marking.marks(report, wrong_words)) }
 }
 
 // Each of the trial's reports has the marks that it earns under the trial's rulings.

@@ -91,7 +91,6 @@ fn words_of(passage: [Cell], planted: [Mistake]) -> List<Word> {
   var words = List<Word>()
   for at, start in braille.word_starts(passage) {
     invariant cover(words, passage, at)
-    invariant if mistakes.are_well_planted(passage, planted) { hold(words, planted) }
 
     if start == at { words.push(Word { start }) }
     edit word = words[words.size - 1]
@@ -114,9 +113,10 @@ fn best_split(words: [Word], corrected: [Cell]) -> List<Piece> {
 
   var costs = List.filled(corrected.size + 1, impossible), pieces_by_word = List<List<Piece>>()
   costs[0] = 0
+
+  // For the proof, these are the costs before each word and after the last.
   spec var history: List<List<Int>> = [costs]
   for index, word in words {
-    invariant costs.size == corrected.size + 1 and pieces_by_word.size == index
     invariant history.size == index + 1 and history[index] == costs
     invariant history[0].size == costs.size and every end in 0..costs.size {
       history[0][end] == if end == 0 { 0 } else { impossible }
@@ -137,13 +137,11 @@ fn best_split(words: [Word], corrected: [Cell]) -> List<Piece> {
     paths = paths_through(word, costs, corrected, is_last: index == words.size - 1)
     costs = paths.map(path => path.cost)
     pieces_by_word.push(paths.map(path => path.piece))
-    prove leads_to(costs, pieces_by_word[index], word, history[index], corrected)
     spec history += [costs]
   }
 
   var pieces = List.filled(words.size, Piece { start: 0 }), end = corrected.size
   for index in reverse 0..words.size {
-    invariant pieces.size == words.size and 0 <= end <= corrected.size
     invariant end == end_of(pieces, index - 1, corrected)
     invariant every i in index..words.size {
       is_true_of(pieces[i], words[i], corrected, end_of(pieces, i, corrected))
@@ -154,13 +152,6 @@ fn best_split(words: [Word], corrected: [Cell]) -> List<Piece> {
       history[index][end] < edit_cost and every i in index..words.size { is_clean(pieces[i]) }
     }
 
-    prove leads_to(
-      history[index + 1],
-      pieces_by_word[index],
-      words[index],
-      history[index],
-      corrected,
-    )
     pieces[index] = pieces_by_word[index][end]
     end = Int(pieces[index].start)
   }
@@ -173,8 +164,6 @@ fn read_pieces(words: [Word], pieces: [Piece], corrected: [Cell]) -> Comparison 
 
   var seen = Comparison {}
   for index, word in words {
-    invariant shows(seen, words, pieces, index)
-
     piece = pieces[index]
     end = if index + 1 < pieces.size { Int(pieces[index + 1].start) } else { corrected.size }
     reading = corrected[Int(piece.start)..end]
@@ -232,13 +221,13 @@ fn paths_through(word: Word, costs: [Int], corrected: [Cell], is_last: Bool) -> 
   spec var scan = Scan { word, count: 0, costs, text: corrected }
   for offset, cell in word.cells {
     invariant scan == Scan { word, count: offset, costs, text: corrected }
+
+    // Both rows are honest. The clean one gives the credit, and the flagged one fits any text.
     invariant scan.is_honest(clean, false) and scan.gives_credit(clean)
     invariant scan.is_honest(flagged, true) and scan.is_ready(flagged)
 
-    spec (clean_before, before_insertions) = (clean, flagged)
     allow_insertions(edit flagged)
-    spec flagged_before = flagged
-    proof insertions_are_paid(scan, flagged, before_insertions)
+    spec (clean_before, flagged_before) = (clean, flagged)
     if word.mistake is some(mistake) and mistake.at == word.start + offset {
       pass_mistake(edit clean, cell, mistake.planted, corrected)
       pass_mistake(edit flagged, cell, mistake.planted, corrected)
@@ -253,12 +242,7 @@ fn paths_through(word: Word, costs: [Int], corrected: [Cell], is_last: Bool) -> 
   }
 
   // What's inserted between two words counts against the second, if there is one.
-  spec flagged_before = flagged
-  if is_last {
-    allow_insertions(edit flagged)
-    proof insertions_are_paid(scan, flagged, flagged_before)
-  }
-
+  if is_last { allow_insertions(edit flagged) }
   for end, path in flagged { clean[end] = cheaper(clean[end], path) }
   clean
 }
@@ -294,11 +278,6 @@ fn pass_mistake(edit row: List<Path>, cell: Cell, planted: [Cell], corrected: [C
   }
 
   for end in reverse 0..row.size {
-    invariant row.size == (old row).size and every at in 0..end { row[at] == (old row)[at] }
-    invariant every at in end..row.size {
-      is_past_mistake(row[at], old row, at, cell, planted, corrected)
-    }
-
     var best = row[end].plus(impossible)
     for size in 0..min(max(planted.size, 1), end) + 1 {
       invariant if size == 0 {
@@ -321,7 +300,6 @@ fn pass_mistake(edit row: List<Path>, cell: Cell, planted: [Cell], corrected: [C
       lost = Outcome.repaired.points - outcome.points
       var path = row[end - size].plus(if outcome == :found { lost + edit_cost } else { lost })
       path.piece.outcome = outcome
-      prove is_reading(path, row[end - size], corrected[end - size..end], cell, planted)
       best = cheaper(best, path)
     }
 

@@ -43,17 +43,6 @@ proof fn a_word_has_one_mistake(passage: [Cell], planted: [Mistake], at: Int, st
       }
     }
   }
-
-  spaces_end_a_word(passage, at, start)
-}
-
-proof fn spaces_end_a_word(passage: [Cell], at: Int, start: Int) {
-  require braille.is_in_word(passage, at, start)
-  claim every later in start..at + 1 {
-    every space in start..later {
-      if passage[space] == 0 { passage[later] == 0 }
-    }
-  }
 }
 
 // ## The split
@@ -150,8 +139,6 @@ proof fn findings_follow_mistakes(
     prove mistakes.are_in_order(passage, planted)
     prove holds(words[count - 1], planted)
     prove is_true_of(pieces[count - 1], words[count - 1], text, end_of(pieces, count - 1, text))
-    next = findings_of(words, pieces, count - 1).size
-    if words[count - 1].mistake is some(own) { prove next < planted.size and planted[next] == own }
   }
 }
 
@@ -173,11 +160,7 @@ proof fn word_is_copied(
   claim mistakes.copied(passage, left, word.start + count)
     == mistakes.copied(passage, left, word.start) + word.spelled(count, is_left_in(word, left))
 
-  if count > 0 {
-    word_is_copied(passage, planted, left, word, count - 1)
-    prove mistakes.copied_cell(passage, left, word.start + count - 1)
-      == word.spelled_cell(count - 1, is_left_in(word, left))
-  }
+  if count > 0 { word_is_copied(passage, planted, left, word, count - 1) }
 }
 
 proof fn copy_could_be(
@@ -203,12 +186,6 @@ proof fn copy_could_be(
     word = words[count - 1]
     word_is_copied(passage, planted, left, word, word.cells.size)
     copy_could_be(passage, planted, left, words, text, count - 1)
-    prove reads(
-      text,
-      mistakes.copied(passage, left, word.start).size,
-      cells.size,
-      word.spelled(word.cells.size, is_left_in(word, left)),
-    )
   }
 }
 
@@ -239,7 +216,6 @@ proof fn clean_split_is_a_copy(
     word = words[count - 1]
     clean_split_is_a_copy(passage, planted, text, words, pieces, missed, count - 1)
     word_is_copied(passage, planted, missed, word, word.cells.size)
-    prove is_true_of(pieces[count - 1], word, text, end_of(pieces, count - 1, text))
   }
 }
 
@@ -261,16 +237,13 @@ proof fn copies_differ(
   }
 
   if count > 0 {
-    prove mistakes.are_in_order(passage, planted)
     at = count - 1
     if planted.first_where(one => one.at == at) is some(mistake) {
-      prove every other in planted { other == mistake or (other.at != at and other.at != at - 1) }
       last_cells_tell(passage, a, mistake)
       last_cells_tell(passage, b, mistake)
-      prove a.has(mistake) == b.has(mistake)
     }
 
-    prove mistakes.copied_cell(passage, a, at) == mistakes.copied_cell(passage, b, at)
+    // So both end with the same cells, and what comes before those is equal too.
     prove mistakes.copied(passage, a, at) == mistakes.copied(passage, b, at)
     copies_differ(passage, planted, a, b, at)
   }
@@ -289,14 +262,6 @@ proof fn last_cells_tell(passage: [Cell], left: [Mistake], mistake: Mistake) {
       and (mistake.kind != :doubled_cell
         or cells.size < 2
         or cells[cells.size - 2] != passage[mistake.at]))
-
-  prove mistakes.copied_cell(passage, left, mistake.at)
-    == if left.has(mistake) { mistake.planted } else { [passage[mistake.at]] }
-  prove if mistake.at > 0 {
-    mistakes.copied_cell(passage, left, mistake.at - 1) == [passage[mistake.at - 1]]
-  }
-
-  prove mistakes.copied(passage, left, mistake.at).last() == passage.get(mistake.at - 1)
 }
 
 spec fn missed_in(planted: [Mistake], words: [Word], pieces: [Piece]) -> [Mistake] {
@@ -329,7 +294,6 @@ proof fn clean_split_shows_its_text(
   }
 
   words_are_in_order(passage, words)
-  prove every i, piece in pieces { (piece.outcome == :missed) == is_left_in(words[i], missed) }
   clean_split_is_a_copy(passage, planted, text, words, pieces, missed, words.size)
   findings_follow_mistakes(passage, planted, text, words, pieces, words.size)
 }

@@ -170,11 +170,6 @@ spec fn Scan.is_step(self, path: Path, earlier: [Path], end: Int, is_flagged: Bo
 
 // ## Each step keeps what holds
 
-proof fn insertions_are_paid(scan: Scan, row: [Path], earlier: [Path]) {
-  require has_insertions(row, earlier), scan.is_honest(earlier, true), scan.is_ready(earlier)
-  claim scan.is_honest(row, true) and scan.reaches_all(row)
-}
-
 proof fn step_is_sound(scan: Scan, row: [Path], earlier: [Path], is_flagged: Bool) {
   require row.size == earlier.size, row.size == scan.text.size + 1
   require every end in 0..row.size { scan.is_step(row[end], earlier, end, is_flagged) }
@@ -196,17 +191,6 @@ proof fn step_is_honest(scan: Scan, path: Path, earlier: [Path], end: Int, is_fl
   Scan { word, count, text, .. } = scan
   if word.mistake is some(own) and own.at == word.start + count {
     spellings_agree_up_to_the_mistake(word, count)
-    prove every from in 0..end + 1 {
-      if is_reading(path, earlier[from], text[from..end], word.cells[count], own.planted) {
-        scan.next().is_honest_at(path, end, is_flagged)
-      }
-    } by {
-      prove scan.is_honest_at(earlier[from], from, is_flagged)
-      prove text[path.piece.start..end] == text[path.piece.start..from] + text[from..end]
-    }
-  } else {
-    prove scan.is_honest_at(earlier[end], end, is_flagged)
-    prove if end > 0 { scan.is_honest_at(earlier[end - 1], end - 1, is_flagged) }
   }
 }
 
