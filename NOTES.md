@@ -14,6 +14,9 @@ Each has the answer that the program gives today.
   the passage is short for the number of candidates.
 - **Who may examine, and who may enter?** Any member may set a trial. Entering takes an invitation
   that works once, since someone with two copies could find the mistakes by comparing them.
+- **How anonymous is a small trial?** No minimum is set, so an examiner who invites one person knows
+  whose marks they are. The examiner also sees how many have entered and reported so far, and with a
+  second account can try a code while the trial is open, though that spends it if it was unused.
 - **How long is data kept?** For good. Nothing deletes a trial or an account, or withdraws an
   invitation, so a trial with an unused invitation waits for its closing time.
 
@@ -22,7 +25,8 @@ Each has the answer that the program gives today.
 2. Nobody else in the trial gets the same copy as I do.
 3. If my corrections restore the original cells, I get the credit, however I wrote them.
 4. Nobody else reads my report before closing, nobody changes it, and nobody hands one in late.
-5. The examiner doesn't see my name until the marks are final, and final marks never change.
+5. The examiner doesn't see my name until the marks are final, and my alias says nothing of my
+   account or my invitation. Final marks never change.
 6. If many of us flagged a spot, the examiner has to rule on it before the marks are final, and a
    ruling that the original was wrong never costs me marks.
 

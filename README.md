@@ -61,32 +61,73 @@ it was handed out. So `{"position": 7, "length": 0, "cells": " "}` inserts a spa
 | `repairs` | Those of them that were restored | 1 more |
 | `false_alarms` | Words that were changed where nothing was planted | -2 |
 | `upheld_flags` | Such words where the original was ruled wrong, in place of the false alarm | 1 |
-| `excused` | Mistakes that weren't restored, in words where the original was ruled wrong | 2 |
+| `excused` | Mistakes that weren't restored, in words where the original was ruled wrong. They don't count as finds | 2 |
 
 A trial may have 5,000 cells, 100 mistakes of each kind and 200 candidates, and a member may set
 1,000 trials. NOTES.md has the other rules, and the choices that the spec left open.
 
 ## What's proved, and what isn't
-**Proved,** taking the store and sign-in on trust:
+The proofs take the store, sign-in and the system's random numbers on trust.
+
+### Copies
+**Checked each time that a copy is saved:** it's fair, and no other copy in the trial is the same.
+
+**Proved:**
+- A copy that passes that check has the trial's number of each kind of mistake. Each is a true
+  mirror image, one lost dot, a lost space between two words or a doubled cell. The copy still has a
+  space between any two of them, and every other cell is the original's.
+- No route gives one copy to two members.
+
+**Only tested:** that planting finds a fair copy for any passage that was accepted, and that it
+finds the last copies of a tiny one. It tries at random, so it could still give up with a rare one
+left.
+
+### Credit and marks
+**Proved:**
+- Corrections can be applied exactly when they're inside the copy, don't overlap and leave at most
+  6,000 cells. Each replaces just the cells that it covers.
+- If the corrections undo some or all of a fair copy's mistakes and change nothing else, then
+  however they were written, just those count as repaired, each earns 2, and there's no false alarm.
+  No text but the original has every mistake repaired and no false alarm.
+- Given what a report found and flagged, each count in its marks and the score are as in the table
+  above. Ruling the original wrong never lowers a score.
+- Given the reports' flags, a word is queried exactly when at least two candidates, and at least a
+  third, flagged it or left it just as someone who flagged it did. A query has a suggestion only if
+  two of them made it.
+- Closing takes its queries from all of the trial's reports. Closing and making it final each mark
+  every report, under the rulings that the trial then has.
+
+**Only tested:**
+- Telling finds, repairs and false alarms apart in a report that also has a wrong edit, and so which
+  words are flagged. It's tried on generated reports, and against a search of every alignment.
+- That the routes pass on the caller's own copy, corrections and rulings.
+
+### Sealing and stages
+**Proved,** for every route:
 - A trial's passage and closing time never change. It closes early only if it has as many reports as
   copies.
 - A report is saved only by its candidate and before closing, and is never changed or removed.
 - Only the examiner makes a trial final, with a ruling on every query. Final marks never change.
+
+**Checked at each change:** a member has at most 1,000 trials.
+
+**Only tested:** that closing happens on time, races, crashes and disk faults, and the largest
+trial, which test/largest.py runs.
+
+### Secrets
+**Proved:**
 - A name can't be read until the trial is final, nor a report until it has closed, except through
-  that candidate's own entry. That each route asks for the caller's entry is only tested.
-- Given the reports' flags, a query is raised for each word that at least two of them, and at least
-  a third, flagged. None is raised for a word that nobody flagged.
-- A score is the sum of its counts at the points above, and ruling the original wrong never lowers
-  one.
+  that candidate's own entry.
+- The examiner's view of a trial lists nobody while it's open, and has no `name` until it's final.
+  Beyond their number, it takes nothing from the invitations, the copies, the sealed reports or the
+  record of which member has which place. What closing saves from the reports, the queries and the
+  marks, is meant to be shown.
+- An alias is 8 random bytes, drawn apart from its invitation's code.
+- A candidate's view takes nothing from anyone else's name, copy, report or marks.
 
-**Checked each time that a copy is saved:** it has the same number of each kind of mistake, no two
-are in one word, and no other copy in the trial is the same.
+**Only tested:** that each route sends those views to the right caller, that invitations get their
+aliases in that way, and that no other reply or refusal gives away a name, a member, an invitation's
+number, a report or another member's trial, or tells the examiner whether a code was used.
 
-**Only tested:**
-- Applying corrections and telling finds, repairs and false alarms apart. That includes the credit for
-  any correction that restores the original, which is tried on generated passages and against a
-  search of every alignment.
-- That planting always finds room in a passage that was accepted.
-- That closing happens on time and marks every report, and that the rulings reach the marks.
-- That no reply gives away a name, a report or another member's trial.
-- Races, crashes and disk faults, and the largest trial, which test/largest.py runs.
+**Not covered:** how long a reply takes, and what an examiner can work out from a very small trial
+or by watching its counts (see NOTES.md).

@@ -2,16 +2,19 @@
 //
 // What must never happen, and what stops it:
 // - A trial's passage or closing time changes under its candidates. `State.rules` refuses that.
-// - A copy has too few mistakes, or two that overlap. `State.rules` tests each one as it's saved.
-// - Two candidates get the same copy. `planting.new_copy` claims they don't, and an index refuses
-//   it.
+// - A copy has too few mistakes, or two that overlap. `State.rules` tests each one as it's saved,
+//   and `Terms.allows` claims what that test means.
+// - Two candidates get the same copy. `planting.new_copy` claims they don't, an index refuses it,
+//   and `State.rules` keeps each place to one member.
 // - A correction that restores the original goes uncredited. Only the corrected text is marked, and
-//   comparison.tests tries that on generated copies.
+//   `marking.restoring_earns_credit` proves it for a report with no wrong edit.
 // - A report is changed, or handed in late. `State.rules` refuses that.
 // - A report is read before closing, or a name before the marks are final. The claim below and
 //   those in access.stet rule that out.
+// - The examiner can tie an alias to a member or an invitation. privacy.stet and
+//   `invitations.add_place` rule that out of the view and the alias.
 // - A spot that many flagged is passed over, or final marks change. `marking.queries` claims to
-//   find every such spot, and `State.rules` refuses the rest.
+//   find every such spot, `closing.close` to save them, and `State.rules` refuses the rest.
 
 import cores
 import settings
