@@ -301,6 +301,22 @@ test "the examiner rules on what many flagged, and only then sees the names" wit
   })
 }
 
+test "candidates who all mend the original's repeated word get the same marks" with scenarios {
+  with_server(() => {
+    eve = sign_up("eve")
+    faulty = samples.fox.replace("⠗ ⠞⠓⠑ ", "⠗ ⠞⠓⠑ ⠞⠓⠑ ")
+    id = set_trial(eve, new_trial(faulty, per_kind: 2))
+    for i in 0..6 {
+      _ = report(admit(eve, id, "ann{i}"), id, [correction(0, faulty.char_count(), samples.fox)])
+    }
+
+    review = close(eve, id)
+    expect review.int_at("queries.size") == 1 and review.int_at("queries.0.flagged_by") == 6
+    final = finalize(eve, id, [(review.int_at("queries.0.position"), "wrong")])
+    for i in 0..6 { expect final.int_at("candidates.{i}.marks.score") == 17 }
+  })
+}
+
 test "a candidate learns where the mistakes were, and how they did, only once it's final"
     with scenarios {
   with_server(() => {

@@ -39,6 +39,23 @@ test "a mistake that's planted on the original's fault doesn't hide it" {
   expect queries(4, [agreeing, agreeing]).is_empty()  // Nobody flagged an untouched cell.
 }
 
+test "two candidates who delete a repeated word are counted together, wherever their mistakes were" {
+  faulty = braille.cells("⠕⠋ ⠞⠓⠑ ⠞⠓⠑ ⠙⠕⠛")
+  reports = [5, 9].map(at => {
+    mirrored = [Mistake { kind: :mirrored_cell, at, planted: braille.cells("⠊") }]
+    comparison.compare(faulty, mirrored, braille.cells("⠕⠋ ⠞⠓⠑ ⠙⠕⠛"))
+  })
+
+  expect queries(faulty.size, reports).map(query => query.flagged_by) == [2]
+}
+
+test "a space that's put back beside a stray word earns its repair" {
+  // The copy reads "doga and" or "dog aand".
+  missing = [Mistake { kind: :missing_space, at: each(3, 5), planted: [] }]
+  seen = comparison.compare(braille.cells("⠙⠕⠛ ⠁ ⠁⠝⠙"), missing, braille.cells("⠙⠕⠛ ⠁⠝⠙"))
+  expect marks(seen, Set.of([4])).score == 3
+}
+
 fn mixed_report() -> Comparison {
   Comparison {
     findings: [
