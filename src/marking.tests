@@ -1,3 +1,7 @@
+import random { Rng }
+import ./planting
+import ./samples
+
 fn flagging(word: Size, reading: List<Cell> = [1]) -> Comparison {
   Comparison { flags: Map.of_pairs([(word, reading)]) }
 }
@@ -54,6 +58,55 @@ test "a space that's put back beside a stray word earns its repair" {
   missing = [Mistake { kind: :missing_space, at: each(3, 5), planted: [] }]
   seen = comparison.compare(braille.cells("⠙⠕⠛ ⠁ ⠁⠝⠙"), missing, braille.cells("⠙⠕⠛ ⠁⠝⠙"))
   expect marks(seen, Set.of([4])).score == 3
+}
+
+// The examiner typed `typed` in place of the `length` cells at `at`.
+data Fault { at: Size, length: Size = 0, typed: List<Cell> = [] }
+
+// Returns a word or two that's repeated, stray or left out, or a slip in one cell.
+fn some_fault(meant: [Cell], edit rng: Rng) -> Fault {
+  starts = Set.of(braille.word_starts(meant)).keys()
+  (here, other) = (rng.below(starts.size - 2), rng.below(starts.size - 2))
+  (at, words) = (starts[here], rng.between(1, 2))
+  cell = [Cell(rng.choice(meant) else panic("it has cells"))]
+  match rng.below(5) {
+    0 => Fault { at, typed: copy meant[at..starts[here + words]] }
+    1 => Fault { at, typed: copy meant[starts[other]..starts[other + words]] }
+    2 => Fault { at, typed: cell + [braille.blank] }
+    3 => Fault { at, length: starts[here + words] - at }
+    else => Fault {
+      at: rng.below(meant.size),
+      length: rng.below(2),
+      typed: copy cell[..rng.below(2)],
+    }
+  }
+}
+
+test "whatever their copy, someone who mends the original's fault loses nothing by it" (seed: Int) {
+  var rng = random.new(seed)
+  meant = braille.cells(samples.fox)
+  fault = some_fault(meant, edit rng)
+  faulty = meant[..fault.at] + fault.typed + meant[fault.at + fault.length..]
+  made = planting.new_copy(faulty, rng.between(1, 2), [], edit rng) else panic("it's the first")
+
+  // They miss some mistakes that are well clear of the fault, and mend everything else.
+  reach = fault.typed.size + 8
+  missed = made.mistakes.filter(
+    one => not fault.at - reach <= one.at <= fault.at + fault.typed.size + reach and rng.chance(0.3)
+  )
+  at = fault.at + missed.filter(one => one.at < fault.at).sum(one => one.planted.size - 1)
+  unmended = mistakes.copy_with(faulty, missed)
+  text =
+    unmended[..at] + meant[fault.at..fault.at + fault.length] + unmended[at + fault.typed.size..]
+
+  // Two others had no mistake near it. The examiner agrees with them.
+  others = comparison.compare(faulty, [], meant)
+  wrong_words = Set.of(queries(faulty.size, [others, others]).map(query => query.word))
+  seen = comparison.compare(faulty, made.mistakes, text)
+  expect marks(seen, wrong_words).false_alarms == 0
+  for index, finding in seen.findings {
+    if not missed.has(made.mistakes[index]) { expect points(finding, wrong_words) == 2 }
+  }
 }
 
 fn mixed_report() -> Comparison {
