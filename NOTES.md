@@ -5,7 +5,10 @@ Each has the answer that the program gives today.
 - **How many candidates are "many"?** At least two, and at least a third of those who sealed a
   report.
 - **What is a "spot"?** A word of the original, with the spaces after it. Candidates who mend one
-  fault in different ways are then counted together.
+  fault in different ways are then counted together. But one who adds or removes a whole word, and
+  also misses a mistake or makes a slip beside it, may be counted at the word next door. A ruling
+  doesn't reach that word, so they keep a false alarm. The alternative is for a ruling to cover a
+  word's neighbors too, which would also forgive real false alarms there.
 - **What is each thing worth?** A find earns 1 and its repair 1 more. A false alarm costs 2, since it
   spoils as much as a repair mends, and so changing words at random doesn't pay.
 - **What follows if the original was wrong?** Those who flagged the word earn 1 in place of the false
@@ -48,6 +51,9 @@ Each has the answer that the program gives today.
 - A correction that changes nothing earns and costs nothing.
 - Where a corrected text can be read in several ways, it's marked by the one with the fewest wrong
   edits, and among those, by the one that earns most.
+- A change that could be in either of two words, as when "the the" becomes "the", is then flagged
+  where it would be in a copy with no mistakes, unless that takes more false alarms. A word that's
+  left intact by that reading has its mistake counted as repaired.
 - A failed repair counts toward a query if it leaves the word just as someone who flagged it did,
   since a mistake may have been planted on the original's own fault.
 - A query shows only the suggestions that at least two candidates made, since one person's could

@@ -2,8 +2,9 @@
 //
 // The text is split into one piece for each word of the original. Of all the ways to do that, the
 // one that's used supposes the fewest wrong edits, and among those, is worth most to the candidate.
-// It takes time in proportion to the product of the two sizes.
-part proofs/rows, proofs/credit
+// It takes time in proportion to the product of the two sizes. flags.stet then decides which words
+// the wrong edits count against.
+part flags, proofs/rows, proofs/credit
 
 import json { Json }
 import ./braille { Cell }
@@ -55,11 +56,37 @@ pub fn compare(passage: [Cell], planted: [Mistake], corrected: [Cell]) -> Compar
     corrected == passage
   }
 
+  best = best_reading(passage, planted, corrected)
+  if best.flags.is_empty() { best } else { with_shared_flags(passage, planted, best) }
+}
+
+fn best_reading(passage: [Cell], planted: [Mistake], corrected: [Cell]) -> Comparison {
+  proved require corrected.size <= max_corrected_cells and 0 < passage.size <= braille.max_cells
+  claim if mistakes.are_well_planted(passage, planted) {
+    is_fair_reading(result, passage, planted, corrected)
+  }
+
   words = words_of(passage, planted)
   pieces = best_split(words, corrected)
   seen = read_pieces(words, pieces, corrected)
   proof split_is_fair(passage, planted, corrected, words, pieces, seen)
   seen
+}
+
+// The claims of `compare`, for the reading that it starts from.
+spec fn is_fair_reading(
+  seen: Comparison,
+  passage: [Cell],
+  planted: [Mistake],
+  text: [Cell],
+) -> Bool {
+  has_each_finding(seen, passage, planted)
+    and (every left: List<Mistake> {
+      if is_part_of(left, planted) and text == mistakes.copied(passage, left, passage.size) {
+        misses_only(seen, planted, left)
+      }
+    })
+    and if misses_only(seen, planted, []) { text == passage }
 }
 
 // There's one finding for each mistake, in order, and it names the mistake's word.

@@ -162,6 +162,7 @@ test "the marks are those of the best account, as a search of all of them finds"
   }
 
   text = samples.confusing_cells(rng.below(7), edit rng)
-  expect points_of(compare(cells, all, text))
-    == 2 * all.size - best_account(cells, all, 0, text, false).1
+  best = 2 * all.size - best_account(cells, all, 0, text, false).1
+  expect points_of(best_reading(cells, all, text)) == best
+  expect points_of(compare(cells, all, text)) >= best
 }

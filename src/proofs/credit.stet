@@ -307,7 +307,7 @@ proof fn outcomes_are_found(words: [Word], pieces: [Piece], count: Int) {
   }
 }
 
-// These are the claims of `compare`.
+// These are the claims of `best_reading`.
 proof fn split_is_fair(
   passage: [Cell],
   planted: [Mistake],

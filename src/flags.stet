@@ -1,0 +1,61 @@
+// Deciding which words a report has flagged, so that candidates who made one change are counted
+// together.
+//
+// "the the" becomes "the" by losing either word, and the best reading keeps whichever had a mistake
+// to repair. But queries and rulings are about one word for everyone. So the candidate's own
+// changes are read again, against the original alone.
+part of comparison
+
+// `best` is the best reading of a report that flagged something.
+fn with_shared_flags(passage: [Cell], planted: [Mistake], best: Comparison) -> Comparison {
+  proved require 0 < passage.size <= braille.max_cells and not best.flags.is_empty()
+
+  // Reading it again never adds a false alarm or clears them all, and never takes credit away.
+  claim 0 < result.flags.size <= best.flags.size
+  claim result.findings.size == best.findings.size and every i, finding in result.findings {
+    finding.word == best.findings[i].word
+      and (finding.outcome == best.findings[i].outcome or finding.outcome == :repaired)
+  }
+
+  words = words_of(passage, planted)
+  changes = own_changes(words, best)
+  var text = List<Cell>()
+  for word in words { text.extend(changes.get(word.start) else word.cells) }
+  if text.size > max_corrected_cells { return best }
+
+  flags = best_reading(passage, [], text).flags
+  if not 0 < flags.size <= best.flags.size { return best }
+
+  // A word that has lost its flag is now read as intact, so its mistake was repaired.
+  findings = best.findings.map(finding => {
+    is_intact = changes.has(finding.word) and not flags.has(finding.word)
+    if is_intact { Finding { ..finding, outcome: :repaired } } else { finding }
+  })
+
+  var attempts = best.attempts
+  attempts.retain((word, _) => not changes.has(word) and not flags.has(word))
+  Comparison { findings, flags, attempts }
+}
+
+// Returns how the candidate left each word that they flagged. A deletion may have been read as
+// ending on a planted mistake next door, such as a missing space, so that word is included too.
+fn own_changes(words: [Word], best: Comparison) -> Map<Size, List<Cell>> {
+  missed = Set.of(best.findings.filter(one => one.outcome == :missed).map(one => one.word))
+  var changes = best.flags
+  for index, word in words {
+    neighbors = words[max(index - 1, 0)..min(index + 2, words.size)]
+    if changes.has(word.start) or not neighbors.any(one => one.is_cut_in(best.flags)) { continue }
+
+    if word.is_cut_in(best.attempts) {
+      changes[word.start] = best.attempts[word.start]
+    } else if missed.has(word.start) and word.mistake?.kind == :missing_space {
+      changes[word.start] = copy word.cells[..word.cells.size - 1]
+    }
+  }
+
+  changes
+}
+
+fn Word.is_cut_in(self, readings: Map<Size, List<Cell>>) -> Bool {
+  readings.get(@start) is some(reading) and reading.size < @cells.size
+}
