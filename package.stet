@@ -8,4 +8,6 @@ limits src/main.stet
   may edit ($DATA or data) including $MORE_DATA
   // An account's name would give a candidate away, so the other modules can't look one up.
   only src/accounts, src/main may use server/members
+  // Comparing is slow, so no route may do it. It could make someone's report late.
+  only src/comparing may use src/comparison.compare
   nobody may use saved_state.Tx.skip_proof

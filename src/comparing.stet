@@ -1,0 +1,1 @@
+// Comparing each sealed report with the original, in the background.
