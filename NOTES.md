@@ -28,6 +28,7 @@ Each has the answer that the program gives today.
 2. Nobody else in the trial gets the same copy as I do.
 3. If my corrections restore the original cells, I get the credit, however I wrote them.
 4. Nobody else reads my report before closing, nobody changes it, and nobody hands one in late.
+   Mine is sealed without waiting for any report to be compared.
 5. The examiner doesn't see my name until the marks are final, and my alias says nothing of my
    account or my invitation. Final marks never change.
 6. If many of us flagged a spot, the examiner has to rule on it before the marks are final, and a

@@ -42,14 +42,16 @@ Positions count cells from 0. `:id` is always a trial's id. A refusal is `{"erro
 | `POST /trials` | `title`, `passage`, `mistakes_per_kind`, `closes_at` | Sets a trial, with the caller as its examiner |
 | `POST /trials/:id/invitations` | | Returns a `code` for one candidate. It's shown only once |
 | `GET /trials/:id` | | Shows the examiner the `stage`, and after closing, the `queries` and the `candidates`' marks |
-| `POST /trials/:id/close` | | Closes ahead of `closes_at`, once everyone invited has reported |
+| `POST /trials/:id/close` | | Closes ahead of `closes_at`, once everyone invited has reported. If it gets 409 `still_marking`, try again |
 | `POST /trials/:id/finalize` | `rulings`: a `position` and `original` (`right` or `wrong`) for each query | Makes the marks final, and shows the names |
 | `POST /entries` | `code`, `name` | Enters a trial, and returns the candidate's copy as `passage` |
 | `POST /entries/:id/report` | `corrections` | Seals the candidate's one report |
 | `GET /entries/:id` | | Shows a candidate their copy and report, and once it's final, their `result` |
 | `GET /trials`, `GET /entries` | | Lists the trials that the caller set or entered. Pass `next` back as `?from=` |
 
-A trial's stage is `open`, then `review` from closing, and then `final`.
+A trial's stage is `open`, then `review` from closing, and then `final`. Reports are compared with
+the original in the background, so after a rush of long ones the stage may stay `open` for a minute
+or two past `closes_at`. No report is taken in that time.
 
 A correction puts `cells` in place of the `length` cells (1 if left out) at `position` in the copy as
 it was handed out. So `{"position": 7, "length": 0, "cells": " "}` inserts a space, and
@@ -103,24 +105,26 @@ left.
 - That candidates who mend one fault in the original are counted at the same word, whatever their
   copies, and keep their repairs. It's tried on generated faults. NOTES.md has a case where they
   aren't.
-- That the routes pass on the caller's own copy, corrections and rulings.
+- That the routes pass on the caller's own copy, corrections and rulings, and that the background
+  job compares each report with its own copy and original.
 
 ### Sealing and stages
 **Proved,** for every route:
 - A trial's passage and closing time never change. It closes early only if it has as many reports as
   copies.
-- A report is saved only by its candidate and before closing, and is never changed or removed.
+- A report is saved only by its candidate and before closing. Its text and time never change, and
+  it's never removed. It gains its comparison with the original once.
 - Only the examiner makes a trial final, with a ruling on every query. Final marks never change.
 
 **Checked at each change:** a member has at most 1,000 trials.
 
-**Only tested:** that closing happens on time, races, crashes and disk faults, and the largest
-trial, which test/largest.py runs.
+**Only tested:** that closing happens on time, races, crashes and disk faults, a rush of reports
+just before closing (test/rush.py), and the largest trial (test/largest.py).
 
 ### Secrets
 **Proved:**
 - A name can't be read until the trial is final, nor a report until it has closed, except through
-  that candidate's own entry.
+  that candidate's own entry. The store's rules and the job that compares a report also read it.
 - The examiner's view of a trial lists nobody while it's open, and has no `name` until it's final.
   Beyond their number, it takes nothing from the invitations, the copies, the sealed reports or the
   record of which member has which place. What closing saves from the reports, the queries and the

@@ -10,4 +10,5 @@ limits src/main.stet
   only src/accounts, src/main may use server/members
   // Comparing is slow, so no route may do it. It could make someone's report late.
   only src/comparing may use src/comparison.compare
+  only src/comparing may use src/access.text_to_compare, src/access.add_comparison
   nobody may use saved_state.Tx.skip_proof

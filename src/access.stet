@@ -1,10 +1,10 @@
 // Who may see and do what. Handlers find rows through these functions, and don't test the caller
 // themselves. Whoever has no part in a trial gets 404, as if it didn't exist.
 import error
-import server/private_rows
+import server/private_rows { Private }
 import ./braille { Cell }
 import ./comparison { Comparison, Finding }
-import ./state { Place, State, Trial }
+import ./state { Place, Report, State, Trial }
 
 pub fn own_trial(state: State, user_id: Str, trial_id: Str) -> Trial {
   claim if succeeds { result.terms.examiner == user_id }
@@ -51,8 +51,31 @@ pub fn own_receipt(state: State, entry: Entry) -> Receipt? {
 
   stored = try state.reports.get(entry.place)
   report = stored.read(private_rows.read_as(entry.place.0)) else panic("a trial owns its reports")
-  findings = if entry.trial.stage == :final { some(copy report.comparison.findings) } else { none }
+  findings = if entry.trial.stage == :final { some(report.compared().findings) } else { none }
   Receipt { sealed_at: report.sealed_at, corrected: report.corrected, findings }
+}
+
+// Only the job in comparing.stet may call these two.
+pub fn text_to_compare(state: State, place: Place) -> List<Cell> {
+  stored = state.reports.get(place) else panic("a report is never removed")
+  report = stored.read(private_rows.read_as(place.0)) else panic("a trial owns its reports")
+  report.corrected
+}
+
+pub fn add_comparison(edit state: State, place: Place, take compared: Comparison) {
+  stored = state.reports.get(place) else panic("a report is never removed")
+  report = stored.read(private_rows.read_as(place.0)) else panic("a trial owns its reports")
+  if report.comparison is not none { panic("a report has one job") }
+  state.reports.put(place, Private(place.0, Report { ..report, comparison: compared }))
+}
+
+// This is the one change that `State.rules` allows to a sealed report.
+pub fn only_gains_comparison(earlier: Private<Report>, later: Private<Report>) -> Bool {
+  reader = private_rows.read_as(earlier.owner)
+  earlier.read(reader) is some(was)
+    and later.read(reader) is some(now)
+    and was.comparison is none
+    and (now.sealed_at == was.sealed_at and now.corrected == was.corrected)
 }
 
 // Returns what each of a closed trial's reports showed.
@@ -78,7 +101,7 @@ pub fn opened_reports(state: State, trial_id: Str) -> List<(Place, Comparison)> 
   reader = private_rows.read_as(trial_id)
   state.reports.all().under(trial_id).to_list().map(((place, stored)) => {
     report = stored.read(reader) else panic("a trial owns its reports")
-    (place, report.comparison)
+    (place, report.compared())
   })
 }
 

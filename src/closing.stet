@@ -2,6 +2,7 @@
 // final.
 import error
 import json { Json }
+import tasks
 import server/http { Request, Response, SignedIn }
 import server/jobs
 import server/saved_state { Tx }
@@ -19,7 +20,11 @@ pub fn add_routes(edit router: http.Router<Text>) {
 
   // The largest trial has half a million flags to go through, and a ruling on each of 2,500 words.
   router.with(http.Options { max_body: 1 << 20, cpu: 2s }, group => {
-    group.write("POST /trials/:id/close", close_early)
+    // Closing may wait, and a time limit keeps it from taking an ordinary request's slot meanwhile.
+    group.with(
+      http.Options { time_limit: 30s },
+      slow => slow.write("POST /trials/:id/close", close_early),
+    )
     group.write("POST /trials/:id/finalize", finalize)
   })
 }
@@ -45,6 +50,11 @@ fn close(edit state: State, edit tx: Tx, id: Str) {
       "a trial closes early only once everyone invited has reported",
       code: "reports_due",
     )
+  }
+
+  // At the closing time, `jobs.when_due` tries again until this passes.
+  if state.is_comparing(id) {
+    fail error.conflict("the reports are still being marked, so try again", code: "still_marking")
   }
 
   trial.stage = :review
@@ -79,11 +89,21 @@ spec fn are_marked(state: State, id: Str) -> Bool {
 }
 
 fn close_early(caller: SignedIn<Text>, request: Request, id: Str) -> Response {
+  wait_for_comparisons(caller.id, id)
   database.write(request, caller, (state, tx) => {
     _ = access.own_trial(state, tx.user_id, id)
     close(edit state, edit tx, id)
     http.json_of(200, trial_view.for_examiner(state, tx.user_id, id))
   })
+}
+
+// The last report may have only just come in, so this gives its job a few seconds.
+fn wait_for_comparisons(user_id: Str, id: Str) {
+  _ = access.own_trial(database.state(), user_id, id)
+  until = Clock.monotonic() + 5s
+  while database.state().is_comparing(id) and Clock.monotonic() < until {
+    if tasks.sleep(20ms) is not :woke { return }
+  }
 }
 
 data NewRuling is Json { position: Size, original: Ruling }

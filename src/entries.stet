@@ -7,7 +7,7 @@ import server/private_rows { Private }
 import server/verbs { Verbs }
 import ./access
 import ./braille { Braille }
-import ./comparison
+import ./comparing
 import ./corrections { Correction, Unusable }
 import ./entry_view { EntryView }
 import ./state { database, Name, Report }
@@ -17,9 +17,8 @@ pub fn add_routes(edit router: http.Router<Text>) {
   router.with(http.Options { sensitive: true }, group => group.write("POST /entries", enter))
   router.read("GET /entries/:id", show)
 
-  // There's room to correct every cell of the longest passage one at a time, and time to compare it
-  // on a busy server.
-  router.with(http.Options { max_body: 1 << 20, cpu: 5s }, group => {
+  // There's room to correct every cell of the longest passage one at a time.
+  router.with(http.Options { max_body: 1 << 20 }, group => {
     group.write("POST /entries/:id/report", seal_report)
   })
 }
@@ -57,11 +56,9 @@ data NewCorrection is Json { position: Size, length: Size = 1, cells: Braille }
 data NewReport is Json { corrections: List<NewCorrection> }
 
 fn seal_report(caller: SignedIn<Text>, request: Request, id: Str, new: NewReport) -> Response {
-  // Neither the original nor the copy ever changes, so they can be read ahead of the write.
-  (original, planted) = database.read(request, state => {
-    entry = access.own_entry(state, caller.id, id)
-    (copy entry.trial.terms.passage, state.copy_at(entry.place))
-  })
+  // A copy never changes, so it can be read ahead of the write.
+  planted =
+    database.read(request, state => { state.copy_at(access.own_entry(state, caller.id, id).place) })
 
   written = new.corrections.map(one => Correction {
     position: one.position,
@@ -70,7 +67,6 @@ fn seal_report(caller: SignedIn<Text>, request: Request, id: Str, new: NewReport
   })
 
   corrected = corrections.apply(planted.cells, written) catch why { fail refusal(why) }
-  compared = request.compute(() => comparison.compare(original, planted.mistakes, corrected))
   database.write(request, caller, (state, tx) => {
     entry = access.own_entry(state, tx.user_id, id)
     if state.reports.has(entry.place) {
@@ -78,8 +74,9 @@ fn seal_report(caller: SignedIn<Text>, request: Request, id: Str, new: NewReport
     }
 
     entry.trial.check_open(tx.now)
-    report = Report { sealed_at: tx.now, corrected, comparison: compared }
+    report = Report { sealed_at: tx.now, corrected, comparison: none }
     state.reports.insert(entry.place, Private(id, report))
+    comparing.enqueue(edit tx, entry.trial.terms.examiner, entry.place)
     Created(entry_view.for_candidate(state, entry)).respond()
   })
 }

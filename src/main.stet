@@ -9,6 +9,8 @@
 // - A correction that restores the original goes uncredited. Only the corrected text is marked, and
 //   `marking.restoring_earns_credit` proves it for a report with no wrong edit.
 // - A report is changed, or handed in late. `State.rules` refuses that.
+// - A report is late because the server was busy comparing others. package.stet keeps that work out
+//   of the routes.
 // - A report is read before closing, or a name before the marks are final. The claim below and
 //   those in access.stet rule that out.
 // - The examiner can tie an alias to a member or an invitation. privacy.stet and
@@ -28,6 +30,7 @@ import server/saved_state
 import ./access
 import ./accounts
 import ./closing
+import ./comparing
 import ./entries
 import ./invitations
 import ./listings
@@ -37,10 +40,13 @@ import ./trials
 
 // Names and reports can only be read through these, whichever route asks.
 claim never uses private_rows.read_as except [
+  access.add_comparison,
   access.candidate_name,
+  access.only_gains_comparison,
   access.opened_reports,
   access.own_name,
   access.own_receipt,
+  access.text_to_compare,
 ]
 
 fn add_routes(edit router: http.Router<Text>) {
@@ -48,6 +54,7 @@ fn add_routes(edit router: http.Router<Text>) {
   trials.add_routes(edit router)
   invitations.add_routes(edit router)
   entries.add_routes(edit router)
+  comparing.add_routes(edit router)
   closing.add_routes(edit router)
   listings.add_routes(edit router)
   router.health("/healthz", () => true)

@@ -5,6 +5,7 @@ import sha256
 import server/private_rows { Private }
 import server/saved_state { Tx }
 import server/store
+import ./access
 import ./braille { Cell }
 import ./comparison { Comparison }
 import ./marking { Marks, Query }
@@ -108,9 +109,21 @@ pub EntryIndexes is store.Indexes<(Text, Text), Text> {
   fn add_keys(edit self, key: (Text, Text), _alias: Text) { @member.add(key.1) }
 }
 
-// The comparison is slow, so it's made as the report is sealed and not in the change that closes
-// the trial, which every other write would have to wait for.
-pub data Report { sealed_at: Moment, corrected: List<Cell>, comparison: Comparison }
+// The comparison is slow, so a job adds it after the report is sealed, and closing waits for that.
+pub data Report { sealed_at: Moment, corrected: List<Cell>, comparison: Comparison? }
+
+pub fn Report.compared(self) -> Comparison {
+  @comparison else panic("a trial doesn't close until every report has been compared")
+}
+
+// A report is found by its trial's id until it has been compared.
+pub data ReportIndexes { uncompared: store.Index<Text> }
+
+pub ReportIndexes is store.Indexes<Place, Private<Report>> {
+  fn add_keys(edit self, place: Place, stored: Private<Report>) {
+    if stored.read_for_index(@uncompared).comparison is none { @uncompared.add(place.0) }
+  }
+}
 
 pub type State {
   pub trials: store.Table<Text, Trial, store.InMemory, TrialIndexes> = store.Table(),
@@ -121,13 +134,17 @@ pub type State {
 
   // These can only be read through access.stet. Their owner is the trial.
   pub names: store.Table<Place, Private<Name>> = store.Table(),
-  pub reports: store.Table<Place, Private<Report>> = store.Table(),
+  pub reports: store.Table<Place, Private<Report>, store.InMemory, ReportIndexes> = store.Table(),
 }
 
 pub State is store.Tables
 
 pub fn State.copy_at(self, place: Place) -> PlantedCopy {
   @copies.get(place) else panic("every place has a copy")
+}
+
+pub fn State.is_comparing(self, trial_id: Str) -> Bool {
+  @reports.count_by(it => it.uncompared, trial_id) > 0
 }
 
 // A trial may close early if that cuts nobody short.
@@ -145,6 +162,7 @@ pub const database = saved_state.Database<State>.new()
 
 pub State is saved_state.Stored {
   keeps_members = true
+  keeps_jobs = true
 
   fn rules(before: State, after: State, edit tx: Tx) {
     // A new table won't compile until it's listed here.
@@ -214,9 +232,12 @@ pub State is saved_state.Stored {
     kept_names_are_fixed = tx.keeps_rule("a place never passes to someone else", names_are_fixed)
     proved require kept_names_are_fixed
 
-    reports_are_sealed = reports.all_changes(before.reports, ((trial_id, alias), was, _) => {
-      was is none
-        and before.entries.get((trial_id, tx.user_id)) == alias
+    reports_are_sealed = reports.all_changes(before.reports, ((trial_id, alias), was, now) => {
+      if was is some(sealed) {
+        return now is some(compared) and access.only_gains_comparison(sealed, compared)
+      }
+
+      before.entries.get((trial_id, tx.user_id)) == alias
         and before.trials.get(trial_id) is some(trial)
         and trial.is_open(tx.now)
     })

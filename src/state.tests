@@ -115,8 +115,12 @@ test "a place never passes to someone else" {
   expect not allows(with_entry(), "bo", state => state.names.put(("t", "a"), Private("t", "Bo")))
 }
 
-fn report_of(cells: List<Cell>) -> Private<Report> {
-  Private("t", Report { sealed_at: Moment.epoch(), corrected: cells, comparison: Comparison {} })
+fn report_of(
+  cells: List<Cell>,
+  comparison: Comparison? = none,
+  sealed_at: Moment = Moment.epoch(),
+) -> Private<Report> {
+  Private("t", Report { sealed_at, corrected: cells, comparison })
 }
 
 test "a report is sealed once, by its candidate, before closing" {
@@ -130,6 +134,23 @@ test "a report is sealed once, by its candidate, before closing" {
   before.reports.put(place, report)
   expect not allows(before, "ann", state => state.reports.put(place, report_of([2])))
   expect not allows(before, "ann", state => state.reports.remove(place))
+}
+
+test "a sealed report gains its comparison once, even after the closing time, and nothing else" {
+  var before = with_entry()
+  place: Place = ("t", "a")
+  before.reports.put(place, report_of([1]))
+  compared = report_of([1], Comparison {})
+  expect allows(before, "", closing, state => state.reports.put(place, compared))
+  for changed in [report_of([2], Comparison {}), report_of([1], Comparison {}, closing)] {
+    expect not allows(before, "", state => state.reports.put(place, changed))
+  }
+
+  before.reports.put(place, compared)
+  flagged = Comparison { flags: Map.of_pairs([(0, [1])]) }
+  for changed in [report_of([1]), report_of([1], flagged)] {
+    expect not allows(before, "", state => state.reports.put(place, changed))
+  }
 }
 
 fn State.set_stage(edit self, stage: Stage) {

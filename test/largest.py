@@ -7,6 +7,7 @@ import json
 import os
 import subprocess
 import time
+import urllib.error
 import urllib.request
 from concurrent.futures import ThreadPoolExecutor
 
@@ -57,6 +58,16 @@ def sit(trial_id, number, code):
     return token, copy
 
 
+def close(trial):
+    """Tries until the reports have been compared, which goes on after they're sealed."""
+    give_up_at = time.monotonic() + 600
+    while True:
+        try:
+            return call(trial + "/close", examiner, {})
+        except urllib.error.HTTPError as refusal:
+            assert json.load(refusal)["error"] == "still_marking" and time.monotonic() < give_up_at
+
+
 server = start()
 try:
     examiner = join("examiner")
@@ -79,7 +90,7 @@ try:
     server.wait()
     server = timed("restarting", start)
 
-    review = timed("closing", lambda: call(trial + "/close", examiner, {}))
+    review = timed("closing", lambda: close(trial))
     assert len(review["queries"]) == WORDS
     assert len(review["candidates"]) == CANDIDATES
     assert all("name" not in one for one in review["candidates"])
