@@ -52,7 +52,7 @@ Each has the answer that the program gives today.
 - A correction that changes nothing earns and costs nothing.
 - Where a corrected text can be read in several ways, it's marked by the one with the fewest wrong
   edits, and among those, by the one that earns most.
-- A change that could be in either of two words, as when "the the" becomes "the", is then flagged
+- A deletion that could be in either of two words, as when "the the" becomes "the", is then flagged
   where it would be in a copy with no mistakes, unless that takes more false alarms. A word that's
   left intact by that reading has its mistake counted as repaired.
 - A failed repair counts toward a query if it leaves the word just as someone who flagged it did,

@@ -6,7 +6,8 @@
 // changes are read again, against the original alone.
 part of comparison
 
-// `best` is the best reading of a report that flagged something.
+// `best` is the best reading of a report that flagged something. The copy only sways where a
+// deletion is read, so a report without one is left as it is.
 fn with_shared_flags(passage: [Cell], planted: [Mistake], best: Comparison) -> Comparison {
   proved require 0 < passage.size <= braille.max_cells and not best.flags.is_empty()
 
@@ -18,6 +19,8 @@ fn with_shared_flags(passage: [Cell], planted: [Mistake], best: Comparison) -> C
   }
 
   words = words_of(passage, planted)
+  if not words.any(word => word.is_cut_in(best.flags)) { return best }
+
   changes = own_changes(words, best)
   var text = List<Cell>()
   for word in words { text.extend(changes.get(word.start) else word.cells) }
