@@ -2,6 +2,11 @@
 
 ## Open questions about the spec
 Each has the answer that the program gives today.
+- **How much may one member store?** 1,000 trials of 200 copies, which is up to 6 GB of memory, and
+  anyone may join. So a stranger can fill a 512 MB server with invitations in a minute. Everyone's
+  reports then get 507, and nothing frees the room. A smaller quota wouldn't stop someone with many
+  accounts. The alternative is that only approved members may examine. Until that's decided, keep
+  the service where strangers can't reach it.
 - **How many candidates are "many"?** At least two, and at least a third of those who sealed a
   report.
 - **What is a "spot"?** A word of the original, with the spaces after it. Candidates who mend one
@@ -12,7 +17,9 @@ Each has the answer that the program gives today.
 - **What is each thing worth?** A find earns 1 and its repair 1 more. A false alarm costs 2, since it
   spoils as much as a repair mends, and so changing words at random doesn't pay.
 - **What follows if the original was wrong?** Those who flagged the word earn 1 in place of the false
-  alarm. A mistake that was planted in that word had no right answer, so it earns its full 2.
+  alarm. A mistake that was planted in that word had no right answer, so it earns its full 2, even
+  in a report that changed nothing. But a candidate whose mistake was planted right on the fault has
+  no way to flag it, and ends 1 behind an equal rival. The alternative is that flagging earns nothing.
 - **How different are the copies?** No two in a trial are the same. They may share some mistakes when
   the passage is short for the number of candidates.
 - **Who may examine, and who may enter?** Any member may set a trial. Entering takes an invitation
@@ -21,7 +28,8 @@ Each has the answer that the program gives today.
   whose marks they are. The examiner also sees how many have entered and reported so far, and with a
   second account can try a code while the trial is open, though that spends it if it was unused.
 - **How long is data kept?** For good. Nothing deletes a trial or an account, or withdraws an
-  invitation, so a trial with an unused invitation waits for its closing time.
+  invitation, so a trial with an unused invitation waits for its closing time, however far off.
+  That includes an invitation whose reply was lost, since its code can't be shown again.
 
 ## Rules that must always hold
 1. My copy has as many of each kind of mistake as everyone else's, and no two of them overlap.
@@ -49,6 +57,8 @@ Each has the answer that the program gives today.
 - Candidates aren't told how many mistakes there are, or their marks, until the trial is final.
 - A report has to be saved before the closing time. One whose corrections overlap, run past the end
   or leave more than 6,000 cells is refused, and the candidate may send another.
+- Putting more cells in a mistake's place than either the copy or the original had there is also a
+  false alarm.
 - A correction that changes nothing earns and costs nothing.
 - Where a corrected text can be read in several ways, it's marked by the one with the fewest wrong
   edits, and among those, by the one that earns most.
