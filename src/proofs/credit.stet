@@ -136,8 +136,6 @@ proof fn findings_follow_mistakes(
 
   if count > 0 {
     findings_follow_mistakes(passage, planted, text, words, pieces, count - 1)
-    prove mistakes.are_in_order(passage, planted)
-    prove holds(words[count - 1], planted)
     prove is_true_of(pieces[count - 1], words[count - 1], text, end_of(pieces, count - 1, text))
   }
 }
