@@ -12,7 +12,7 @@ import urllib.request
 from concurrent.futures import ThreadPoolExecutor
 from datetime import datetime, timezone
 
-CANDIDATES = 20
+CANDIDATES = 60  # enough that some are still to be compared at the closing time
 REPEATS = 100
 PER_KIND = 100
 PASSAGE = "".join("⠑⠗⠙⠓⠎"[i % 5] + "\u2800" for i in range(2500))
