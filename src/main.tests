@@ -59,6 +59,15 @@ test "a passage without room for its mistakes is refused, with the reason" with 
   })
 }
 
+test "a stranger can't set a trial" with scenarios {
+  with_server(() => {
+    stranger = sign_up("mal")
+    reply = stranger.post("/trials", new_trial())
+    expect reply.status() == 403 and reply.text_at("error") == "not_an_examiner"
+    expect stranger.get("/trials").int_at("trials.size") == 0
+  })
+}
+
 // ## Entering
 
 fn set_trial(examiner: TestClient, body: Str = new_trial()) -> Text {
