@@ -639,3 +639,25 @@ test "each route keeps one examiner's trials from another's" with scenarios {
 test "no sequence of requests breaks a rule" (seed: request_search.Seed) with scenarios {
   request_search.run(with_server, seed, set_up_customer)
 }
+
+// A stranger asks for a trial with no key, and with a guess, so the search has those to build on.
+fn set_up_stranger(name: Str) -> Customer {
+  stranger = sign_up(name)
+  _ = stranger.post("/trials", new_trial())
+  _ = stranger.post("/trials", new_trial().replace(`"title"`, `"examiner_key":"a-guess","title"`))
+  Customer { people: [stranger] }
+}
+
+// The library's own tables, for accounts, sessions and the like, are named kit_….
+fn with_nothing_stored(scenario: fn()) {
+  with_server(() => {
+    scenario()
+    expect scenarios.stored_rows().filter(row => not row.table.starts_with("kit_")).size == 0
+  })
+}
+
+test "whatever strangers send to any route, they store only their accounts" (
+  seed: request_search.Seed,
+) with scenarios {
+  request_search.run(with_nothing_stored, seed, set_up_stranger)
+}
