@@ -2,11 +2,6 @@
 
 ## Open questions about the spec
 Each has the answer that the program gives today.
-- **How much may one member store?** 1,000 trials of 200 copies, which is up to 6 GB of memory, and
-  anyone may join. So a stranger can fill a 512 MB server with invitations in a minute. Everyone's
-  reports then get 507, and nothing frees the room. A smaller quota wouldn't stop someone with many
-  accounts. The alternative is that only approved members may examine. Until that's decided, keep
-  the service where strangers can't reach it.
 - **How many candidates are "many"?** At least two, and at least a third of those who sealed a
   report.
 - **What is a "spot"?** A word of the original, with the spaces after it. Candidates who mend one
@@ -22,8 +17,8 @@ Each has the answer that the program gives today.
   no way to flag it, and ends 1 behind an equal rival. The alternative is that flagging earns nothing.
 - **How different are the copies?** No two in a trial are the same. They may share some mistakes when
   the passage is short for the number of candidates.
-- **Who may examine, and who may enter?** Any member may set a trial. Entering takes an invitation
-  that works once, since someone with two copies could find the mistakes by comparing them.
+- **Who may enter?** It takes an invitation that works once, since someone with two copies could find
+  the mistakes by comparing them.
 - **How anonymous is a small trial?** No minimum is set, so an examiner who invites one person knows
   whose marks they are. The examiner also sees how many have entered and reported so far, and with a
   second account can try a code while the trial is open, though that spends it if it was unused.
@@ -41,8 +36,12 @@ Each has the answer that the program gives today.
    account or my invitation. Final marks never change.
 6. If many of us flagged a spot, the examiner has to rule on it before the marks are final, and a
    ruling that the original was wrong never costs me marks.
+7. Nobody sets a trial without the examiner's key, and the key never appears in a reply, the log or
+   the saved data.
 
 ## Other rules
+- A wrong key is refused ahead of anything about the passage, even that it isn't braille. A body
+  that's malformed in another way, as with a missing field or an unreadable time, gets 400 first.
 - A passage is one run of cells, with no line breaks.
 - A word has at most one mistake, and a missing space takes both of the words that it joins.
 - A passage is refused unless, for each mistake of a kind, it has 3 words that could take a missing

@@ -8,10 +8,20 @@ rules on any word that many candidates flagged, and only then sees the names.
 ## Running it
 
     stet build
-    tmp/main
+    EXAMINER_KEY=a-long-examiner-key tmp/main
 
 It listens on `HOST` and `PORT` (127.0.0.1:8080), and keeps its data in the folder `DATA` (data).
 Behind a proxy, set `HOSTS` to the names that it answers to.
+
+Setting a trial takes the secret in `EXAMINER_KEY`, so choose your own, and give it only to staff.
+If it's unset or empty, the service runs, but nobody can set a trial. If it has under 16 characters,
+the service says so and exits before it opens its data. No other route needs the key, so trials that
+are already set go on when it changes.
+
+Anyone may still join. A stranger can store accounts, each with up to 20 sessions, and each of those
+takes under 1 KB on disk. One address may make 600 accounts an hour, but nothing limits the total or
+deletes them. With an invitation's code, they can also store one name and one report. A member who
+set trials before the key was needed can still make 200 invitations to each that's open.
 
 This takes one candidate through a trial. Each copy is different, so she retypes all of hers.
 
@@ -23,7 +33,8 @@ eve=$(join eve); ann=$(join ann)
 passage='⠞⠓⠑ ⠟⠥⠊⠉⠅ ⠃⠗⠕⠺⠝ ⠋⠕⠭ ⠚⠥⠍⠏⠎ ⠕⠧⠑⠗ ⠞⠓⠑ ⠇⠁⠵⠽ ⠙⠕⠛'
 
 id=$(api $eve /trials '{"title": "Spring trial", "passage": "'"$passage"'",
-  "mistakes_per_kind": 1, "closes_at": "2099-01-01T00:00:00Z"}' | field id)
+  "mistakes_per_kind": 1, "closes_at": "2099-01-01T00:00:00Z",
+  "examiner_key": "a-long-examiner-key"}' | field id)
 code=$(api $eve /trials/$id/invitations '{}' | field code)
 api $ann /entries '{"code": "'$code'", "name": "Ann Archer"}'
 api $ann /entries/$id/report '{"corrections": [{"position": 0, "length": 43, "cells": "'"$passage"'"}]}'
@@ -39,7 +50,7 @@ Positions count cells from 0. `:id` is always a trial's id. A refusal is `{"erro
 | Route | Body | What it does |
 |-|-|-|
 | `POST /join`, `/login` | `name`, `password` | Returns the `token` that the other routes need. `POST /logout` ends it |
-| `POST /trials` | `title`, `passage`, `mistakes_per_kind`, `closes_at` | Sets a trial, with the caller as its examiner |
+| `POST /trials` | `title`, `passage`, `mistakes_per_kind`, `closes_at`, `examiner_key` | Sets a trial, with the caller as its examiner. A missing or wrong key gets 403 `not_an_examiner` |
 | `POST /trials/:id/invitations` | | Returns a `code` for one candidate. It's shown only once |
 | `GET /trials/:id` | | Shows the examiner the `stage`, and after closing, the `queries` and the `candidates`' marks |
 | `POST /trials/:id/close` | | Closes ahead of `closes_at`, once everyone invited has reported. If it gets 409 `still_marking`, try again |
@@ -70,6 +81,13 @@ A trial may have 5,000 cells, 100 mistakes of each kind and 200 candidates, and 
 
 ## What's proved, and what isn't
 The proofs take the store, sign-in and the system's random numbers on trust.
+
+### The examiner's key
+**Proved:** `POST /trials` saves a trial only after the request's key has passed a check. It passes
+exactly when the service has a key, and the two have the same SHA-256 hash.
+
+**Only tested:** reading the key from `EXAMINER_KEY`, that no other route lets a stranger set a
+trial, and that the key is in no reply, log line or file.
 
 ### Copies
 **Checked each time that a copy is saved:** it's fair, and no other copy in the trial is the same.

@@ -11,4 +11,5 @@ limits src/main.stet
   // Comparing is slow, so no route may do it. It could make someone's report late.
   only src/comparing may use src/comparison.compare
   only src/comparing may use src/access.text_to_compare, src/access.add_comparison
+  only src/access may use settings.Secret.expose
   nobody may use saved_state.Tx.skip_proof

@@ -1,10 +1,35 @@
 // Who may see and do what. Handlers find rows through these functions, and don't test the caller
 // themselves. Whoever has no part in a trial gets 404, as if it didn't exist.
 import error
+import settings
+import sha256
 import server/private_rows { Private }
 import ./braille { Cell }
 import ./comparison { Comparison, Finding }
 import ./state { Place, Report, State, Trial }
+
+// The secret that staff need to set a trial. Only its hash is kept, and with none, nobody may.
+pub type ExaminerKey { hash: [u8; 32]? }
+
+pub fn read_examiner_key() -> ExaminerKey {
+  secret = settings.secret("EXAMINER_KEY") else return ExaminerKey { hash: none }
+  if secret.expose().char_count() < 16 {
+    fail settings.invalid("EXAMINER_KEY", "must have at least 16 characters")
+  }
+
+  ExaminerKey { hash: sha256.sha256(secret.expose()) }
+}
+
+pub fn check_may_examine(key: ExaminerKey, offered: Text?) {
+  claim succeeds == (offered is some(text) and key.hash == sha256.sha256(text))
+
+  is_right = key.hash is some(hash)
+    and offered is some(text)
+    and sha256.constant_time_eq(hash, sha256.sha256(text))
+  if not is_right {
+    fail error.forbidden("setting a trial takes the examiner's key", code: "not_an_examiner")
+  }
+}
 
 pub fn own_trial(state: State, user_id: Str, trial_id: Str) -> Trial {
   claim if succeeds { result.terms.examiner == user_id }

@@ -1,6 +1,10 @@
 // A service for anonymous trials of braille proofreaders. NOTES.md has its rules.
 //
 // What must never happen, and what stops it:
+// - A stranger sets a trial. `trials.create` claims to check the examiner's key before it saves,
+//   and main.tests searches for any other way in.
+// - The examiner's key gets out. Only access.stet may read the setting, and it keeps just a hash.
+//   main.tests looks for a request's key in the replies, the log and the files.
 // - A trial's passage or closing time changes under its candidates. `State.rules` refuses that.
 // - A copy has too few mistakes, or two that overlap. `State.rules` tests each one as it's saved,
 //   and `Terms.allows` claims what that test means.
@@ -64,7 +68,8 @@ fn sign_in(request: http.SignInRequest) -> auth.SignIn<Text> {
   members.identify_caller(request, database.members())
 }
 
-// HOSTS lists the names that the server answers to, and DATA is the folder for its data.
+// HOSTS lists the names that the server answers to, DATA is the folder for its data, and
+// EXAMINER_KEY is the secret that staff need to set a trial.
 fn main() {
   system.private_file_modes()  // so that this machine's other users can't read what it saves
   host = settings.host("HOST") else "127.0.0.1"
@@ -73,7 +78,8 @@ fn main() {
 
   // Check the settings first, since opening the data may upgrade it, and that can't be undone.
   http_config.validate(host)
-  with saved_state.Store = database.open() {
+  examiner_key = access.read_examiner_key()
+  with settings.Given = settings.give(examiner_key), saved_state.Store = database.open() {
     cores.each(config.core_count(port), _ => {
       http.serve(
         host,

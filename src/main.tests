@@ -8,7 +8,11 @@ import server/two_worlds
 import ./braille
 import ./samples
 
-fn with_server(scenario: fn()) { scenarios.run(main, scenario) }
+const examiner_key = "a-long-examiner-key"
+
+fn with_server(scenario: fn()) {
+  scenarios.run(main, settings: ["EXAMINER_KEY={examiner_key}"], scenario)
+}
 
 fn sign_up(name: Str) -> TestClient {
   as_user(name).with_login(anonymous().post("/join", "name={name}&password={name}+password", :form))
@@ -22,13 +26,14 @@ fn new_trial(
   per_kind: Int = 1,
   closes_at: Str = closing_time,
   title: Str = "Spring trial",
+  key: Str? = examiner_key,
 ) -> Text {
-  json.object()
+  terms = json.object()
     .put("title", title)
     .put("passage", cells)
     .put("mistakes_per_kind", per_kind)
     .put("closes_at", closes_at)
-    .finish()
+  if key is some(text) { terms.put("examiner_key", text).finish() } else { terms.finish() }
 }
 
 fn refusal(reply: Reply) -> Text { "{reply.status()} {reply.text_at("error")}" }
@@ -62,9 +67,69 @@ test "a passage without room for its mistakes is refused, with the reason" with 
 test "a stranger can't set a trial" with scenarios {
   with_server(() => {
     stranger = sign_up("mal")
-    reply = stranger.post("/trials", new_trial())
-    expect reply.status() == 403 and reply.text_at("error") == "not_an_examiner"
+    expect refusal(stranger.post("/trials", new_trial(key: none))) == "403 not_an_examiner"
     expect stranger.get("/trials").int_at("trials.size") == 0
+  })
+}
+
+test "a wrong key is refused ahead of the passage and the closing time, and stores nothing"
+    with scenarios {
+  with_server(() => {
+    eve = sign_up("eve")
+    expect eve.post("/trials", new_trial()).status() == 201
+    wrong: List<Text?> = [none, "", "a-long-examiner-kez", "a-long-examiner-ke", "{examiner_key} "]
+    for key in wrong {
+      for cells in [samples.fox, "⠁", "print", "⠓⠑⠗⠑ ".repeat(1_001)] {
+        expect refusal(eve.post("/trials", new_trial(cells, key: key))) == "403 not_an_examiner"
+      }
+
+      past = new_trial(closes_at: "2027-03-01T08:00:00Z", key: key)
+      expect refusal(eve.post("/trials", past)) == "403 not_an_examiner"
+    }
+
+    expect eve.get("/trials").int_at("trials.size") == 1
+  })
+}
+
+test "a key of under 16 characters stops the server before it touches its data" with scenarios {
+  scenarios.run(main, autostart: false, () => {
+    for short in ["x", "short", "fifteen-letters", "⠁".repeat(15)] {
+      ended = scenarios.run_command("EXAMINER_KEY={short} DATA=data")
+      expect ended.exit_code == 2
+      expect ended.stderr.contains("EXAMINER_KEY: must have at least 16 characters")
+      expect scenarios.count_writes_containing("") == 0
+    }
+
+    start(["EXAMINER_KEY=just-16-letters!"])
+    expect scenarios.count_writes_containing("") > 0
+    expect sign_up("eve").post("/trials", new_trial(key: "just-16-letters!")).status() == 201
+  })
+}
+
+test "when the key is changed or taken away, only the trials that are already set go on"
+    with scenarios {
+  with_server(() => {
+    eve = sign_up("eve")
+    id = set_trial(eve)
+    scenarios.send_sigterm()
+    expect scenarios.run_command("EXAMINER_KEY=short").exit_code == 2
+
+    start(["EXAMINER_KEY={each("", "another-examiner-key")}"])
+    offered: List<Text?> = [none, "", examiner_key]
+    for key in offered {
+      expect refusal(eve.post("/trials", new_trial(key: key))) == "403 not_an_examiner"
+    }
+
+    expect retype(admit(eve, id, "ann"), id, samples.fox).status() == 201
+    expect close(eve, id).text_at("stage") == "review"
+    expect finalize(eve, id).text_at("stage") == "final"
+  })
+}
+
+test "if the key was never set, nobody can set a trial" with scenarios {
+  scenarios.run(main, () => {
+    key: Text? = each(none, "", examiner_key)
+    expect refusal(sign_up("eve").post("/trials", new_trial(key: key))) == "403 not_an_examiner"
   })
 }
 
@@ -561,6 +626,52 @@ test "until closing, nobody else can tell what a report says" with scenarios {
   })
 }
 
+test "the examiner's key is in no reply, log or file, whatever is wrong with the request"
+    with scenarios {
+  with_server(() => {
+    eve = sign_up("eve").with_header("idempotency-key", "first")
+    quoted = json.quote(examiner_key)
+    bodies = [
+      new_trial("⠁"),
+      new_trial("print"),
+      new_trial(per_kind: 0),
+      new_trial(key: "{examiner_key}!"),
+      new_trial().replace(quoted, "[{quoted}]"),
+      new_trial().replace(quoted, examiner_key),
+      new_trial().replace("examiner_key", "key"),
+      new_trial().trim_suffix("}"),
+      new_trial(),
+      new_trial(title: "Another"),
+    ]
+
+    replies = bodies.map(body => eve.post("/trials", body))
+    expect replies.map(reply => reply.status())
+      == [400, 400, 400, 403, 400, 400, 400, 400, 201, 409]
+    views = [eve.get("/trials"), eve.get("/trials/{replies[8].text_at("id")}")]
+    expect (replies + views).all(reply => not reply.contains(examiner_key))
+
+    scenarios.send_sigterm()
+    expect scenarios.Checkpoint {}.places_reached(examiner_key).is_empty()
+    expect scenarios.Checkpoint {}.was_logged("POST /trials")
+    expect scenarios.count_writes_containing(examiner_key) == 0
+    expect scenarios.count_writes_containing("Spring trial") > 0
+  })
+}
+
+// If the saved hash of the request covered the key, the last repeat would get 409 key_reused.
+test "a repeated request needs the key too, and nothing that's saved for it depends on the key"
+    with scenarios {
+  with_server(() => {
+    eve = sign_up("eve").with_header("idempotency-key", "first")
+    id = set_trial(eve)
+    expect set_trial(eve) == id
+
+    start(["EXAMINER_KEY=another-examiner-key"])
+    expect refusal(eve.post("/trials", new_trial())) == "403 not_an_examiner"
+    expect set_trial(eve, new_trial(key: "another-examiner-key")) == id
+  })
+}
+
 // ## Races and failures
 
 test "a report that arrives just as the trial closes is either marked or refused" with scenarios {
@@ -643,8 +754,8 @@ test "no sequence of requests breaks a rule" (seed: request_search.Seed) with sc
 // A stranger asks for a trial with no key, and with a guess, so the search has those to build on.
 fn set_up_stranger(name: Str) -> Customer {
   stranger = sign_up(name)
-  _ = stranger.post("/trials", new_trial())
-  _ = stranger.post("/trials", new_trial().replace(`"title"`, `"examiner_key":"a-guess","title"`))
+  _ = stranger.post("/trials", new_trial(key: none))
+  _ = stranger.post("/trials", new_trial(key: "a-guess"))
   Customer { people: [stranger] }
 }
 
@@ -659,5 +770,14 @@ fn with_nothing_stored(scenario: fn()) {
 test "whatever strangers send to any route, they store only their accounts" (
   seed: request_search.Seed,
 ) with scenarios {
-  request_search.run(with_nothing_stored, seed, set_up_stranger)
+  // These are searched too. Listing them says that it's no surprise if they never save.
+  refused = [
+    "POST /trials",
+    "POST /trials/:id/invitations",
+    "POST /trials/:id/close",
+    "POST /trials/:id/finalize",
+    "POST /entries",
+    "POST /entries/:id/report",
+  ]
+  request_search.run(with_nothing_stored, seed, set_up_stranger, except: refused)
 }

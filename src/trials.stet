@@ -1,11 +1,14 @@
 // The routes by which an examiner sets a trial and follows it.
 import error
 import json { Json }
+import settings
 import server/http { Created, Reply, Request, Response, SignedIn }
+import server/saved_state
 import server/verbs { Verbs }
+import ./access { ExaminerKey }
 import ./braille { Braille }
 import ./planting
-import ./state { database, PerKind, Terms, Title, Trial }
+import ./state { database, PerKind, State, Terms, Title, Trial }
 import ./trial_view { TrialView }
 
 pub fn add_routes(edit router: http.Router<Text>) {
@@ -15,13 +18,21 @@ pub fn add_routes(edit router: http.Router<Text>) {
 
 data NewTrial is Json {
   title: Title,
-  passage: Braille,
+  passage: Text,  // not Braille, since a wrong key is refused ahead of a wrong passage
   mistakes_per_kind: PerKind,
   closes_at: Moment,
+  examiner_key: Text?,
 }
 
 fn create(caller: SignedIn<Text>, request: Request, new: NewTrial) -> Response {
-  passage = braille.cells(new.passage)
+  claim before saved_state.Database<State>.write(_, _, _, _) {
+    access.check_may_examine(offered: new.examiner_key) returned _
+  }
+
+  access.check_may_examine(settings.Given<ExaminerKey>.get(), new.examiner_key)
+  typed = Braille.of(new.passage)
+  passage =
+    braille.cells(error.check_field("passage", typed, "must be six-dot braille cells and spaces"))
   if passage.size > braille.max_cells {
     fail error.bad_request("a passage has at most {braille.max_cells} cells", code: "too_long")
   }
@@ -33,7 +44,9 @@ fn create(caller: SignedIn<Text>, request: Request, new: NewTrial) -> Response {
     )
   }
 
-  database.write(request, caller, (state, tx) => {
+  // A hash of the request is saved with its idempotency key, and could be used to test guesses.
+  keyless = json.encode(NewTrial { ..new, examiner_key: none })
+  database.write(request.with_body(keyless), caller, (state, tx) => {
     if new.closes_at <= tx.now {
       fail error.bad_request("closes_at has to be in the future", code: "already_past")
     }

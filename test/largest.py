@@ -13,12 +13,14 @@ from concurrent.futures import ThreadPoolExecutor
 
 CANDIDATES = 200
 PER_KIND = 100
+KEY = "a-long-examiner-key"
+SETTINGS = {**os.environ, "EXAMINER_KEY": KEY}
 WORDS = 2500
 PASSAGE = "".join("⠑⠗⠙⠓⠎"[i % 5] + "\u2800" for i in range(WORDS))  # as many words as can fit
 
 
 def start():
-    server = subprocess.Popen([os.environ["PROGRAM"]], stdout=subprocess.PIPE)
+    server = subprocess.Popen([os.environ["PROGRAM"]], stdout=subprocess.PIPE, env=SETTINGS)
     assert server.stdout.readline(), "the server didn't start"
     return server
 
@@ -75,6 +77,7 @@ try:
         "title": "The largest trial",
         "passage": PASSAGE,
         "mistakes_per_kind": PER_KIND,
+        "examiner_key": KEY,
         "closes_at": "2999-01-01T00:00:00Z",
     }
     trial_id = call("/trials", examiner, terms)["id"]

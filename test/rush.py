@@ -15,6 +15,8 @@ from datetime import datetime, timezone
 CANDIDATES = 60  # enough that some are still to be compared at the closing time
 REPEATS = 100
 PER_KIND = 100
+KEY = "a-long-examiner-key"
+SETTINGS = {**os.environ, "EXAMINER_KEY": KEY}
 PASSAGE = "".join("⠑⠗⠙⠓⠎"[i % 5] + "\u2800" for i in range(2500))
 
 
@@ -41,7 +43,7 @@ def report(token, corrections):
     return reply.get("error", "sealed")
 
 
-server = subprocess.Popen([os.environ["PROGRAM"]], stdout=subprocess.PIPE)
+server = subprocess.Popen([os.environ["PROGRAM"]], stdout=subprocess.PIPE, env=SETTINGS)
 try:
     assert server.stdout.readline(), "the server didn't start"
     examiner, rival = join("examiner"), join("rival")
@@ -52,6 +54,7 @@ try:
         "title": "A rush",
         "passage": PASSAGE,
         "mistakes_per_kind": PER_KIND,
+        "examiner_key": KEY,
         "closes_at": datetime.fromtimestamp(closes_at, timezone.utc).isoformat(),
     }
     trial_id = call("/trials", examiner, terms)["id"]
