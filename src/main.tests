@@ -391,6 +391,25 @@ test "candidates who all mend the original's repeated word get the same marks" w
   })
 }
 
+// All 48 copies of this passage are handed out. In 8 the wrong cell is mirrored back to the true
+// one, and in 8 it has lost a dot.
+test "candidates who all mend a wrong cell in the original get the same score" with scenarios {
+  with_server(() => {
+    eve = sign_up("eve")
+    id = set_trial(eve, new_trial("⠃ ⠅ ⠊ ⠆ ⠔"))
+    for i in 0..48 {
+      _ = report(admit(eve, id, "ann{i}"), id, [correction(0, 9, "⠃ ⠅ ⠑ ⠆ ⠔")])
+    }
+
+    expect close(eve, id).int_at("queries.0.flagged_by") == 40
+    final = finalize(eve, id, [(4, "wrong")])
+    for i in 0..48 {
+      expect final.int_at("candidates.{i}.marks.upheld_flags") == 1
+      expect final.int_at("candidates.{i}.marks.score") == 9
+    }
+  })
+}
+
 test "a candidate learns where the mistakes were, and how they did, only once it's final"
     with scenarios {
   with_server(() => {

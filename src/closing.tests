@@ -1,0 +1,100 @@
+// These tests choose each candidate's copy, which the server's tests can't, and take the trial from
+// its sealed reports to its final marks.
+import server/private_rows { Private }
+import server/saved_state
+import ./braille { Braille, Cell }
+import ./marking { Marks }
+import ./mistakes { Kind, Mistake }
+import ./planting { PlantedCopy }
+import ./state { Report, Terms }
+
+// One candidate's mistakes, and the text that they handed in.
+data Sitting { planted: List<Mistake>, text: List<Cell> }
+
+// Returns Eve's trial "t", just closed. Each candidate's alias is their index.
+fn closed_trial(passage: List<Cell>, sittings: [Sitting]) -> State {
+  now = Moment.epoch()
+  var state = State {}, tx = saved_state.fake_tx("eve", now)
+  terms = Terms { examiner: "eve", title: "A trial", passage, mistakes_per_kind: 1, closes_at: now }
+  state.trials.put("t", Trial { terms })
+  for index, Sitting { planted, text } in sittings {
+    place: Place = ("t", "{index}")
+    cells = mistakes.copy_with(passage, planted)
+    compared = comparison.compare(passage, planted, text)
+    report = Report { sealed_at: now, corrected: text, comparison: compared }
+    state.copies.put(place, PlantedCopy { mistakes: planted, cells })
+    state.reports.put(place, Private("t", report))
+  }
+
+  close(edit state, edit tx, "t")
+  state
+}
+
+fn State.trial(self) -> Trial { @trials.get("t") else panic("it was set") }
+
+// Gives every query the same ruling, and returns each candidate's marks.
+fn final_marks(take closed: State, ruling: Ruling) -> List<Marks> {
+  var state = closed, trial = state.trial()
+  trial.rulings = Map.of(trial.queries, query => (query.word, ruling))
+  make_final(edit state, "t", trial)
+  List.filled_by(state.marks.size(), i => state.marks.get(("t", "{i}")) else panic("it's marked"))
+}
+
+fn Marks.counts(self) -> [Int; 6] {
+  [@finds, @repairs, @false_alarms, @upheld_flags, @excused, @score]
+}
+
+fn mistake(kind: Kind, at: Size, cells: Braille) -> Mistake {
+  Mistake { kind, at, planted: braille.cells(cells) }
+}
+
+// The original has "ovir" for "over". Ann's mistake there is a dropped dot, and Bo's mirrors the
+// cell back to the true one. Ann writes `anns_word`, and all eight hand in the rest as it should
+// be.
+fn trial_with_a_slip(anns_word: Str = "⠕⠧⠑⠗") -> State {
+  original = "⠞⠓⠑ ⠟⠥⠊⠉⠅ ⠃⠗⠕⠺⠝ ⠋⠕⠭ ⠚⠥⠍⠏⠎ ⠕⠧⠊⠗ ⠞⠓⠑ ⠇⠁⠵⠽ ⠙⠕⠛"
+  meant = braille.cells(original.replace("⠕⠧⠊⠗", "⠕⠧⠑⠗"))
+  (space, mirrored, dropped) = (
+    mistake(:missing_space, 3, ""),
+    mistake(:mirrored_cell, 10, "⠘"),
+    mistake(:dropped_dot, 16, "⠃"),
+  )
+
+  doubled = mistake(:doubled_cell, 40, "⠙⠙")
+  ann = Sitting {
+    planted: [space, mirrored, mistake(:dropped_dot, 28, "⠈"), doubled],
+    text: braille.cells(original.replace("⠕⠧⠊⠗", anns_word)),
+  }
+
+  bo = Sitting { planted: [space, dropped, mistake(:mirrored_cell, 28, "⠑"), doubled], text: meant }
+  passage = braille.cells(original)
+  others = [20, 21, 22, 31, 32, 35].map(at => Sitting {
+    planted: [
+      space,
+      mirrored,
+      dropped,
+      Mistake { kind: :doubled_cell, at, planted: [passage[at], passage[at]] },
+    ],
+    text: meant,
+  })
+
+  sittings = [ann, bo] + others
+  expect sittings.all(one => mistakes.is_fair(passage, 1, one.planted))
+  closed_trial(passage, sittings)
+}
+
+test "a mistake planted on the original's fault doesn't cost its candidate the upheld flag" {
+  closed = trial_with_a_slip()
+  expect closed.trial().queries.map(query => (query.word, query.flagged_by)) == [(26, 7)]
+  expect final_marks(closed, :wrong).map(marks => marks.counts())
+    == List.filled(2, [3, 3, 0, 1, 1, 9]) + List.filled(6, [4, 4, 0, 1, 0, 9])
+}
+
+test "where the original is ruled right, agreeing with a flag earns and costs nothing" {
+  expect final_marks(trial_with_a_slip(), :right).map(marks => marks.counts())
+    == [[4, 3, 0, 0, 0, 7], [3, 3, 0, 0, 0, 6]] + List.filled(6, [4, 4, 1, 0, 0, 6])
+}
+
+test "a guess that nobody flagged is excused, but isn't upheld" {
+  expect final_marks(trial_with_a_slip("⠕⠧⠁⠗"), :wrong)[0].counts() == [3, 3, 0, 0, 1, 8]
+}
