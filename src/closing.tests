@@ -1,11 +1,13 @@
 // These tests choose each candidate's copy, which the server's tests can't, and take the trial from
 // its sealed reports to its final marks.
+import random
 import server/private_rows { Private }
 import server/saved_state
 import ./braille { Braille, Cell }
 import ./marking { Marks }
 import ./mistakes { Kind, Mistake }
 import ./planting { PlantedCopy }
+import ./samples
 import ./state { Report, Terms }
 
 // One candidate's mistakes, and the text that they handed in.
@@ -97,4 +99,28 @@ test "where the original is ruled right, agreeing with a flag earns and costs no
 
 test "a guess that nobody flagged is excused, but isn't upheld" {
   expect final_marks(trial_with_a_slip("⠕⠧⠁⠗"), :wrong)[0].counts() == [3, 3, 0, 0, 1, 8]
+}
+
+// Every mistake that could be planted in the passage.
+fn possible_mistakes(passage: [Cell]) -> List<Mistake> {
+  var all = List<Mistake>()
+  for at in 0..passage.size {
+    for kind in Kind.all {
+      for planted in mistakes.ways_to_plant(kind, passage, at) {
+        all.push(Mistake { kind, at, planted })
+      }
+    }
+  }
+
+  all
+}
+
+test "whatever the original's fault, all who hand in the true text get one score" (seed: Int) {
+  var rng = random.new(seed)
+  meant = braille.cells("⠁ ⠛⠕⠕⠙ ⠙⠕⠛ ⠊⠎ ⠁ ⠏⠁⠇")
+  fault = samples.some_fault(meant, edit rng)
+  faulty = meant[..fault.at] + fault.typed + meant[fault.at + fault.length..]
+  sittings = possible_mistakes(faulty).map(one => Sitting { planted: [one], text: meant })
+  scores = final_marks(closed_trial(faulty, sittings), :wrong).map(marks => marks.score)
+  expect Set.of(scores).size == 1
 }

@@ -1,4 +1,4 @@
-import random { Rng }
+import random
 import ./planting
 import ./samples
 
@@ -60,32 +60,10 @@ test "a space that's put back beside a stray word earns its repair" {
   expect marks(seen, Set.of([4])).score == 3
 }
 
-// The examiner typed `typed` in place of the `length` cells at `at`.
-data Fault { at: Size, length: Size = 0, typed: List<Cell> = [] }
-
-// Returns a word or two that's repeated, stray or left out, or a slip in one cell.
-fn some_fault(meant: [Cell], edit rng: Rng) -> Fault {
-  starts = Set.of(braille.word_starts(meant)).keys()
-  (here, other) = (rng.below(starts.size - 2), rng.below(starts.size - 2))
-  (at, words) = (starts[here], rng.between(1, 2))
-  cell = [Cell(rng.choice(meant) else panic("it has cells"))]
-  match rng.below(5) {
-    0 => Fault { at, typed: copy meant[at..starts[here + words]] }
-    1 => Fault { at, typed: copy meant[starts[other]..starts[other + words]] }
-    2 => Fault { at, typed: cell + [braille.blank] }
-    3 => Fault { at, length: starts[here + words] - at }
-    else => Fault {
-      at: rng.below(meant.size),
-      length: rng.below(2),
-      typed: copy cell[..rng.below(2)],
-    }
-  }
-}
-
 test "whatever their copy, someone who mends the original's fault loses nothing by it" (seed: Int) {
   var rng = random.new(seed)
   meant = braille.cells(samples.fox)
-  fault = some_fault(meant, edit rng)
+  fault = samples.some_fault(meant, edit rng)
   faulty = meant[..fault.at] + fault.typed + meant[fault.at + fault.length..]
   made = planting.new_copy(faulty, rng.between(1, 2), [], edit rng) else panic("it's the first")
 

@@ -13,3 +13,25 @@ pub fn confusing_cells(count: Int, edit rng: Rng) -> List<Cell> {
   for _ in 0..count { cells.push(confusable[rng.below(confusable.size)]) }
   cells
 }
+
+// The examiner typed `typed` in place of the `length` cells at `at`.
+pub data Fault { at: Size, length: Size = 0, typed: List<Cell> = [] }
+
+// Returns a word or two that's repeated, stray or left out, or a slip in one cell.
+pub fn some_fault(meant: [Cell], edit rng: Rng) -> Fault {
+  starts = Set.of(braille.word_starts(meant)).keys()
+  (here, other) = (rng.below(starts.size - 2), rng.below(starts.size - 2))
+  (at, words) = (starts[here], rng.between(1, 2))
+  cell = [Cell(rng.choice(meant) else panic("it has cells"))]
+  match rng.below(5) {
+    0 => Fault { at, typed: copy meant[at..starts[here + words]] }
+    1 => Fault { at, typed: copy meant[starts[other]..starts[other + words]] }
+    2 => Fault { at, typed: cell + [braille.blank] }
+    3 => Fault { at, length: starts[here + words] - at }
+    else => Fault {
+      at: rng.below(meant.size),
+      length: rng.below(2),
+      typed: copy cell[..rng.below(2)],
+    }
+  }
+}
