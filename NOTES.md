@@ -11,10 +11,6 @@ Each has the answer that the program gives today.
   word's neighbors too, which would also forgive real false alarms there.
 - **What is each thing worth?** A find earns 1 and its repair 1 more. A false alarm costs 2, since it
   spoils as much as a repair mends, and so changing words at random doesn't pay.
-- **What follows if the original was wrong?** Those who flagged the word earn 1 in place of the false
-  alarm. A mistake that was planted in that word had no right answer, so it earns its full 2, even
-  in a report that changed nothing. But a candidate whose mistake was planted right on the fault has
-  no way to flag it, and ends 1 behind an equal rival. The alternative is that flagging earns nothing.
 - **How different are the copies?** No two in a trial are the same. They may share some mistakes when
   the passage is short for the number of candidates.
 - **Who may enter?** It takes an invitation that works once, since someone with two copies could find
@@ -38,6 +34,8 @@ Each has the answer that the program gives today.
    ruling that the original was wrong never costs me marks.
 7. Nobody sets a trial without the examiner's key, and the key never appears in a reply, the log or
    the saved data.
+8. Where the original is ruled wrong, everyone who left the word as a flagger did has exactly one
+   upheld flag there, whether they changed it or their copy already read that way.
 
 ## Other rules
 - A wrong key is refused ahead of anything about the passage, even that it isn't braille. A body
@@ -66,6 +64,8 @@ Each has the answer that the program gives today.
   left intact by that reading has its mistake counted as repaired.
 - A failed repair counts toward a query if it leaves the word just as someone who flagged it did,
   since a mistake may have been planted on the original's own fault.
+- A mistake that was planted in a word where the original is ruled wrong had no right answer, so it
+  earns its full 2, even in a report that changed nothing.
 - A query shows only the suggestions that at least two candidates made, since one person's could
   spell their name.
 - A trial with no queries still waits for its examiner to make it final.

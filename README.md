@@ -73,7 +73,7 @@ it was handed out. So `{"position": 7, "length": 0, "cells": " "}` inserts a spa
 | `finds` | Planted mistakes that were changed, rightly or not | 1 |
 | `repairs` | Those of them that were restored | 1 more |
 | `false_alarms` | Words that were changed where nothing was planted | -2 |
-| `upheld_flags` | Such words where the original was ruled wrong, in place of the false alarm | 1 |
+| `upheld_flags` | Such words where the original was ruled wrong, in place of the false alarm. Also any other word that was ruled wrong, if it was left just as someone who flagged it did, even by changing nothing | 1 |
 | `excused` | Mistakes that weren't restored, in words where the original was ruled wrong. They don't count as finds | 2 |
 
 A trial may have 5,000 cells, 100 mistakes of each kind and 200 candidates, and a member may set
@@ -109,8 +109,10 @@ left.
 - If the corrections undo some or all of a fair copy's mistakes and change nothing else, then
   however they were written, just those count as repaired, each earns 2, and there's no false alarm.
   No text but the original has every mistake repaired and no false alarm.
-- Given what a report found and flagged, each count in its marks and the score are as in the table
-  above. Ruling the original wrong never lowers a score.
+- Given what a report found and flagged, and how each report left each word, each count in its marks
+  and the score are as in the table above. So a word that's ruled wrong gives one upheld flag to
+  each candidate who flagged it or left it as a flagger did. Ruling the original wrong never lowers
+  a score.
 - Given the reports' flags, a word is queried exactly when at least two candidates, and at least a
   third, flagged it or left it just as someone who flagged it did. A query has a suggestion only if
   two of them made it.
@@ -123,6 +125,8 @@ left.
 - That candidates who mend one fault in the original are counted at the same word, whatever their
   copies, and keep their repairs. It's tried on generated faults. NOTES.md has a case where they
   aren't.
+- Working out how each report left each word. On generated faults in the original, all who hand in
+  the true text get the same score, whichever one mistake their copy had.
 - That the routes pass on the caller's own copy, corrections and rulings, and that the background
   job compares each report with its own copy and original.
 

@@ -111,6 +111,7 @@ pub fn opened_reports(state: State, trial_id: Str) -> List<(Place, Comparison)> 
 
   // It has every report of this trial, once each, and no others.
   claim result.size == state.reports.count_in(:under(trial_id))
+  claim result.all_distinct(((place, _)) => place)
   claim every (place, report) in result {
     place.0 == trial_id and identical(report_at(state, place), some(report))
   }

@@ -8,6 +8,8 @@ import server/jobs
 import server/saved_state { Tx }
 import server/verbs { Verbs }
 import ./access
+import ./agreement { Sheet }
+import ./braille { Cell }
 import ./comparison { Comparison }
 import ./marking
 import ./state { database, Place, Ruling, State, Trial }
@@ -30,7 +32,11 @@ pub fn add_routes(edit router: http.Router<Text>) {
 }
 
 fn close(edit state: State, edit tx: Tx, id: Str) {
-  claim if succeeds { are_marked(state, id) }
+  claim if succeeds {
+    any access.opened_reports(_, trial_id) returned opened {
+      trial_id == id and are_marked(state, id, opened)
+    }
+  }
 
   // The queries come from all of the trial's reports.
   claim if succeeds {
@@ -63,29 +69,48 @@ fn close(edit state: State, edit tx: Tx, id: Str) {
   reports = access.opened_reports(state, id)
   trial.queries = marking.queries(trial.terms.passage.size, reports.map(((_, report)) => report))
   state.trials.put(id, trial)
-  mark(edit state, reports, trial.wrong_words())
+  mark(edit state, trial.terms.passage, reports, trial.wrong_words())
 }
 
-fn mark(edit state: State, reports: [(Place, Comparison)], wrong_words: Set<Size>) {
-  proved require every (place, report) in reports {
-    identical(access.report_at(state, place), some(report))
-  }
+fn mark(
+  edit state: State,
+  passage: [Cell],
+  reports: [(Place, Comparison)],
+  wrong_words: Set<Size>,
+) {
+  proved require reports.all_distinct(((place, _)) => place)
+  claim have_marks(state, passage, reports, wrong_words)
 
-  claim every (place, report) in reports {
-    state.marks.row(place) == marking.marks(report, wrong_words)
-  }
-
-  for (place, report) in reports { state.marks.put(place, marking.marks(report, wrong_words)) }
-}
-
-// Each of the trial's reports has the marks that it earns under the trial's rulings.
-spec fn are_marked(state: State, id: Str) -> Bool {
-  trial = state.trials.row(id) else return false
-  every alias: Text {
-    if access.report_at(state, (id, alias)) is some(report) {
-      state.marks.row((id, alias)) == marking.marks(report, trial.wrong_words())
+  agreed = agreement.agreed_words(passage, sheets_of(state, passage, reports), wrong_words)
+  for index, (place, report) in reports {
+    invariant every i in 0..index {
+      state.marks.row(reports[i].0) == marking.marks(reports[i].1, wrong_words, agreed[i])
     }
+
+    state.marks.put(place, marking.marks(report, wrong_words, agreed[index]))
   }
+}
+
+fn sheets_of(state: State, passage: [Cell], reports: [(Place, Comparison)]) -> List<Sheet> {
+  reports.map(((place, report)) => Sheet(passage, state.copy_at(place).mistakes, report))
+}
+
+spec fn have_marks(
+  state: State,
+  passage: [Cell],
+  reports: [(Place, Comparison)],
+  wrong_words: Set<Size>,
+) -> Bool {
+  agreed = agreement.agreed_words(passage, sheets_of(state, passage, reports), wrong_words)
+  every i, (place, report) in reports {
+    state.marks.row(place) == marking.marks(report, wrong_words, agreed[i])
+  }
+}
+
+// Each of the trial's `reports` has the marks that it earns beside them all, under the rulings.
+spec fn are_marked(state: State, id: Str, reports: [(Place, Comparison)]) -> Bool {
+  state.trials.row(id) is some(trial)
+    and have_marks(state, trial.terms.passage, reports, trial.wrong_words())
 }
 
 fn close_early(caller: SignedIn<Text>, request: Request, id: Str) -> Response {
@@ -130,9 +155,12 @@ fn finalize(caller: SignedIn<Text>, request: Request, id: Str, new: NewRulings) 
 }
 
 fn make_final(edit state: State, id: Str, ruled: Trial) {
-  claim are_marked(state, id)
+  claim any access.opened_reports(_, trial_id) returned opened {
+    trial_id == id and are_marked(state, id, opened)
+  }
+
   claim state.trials.row(id) == Trial { ..ruled, stage: :final }
 
-  mark(edit state, access.opened_reports(state, id), ruled.wrong_words())
+  mark(edit state, ruled.terms.passage, access.opened_reports(state, id), ruled.wrong_words())
   state.trials.put(id, Trial { ..ruled, stage: :final })
 }

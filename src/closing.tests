@@ -4,6 +4,7 @@ import random
 import server/private_rows { Private }
 import server/saved_state
 import ./braille { Braille, Cell }
+import ./entry_view
 import ./marking { Marks }
 import ./mistakes { Kind, Mistake }
 import ./planting { PlantedCopy }
@@ -26,6 +27,8 @@ fn closed_trial(passage: List<Cell>, sittings: [Sitting]) -> State {
     report = Report { sealed_at: now, corrected: text, comparison: compared }
     state.copies.put(place, PlantedCopy { mistakes: planted, cells })
     state.reports.put(place, Private("t", report))
+    state.entries.put(("t", "member {index}"), place.1)
+    state.names.put(place, Private("t", "Candidate {index}"))
   }
 
   close(edit state, edit tx, "t")
@@ -99,6 +102,41 @@ test "where the original is ruled right, agreeing with a flag earns and costs no
 
 test "a guess that nobody flagged is excused, but isn't upheld" {
   expect final_marks(trial_with_a_slip("⠕⠧⠁⠗"), :wrong)[0].counts() == [3, 3, 0, 0, 1, 8]
+}
+
+test "a trial that was made final under an earlier rule keeps its marks" {
+  var state = trial_with_a_slip()
+  earlier = Marks { finds: 3, repairs: 3, false_alarms: 0, upheld_flags: 0, excused: 1, score: 8 }
+  state.marks.put(("t", "0"), earlier)
+  state.trials.put("t", Trial {
+    ..state.trial(),
+    stage: :final,
+    rulings: Map.of_pairs([(26, :wrong)]),
+  })
+
+  anns = entry_view.for_candidate(state, access.own_entry(state, "member 0", "t"))
+  expect anns.result?.marks == earlier
+  listed =
+    trial_view.for_examiner(state, "eve", "t").candidates.first_where(one => one.alias == "0")
+  expect listed?.marks == earlier
+}
+
+test "a candidate with no flag is upheld only if they left the word as a flagger did" {
+  (typed, meant) = (braille.cells("⠕⠧⠊⠗ ⠊⠞"), braille.cells("⠕⠧⠑⠗ ⠊⠞"))
+  (true_copy, worn_copy) = ([mistake(:mirrored_cell, 2, "⠑")], [mistake(:dropped_dot, 2, "⠈")])
+  flagger = Sitting { planted: [], text: meant }
+  sittings = [
+    flagger,
+    flagger,
+    Sitting { planted: true_copy, text: meant },                     // an empty report
+    Sitting { planted: worn_copy, text: braille.cells("⠕⠧⠑⠗ ⠊⠎") },  // with a slip next door
+    Sitting { planted: worn_copy, text: braille.cells("⠕⠧⠈⠗ ⠊⠞") },  // an empty report
+    Sitting { planted: true_copy, text: typed },
+    Sitting { planted: [], text: typed },
+  ]
+
+  expect final_marks(closed_trial(typed, sittings), :wrong).map(marks => marks.upheld_flags)
+    == [1, 1, 1, 1, 0, 0, 0]
 }
 
 // Every mistake that could be planted in the passage.

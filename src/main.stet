@@ -21,6 +21,9 @@
 //   `invitations.add_place` rule that out of the view and the alias.
 // - A spot that many flagged is passed over, or final marks change. `marking.queries` claims to
 //   find every such spot, `closing.close` to save them, and `State.rules` refuses the rest.
+// - Someone who mended the original's fault misses its upheld flag, by the luck of their copy.
+//   `agreement.agreed_words` claims to find all who left a word as a flagger did, and closing.tests
+//   tries every mistake that could be planted near a fault.
 
 import cores
 import settings

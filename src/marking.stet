@@ -1,5 +1,6 @@
 // Marking a trial's reports together: the questions for the examiner, and each candidate's score.
 import json { Json }
+import ./agreement { Sheet }
 import ./braille { Cell }
 import ./comparison { Comparison, Finding, Outcome, false_alarm_penalty }
 import ./corrections { Correction }
@@ -124,13 +125,14 @@ pub data Marks is Json {
   finds: Size,         // planted mistakes that were changed, rightly or not
   repairs: Size,       // those of them that were restored
   false_alarms: Size,  // words that were changed where nothing was wrong
-  upheld_flags: Size,  // words that were changed where the original was wrong
+  upheld_flags: Size,  // words where the original was wrong, flagged or left as a flagger did
   excused: Size,       // mistakes that weren't restored, in words where the original was wrong
   score: Int,
 }
 
-// `wrong_words` are those where the examiner has ruled that the original was wrong.
-pub fn marks(report: Comparison, wrong_words: Set<Size>) -> Marks {
+// `wrong_words` are those where the examiner has ruled that the original was wrong. `agreed` are
+// words that the candidate left just as someone who flagged them did.
+pub fn marks(report: Comparison, wrong_words: Set<Size>, agreed: Set<Size>) -> Marks {
   claim result.score
     == result.finds
       + result.repairs
@@ -145,8 +147,10 @@ pub fn marks(report: Comparison, wrong_words: Set<Size>) -> Marks {
   claim result.excused == report.findings.count(
     finding => finding.outcome != :repaired and wrong_words.has(finding.word)
   )
-  claim result.upheld_flags == report.flags.keys().count(word => wrong_words.has(word))
-  claim result.false_alarms == report.flags.size - result.upheld_flags
+  claim result.upheld_flags
+    == wrong_words.keys().count(word => report.flags.has(word) or agreed.has(word))
+  claim result.false_alarms
+    == report.flags.size - report.flags.keys().count(word => wrong_words.has(word))
 
   // No mistake or flag earns more than it's worth, and a report that changes nothing earns nothing
   // unless the original was wrong.
@@ -162,11 +166,11 @@ pub fn marks(report: Comparison, wrong_words: Set<Size>) -> Marks {
     finding => finding.outcome != :missed and not is_excused(finding, wrong_words)
   )
   repairs = report.findings.count(finding => finding.outcome == :repaired)
-  flagged = report.flags.keys()
-  upheld_flags = flagged.count(word => wrong_words.has(word))
-  false_alarms = flagged.count(word => not wrong_words.has(word))
+  upheld_flags = wrong_words.keys().count(word => report.flags.has(word) or agreed.has(word))
+  false_alarms = report.flags.keys().count(word => not wrong_words.has(word))
   score = report.findings.sum(finding => points(finding, wrong_words))
-    + flagged.sum(word => flag_points(word, wrong_words))
+    + upheld_flags * Outcome.found.points
+    - false_alarms * false_alarm_penalty
 
   Marks { finds, repairs, false_alarms, upheld_flags, excused, score }
 }
@@ -180,16 +184,34 @@ fn points(finding: Finding, wrong_words: Set<Size>) -> Int {
   if is_excused(finding, wrong_words) { Outcome.repaired.points } else { finding.outcome.points }
 }
 
-fn flag_points(word: Size, wrong_words: Set<Size>) -> Int {
-  if wrong_words.has(word) { Outcome.found.points } else { -false_alarm_penalty }
-}
+// Ruling more words wrong never lowers a score, whoever else has flagged what.
+pub proof fn admitting_a_fault_costs_nobody(
+  passage: [Cell],
+  sheets: [Sheet],
+  index: Size,
+  report: Comparison,
+  fewer: Set<Size>,
+  more: Set<Size>,
+) {
+  require index < sheets.size, every word in fewer { more.has(word) }
+  claim if agreement.agreed_words(passage, sheets, fewer) returns before
+      and agreement.agreed_words(passage, sheets, more) returns after {
+    marks(report, more, after[index]).score >= marks(report, fewer, before[index]).score
+  }
 
-pub proof fn admitting_a_fault_costs_nobody(report: Comparison, fewer: Set<Size>, more: Set<Size>) {
-  require every word in fewer { more.has(word) }
-  claim marks(report, more).score >= marks(report, fewer).score
-
-  sum_le(report.findings, finding => points(finding, fewer), finding => points(finding, more))
-  sum_le(report.flags.keys(), word => flag_points(word, fewer), word => flag_points(word, more))
+  if agreement.agreed_words(passage, sheets, fewer) returns before
+      and agreement.agreed_words(passage, sheets, more) returns after {
+    pigeonhole(
+      fewer.keys().filter(word => report.flags.has(word) or before[index].has(word)),
+      word => word,
+      more.keys().filter(word => report.flags.has(word) or after[index].has(word)),
+    )
+    prove marks(report, more, after[index]).upheld_flags
+      >= marks(report, fewer, before[index]).upheld_flags
+    prove marks(report, more, after[index]).false_alarms
+      <= marks(report, fewer, before[index]).false_alarms
+    sum_le(report.findings, finding => points(finding, fewer), finding => points(finding, more))
+  }
 }
 
 // However the corrections were written, if they undo some of a copy's mistakes and leave the rest,
@@ -204,7 +226,7 @@ pub proof fn restoring_earns_credit(
   require mistakes.are_well_planted(passage, planted), comparison.is_part_of(left, planted)
   claim if corrections.apply(mistakes.copy_with(passage, planted), written) returns corrected
       and corrected == mistakes.copied(passage, left, passage.size) {
-    marks(comparison.compare(passage, planted, corrected), Set()).score
+    marks(comparison.compare(passage, planted, corrected), Set(), Set()).score
       == 2 * planted.count(mistake => not left.has(mistake))
   }
 
@@ -216,7 +238,7 @@ pub proof fn restoring_earns_credit(
 
 proof fn repairs_earn_two_each(report: Comparison, planted: [Mistake], left: [Mistake]) {
   require comparison.misses_only(report, planted, left)
-  claim marks(report, Set()).score == 2 * planted.count(mistake => not left.has(mistake))
+  claim marks(report, Set(), Set()).score == 2 * planted.count(mistake => not left.has(mistake))
 
   prove every n in 0..planted.size + 1 {
     report.findings[..n].count(finding => finding.outcome == :repaired)

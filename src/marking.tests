@@ -57,7 +57,7 @@ test "a space that's put back beside a stray word earns its repair" {
   // The copy reads "doga and" or "dog aand".
   missing = [Mistake { kind: :missing_space, at: each(3, 5), planted: [] }]
   seen = comparison.compare(braille.cells("⠙⠕⠛ ⠁ ⠁⠝⠙"), missing, braille.cells("⠙⠕⠛ ⠁⠝⠙"))
-  expect marks(seen, Set.of([4])).score == 3
+  expect marks(seen, Set.of([4]), Set()).score == 3
 }
 
 test "whatever their copy, someone who mends the original's fault loses nothing by it" (seed: Int) {
@@ -81,7 +81,7 @@ test "whatever their copy, someone who mends the original's fault loses nothing 
   others = comparison.compare(faulty, [], meant)
   wrong_words = Set.of(queries(faulty.size, [others, others]).map(query => query.word))
   seen = comparison.compare(faulty, made.mistakes, text)
-  expect marks(seen, wrong_words).false_alarms == 0
+  expect marks(seen, wrong_words, Set()).false_alarms == 0
   for index, finding in seen.findings {
     if not missed.has(made.mistakes[index]) { expect points(finding, wrong_words) == 2 }
   }
@@ -99,13 +99,18 @@ fn mixed_report() -> Comparison {
 }
 
 test "a find earns 1, its repair 1 more, and a false alarm costs 2" {
-  expect marks(mixed_report(), Set())
+  expect marks(mixed_report(), Set(), Set())
     == Marks { finds: 2, repairs: 1, false_alarms: 1, upheld_flags: 0, excused: 0, score: 1 }
 }
 
+test "agreeing with a flag earns 1 where the original was wrong, once for each word" {
+  expect marks(mixed_report(), Set.of([2, 6]), Set.of([2, 4, 6]))
+    == Marks { finds: 1, repairs: 1, false_alarms: 0, upheld_flags: 2, excused: 1, score: 6 }
+}
+
 test "where the original was wrong, a flag earns 1 and a planted mistake earns 2" {
-  expect marks(mixed_report(), Set.of([6]))
+  expect marks(mixed_report(), Set.of([6]), Set())
     == Marks { finds: 2, repairs: 1, false_alarms: 0, upheld_flags: 1, excused: 0, score: 4 }
-  expect marks(mixed_report(), Set.of([0, 2, 4]))
+  expect marks(mixed_report(), Set.of([0, 2, 4]), Set())
     == Marks { finds: 1, repairs: 1, false_alarms: 1, upheld_flags: 0, excused: 2, score: 4 }
 }
