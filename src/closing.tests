@@ -162,3 +162,11 @@ test "whatever the original's fault, all who hand in the true text get one score
   scores = final_marks(closed_trial(faulty, sittings), :wrong).map(marks => marks.score)
   expect Set.of(scores).size == 1
 }
+
+test "mending a misplaced space is upheld at both words, whatever was planted on it" {
+  (typed, meant) = (braille.cells("⠛⠕⠕ ⠙⠙⠕⠛"), braille.cells("⠛⠕⠕⠙ ⠙⠕⠛"))
+  flagger = Sitting { planted: [], text: meant }
+  planted = each(mistake(:missing_space, 3, ""), mistake(:mirrored_cell, 4, "⠋"))
+  closed = closed_trial(typed, [flagger, flagger, Sitting { planted: [planted], text: meant }])
+  expect final_marks(closed, :wrong).map(marks => marks.upheld_flags) == [2, 2, 2]
+}
