@@ -153,14 +153,26 @@ fn possible_mistakes(passage: [Cell]) -> List<Mistake> {
   all
 }
 
-test "whatever the original's fault, all who hand in the true text get one score" (seed: Int) {
-  var rng = random.new(seed)
-  meant = braille.cells("⠁ ⠛⠕⠕⠙ ⠙⠕⠛ ⠊⠎ ⠁ ⠏⠁⠇")
-  fault = samples.some_fault(meant, edit rng)
+const true_text = "⠁ ⠛⠕⠕⠙ ⠙⠕⠛ ⠊⠎ ⠁ ⠏⠁⠇"
+
+// There's a candidate for every possible mistake, and they all hand in `true_text`.
+fn expect_one_score(fault: samples.Fault) {
+  meant = braille.cells(true_text)
   faulty = meant[..fault.at] + fault.typed + meant[fault.at + fault.length..]
   sittings = possible_mistakes(faulty).map(one => Sitting { planted: [one], text: meant })
   scores = final_marks(closed_trial(faulty, sittings), :wrong).map(marks => marks.score)
   expect Set.of(scores).size == 1
+}
+
+test "whatever the original's fault, all who hand in the true text get one score" (seed: Int) {
+  var rng = random.new(seed)
+  expect_one_score(samples.some_fault(braille.cells(true_text), edit rng))
+}
+
+test "whichever two cells the original has swapped, all who hand in the true text get one score" {
+  meant = braille.cells(true_text)
+  at = each(0..meant.size - 1)
+  expect_one_score(samples.Fault { at, length: 2, typed: [meant[at + 1], meant[at]] })
 }
 
 test "mending a misplaced space is upheld at both words, whatever was planted on it" {
