@@ -64,6 +64,8 @@ Each has the answer that the program gives today.
   left intact by that reading has its mistake counted as repaired.
 - A failed repair counts toward a query if it leaves the word just as someone who flagged it did,
   since a mistake may have been planted on the original's own fault.
+- For an upheld flag, two texts leave a word alike if they read the same there, or across it and the
+  word before or after it, as when both mend a misplaced space.
 - A mistake that was planted in a word where the original is ruled wrong had no right answer, so it
   earns its full 2, even in a report that changed nothing.
 - A query shows only the suggestions that at least two candidates made, since one person's could

@@ -38,8 +38,11 @@ pub fn Sheet.new(passage: [Cell], planted: [Mistake], report: Comparison) -> She
   Sheet { text, starts, flagged: Set.of(report.flags.keys()) }
 }
 
-fn Sheet.reading(self, passage: [Cell], word: Size) -> [Cell] {
-  @text[@starts[word]..@starts[word + braille.word_at(passage, word).size]]
+// The original's cells from the start of one word to the end of the same or a later one.
+data Stretch { from: Size, to: Size }
+
+fn Sheet.reading(self, stretch: Stretch) -> [Cell] {
+  @text[@starts[stretch.from]..@starts[stretch.to]]
 }
 
 // Returns, for each sheet, those of `words` that it didn't flag, but left just as one that did.
@@ -78,8 +81,10 @@ pub fn agreed_words(passage: [Cell], sheets: [Sheet], words: Set<Size>) -> List<
 }
 
 spec fn agrees(passage: [Cell], sheet: Sheet, sheets: [Sheet], word: Size) -> Bool {
-  not sheet.flagged.has(word) and any other in sheets {
-    other.flagged.has(word) and other.reading(passage, word) == sheet.reading(passage, word)
+  not sheet.flagged.has(word) and any stretch in stretches(passage, word) {
+    any other in sheets {
+      other.flagged.has(word) and other.reading(stretch) == sheet.reading(stretch)
+    }
   }
 }
 
@@ -87,21 +92,42 @@ fn who_agrees(passage: [Cell], sheets: [Sheet], word: Size) -> List<Bool> {
   claim result.size == sheets.size
   claim every i, sheet in sheets { result[i] == agrees(passage, sheet, sheets, word) }
 
-  readings = flagged_readings(passage, sheets, word)
-  sheets.map(sheet => not sheet.flagged.has(word) and readings.has(sheet.reading(passage, word)))
+  flagged =
+    stretches(passage, word).map(stretch => (stretch, flagged_readings(sheets, word, stretch)))
+  sheets.map(
+    sheet => not sheet.flagged.has(word)
+      and flagged.any(((stretch, readings)) => readings.has(sheet.reading(stretch)))
+  )
 }
 
-fn flagged_readings(passage: [Cell], sheets: [Sheet], word: Size) -> Set<List<Cell>> {
+fn flagged_readings(sheets: [Sheet], word: Size, stretch: Stretch) -> Set<List<Cell>> {
   claim every cells: List<Cell> {
-    result.has(cells) == any sheet in sheets {
-      sheet.flagged.has(word) and sheet.reading(passage, word) == cells
-    }
+    result.has(cells)
+      == any sheet in sheets { sheet.flagged.has(word) and sheet.reading(stretch) == cells }
   }
 
   var readings = Set<List<Cell>>()
   for sheet in sheets {
-    if sheet.flagged.has(word) { readings.add(sheet.reading(passage, word)) }
+    if sheet.flagged.has(word) { readings.add(sheet.reading(stretch)) }
   }
 
   readings
+}
+
+// Where a space was moved, the copy sways which word a cell is read into. So two texts also leave a
+// word alike if they agree on it and a neighbor, taken together.
+fn stretches(passage: [Cell], word: Size) -> List<Stretch> {
+  claim result.has(Stretch { from: word, to: braille.word_end(passage, word) })
+
+  end = braille.word_end(passage, word)
+  var all: List<Stretch> = [Stretch { from: word, to: end }]
+  if word > 0 {
+    all.push(Stretch { from: braille.word_start(passage, word - 1), to: end })
+  }
+
+  if end < passage.size {
+    all.push(Stretch { from: word, to: braille.word_end(passage, end) })
+  }
+
+  all
 }

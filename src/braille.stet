@@ -62,10 +62,19 @@ pub spec fn follows_a_space(passage: [Cell], at: Int) -> Bool {
   0 < at < passage.size and passage[at - 1] == blank and passage[at] != blank
 }
 
-pub fn word_at(passage: [Cell], start: Size) -> [Cell] {
-  var end = start + 1
+pub fn word_at(passage: [Cell], start: Size) -> [Cell] { passage[start..word_end(passage, start)] }
+
+// These two return where the word that has the cell at `at` starts, and where it ends.
+pub fn word_start(passage: [Cell], at: Size) -> Size {
+  var start = at
+  while start > 0 and not starts_new_word(passage, start) { start -= 1 }
+  start
+}
+
+pub fn word_end(passage: [Cell], at: Size) -> Size {
+  var end = at + 1
   while end < passage.size and not starts_new_word(passage, end) { end += 1 }
-  passage[start..end]
+  end
 }
 
 fn starts_new_word(passage: [Cell], at: Int) -> Bool {
@@ -73,4 +82,5 @@ fn starts_new_word(passage: [Cell], at: Int) -> Bool {
 }
 
 expect word_at(cells("⠁⠃  ⠉"), 0) == [1, 3, 0, 0] and word_at(cells("⠁⠃  ⠉"), 4) == [9]
+expect word_start(cells("⠁ ⠃  ⠉"), 4) == 2 and word_end(cells("⠁ ⠃  ⠉"), 3) == 5
 expect word_starts(cells(" ⠁⠃  ⠉ ⠙")) == [0, 1, 1, 1, 1, 5, 5, 7]
