@@ -121,7 +121,8 @@ left.
 
 **Only tested:**
 - Telling finds, repairs and false alarms apart in a report that also has a wrong edit, and so which
-  words are flagged. It's tried on generated reports, and against a search of every alignment.
+  words are flagged. It's tried on generated reports, and against a search of every alignment, which
+  bounds the final marks from above and below.
 - That candidates who mend one fault in the original are counted at the same word, whatever their
   copies, and keep their repairs. It's tried on generated faults. NOTES.md has a case where they
   aren't.

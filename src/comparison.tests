@@ -1,4 +1,5 @@
 import random { Rng }
+import ./marking { Marks }
 import ./mistakes { Kind }
 import ./planting
 import ./samples
@@ -7,8 +8,8 @@ fn mistake(kind: Kind, at: Size, cells: braille.Braille) -> Mistake {
   Mistake { kind, at, planted: braille.cells(cells) }
 }
 
-// Marks a correction of "⠓⠊ ⠙⠊⠙⠝⠕⠞ ⠎⠎⠑⠑ ⠓⠑⠇ ⠙⠕⠛".
-fn marked(text: braille.Braille) -> Text {
+// Compares a correction of "⠓⠊ ⠙⠊⠙⠝⠕⠞ ⠎⠎⠑⠑ ⠓⠑⠇ ⠙⠕⠛".
+fn compared(text: braille.Braille) -> Comparison {
   original = braille.cells("⠓⠑ ⠙⠊⠙ ⠝⠕⠞ ⠎⠑⠑ ⠓⠑⠗ ⠙⠕⠛")
   four = [
     mistake(:mirrored_cell, 1, "⠊"),
@@ -17,7 +18,11 @@ fn marked(text: braille.Braille) -> Text {
     mistake(:dropped_dot, 17, "⠇"),
   ]
 
-  seen = compare(original, four, braille.cells(text))
+  compare(original, four, braille.cells(text))
+}
+
+fn marked(text: braille.Braille) -> Text {
+  seen = compared(text)
   outcomes = seen.findings.map(finding => "{finding.outcome.name}")
   (outcomes + seen.flags.keys().sorted().map(word => "flag:{word}")).join(" ")
 }
@@ -32,6 +37,13 @@ test "a mistake is missed, found or repaired" {
 test "a false alarm beside a repair doesn't take its credit away" {
   expect marked("⠁⠑ ⠙⠊ ⠝⠕⠞ ⠎⠑⠑ ⠓⠑⠗⠎ ⠙⠕⠛")
     == "repaired repaired repaired repaired flag:0 flag:3 flag:15"
+}
+
+test "a mistake that's left in earns nothing, though its word was shortened" {
+  text = "⠓⠑ ⠙⠊⠙ ⠝⠕⠞ ⠎⠑⠑ ⠑⠇ ⠙⠕⠛"
+  expect marked(text) == "repaired repaired repaired missed flag:15"
+  expect marking.marks(compared(text), Set(), Set())
+    == Marks { finds: 3, repairs: 3, false_alarms: 1, upheld_flags: 0, excused: 0, score: 4 }
 }
 
 test "a space in the wrong place is a false alarm" {
@@ -111,25 +123,27 @@ test "changing every word on the off chance earns nothing" (seed: Int) {
   expect points_of(compare(cells, all, [])) <= 0
 }
 
-// Tries every account of how `text` came from the copy of `cells[at..]`. Returns the fewest wrong
-// edits, and the fewest points lost with that many. `is_flagged` is about the word so far.
+// Tries every account of how `text` came from the copy of `cells[at..]`. Returns the lowest price
+// of their wrong edits, and the fewest points lost at that price. If edits are free, that's the
+// fewest that any account loses. `is_flagged` is about the word so far.
 fn best_account(
   cells: [Cell],
   all: [Mistake],
   at: Int,
   text: [Cell],
   is_flagged: Bool,
+  edit_price: Int,
 ) -> (Int, Int) {
   if at == cells.size {
-    return (text.size, if text.is_empty() or is_flagged { 0 } else { 2 })
+    return (text.size * edit_price, if text.is_empty() or is_flagged { 0 } else { 2 })
   }
 
   starts_word = at + 1 < cells.size and cells[at] == 0 and cells[at + 1] != 0
   alarm = if is_flagged { 0 } else { 2 }
   var accounts = List<(Int, Int)>()
   if not text.is_empty() {
-    (edits, lost) = best_account(cells, all, at, text[1..], true)
-    accounts.push((edits + 1, lost + alarm))
+    (edits, lost) = best_account(cells, all, at, text[1..], true, edit_price)
+    accounts.push((edits + edit_price, lost + alarm))
   }
 
   here = all.first_where(one => one.at == at)
@@ -142,9 +156,15 @@ fn best_account(
       (1, alarm, true)
     }
 
-    (edits, lost) =
-      best_account(cells, all, at + 1, text[size..], (is_flagged or flags) and not starts_word)
-    accounts.push((edits + edits_here, lost + lost_here))
+    (edits, lost) = best_account(
+      cells,
+      all,
+      at + 1,
+      text[size..],
+      (is_flagged or flags) and not starts_word,
+      edit_price,
+    )
+    accounts.push((edits + edits_here * edit_price, lost + lost_here))
   }
 
   accounts.min() else panic("a cell can always be deleted")
@@ -162,7 +182,20 @@ test "the marks are those of the best account, as a search of all of them finds"
   }
 
   text = samples.confusing_cells(rng.below(7), edit rng)
-  best = 2 * all.size - best_account(cells, all, 0, text, false).1
-  expect points_of(best_reading(cells, all, text)) == best
-  expect points_of(compare(cells, all, text)) >= best
+  best = 2 * all.size - best_account(cells, all, 0, text, false, edit_price: 1).1
+  (first, final) = (best_reading(cells, all, text), compare(cells, all, text))
+  expect points_of(first) == best
+
+  // The final marks are no more than some account would give, but for the one thing that a second
+  // reading adds: the repair of a mistake in a word that it clears of any flag.
+  var gained = 0
+  for index, Finding { word, outcome } in first.findings {
+    was_changed = first.flags.has(word) or first.attempts.has(word)
+    if (was_changed or all[index].kind == :missing_space) and not final.flags.has(word) {
+      gained += final.findings[index].outcome.points - outcome.points
+    }
+  }
+
+  most = 2 * all.size - best_account(cells, all, 0, text, false, edit_price: 0).1
+  expect best <= points_of(final) <= most + gained
 }

@@ -18,6 +18,11 @@ fn with_shared_flags(passage: [Cell], planted: [Mistake], best: Comparison) -> C
       and (finding.outcome == best.findings[i].outcome or finding.outcome == :repaired)
   }
 
+  // It gives no credit in a word that's still flagged.
+  claim every i, finding in result.findings {
+    if result.flags.has(finding.word) { finding.outcome == best.findings[i].outcome }
+  }
+
   words = words_of(passage, planted)
   if not words.any(word => word.is_cut_in(best.flags)) { return best }
 
