@@ -46,6 +46,12 @@ test "a mistake that's left in earns nothing, though its word was shortened" {
     == Marks { finds: 3, repairs: 3, false_alarms: 1, upheld_flags: 0, excused: 0, score: 4 }
 }
 
+test "a mistake that's left in earns nothing, though the word before it ends as it should read" {
+  worn = [mistake(:dropped_dot, 4, "⠐")]
+  seen = compare(braille.cells("⠞⠓⠑ ⠑ ⠑⠙"), worn, braille.cells("⠞⠓⠑ ⠐⠙"))
+  expect seen.findings == [Finding { word: 4, outcome: :missed }]
+}
+
 test "a space in the wrong place is a false alarm" {
   expect marked("⠓⠊ ⠙⠊⠙⠝ ⠕⠞ ⠎⠎⠑⠑ ⠓⠑⠇ ⠙⠕⠛") == "missed missed missed missed flag:7"
 }
