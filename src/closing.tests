@@ -139,27 +139,13 @@ test "a candidate with no flag is upheld only if they left the word as a flagger
     == [1, 1, 1, 1, 0, 0, 0]
 }
 
-// Every mistake that could be planted in the passage.
-fn possible_mistakes(passage: [Cell]) -> List<Mistake> {
-  var all = List<Mistake>()
-  for at in 0..passage.size {
-    for kind in Kind.all {
-      for planted in mistakes.ways_to_plant(kind, passage, at) {
-        all.push(Mistake { kind, at, planted })
-      }
-    }
-  }
-
-  all
-}
-
 const true_text = "⠁ ⠛⠕⠕⠙ ⠙⠕⠛ ⠊⠎ ⠁ ⠏⠁⠇"
 
 // There's a candidate for every possible mistake, and they all hand in `true_text`.
 fn expect_one_score(fault: samples.Fault) {
   meant = braille.cells(true_text)
   faulty = meant[..fault.at] + fault.typed + meant[fault.at + fault.length..]
-  sittings = possible_mistakes(faulty).map(one => Sitting { planted: [one], text: meant })
+  sittings = samples.possible_mistakes(faulty).map(one => Sitting { planted: [one], text: meant })
   scores = final_marks(closed_trial(faulty, sittings), :wrong).map(marks => marks.score)
   expect Set.of(scores).size == 1
 }

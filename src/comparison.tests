@@ -121,6 +121,24 @@ test "slips in other words are flagged there, and take no repair's credit away" 
     == made.mistakes.map(one => if left.has(one) { Outcome.missed } else { :repaired })
 }
 
+// The wrong cell is nowhere in the original, so if the text has it, the candidate left it in.
+test "whatever else is deleted, a wrong cell that's still in the text earns nothing" {
+  cells = braille.cells("⠁ ⠞⠓⠑ ⠞⠓⠑ ⠑ ⠑⠙ ⠊ ⠊⠎ ⠁")
+  for one in samples.possible_mistakes(cells) {
+    [wrong] = one.planted else continue
+    if cells.has(wrong) { continue }
+    given = mistakes.copy_with(cells, [one])
+    for from in 0..given.size {
+      for to in from..=min(from + 8, given.size) {
+        text = given[..from] + given[to..]
+        if text.has(wrong) {
+          expect compare(cells, [one], text).findings[0].outcome == :missed
+        }
+      }
+    }
+  }
+}
+
 test "changing every word on the off chance earns nothing" (seed: Int) {
   var rng = random.new(seed)
   (cells, all) = crowded(edit rng)

@@ -23,6 +23,13 @@ fn with_shared_flags(passage: [Cell], planted: [Mistake], best: Comparison) -> C
     if result.flags.has(finding.word) { finding.outcome == best.findings[i].outcome }
   }
 
+  // Nor does it for a mistake whose cells are still in the text. A missing space has none.
+  claim every i, finding in best.findings {
+    if finding.outcome == :missed and planted.get(i)?.kind != :missing_space {
+      result.findings[i].outcome == :missed
+    }
+  }
+
   words = words_of(passage, planted)
   if not words.any(word => word.is_cut_in(best.flags)) { return best }
 

@@ -1,6 +1,7 @@
 // Passages for the tests of planting and marking.
 import random { Rng }
 import ./braille { Cell, blank }
+import ./mistakes { Kind, Mistake }
 
 // "the quick brown fox jumps over the lazy dog and runs off down the road"
 pub const fox = "⠞⠓⠑ ⠟⠥⠊⠉⠅ ⠃⠗⠕⠺⠝ ⠋⠕⠭ ⠚⠥⠍⠏⠎ ⠕⠧⠑⠗ ⠞⠓⠑ ⠇⠁⠵⠽ ⠙⠕⠛ ⠁⠝⠙ ⠗⠥⠝⠎ ⠕⠋⠋ ⠙⠕⠺⠝ ⠞⠓⠑ ⠗⠕⠁⠙"
@@ -34,4 +35,18 @@ pub fn some_fault(meant: [Cell], edit rng: Rng) -> Fault {
       typed: copy cell[..rng.below(2)],
     }
   }
+}
+
+// Every mistake that could be planted in the passage.
+pub fn possible_mistakes(passage: [Cell]) -> List<Mistake> {
+  var all = List<Mistake>()
+  for at in 0..passage.size {
+    for kind in Kind.all {
+      for planted in mistakes.ways_to_plant(kind, passage, at) {
+        all.push(Mistake { kind, at, planted })
+      }
+    }
+  }
+
+  all
 }
