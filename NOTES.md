@@ -36,6 +36,7 @@ Each has the answer that the program gives today.
    the saved data.
 8. Where the original is ruled wrong, everyone who left the word as a flagger did has exactly one
    upheld flag there, whether they changed it or their copy already read that way.
+9. A mistake that I left in earns nothing, unless it's excused.
 
 ## Other rules
 - A wrong key is refused ahead of anything about the passage, even that it isn't braille. A body
@@ -61,7 +62,8 @@ Each has the answer that the program gives today.
   edits, and among those, by the one that earns most.
 - A deletion that could be in either of two words, as when "the the" becomes "the", is then flagged
   where it would be in a copy with no mistakes, unless that takes more false alarms. A word that's
-  left intact by that reading has its mistake counted as repaired.
+  left intact by that reading has its mistake counted as repaired, unless the planted cells are
+  still in the text.
 - A failed repair counts toward a query if it leaves the word just as someone who flagged it did,
   since a mistake may have been planted on the original's own fault.
 - For an upheld flag, two texts leave a word alike if they read the same there, or across it and the

@@ -109,6 +109,8 @@ left.
 - If the corrections undo some or all of a fair copy's mistakes and change nothing else, then
   however they were written, just those count as repaired, each earns 2, and there's no false alarm.
   No text but the original has every mistake repaired and no false alarm.
+- Reading a deletion again, to count candidates at the same word, adds no credit in a word that's
+  still flagged, or for a wrong or doubled cell that the first reading found left in.
 - Given what a report found and flagged, and how each report left each word, each count in its marks
   and the score are as in the table above. So a word that's ruled wrong gives one upheld flag to
   each candidate who flagged it or left it as a flagger did. Ruling the original wrong never lowers

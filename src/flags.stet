@@ -41,10 +41,13 @@ fn with_shared_flags(passage: [Cell], planted: [Mistake], best: Comparison) -> C
   flags = best_reading(passage, [], text).flags
   if not 0 < flags.size <= best.flags.size { return best }
 
-  // A word that has lost its flag is now read as intact, so its mistake was repaired.
-  findings = best.findings.map(finding => {
+  // A word that has lost its flag is now read as intact, so its mistake was repaired, unless the
+  // planted cells have only been read into the word next door.
+  findings = List.filled_by(best.findings.size, index => {
+    finding = best.findings[index]
     is_intact = changes.has(finding.word) and not flags.has(finding.word)
-    if is_intact { Finding { ..finding, outcome: :repaired } } else { finding }
+    is_left_in = finding.outcome == :missed and planted[index].kind != :missing_space
+    if is_intact and not is_left_in { Finding { ..finding, outcome: :repaired } } else { finding }
   })
 
   var attempts = best.attempts

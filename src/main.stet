@@ -12,6 +12,8 @@
 //   and `State.rules` keeps each place to one member.
 // - A correction that restores the original goes uncredited. Only the corrected text is marked, and
 //   `marking.restoring_earns_credit` proves it for a report with no wrong edit.
+// - A mistake that was left in earns credit. `with_shared_flags` claims that a second reading adds
+//   none, and comparison.tests checks the marks against a search of every alignment.
 // - A report is changed, or handed in late. `State.rules` refuses that.
 // - A report is late because the server was busy comparing others. package.stet keeps that work out
 //   of the routes.

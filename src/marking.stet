@@ -225,14 +225,15 @@ pub proof fn restoring_earns_credit(
   require 0 < passage.size <= braille.max_cells
   require mistakes.are_well_planted(passage, planted), comparison.is_part_of(left, planted)
   claim if corrections.apply(mistakes.copy_with(passage, planted), written) returns corrected
-      and corrected == mistakes.copied(passage, left, passage.size) {
-    marks(comparison.compare(passage, planted, corrected), Set(), Set()).score
-      == 2 * planted.count(mistake => not left.has(mistake))
+      and corrected == mistakes.copied(passage, left, passage.size)
+      and comparison.compare(passage, planted, corrected) returns report {
+    marks(report, Set(), Set()).score == 2 * planted.count(mistake => not left.has(mistake))
   }
 
   if corrections.apply(mistakes.copy_with(passage, planted), written) returns corrected
-      and corrected == mistakes.copied(passage, left, passage.size) {
-    repairs_earn_two_each(comparison.compare(passage, planted, corrected), planted, left)
+      and corrected == mistakes.copied(passage, left, passage.size)
+      and comparison.compare(passage, planted, corrected) returns report {
+    repairs_earn_two_each(report, planted, left)
   }
 }
 
