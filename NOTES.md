@@ -2,25 +2,15 @@
 
 ## Open questions about the spec
 Each has the answer that the program gives today.
-- **How many candidates are "many"?** At least two, and at least a third of those who sealed a
-  report.
-- **What is a "spot"?** A word of the original, with the spaces after it. Candidates who mend one
-  fault in different ways are then counted together. But one who adds or removes a whole word, and
-  also misses a mistake or makes a slip beside it, may be counted at the word next door. A ruling
-  doesn't reach that word, so they keep a false alarm. The alternative is for a ruling to cover a
-  word's neighbors too, which would also forgive real false alarms there.
-- **What is each thing worth?** A find earns 1 and its repair 1 more. A false alarm costs 2, since it
-  spoils as much as a repair mends, and so changing words at random doesn't pay.
-- **How different are the copies?** No two in a trial are the same. They may share some mistakes when
-  the passage is short for the number of candidates.
-- **Who may enter?** It takes an invitation that works once, since someone with two copies could find
-  the mistakes by comparing them.
-- **How anonymous is a small trial?** No minimum is set, so an examiner who invites one person knows
-  whose marks they are. The examiner also sees how many have entered and reported so far, and with a
-  second account can try a code while the trial is open, though that spends it if it was unused.
-- **How long is data kept?** For good. Nothing deletes a trial or an account, or withdraws an
-  invitation, so a trial with an unused invitation waits for its closing time, however far off.
-  That includes an invitation whose reply was lost, since its code can't be shown again.
+- **Should a put-back second space cost a repair?** If the true text has two spaces where the
+  original has one, and the next cell was doubled in a copy, the space can be read as a failed
+  repair of that cell. That candidate gets the upheld flag, but still ends behind an equal rival.
+  Reading it otherwise would change queries, and marks where the original is ruled right.
+- **Should deleting a repeated word earn a repair?** If both words had a mistake, both can count as
+  repaired, though only one word is left. That gives 1 point too many where the original is ruled
+  right. The alternative is to let the second reading take credit away.
+- **What of the trials that strangers have already set?** They go on like any other, so their
+  examiners can still fill them with invitations. Nothing removes them.
 
 ## Rules that must always hold
 1. My copy has as many of each kind of mistake as everyone else's, and no two of them overlap.
@@ -39,6 +29,26 @@ Each has the answer that the program gives today.
 9. A mistake that I left in earns nothing, unless it's excused.
 
 ## Other rules
+The owner has decided these, which the spec left open:
+- "Many" candidates are at least two, and at least a third of those who sealed a report.
+- A "spot" is a word of the original, with the spaces after it, and a ruling covers just that word.
+  That stands even though a flag may land next door when a whole word is added or removed.
+- A find earns 1 and its repair 1 more. A false alarm costs 2, since it spoils as much as a repair
+  mends, and so changing words at random doesn't pay.
+- A mistake that was planted in a word where the original is ruled wrong had no right answer, so it
+  earns its full 2, even in a report that changed nothing.
+- No two copies in a trial are the same, but they may share some mistakes when the passage is short
+  for the number of candidates.
+- Entering takes an invitation that works once, since someone with two copies could find the
+  mistakes by comparing them.
+- A trial has no minimum size, so an examiner who invites one person knows whose marks they are. The
+  examiner also sees how many have entered and reported so far, and with a second account can try a
+  code while the trial is open, though that spends it if it was unused.
+- Data is kept for good. Nothing deletes a trial or an account, or withdraws an invitation, so a
+  trial with an unused invitation waits for its closing time, however far off. That includes an
+  invitation whose reply was lost, since its code can't be shown again.
+
+These are the rest:
 - A wrong key is refused ahead of anything about the passage, even that it isn't braille. A body
   that's malformed in another way, as with a missing field or an unreadable time, gets 400 first.
 - A passage is one run of cells, with no line breaks.
@@ -68,8 +78,6 @@ Each has the answer that the program gives today.
   since a mistake may have been planted on the original's own fault.
 - For an upheld flag, two texts leave a word alike if they read the same there, or across it and the
   word before or after it, as when both mend a misplaced space.
-- A mistake that was planted in a word where the original is ruled wrong had no right answer, so it
-  earns its full 2, even in a report that changed nothing.
 - A query shows only the suggestions that at least two candidates made, since one person's could
   spell their name.
 - A trial with no queries still waits for its examiner to make it final.

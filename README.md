@@ -76,8 +76,12 @@ it was handed out. So `{"position": 7, "length": 0, "cells": " "}` inserts a spa
 | `upheld_flags` | Such words where the original was ruled wrong, in place of the false alarm. Also any other word that was ruled wrong, if it was left just as someone who flagged it did, even by changing nothing | 1 |
 | `excused` | Mistakes that weren't restored, in words where the original was ruled wrong. They don't count as finds | 2 |
 
+**When a whole word is added or removed, a candidate's flag may land on the word next door.** That
+takes a missed mistake or a slip beside it, or rarely just a planted mistake among very short words.
+A ruling doesn't reach that other word, so they can keep a false alarm or miss an upheld flag.
+
 A trial may have 5,000 cells, 100 mistakes of each kind and 200 candidates, and a member may set
-1,000 trials. NOTES.md has the other rules, and the choices that the spec left open.
+1,000 trials. NOTES.md has the other rules, and what was decided where the spec left a choice.
 
 ## What's proved, and what isn't
 The proofs take the store, sign-in and the system's random numbers on trust.
@@ -126,8 +130,8 @@ left.
   words are flagged. It's tried on generated reports, and against a search of every alignment, which
   bounds the final marks from above and below.
 - That candidates who mend one fault in the original are counted at the same word, whatever their
-  copies, and keep their repairs. It's tried on generated faults. NOTES.md has a case where they
-  aren't.
+  copies, and keep their repairs. It's tried on generated faults. Adding or removing a whole word is
+  a case where they may not be, as above.
 - Working out how each report left each word. On generated faults in the original, all who hand in
   the true text get the same score, whichever one mistake their copy had.
 - That the routes pass on the caller's own copy, corrections and rulings, and that the background
