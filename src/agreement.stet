@@ -7,8 +7,8 @@ import ./comparison { Comparison, Finding }
 import ./mistakes { Mistake }
 
 // One candidate's text, as their report was read. The original's word that starts at `word` became
-// the part of it that starts at `starts[word]`.
-pub data Sheet { text: List<Cell>, starts: List<Size>, flagged: Set<Size> }
+// the part of it that starts at `starts[word]`, and `is_flagged[word]` says if it has a flag.
+pub data Sheet { text: List<Cell>, starts: List<Size>, is_flagged: List<Bool> }
 
 pub fn Sheet.new(passage: [Cell], planted: [Mistake], report: Comparison) -> Sheet {
   var missed = Map<Size, Mistake>()
@@ -18,12 +18,13 @@ pub fn Sheet.new(passage: [Cell], planted: [Mistake], report: Comparison) -> She
     }
   }
 
-  var text = List<Cell>(), starts = List<Size>()
+  var text = List<Cell>(), starts = List<Size>(), is_flagged = List.filled(passage.size, false)
   while starts.size < passage.size {
     word = starts.size
     original = braille.word_at(passage, word)
     starts.grow_by(original.size, text.size)
     if report.flags.get(word) is some(cells) {
+      is_flagged[word] = true
       text.extend(cells)
     } else if report.attempts.get(word) is some(cells) {
       text.extend(cells)
@@ -35,8 +36,10 @@ pub fn Sheet.new(passage: [Cell], planted: [Mistake], report: Comparison) -> She
   }
 
   starts.push(text.size)
-  Sheet { text, starts, flagged: Set.of(report.flags.keys()) }
+  Sheet { text, starts, is_flagged }
 }
+
+fn Sheet.has_flag(self, word: Size) -> Bool { @is_flagged[word] }
 
 // The original's cells from the start of one word to the end of the same or a later one.
 data Stretch { from: Size, to: Size }
@@ -81,9 +84,9 @@ pub fn agreed_words(passage: [Cell], sheets: [Sheet], words: Set<Size>) -> List<
 }
 
 spec fn agrees(passage: [Cell], sheet: Sheet, sheets: [Sheet], word: Size) -> Bool {
-  not sheet.flagged.has(word) and any stretch in stretches(passage, word) {
+  not sheet.has_flag(word) and any stretch in stretches(passage, word) {
     any other in sheets {
-      other.flagged.has(word) and other.reading(stretch) == sheet.reading(stretch)
+      other.has_flag(word) and other.reading(stretch) == sheet.reading(stretch)
     }
   }
 }
@@ -95,7 +98,7 @@ fn who_agrees(passage: [Cell], sheets: [Sheet], word: Size) -> List<Bool> {
   flagged =
     stretches(passage, word).map(stretch => (stretch, flagged_readings(sheets, word, stretch)))
   sheets.map(
-    sheet => not sheet.flagged.has(word)
+    sheet => not sheet.has_flag(word)
       and flagged.any(((stretch, readings)) => readings.has(sheet.reading(stretch)))
   )
 }
@@ -103,12 +106,12 @@ fn who_agrees(passage: [Cell], sheets: [Sheet], word: Size) -> List<Bool> {
 fn flagged_readings(sheets: [Sheet], word: Size, stretch: Stretch) -> Set<List<Cell>> {
   claim every cells: List<Cell> {
     result.has(cells)
-      == any sheet in sheets { sheet.flagged.has(word) and sheet.reading(stretch) == cells }
+      == any sheet in sheets { sheet.has_flag(word) and sheet.reading(stretch) == cells }
   }
 
   var readings = Set<List<Cell>>()
   for sheet in sheets {
-    if sheet.flagged.has(word) { readings.add(sheet.reading(stretch)) }
+    if sheet.has_flag(word) { readings.add(sheet.reading(stretch)) }
   }
 
   readings
