@@ -5,6 +5,7 @@ It's run in an empty folder, with the program's path in PROGRAM and its address 
 """
 import json
 import os
+import shutil
 import subprocess
 import time
 import urllib.error
@@ -14,13 +15,13 @@ from concurrent.futures import ThreadPoolExecutor
 CANDIDATES = 200
 PER_KIND = 100
 KEY = "a-long-examiner-key"
-SETTINGS = {**os.environ, "EXAMINER_KEY": KEY}
 WORDS = 2500
 PASSAGE = "".join("⠑⠗⠙⠓⠎"[i % 5] + "\u2800" for i in range(WORDS))  # as many words as can fit
 
 
-def start():
-    server = subprocess.Popen([os.environ["PROGRAM"]], stdout=subprocess.PIPE, env=SETTINGS)
+def start(data="data"):
+    settings = {**os.environ, "EXAMINER_KEY": KEY, "DATA": data}
+    server = subprocess.Popen([os.environ["PROGRAM"]], stdout=subprocess.PIPE, env=settings)
     assert server.stdout.readline(), "the server didn't start"
     return server
 
@@ -70,6 +71,11 @@ def close(trial):
             assert json.load(refusal)["error"] == "still_marking" and time.monotonic() < give_up_at
 
 
+def finalize(ruling):
+    rulings = [{"position": query["position"], "original": ruling} for query in review["queries"]]
+    return call(trial + "/finalize", examiner, {"rulings": rulings})
+
+
 server = start()
 try:
     examiner = join("examiner")
@@ -98,8 +104,12 @@ try:
     assert len(review["candidates"]) == CANDIDATES
     assert all("name" not in one for one in review["candidates"])
 
-    rulings = [{"position": query["position"], "original": "right"} for query in review["queries"]]
-    final = timed("finalizing", lambda: call(trial + "/finalize", examiner, {"rulings": rulings}))
+    server.terminate()
+    assert server.wait(timeout=30) == 0
+    shutil.copytree("data", "in_review")
+    server = start()
+
+    final = timed("finalizing", lambda: finalize("right"))
     best, *others = final["candidates"]
     assert best["name"] == "Candidate 0" and best["marks"]["score"] == 8 * PER_KIND
     assert all(one["marks"]["score"] < 0 for one in others)
@@ -109,5 +119,11 @@ try:
 
     server.terminate()
     assert server.wait(timeout=30) == 0
+
+    # The most work is to rule every word wrong, since each is then compared across all the reports.
+    server = start("in_review")
+    *others, perfect = timed("admitting every fault", lambda: finalize("wrong"))["candidates"]
+    assert perfect["name"] == "Candidate 0" and perfect["marks"] == best["marks"]
+    assert all(one["marks"]["upheld_flags"] == WORDS for one in others)
 finally:
     server.kill()
