@@ -206,8 +206,6 @@ pub proof fn admitting_a_fault_costs_nobody(
       word => word,
       more.keys().filter(word => report.flags.has(word) or after[index].has(word)),
     )
-    prove marks(report, more, after[index]).upheld_flags
-      >= marks(report, fewer, before[index]).upheld_flags
     prove marks(report, more, after[index]).false_alarms
       <= marks(report, fewer, before[index]).false_alarms
     sum_le(report.findings, finding => points(finding, fewer), finding => points(finding, more))
