@@ -2,15 +2,12 @@
 
 ## Open questions about the spec
 Each has the answer that the program gives today.
-- **Should a put-back second space cost a repair?** If the true text has two spaces where the
-  original has one, and the next cell was doubled in a copy, the space can be read as a failed
-  repair of that cell. That candidate gets the upheld flag, but still ends behind an equal rival.
-  Reading it otherwise would change queries, and marks where the original is ruled right.
-- **Should deleting a repeated word earn a repair?** If both words had a mistake, both can count as
-  repaired, though only one word is left. That gives 1 point too many where the original is ruled
-  right. The alternative is to let the second reading take credit away.
-- **What of the trials that strangers have already set?** They go on like any other, so their
-  examiners can still fill them with invitations. Nothing removes them.
+- **Can a correction cover the last line's end?** The passage has no blank cell after its last line.
+  So that place takes an insertion, with `length` 0, and any other length gets `past_the_end`, just
+  as it does by position. The alternative is to let it pass, as if it replaced nothing.
+- **Should a file that's wrapped at a double space keep both?** Spaces at a line's end are dropped,
+  so the second survives only as an indent on the next line. Without that it's a different passage,
+  and can cost a false alarm, as dropping an indent or an empty line does.
 
 ## Rules that must always hold
 1. My copy has as many of each kind of mistake as everyone else's, and no two of them overlap.
@@ -27,6 +24,10 @@ Each has the answer that the program gives today.
 8. Where the original is ruled wrong, everyone who left the word as a flagger did has exactly one
    upheld flag there, whether they changed it or their copy already read that way.
 9. A mistake that I left in earns nothing, unless it's excused.
+10. Every copy has the original's pages and lines, with each word on the line where it was, and no
+    line is longer than the width.
+11. The same corrected passage earns the same marks, whether I hand it in by position, by place or
+    as a file, however that's wrapped.
 
 ## Other rules
 The owner has decided these, which the spec left open:
@@ -47,14 +48,30 @@ The owner has decided these, which the spec left open:
 - Data is kept for good. Nothing deletes a trial or an account, or withdraws an invitation, so a
   trial with an unused invitation waits for its closing time, however far off. That includes an
   invitation whose reply was lost, since its code can't be shown again.
+- A second space that's put back beside a doubled cell can be read as a failed repair of that cell.
+  Reading it otherwise would change queries, and marks where the original is ruled right.
+- Deleting a repeated word can earn a repair in both words, if both had a mistake.
+- Trials that strangers set before the key was needed go on like any other.
 
 These are the rest:
-- A wrong key is refused ahead of anything about the passage, even that it isn't braille. A body
-  that's malformed in another way, as with a missing field or an unreadable time, gets 400 first.
-- A passage is one run of cells, with no line breaks.
+- A wrong key is refused ahead of anything about the passage or the file, even that it isn't
+  braille. A body that's malformed in another way gets 400 first, as with a missing field, an
+  unreadable time, both `passage` and `brf`, or a `width` that's out of range or has no file.
+- A `passage` is one run of cells, with no line breaks.
+- A file is checked for `bad_brf`, then `line_too_long`, then `too_long` and `too_short`. The first
+  bad character or long line is named, and a line is measured without the spaces at its end.
+- A page has at least one line, so two form feeds in a row make a page with one empty line.
+- A word's spaces include its line end, and any empty lines and indent that follow. So a query about
+  one of those has the place of the word before it, which may be on an earlier page.
+- A report with both forms of something, neither, or part of a place is refused ahead of
+  `no_layout`, and that ahead of `bad_brf` or `no_such_place`. A null counts as left out.
+- A page, line or cell of 0 or less is a place that the copy lacks.
 - A word has at most one mistake, and a missing space takes both of the words that it joins.
 - A passage is refused unless, for each mistake of a kind, it has 3 words that could take a missing
-  space, 3 a mirrored cell, 4 a dropped dot and 5 a doubled cell.
+  space, 3 a mirrored cell, 4 a dropped dot and 5 a doubled cell. A line end isn't a space that
+  could go missing, and a line counts for no more doubled cells than it has cells to spare.
+- A line takes no more doubled cells than the original's has cells to spare, even if it also loses a
+  space. A line end never goes missing.
 - A cell is mirrored left to right, and only if that changes it. It never loses its last dot, and
   isn't doubled beside an equal cell. Only a single space between two words goes missing.
 - An invitation is refused if 1,000 tries find no new copy, which takes a passage with very little

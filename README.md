@@ -80,6 +80,13 @@ it was handed out. So `{"position": 7, "length": 0, "cells": " "}` inserts a spa
 takes a missed mistake or a slip beside it, or rarely just a planted mistake among very short words.
 A ruling doesn't reach that other word, so they can keep a false alarm or miss an upheld flag.
 
+The marks have two other limits:
+- **Putting back a second space can cost a repair.** If the true text has two spaces where the
+  original has one, and a copy has the next cell doubled, the space can be read as a failed repair.
+  That candidate gets the upheld flag, but still ends behind an equal rival.
+- **Deleting a repeated word can earn 1 point too many,** where the original is ruled right. If both
+  words had a mistake, both can count as repaired, though only one word is left.
+
 A trial may have 5,000 cells, 100 mistakes of each kind and 200 candidates, and a member may set
 1,000 trials. NOTES.md has the other rules, and what was decided where the spec left a choice.
 
