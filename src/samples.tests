@@ -6,6 +6,9 @@ import ./mistakes { Kind, Mistake }
 // "the quick brown fox jumps over the lazy dog and runs off down the road"
 pub const fox = "⠞⠓⠑ ⠟⠥⠊⠉⠅ ⠃⠗⠕⠺⠝ ⠋⠕⠭ ⠚⠥⠍⠏⠎ ⠕⠧⠑⠗ ⠞⠓⠑ ⠇⠁⠵⠽ ⠙⠕⠛ ⠁⠝⠙ ⠗⠥⠝⠎ ⠕⠋⠋ ⠙⠕⠺⠝ ⠞⠓⠑ ⠗⠕⠁⠙"
 
+// It has two pages, and its first line has 20 cells.
+pub const fox_file = "the quick brown fox4  \njumps over the\u{c}  lazy dog\n\n"
+
 // These few cells often repeat, mirror each other and differ by a dot, so they're easily confused.
 const confusable: [Cell; 8] = [blank, blank, blank, 1, 8, 9, 3, 24]
 
