@@ -32,8 +32,13 @@ fn invite(caller: SignedIn<Text>, request: Request, id: Str) -> Response {
     }
 
     var rng = random.new(clock.random_id(Int.max_value()))
-    planted = planting.new_copy(terms.passage, terms.mistakes_per_kind, earlier, edit rng)
-      else fail error.conflict("the passage is too short for another copy", code: "no_more_copies")
+    planted = planting.new_copy(
+      terms.passage,
+      terms.mistakes_per_kind,
+      earlier,
+      edit rng,
+      terms.layout,
+    ) else fail error.conflict("the passage is too short for another copy", code: "no_more_copies")
 
     code = add_place(edit state, id, planted)
     tx.mark_response_secret()

@@ -1,4 +1,5 @@
 // Where the cells of a passage fall on the pages and lines of the file that it came from.
+import ./mistakes { Mistake }
 
 pub type Width = Int where 10 <= it <= 100
 
@@ -8,7 +9,21 @@ pub data Line { start: Size, end: Size }
 
 pub type Page = List<Line>
 
+pub data Layout { width: Width, pages: List<Page> }
+
 // What proofreaders call a place. All three count from 1.
 pub data Location { page: Int, line: Int, cell: Int }
 
 pub fn Line.size(self) -> Int { @end - @start }
+
+pub fn Layout.lines(self) -> List<Line> { @pages.flat_map(lines => lines) }
+
+// A line that spilled over would spoil the embossing, and give its mistake away.
+pub fn Layout.has_room_for(self, planted: [Mistake]) -> Bool {
+  @pages.all(lines => lines.all(line => line.has_room_for(planted, @width)))
+}
+
+fn Line.has_room_for(self, planted: [Mistake], width: Width) -> Bool {
+  doubled = planted.count(one => one.kind == :doubled_cell and @start <= one.at < @end)
+  doubled <= width - @size() and planted.all(one => one.at != @end)
+}

@@ -1,6 +1,7 @@
 // Choosing the mistakes for each candidate's copy.
 import random { Rng }
 import ./braille { Cell }
+import ./layout { Layout, Line }
 import ./mistakes { Kind, Mistake }
 
 pub data PlantedCopy { mistakes: List<Mistake>, cells: List<Cell> }
@@ -18,21 +19,31 @@ table words_needed(kind: Kind) -> Int {
 pub data Shortage { kind: Kind, needed: Int, found: Int }
 
 // Returns the first kind of mistake that the passage has too few words for.
-pub fn shortage(passage: [Cell], per_kind: Int) -> Shortage? {
-  word_of = braille.word_starts(passage)
+pub fn shortage(passage: [Cell], per_kind: Int, layout: Layout? = none) -> Shortage? {
+  room = room_in(passage, layout)
   for kind in Kind.all {
-    needed = words_needed(kind) * per_kind
-    found = Set.of(places_for(kind, passage).map(at => word_of[at])).size
+    (needed, found) = (words_needed(kind) * per_kind, room.words_for(kind))
     if found < needed { return Shortage { kind, needed, found } }
   }
 
   none
 }
 
-fn places_for(kind: Kind, passage: [Cell]) -> List<Size> {
+fn Room.words_for(self, kind: Kind) -> Int {
+  words = Set.of(@places[kind].map(at => @word_of[at]))
+  if kind != :doubled_cell { return words.size }
+
+  var by_line = Map<Size, Int>()
+  for word in words { by_line.increment(@line_of[word]) }
+  by_line.map((line, count) => min(count, @spare[line])).sum()
+}
+
+fn places_for(kind: Kind, passage: [Cell], lines: [Line]) -> List<Size> {
   var places = List<Size>()
-  for at in 0..passage.size {
-    if not mistakes.ways_to_plant(kind, passage, at).is_empty() { places.push(at) }
+  for line in lines {
+    for at in line.start..line.end {
+      if not mistakes.ways_to_plant(kind, passage, at).is_empty() { places.push(at) }
+    }
   }
 
   places
@@ -48,6 +59,7 @@ pub fn new_copy(
   per_kind: Int,
   earlier: [PlantedCopy],
   edit rng: Rng,
+  layout: Layout? = none,
 ) -> PlantedCopy? {
   claim if result is some(made) {
     every other in earlier { other.cells != made.cells }
@@ -58,7 +70,7 @@ pub fn new_copy(
     for mistake in other.mistakes { uses[mistake.at] += 1 }
   }
 
-  room = room_in(passage)
+  room = room_in(passage, layout)
   for _ in 0..max_tries {
     chosen = choose(passage, room, per_kind, uses, edit rng)
     cells = mistakes.copy_with(passage, chosen)
@@ -71,13 +83,28 @@ pub fn new_copy(
   none
 }
 
-// Where each cell's word starts, and where each kind of mistake could go. Every try shares these.
-data Room { word_of: List<Size>, places: Map<Kind, List<Size>> }
+// Every try shares this.
+data Room {
+  word_of: List<Size>,            // where each cell's word starts
+  line_of: List<Size>,            // which line each cell is on
+  spare: List<Int>,               // how many doubled cells each line can take
+  places: Map<Kind, List<Size>>,  // where each kind of mistake could go, which is never a line end
+}
 
-fn room_in(passage: [Cell]) -> Room {
+fn room_in(passage: [Cell], layout: Layout?) -> Room {
+  // With no layout, the passage is one line that has room for every cell to be doubled.
+  (lines, width): (List<Line>, Int) = match layout {
+    some(given) => (given.lines(), given.width)
+    none => ([Line { start: 0, end: passage.size }], 2 * passage.size)
+  }
+
+  var line_of = List<Size>()
+  for index, line in lines { line_of.grow_to(line.end + 1, index) }
   Room {
     word_of: braille.word_starts(passage),
-    places: Map.of(Kind.all, kind => (kind, places_for(kind, passage))),
+    line_of,
+    spare: lines.map(line => width - line.size()),
+    places: Map.of(Kind.all, kind => (kind, places_for(kind, passage, lines))),
   }
 }
 
@@ -85,7 +112,7 @@ fn room_in(passage: [Cell]) -> Room {
 // can.
 fn choose(passage: [Cell], room: Room, per_kind: Int, uses: [Int], edit rng: Rng) -> List<Mistake> {
   word_of = room.word_of
-  var chosen = List<Mistake>(), taken_words = Set<Size>()
+  var chosen = List<Mistake>(), taken_words = Set<Size>(), spare = room.spare
   for kind in Kind.all {
     var places = room.places[kind], wanted = per_kind
     rng.shuffle(edit places)
@@ -94,6 +121,10 @@ fn choose(passage: [Cell], room: Room, per_kind: Int, uses: [Int], edit rng: Rng
       if wanted == 0 { break }
       words = [word_of[at], word_of[if kind == :missing_space { at + 1 } else { at }]]
       if words.any(word => taken_words.has(word)) { continue }
+      if kind == :doubled_cell {
+        if spare[room.line_of[at]] == 0 { continue }
+        spare[room.line_of[at]] -= 1
+      }
 
       ways = mistakes.ways_to_plant(kind, passage, at)
       chosen.push(Mistake { kind, at, planted: ways[rng.below(ways.size)] })

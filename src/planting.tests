@@ -1,9 +1,15 @@
 import ./samples
 
-fn copies(passage: [Cell], per_kind: Int, count: Int, seed: Int) -> List<PlantedCopy> {
+fn copies(
+  passage: [Cell],
+  per_kind: Int,
+  count: Int,
+  seed: Int,
+  layout: Layout? = none,
+) -> List<PlantedCopy> {
   var rng = random.new(seed), made = List<PlantedCopy>()
   for _ in 0..count {
-    made.push(new_copy(passage, per_kind, made, edit rng) else break)
+    made.push(new_copy(passage, per_kind, made, edit rng, layout) else break)
   }
 
   made
@@ -70,4 +76,36 @@ test "a shortage names the kind that has too few words" {
   expect shortage(braille.cells("⠁ ⠁ ⠁ ⠁ ⠁"), 1)?.kind == :dropped_dot
   expect shortage(braille.cells("⠑ ⠑ ⠑ ⠑"), 1)?.kind == :doubled_cell
   expect shortage(braille.cells(samples.fox), 3) is none
+}
+
+test "a line counts for no more doubled cells than it has cells to spare" {
+  file = "THE QUICK BROWN\nFOX JUMPS OVER\nTHE LAZY DOG"
+  (passage, narrow) = samples.laid_out(file, 15)
+  expect shortage(passage, 1, narrow) == Shortage { kind: :doubled_cell, needed: 5, found: 4 }
+  expect shortage(passage, 1, Layout { ..narrow, width: 16 }) is none
+}
+
+test "a line end isn't a space that could go missing" {
+  (passage, layout) = samples.laid_out("THE QUICK\nBROWN\u{c}FOX JUMPS\nOVER", 40)
+  expect shortage(passage, 1) is none
+  expect shortage(passage, 1, layout) == Shortage { kind: :missing_space, needed: 3, found: 2 }
+}
+
+test "a file with only just enough room always gets fair copies that fit its lines" (seed: Int) {
+  var rng = random.new(seed), file = ""
+  per_kind = rng.between(1, 3)
+  loop {
+    file.add(samples.confusing_line(10, edit rng))
+    (passage, layout) = samples.laid_out(file, 10)
+    if shortage(passage, per_kind, layout) is not none { continue }
+
+    made = copies(passage, per_kind, 4, seed, layout)
+    expect made.size == 4
+    for each_copy in made {
+      expect mistakes.is_fair(passage, per_kind, each_copy.mistakes)
+      expect layout.has_room_for(each_copy.mistakes)
+    }
+
+    return
+  }
 }

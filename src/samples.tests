@@ -1,6 +1,8 @@
 // Passages for the tests of planting and marking.
 import random { Rng }
 import ./braille { Cell, blank }
+import ./brf
+import ./layout { Layout, Width }
 import ./mistakes { Kind, Mistake }
 
 // "the quick brown fox jumps over the lazy dog and runs off down the road"
@@ -9,6 +11,11 @@ pub const fox = "⠞⠓⠑ ⠟⠥⠊⠉⠅ ⠃⠗⠕⠺⠝ ⠋⠕⠭ ⠚⠥⠍�
 // It has two pages, and its first line has 20 cells.
 pub const fox_file = "the quick brown fox4  \njumps over the\u{c}  lazy dog\n\n"
 
+pub fn laid_out(file: Str, width: Width) -> (List<Cell>, Layout) {
+  read = brf.read(file)
+  (read.passage, Layout { width, pages: read.pages })
+}
+
 // These few cells often repeat, mirror each other and differ by a dot, so they're easily confused.
 const confusable: [Cell; 8] = [blank, blank, blank, 1, 8, 9, 3, 24]
 
@@ -16,6 +23,12 @@ pub fn confusing_cells(count: Int, edit rng: Rng) -> List<Cell> {
   var cells = List<Cell>()
   for _ in 0..count { cells.push(confusable[rng.below(confusable.size)]) }
   cells
+}
+
+// Returns a line of at most `width` cells, with its line end. Many are full, or nearly so.
+pub fn confusing_line(width: Int, edit rng: Rng) -> Text {
+  size = if rng.below(4) == 0 { rng.below(width) } else { width - rng.below(3) }
+  brf.text(confusing_cells(size, edit rng)) + ["\n", "\r\n", "\u{c}"][rng.below(3)]
 }
 
 // The examiner typed `typed` in place of the `length` cells at `at`.

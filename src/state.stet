@@ -8,6 +8,7 @@ import server/store
 import ./access
 import ./braille { Cell }
 import ./comparison { Comparison }
+import ./layout { Layout }
 import ./marking { Marks, Query }
 import ./mistakes
 import ./planting { PlantedCopy }
@@ -23,6 +24,7 @@ pub data Terms {
   passage: List<Cell>,
   mistakes_per_kind: PerKind,
   closes_at: Moment,
+  layout: Layout? = none,  // only if the trial was set from a file
 }
 
 fn Terms.allows(self, planted: PlantedCopy) -> Bool {
@@ -34,6 +36,7 @@ fn Terms.allows(self, planted: PlantedCopy) -> Bool {
 
   mistakes.is_fair(@passage, @mistakes_per_kind, planted.mistakes)
     and planted.cells == mistakes.copy_with(@passage, planted.mistakes)
+    and if @layout is some(layout) { layout.has_room_for(planted.mistakes) } else { true }
 }
 
 // In `review`, the reports have been marked, and the examiner has to answer the queries.

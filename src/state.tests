@@ -1,6 +1,8 @@
 // These tests break each rule in `State.rules` on purpose. The routes never do, so nothing else
 // would notice if a rule were weakened or removed.
 import random
+import ./mistakes { Mistake }
+import ./samples
 
 const closing = Moment.epoch() + 1h
 
@@ -80,6 +82,44 @@ test "a copy is fair, and never changes" {
   expect not allows(before, "eve", state => state.copies.put(("t", "a"), fair))
   expect not allows(before, "eve", state => state.copies.remove(("t", "a")))
   expect before.copies.has_conflict(("t", "b"), some_copy(1))
+}
+
+// The first line is full, and the second has one cell to spare.
+test "a copy loses no line end, and a line takes no more doubled cells than it has cells to spare" {
+  file = "EE E E E E\nE E E E E\nE E E E E\nE E E"
+  (passage, layout) = samples.laid_out(file, 10)
+  terms = Terms { ..trial_of("eve").terms, passage, layout, mistakes_per_kind: 2 }
+  var before = State {}
+  before.trials.put("t", Trial { terms })
+
+  (space, doubled, is_allowed) = each(
+    (4, [11, 21], true),
+    (10, [13, 21], false),  // The first line's end goes missing.
+    (4, [7, 21], false),    // The space that the first line loses makes no room.
+    (4, [11, 19], false),
+  )
+
+  var planted = List<Mistake>()
+  for at in [space, 32] {
+    planted.push(Mistake { kind: :missing_space, at, planted: [] })
+  }
+
+  for at in doubled {
+    planted.push(Mistake { kind: :doubled_cell, at, planted: [17, 17] })
+  }
+
+  for at in [0, 23] {
+    planted.push(Mistake { kind: :mirrored_cell, at, planted: [10] })
+  }
+
+  for at in [25, 27] {
+    planted.push(Mistake { kind: :dropped_dot, at, planted: [1] })
+  }
+
+  planted.sort_by(one => one.at)
+  made = PlantedCopy { mistakes: planted, cells: mistakes.copy_with(passage, planted) }
+  expect mistakes.is_fair(passage, 2, planted)
+  expect allows(before, "eve", state => state.copies.put(("t", "a"), made)) == is_allowed
 }
 
 // Ann has entered Eve's trial, with the alias "a".
