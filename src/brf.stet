@@ -1,4 +1,5 @@
 // Reading and writing BRF, in which each cell is an ASCII character.
+import error
 import ./braille { Cell, blank }
 import ./layout { Line, Location, Page }
 
@@ -11,6 +12,13 @@ const form_feed = '\u{c}'
 pub data File { passage: List<Cell> = [], pages: List<Page> = [] }
 
 pub data BadCharacter { at: Location }
+
+pub fn BadCharacter.refusal(self) -> error.Error {
+  error.bad_request(
+    "the character at page {@at.page}, line {@at.line}, cell {@at.cell} isn't a BRF cell",
+    code: "bad_brf",
+  )
+}
 
 pub fn read(file: Str) -> File {
   var passage = List<Cell>(), pages = List<Page>()

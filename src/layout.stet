@@ -18,6 +18,17 @@ pub fn Line.size(self) -> Int { @end - @start }
 
 pub fn Layout.lines(self) -> List<Line> { @pages.flat_map(lines => lines) }
 
+// Returns the first cell that's past the width, if a line has one.
+pub fn Layout.first_spill(self) -> Location? {
+  for page, lines in @pages {
+    if lines.find_where(line => line.size() > @width) is some(index) {
+      return Location { page: page + 1, line: index + 1, cell: @width + 1 }
+    }
+  }
+
+  none
+}
+
 // A line that spilled over would spoil the embossing, and give its mistake away.
 pub fn Layout.has_room_for(self, planted: [Mistake]) -> Bool {
   @pages.all(lines => lines.all(line => line.has_room_for(planted, @width)))

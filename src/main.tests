@@ -481,6 +481,85 @@ test "corrections that restore the original earn the same, however they're writt
   })
 }
 
+// ## Trials from a file
+
+fn file_trial(
+  file: Str = samples.fox_file,
+  width: Int? = 20,
+  key: Str = examiner_key,
+  title: Str = "Spring trial",
+) -> Text {
+  terms = json.object()
+    .put("title", title)
+    .put("brf", file)
+    .put("mistakes_per_kind", 1)
+    .put("closes_at", closing_time)
+    .put("examiner_key", key)
+  if width is some(cells) { terms.put("width", cells).finish() } else { terms.finish() }
+}
+
+test "a trial is set from a file, and shows it as it would be embossed" with scenarios {
+  with_server(() => {
+    eve = sign_up("eve")
+    view = eve.get("/trials/{set_trial(eve, file_trial())}")
+    expect view.text_at("brf")
+      == "THE QUICK BROWN FOX4\r\nJUMPS OVER THE\r\n\u{c}  LAZY DOG\r\n\u{c}"
+    expect view.int_at("width") == 20
+    expect braille.cells(view.text_at("passage"))
+      == braille.cells("⠞⠓⠑ ⠟⠥⠊⠉⠅ ⠃⠗⠕⠺⠝ ⠋⠕⠭⠲ ⠚⠥⠍⠏⠎ ⠕⠧⠑⠗ ⠞⠓⠑   ⠇⠁⠵⠽ ⠙⠕⠛")
+    expect eve.post("/trials", file_trial(width: none)).int_at("width") == 40
+  })
+}
+
+test "a file that can't be used is refused, with the place, but after a wrong key" with scenarios {
+  with_server(() => {
+    eve = sign_up("eve")
+    tight = "THE QUICK BROWN\nFOX JUMPS OVER\nTHE LAZY DOG"
+    longest = "here is a line of cells.\n".repeat(199) + "here is the very last one"
+    (file, width, code, message) = each(
+      (samples.fox_file, 19, "line_too_long", "page 1, line 1 "),
+      ("{samples.fox_file}{"a".repeat(6_000)}", 20, "line_too_long", "page 2, line 3 "),
+      (samples.fox_file.replace("jumps ", "jumps\t"), 20, "bad_brf", "page 1, line 2, cell 6 "),
+      ("{samples.fox_file}⠁", 19, "bad_brf", "page 2, line 3, cell 1 "),
+      (tight, 15, "too_short", "take a doubled_cell, and only 4 can"),
+      ("", 20, "too_short", "only 0 can"),
+      ("\n{longest}", 40, "too_long", "5000 cells"),
+    )
+
+    reply = eve.post("/trials", file_trial(file, width))
+    expect refusal(reply) == "400 {code}" and reply.text_at("message").contains(message)
+    expect refusal(eve.post("/trials", file_trial(file, width, "a-guess"))) == "403 not_an_examiner"
+    expect eve.post("/trials", file_trial(tight, 16)).status() == 201
+    expect eve.post("/trials", file_trial(longest, 40)).status() == 201
+  })
+}
+
+// Adds JSON members at the end of an object.
+fn extended(object: Str, members: Str) -> Text { object.trim_suffix("}") + ",{members}}" }
+
+test "a trial takes a passage or a file, and only a file has a width, from 10 to 100"
+    with scenarios {
+  with_server(() => {
+    eve = sign_up("eve")
+    short_lines = "the quick\nbrown fox\njumps a\nlazy dog\nand runs"
+    for width in [10, 100] {
+      expect eve.post("/trials", file_trial(short_lines, width)).status() == 201
+    }
+
+    for width in [9, 101] {
+      expect eve.post("/trials", file_trial(short_lines, width)).text_at("field") == "width"
+    }
+
+    neither = file_trial("", none).replace(`"brf":"",`, "")
+    both = extended(new_trial(), `"brf":` + json.quote(samples.fox_file))
+    for body in [neither, both, extended(new_trial(), `"width":40`)] {
+      expect refusal(eve.post("/trials", body)) == "400 bad_request"
+      expect refusal(eve.post("/trials", body.replace(examiner_key, "a-guess")))
+        == "400 bad_request"
+    }
+  })
+}
+
 // ## Lists
 
 test "a member lists the trials that they set, and those that they entered" with scenarios {
@@ -653,6 +732,8 @@ test "the examiner's key is in no reply, log or file, whatever is wrong with the
     bodies = [
       new_trial("⠁"),
       new_trial("print"),
+      file_trial("\t"),
+      file_trial(width: 19),
       new_trial(per_kind: 0),
       new_trial(key: "{examiner_key}!"),
       new_trial().replace(quoted, "[{quoted}]"),
@@ -665,8 +746,8 @@ test "the examiner's key is in no reply, log or file, whatever is wrong with the
 
     replies = bodies.map(body => eve.post("/trials", body))
     expect replies.map(reply => reply.status())
-      == [400, 400, 400, 403, 400, 400, 400, 400, 201, 409]
-    views = [eve.get("/trials"), eve.get("/trials/{replies[8].text_at("id")}")]
+      == [400, 400, 400, 400, 400, 403, 400, 400, 400, 400, 201, 409]
+    views = [eve.get("/trials"), eve.get("/trials/{replies[10].text_at("id")}")]
     expect (replies + views).all(reply => not reply.contains(examiner_key))
 
     scenarios.send_sigterm()

@@ -2,13 +2,17 @@
 import json { Json }
 import ./access
 import ./braille
+import ./brf
 import ./marking { Marks, Query }
 import ./state { Ruling, Stage, State, Trial }
 
+// Only a trial that was set from a file shows `brf` and `width`.
 pub data TrialView {
   id: Text,
   title: Text,
   passage: Text,
+  brf: Text?,
+  width: Int?,
   mistakes_per_kind: Int,
   closes_at: Moment,
   stage: Stage,
@@ -48,6 +52,8 @@ pub fn for_examiner(state: State, user_id: Str, id: Str) -> TrialView {
     id,
     title: terms.title,
     passage: braille.text(terms.passage),
+    brf: terms.layout.map(layout => brf.write(terms.passage, layout.pages)),
+    width: terms.layout?.width,
     mistakes_per_kind: terms.mistakes_per_kind,
     closes_at: terms.closes_at,
     stage: trial.stage,

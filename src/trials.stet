@@ -6,7 +6,9 @@ import server/http { Created, Reply, Request, Response, SignedIn }
 import server/saved_state
 import server/verbs { Verbs }
 import ./access { ExaminerKey }
-import ./braille { Braille }
+import ./braille { Braille, Cell }
+import ./brf
+import ./layout { Layout, Width }
 import ./planting
 import ./state { database, PerKind, State, Terms, Title, Trial }
 import ./trial_view { TrialView }
@@ -18,10 +20,48 @@ pub fn add_routes(edit router: http.Router<Text>) {
 
 data NewTrial is Json {
   title: Title,
-  passage: Text,  // not Braille, since a wrong key is refused ahead of a wrong passage
+  passage: Text?,  // not Braille, since a wrong key is refused ahead of a wrong passage
+  brf: Text?,
+  width: Width?,
   mistakes_per_kind: PerKind,
   closes_at: Moment,
   examiner_key: Text?,
+}
+
+// The passage as it was sent, before any of it has been read.
+type Source = typed(Text) | file(Text, Width)
+
+const default_width = 40
+
+fn NewTrial.source(self) -> Source {
+  if @brf is some(file) {
+    if @passage is not none { fail error.bad_request("send passage or brf, but not both") }
+    return :file(file, @width else default_width)
+  }
+
+  if @width is not none { fail error.bad_request("width only goes with brf") }
+  :typed(error.check_field("passage", @passage, "is needed, or else brf"))
+}
+
+fn Source.read(self) -> (List<Cell>, Layout?) {
+  match self {
+    :typed(text) => {
+      why: Literal = "must be six-dot braille cells and spaces"
+      (braille.cells(error.check_field("passage", Braille.of(text), why)), none)
+    }
+    :file(text, width) => {
+      file = brf.read(text) catch bad { fail bad.refusal() }
+      layout = Layout { width, pages: file.pages }
+      if layout.first_spill() is some(at) {
+        fail error.bad_request(
+          "page {at.page}, line {at.line} has more than {width} cells",
+          code: "line_too_long",
+        )
+      }
+
+      (file.passage, layout)
+    }
+  }
 }
 
 fn create(caller: SignedIn<Text>, request: Request, new: NewTrial) -> Response {
@@ -29,15 +69,14 @@ fn create(caller: SignedIn<Text>, request: Request, new: NewTrial) -> Response {
     access.check_may_examine(offered: new.examiner_key) returned _
   }
 
+  source = new.source()
   access.check_may_examine(settings.Given<ExaminerKey>.get(), new.examiner_key)
-  typed = Braille.of(new.passage)
-  passage =
-    braille.cells(error.check_field("passage", typed, "must be six-dot braille cells and spaces"))
+  (passage, layout) = source.read()
   if passage.size > braille.max_cells {
     fail error.bad_request("a passage has at most {braille.max_cells} cells", code: "too_long")
   }
 
-  if planting.shortage(passage, new.mistakes_per_kind) is some(short) {
+  if planting.shortage(passage, new.mistakes_per_kind, layout) is some(short) {
     fail error.bad_request(
       "{short.needed} words have to be able to take a {short.kind}, and only {short.found} can",
       code: "too_short",
@@ -58,6 +97,7 @@ fn create(caller: SignedIn<Text>, request: Request, new: NewTrial) -> Response {
       passage,
       mistakes_per_kind: new.mistakes_per_kind,
       closes_at: new.closes_at,
+      layout,
     }
 
     state.trials.insert(id, Trial { terms })
