@@ -16,6 +16,7 @@ pub fn add_routes(edit router: http.Router<Text>) {
   // The code mustn't be kept with the request's idempotency key.
   router.with(http.Options { sensitive: true }, group => group.write("POST /entries", enter))
   router.read("GET /entries/:id", show)
+  router.read("GET /entries/:id/copy", show_copy)
 
   // There's room to correct every cell of the longest passage one at a time.
   router.with(http.Options { max_body: 1 << 20 }, group => {
@@ -50,6 +51,14 @@ fn show(caller: SignedIn<Text>, request: Request, id: Str) -> EntryView {
     request,
     state => entry_view.for_candidate(state, access.own_entry(state, caller.id, id)),
   )
+}
+
+fn show_copy(caller: SignedIn<Text>, request: Request, id: Str) -> Response {
+  http.text(200, show(caller, request, id).brf else fail no_layout())
+}
+
+fn no_layout() -> error.Error {
+  error.bad_request("this trial wasn't set from a file", code: "no_layout")
 }
 
 data NewCorrection is Json { position: Size, length: Size = 1, cells: Braille }

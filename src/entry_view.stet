@@ -2,12 +2,14 @@
 import json { Json }
 import ./access { Entry }
 import ./braille
+import ./brf
 import ./comparison { Finding, Outcome }
 import ./marking { Marks }
 import ./mistakes { Kind, Mistake }
 import ./state { Stage, State, Trial }
 
-// `id` is the trial's, and `passage` is the candidate's copy.
+// `id` is the trial's, and `passage` is the candidate's copy. If the trial was set from a file,
+// `brf` is that copy as a file.
 pub data EntryView {
   id: Text,
   title: Text,
@@ -15,6 +17,8 @@ pub data EntryView {
   stage: Stage,
   name: Text,
   passage: Text,
+  brf: Text?,
+  width: Int?,
   report: ReportView?,
   result: ResultView?,
 }
@@ -38,6 +42,7 @@ pub fn for_candidate(state: State, entry: Entry) -> EntryView {
   claim if result.result is not none { entry.trial.stage == :final }
 
   given = state.copy_at(entry.place)
+  layout = entry.trial.terms.layout?.in_copy(given.mistakes)
   receipt = access.own_receipt(state, entry)
   EntryView {
     id: entry.place.0,
@@ -46,6 +51,8 @@ pub fn for_candidate(state: State, entry: Entry) -> EntryView {
     stage: entry.trial.stage,
     name: access.own_name(state, entry),
     passage: braille.text(given.cells),
+    brf: layout.map(own => brf.write(given.cells, own.pages)),
+    width: layout?.width,
     report: receipt.map(sent => ReportView {
       sealed_at: sent.sealed_at,
       corrected: braille.text(sent.corrected),

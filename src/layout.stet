@@ -38,3 +38,15 @@ fn Line.has_room_for(self, planted: [Mistake], width: Width) -> Bool {
   doubled = planted.count(one => one.kind == :doubled_cell and @start <= one.at < @end)
   doubled <= width - @size() and planted.all(one => one.at != @end)
 }
+
+// The same pages and lines, in a copy that has these mistakes.
+pub fn Layout.in_copy(self, planted: [Mistake]) -> Layout {
+  Layout { width: @width, pages: @pages.map(lines => lines.map(line => line.in_copy(planted))) }
+}
+
+fn Line.in_copy(self, planted: [Mistake]) -> Line {
+  Line {
+    start: mistakes.position_in_copy(planted, @start),
+    end: mistakes.position_in_copy(planted, @end),
+  }
+}

@@ -6,6 +6,7 @@ import server/request_search
 import server/scenarios { Reply, TestClient, anonymous, as_user, day, kill, start, wait }
 import server/two_worlds
 import ./braille
+import ./brf
 import ./samples
 
 const examiner_key = "a-long-examiner-key"
@@ -560,6 +561,35 @@ test "a trial takes a passage or a file, and only a file has a width, from 10 to
   })
 }
 
+// Returns the lines of each page of a file that the server wrote.
+fn pages_of(file: Str) -> List<List<Text>> {
+  expect file.ends_with("\r\n\u{c}")
+  pages = file.trim_suffix("\r\n\u{c}").split_text("\r\n\u{c}")
+  pages.map(page => page.split_text("\r\n").map(line => copy line))
+}
+
+test "each of fifty candidates gets their own file, with the original's lines" with scenarios {
+  with_server(() => {
+    eve = sign_up("eve")
+    id = set_trial(eve, file_trial())
+    for i in 0..50 {
+      candidate = admit(eve, id, "ann{i}")
+      (view, file) = (candidate.get("/entries/{id}"), candidate.get("/entries/{id}/copy"))
+      expect file.status() == 200 and file.body == view.text_at("brf")
+      expect file.header("content-type").starts_with("text/plain") and view.int_at("width") == 20
+      expect brf.read(file.body).passage == braille.cells(view.text_at("passage"))
+
+      pages = pages_of(file.body)
+      expect pages.map(lines => lines.size) == [2, 1]
+      expect pages[0][0].replace(" ", "").size == 17  // so it has no doubled cell
+    }
+
+    for outsider in [eve, sign_up("bo")] {
+      expect outsider.get("/entries/{id}/copy").status() == 404
+    }
+  })
+}
+
 // ## Lists
 
 test "a member lists the trials that they set, and those that they entered" with scenarios {
@@ -830,8 +860,8 @@ fn set_up_customer(name: Str) -> Customer {
   _ = close(examiner, id)
   _ = finalize(examiner, id)
 
-  // They swap parts in a second trial, which stays open.
-  second = set_trial(candidate, new_trial(title: "{name}'s second trial"))
+  // They swap parts in a second trial, which is set from a file and stays open.
+  second = set_trial(candidate, file_trial(title: "{name}'s second trial"))
   _ = enter(examiner, invite(candidate, second).text_at("code"), name)
   spare = as_user(name)
     .with_login(anonymous().post("/login", "name={name}&password={name}+password", :form))

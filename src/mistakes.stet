@@ -166,6 +166,11 @@ pub fn copy_with(passage: [Cell], mistakes: [Mistake]) -> List<Cell> {
   cells
 }
 
+// Returns where the original's cell at `at`, or what was planted in its place, is in the copy.
+pub fn position_in_copy(mistakes: [Mistake], at: Size) -> Int {
+  at + mistakes.sum(one => if one.at < at { one.planted.size - 1 } else { 0 })
+}
+
 pub spec fn are_in_order(passage: [Cell], mistakes: [Mistake]) -> Bool {
   every j in 0..mistakes.size {
     mistakes[j].at < passage.size and every i in 0..j { mistakes[i].at < mistakes[j].at }
