@@ -6,11 +6,10 @@ import server/http { Created, Reply, Request, Response, SignedIn }
 import server/private_rows { Private }
 import server/verbs { Verbs }
 import ./access
-import ./braille { Braille }
 import ./comparing
-import ./corrections { Correction, Unusable }
 import ./entry_view { EntryView }
 import ./state { database, Name, Report }
+import ./submissions { NewReport }
 
 pub fn add_routes(edit router: http.Router<Text>) {
   // The code mustn't be kept with the request's idempotency key.
@@ -54,28 +53,19 @@ fn show(caller: SignedIn<Text>, request: Request, id: Str) -> EntryView {
 }
 
 fn show_copy(caller: SignedIn<Text>, request: Request, id: Str) -> Response {
-  http.text(200, show(caller, request, id).brf else fail no_layout())
+  http.text(200, show(caller, request, id).brf else fail submissions.no_layout())
 }
-
-fn no_layout() -> error.Error {
-  error.bad_request("this trial wasn't set from a file", code: "no_layout")
-}
-
-data NewCorrection is Json { position: Size, length: Size = 1, cells: Braille }
-data NewReport is Json { corrections: List<NewCorrection> }
 
 fn seal_report(caller: SignedIn<Text>, request: Request, id: Str, new: NewReport) -> Response {
-  // A copy never changes, so it can be read ahead of the write.
-  planted =
-    database.read(request, state => { state.copy_at(access.own_entry(state, caller.id, id).place) })
+  submission = new.submission()
 
-  written = new.corrections.map(one => Correction {
-    position: one.position,
-    length: one.length,
-    cells: braille.cells(one.cells),
+  // A copy and a layout never change, so they can be read ahead of the write.
+  (planted, layout) = database.read(request, state => {
+    entry = access.own_entry(state, caller.id, id)
+    (state.copy_at(entry.place), entry.trial.terms.layout)
   })
 
-  corrected = corrections.apply(planted.cells, written) catch why { fail refusal(why) }
+  corrected = submission.corrected(planted, layout)
   database.write(request, caller, (state, tx) => {
     entry = access.own_entry(state, tx.user_id, id)
     if state.reports.has(entry.place) {
@@ -88,18 +78,4 @@ fn seal_report(caller: SignedIn<Text>, request: Request, id: Str, new: NewReport
     comparing.enqueue(edit tx, entry.trial.terms.examiner, entry.place)
     Created(entry_view.for_candidate(state, entry)).respond()
   })
-}
-
-fn refusal(why: Unusable) -> error.Error {
-  match why {
-    :past_the_end(at) => error.bad_request(
-      "the correction at {at} runs past the end of the copy",
-      code: "past_the_end",
-    )
-    :overlap(at) => error.bad_request("the correction at {at} overlaps another", code: "overlap")
-    :too_long => error.bad_request(
-      "a corrected passage has at most {corrections.max_corrected_cells} cells",
-      code: "too_long",
-    )
-  }
 }

@@ -18,6 +18,13 @@ pub fn Line.size(self) -> Int { @end - @start }
 
 pub fn Layout.lines(self) -> List<Line> { @pages.flat_map(lines => lines) }
 
+// One past a line's last cell is its line end. Returns none if there's no such place.
+pub fn Layout.position_of(self, at: Location) -> Size? {
+  if at.page < 1 or at.line < 1 or at.cell < 1 { return none }
+  line = try (try @pages.get(at.page - 1)).get(at.line - 1)
+  if at.cell <= line.size() + 1 { line.start + at.cell - 1 } else { none }
+}
+
 // Returns the first cell that's past the width, if a line has one.
 pub fn Layout.first_spill(self) -> Location? {
   for page, lines in @pages {

@@ -1,29 +1,11 @@
 import random
 import ./braille { Cell }
 import ./brf
-import ./planting { PlantedCopy }
-import ./samples
-
-data Sample { passage: List<Cell>, layout: Layout, given: PlantedCopy }
-
-// A narrow file with only just enough room for its mistakes, and one copy of it.
-fn sample(edit rng: random.Rng) -> Sample {
-  var file = ""
-  (per_kind, width) = (rng.between(1, 3), rng.between(10, 14))
-  loop {
-    file.add(samples.confusing_line(width, edit rng))
-    (passage, layout) = samples.laid_out(file, width)
-    if planting.shortage(passage, per_kind, layout) is none {
-      given =
-        planting.new_copy(passage, per_kind, [], edit rng, layout) else panic("it's the first")
-      return Sample { passage, layout, given }
-    }
-  }
-}
+import ./samples { CopiedFile }
 
 test "each line of a copy's file is the original's with its own mistakes, and fits" (seed: Int) {
   var rng = random.new(seed)
-  Sample { passage, layout, given } = sample(edit rng)
+  CopiedFile { passage, layout, given } = samples.narrow_file(edit rng)
   file = brf.read(brf.write(given.cells, layout.in_copy(given.mistakes).pages))
   expect file.passage == given.cells
   expect file.pages.map(lines => lines.size) == layout.pages.map(lines => lines.size)

@@ -590,6 +590,132 @@ test "each of fifty candidates gets their own file, with the original's lines" w
   })
 }
 
+fn correction_at(page: Int, line: Int, cell: Int, text: Str, length: Int = 1) -> Text {
+  place = json.object().put("page", page).put("line", line).put("cell", cell)
+  place.put("length", length).put("brf", text).finish()
+}
+
+fn hand_in(candidate: TestClient, id: Str, file: Str) -> Reply {
+  candidate.post("/entries/{id}/report", json.object().put("brf", file).finish())
+}
+
+// Admits candidates until `count` of them have a copy that's wanted, and returns those.
+fn admit_with_copy(
+  examiner: TestClient,
+  id: Str,
+  count: Int,
+  is_wanted: fn(Str) -> Bool,
+) -> List<TestClient> {
+  var found = List<TestClient>(), admitted = 0
+  while found.size < count {
+    candidate = admit(examiner, id, "ann{admitted}")
+    if is_wanted(candidate.get("/entries/{id}/copy").body) { found.push(candidate) }
+    admitted += 1
+  }
+
+  found
+}
+
+test "a report with a wrong place, character or form is refused, and isn't sealed" with scenarios {
+  with_server(() => {
+    eve = sign_up("eve")
+    id = set_trial(eve, file_trial())
+    ann = admit_with_copy(eve, id, 1, file => pages_of(file)[0][0].size == 19)[0]
+    (least, most) = (Int.min_value(), Int.max_value())
+    for (page, line, cell) in [
+      (1, 1, 21),
+      (1, 3, 1),
+      (3, 1, 1),
+      (0, 1, 1),
+      (1, least, 1),
+      (1, 2, 0),
+      (1, 2, most),
+    ] {
+      expect refusal(report(ann, id, [correction_at(page, line, cell, "a")])) == "400 no_such_place"
+    }
+
+    expect refusal(report(ann, id, [correction_at(1, 2, 10, "e"), correction(29, 1, "⠑")]))
+      == "400 overlap"
+    for bad in ["\n", "a\r\n", "\u{c}", "⠁"] {
+      expect refusal(report(ann, id, [correction_at(1, 1, 1, bad)])) == "400 bad_brf"
+    }
+
+    expect hand_in(ann, id, "the\nquick\tbrown").contains("page 1, line 2, cell 6 ")
+    expect refusal(hand_in(ann, id, "\t")) == "400 bad_brf"
+    expect refusal(hand_in(ann, id, "a".repeat(6_001))) == "400 too_long"
+
+    malformed = [
+      `{"page":1,"line":1,"brf":"a"}`,
+      `{"position":0,"cell":1,"brf":"a"}`,
+      `{"position":0,"page":1,"line":1,"cell":1,"brf":"a"}`,
+      `{"brf":"a"}`,
+      `{"position":0,"cells":"⠁","brf":"a"}`,
+      `{"position":0}`,
+    ]
+
+    for one in malformed { expect refusal(report(ann, id, [one])) == "400 bad_request" }
+    for body in [`{"brf":"a","corrections":[]}`, `{}`] {
+      expect refusal(ann.post("/entries/{id}/report", body)) == "400 bad_request"
+    }
+
+    sealed = report(ann, id, [correction_at(1, 1, 20, " ")])
+    expect sealed.status() == 201
+      and sealed.text_at("report.corrected") == sealed.text_at("passage")
+  })
+}
+
+test "a trial that was set with a passage has no files or places" with scenarios {
+  with_server(() => {
+    eve = sign_up("eve")
+    id = set_trial(eve)
+    (ann, bo) = (admit(eve, id, "ann"), admit(eve, id, "bo"))
+    refused = [
+      hand_in(ann, id, each("the quick", "\t")),
+      report(ann, id, [correction_at(1, 1, 1, "a")]),
+      report(ann, id, [`{"page":0,"line":1,"cell":1,"cells":"⠁"}`]),
+      report(ann, id, [`{"position":0,"brf":""}`]),
+      ann.get("/entries/{id}/copy"),
+    ]
+
+    for reply in refused { expect refusal(reply) == "400 no_layout" }
+    expect eve.get("/entries/{id}/copy").status() == 404
+
+    for candidate in [ann, bo] { _ = retype(candidate, id, "{samples.fox}  ") }
+    query = close(eve, id).int_at("queries.0.position")
+    final = finalize(eve, id, [(query, "right")])
+    expect final.int_at("candidates.0.marks.repairs") == 4
+    for view in [final, ann.get("/entries/{id}")] {
+      for name in ["brf", "width", "page", "line", "cell"] {
+        expect not view.body.contains(json.quote(name))
+      }
+    }
+  })
+}
+
+test "the true text earns the same by position, by place or as a file" with scenarios {
+  with_server(() => {
+    eve = sign_up("eve")
+    id = set_trial(eve, file_trial())
+    (ann, bo, cy) = (admit(eve, id, "ann"), admit(eve, id, "bo"), admit(eve, id, "cy"))
+    _ = report(ann, id, [correction(0, 46, eve.get("/trials/{id}").text_at("passage"))])
+
+    // Bo retypes each line of his own copy.
+    pages = pages_of(bo.get("/entries/{id}/copy").body)
+    _ = report(bo, id, [
+      correction_at(2, 1, 1, "  lazy dog", pages[1][0].size),
+      correction_at(1, 1, 1, "the quick brown fox4", pages[0][0].size),
+      correction_at(1, 2, 1, "jumps over the ", pages[0][1].size + 1),
+    ])
+
+    _ = hand_in(cy, id, "the\u{c}quick brown fox4 jumps over the\r\n\r\n LAZY dog ")
+    closed = close(eve, id)
+    for i in 0..3 {
+      expect closed.json_at("candidates.{i}.marks")
+        == `{"finds":4,"repairs":4,"false_alarms":0,"upheld_flags":0,"excused":0,"score":8}`
+    }
+  })
+}
+
 // ## Lists
 
 test "a member lists the trials that they set, and those that they entered" with scenarios {

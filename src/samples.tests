@@ -4,6 +4,7 @@ import ./braille { Cell, blank }
 import ./brf
 import ./layout { Layout, Width }
 import ./mistakes { Kind, Mistake }
+import ./planting { PlantedCopy }
 
 // "the quick brown fox jumps over the lazy dog and runs off down the road"
 pub const fox = "⠞⠓⠑ ⠟⠥⠊⠉⠅ ⠃⠗⠕⠺⠝ ⠋⠕⠭ ⠚⠥⠍⠏⠎ ⠕⠧⠑⠗ ⠞⠓⠑ ⠇⠁⠵⠽ ⠙⠕⠛ ⠁⠝⠙ ⠗⠥⠝⠎ ⠕⠋⠋ ⠙⠕⠺⠝ ⠞⠓⠑ ⠗⠕⠁⠙"
@@ -29,6 +30,23 @@ pub fn confusing_cells(count: Int, edit rng: Rng) -> List<Cell> {
 pub fn confusing_line(width: Int, edit rng: Rng) -> Text {
   size = if rng.below(4) == 0 { rng.below(width) } else { width - rng.below(3) }
   brf.text(confusing_cells(size, edit rng)) + ["\n", "\r\n", "\u{c}"][rng.below(3)]
+}
+
+pub data CopiedFile { passage: List<Cell>, layout: Layout, given: PlantedCopy }
+
+// A narrow file with only just enough room for its mistakes, and one copy of it.
+pub fn narrow_file(edit rng: Rng) -> CopiedFile {
+  var file = ""
+  (per_kind, width) = (rng.between(1, 3), rng.between(10, 14))
+  loop {
+    file.add(confusing_line(width, edit rng))
+    (passage, layout) = laid_out(file, width)
+    if planting.shortage(passage, per_kind, layout) is none {
+      given =
+        planting.new_copy(passage, per_kind, [], edit rng, layout) else panic("it's the first")
+      return CopiedFile { passage, layout, given }
+    }
+  }
 }
 
 // The examiner typed `typed` in place of the `length` cells at `at`.
