@@ -1,24 +1,35 @@
 // These tests choose each candidate's copy, which the server's tests can't, and take the trial from
 // its sealed reports to its final marks.
+import json
 import random
 import server/private_rows { Private }
 import server/saved_state
 import ./braille { Braille, Cell }
 import ./entry_view
+import ./layout { Layout }
 import ./marking { Marks }
 import ./mistakes { Kind, Mistake }
 import ./planting { PlantedCopy }
 import ./samples
 import ./state { Report, Terms }
+import ./submissions { NewReport }
 
 // One candidate's mistakes, and the text that they handed in.
 data Sitting { planted: List<Mistake>, text: List<Cell> }
 
 // Returns Eve's trial "t", just closed. Each candidate's alias is their index.
-fn closed_trial(passage: List<Cell>, sittings: [Sitting]) -> State {
+fn closed_trial(passage: List<Cell>, sittings: [Sitting], layout: Layout? = none) -> State {
   now = Moment.epoch()
   var state = State {}, tx = saved_state.fake_tx("eve", now)
-  terms = Terms { examiner: "eve", title: "A trial", passage, mistakes_per_kind: 1, closes_at: now }
+  terms = Terms {
+    examiner: "eve",
+    title: "A trial",
+    passage,
+    mistakes_per_kind: 1,
+    closes_at: now,
+    layout,
+  }
+
   state.trials.put("t", Trial { terms })
   for index, Sitting { planted, text } in sittings {
     place: Place = ("t", "{index}")
@@ -167,4 +178,49 @@ test "mending a misplaced space is upheld at both words, whatever was planted on
   planted = each(mistake(:missing_space, 3, ""), mistake(:mirrored_cell, 4, "⠋"))
   closed = closed_trial(typed, [flagger, flagger, Sitting { planted: [planted], text: meant }])
   expect final_marks(closed, :wrong).map(marks => marks.upheld_flags) == [2, 2, 2]
+}
+
+// Ann alone sits a trial that was set from a file, and sends `body`. Returns her final result.
+fn anns_result(body: Str) -> entry_view.ResultView {
+  (passage, layout) = samples.laid_out(samples.fox_file, 20)
+  planted = [
+    mistake(:missing_space, 9, ""),
+    mistake(:doubled_cell, 23, "⠍⠍"),
+    mistake(:mirrored_cell, 29, "⠊"),
+    mistake(:dropped_dot, 38, "⠃"),
+  ]
+
+  given = PlantedCopy { mistakes: copy planted, cells: mistakes.copy_with(passage, planted) }
+  text = json.decode<NewReport>(body).submission().corrected(given, layout)
+  var state = closed_trial(passage, [Sitting { planted: given.mistakes, text }], layout)
+  make_final(edit state, "t", state.trial())
+  view = entry_view.for_candidate(state, access.own_entry(state, "member 0", "t"))
+  expect view.brf == anns_copy
+  view.result else panic("it's final")
+}
+
+const anns_copy = "THE QUICKBROWN FOX4\r\nJUMMPS OVIR THE\r\n\u{c}  BAZY DOG\r\n\u{c}"
+
+test "corrections and the mistakes in a result have their places in the candidate's copy" {
+  written = [
+    `{"page": 1, "line": 1, "cell": 10, "length": 0, "brf": " "}`,
+    `{"page": 1, "line": 2, "cell": 4, "brf": ""}`,
+    `{"page": 1, "line": 2, "cell": 10, "brf": "e"}`,
+    `{"position": 38, "cells": "⠇"}`,
+  ]
+
+  result = anns_result(`{"corrections": [` + written.join(",") + "]}")
+  expect result.marks.counts() == [4, 4, 0, 0, 0, 8]
+  expect result.mistakes.map(one => (one.page, one.line, one.cell, one.position))
+    == [(1, 1, 10, 9), (1, 2, 3, 22), (1, 2, 10, 29), (2, 1, 3, 38)]
+}
+
+test "a whole file is marked as its passage, in which an indent counts" {
+  (file, counts) = each(
+    ("the quick brown\nfox4 jumps over the  \n  lazy dog", [4, 4, 0, 0, 0, 8]),
+    ("the quick brown\nfox4 jumps over the  \nlazy dog", [4, 4, 1, 0, 0, 6]),
+    (anns_copy, [0, 0, 0, 0, 0, 0]),
+  )
+
+  expect anns_result(json.object().put("brf", file).finish()).marks.counts() == counts
 }

@@ -4,6 +4,7 @@ import ./access { Entry }
 import ./braille
 import ./brf
 import ./comparison { Finding, Outcome }
+import ./layout { Layout }
 import ./marking { Marks }
 import ./mistakes { Kind, Mistake }
 import ./state { Stage, State, Trial }
@@ -28,10 +29,14 @@ pub EntryView is Json
 pub data ReportView { sealed_at: Moment, corrected: Text }
 pub data ResultView { marks: Marks, mistakes: List<MistakeView> }
 
-// `position` is in the candidate's copy, which has `planted` there in place of `original`.
+// `position` is in the candidate's copy, which has `planted` there in place of `original`. So are
+// `page`, `line` and `cell`, if the trial was set from a file.
 pub data MistakeView {
   kind: Kind,
   position: Int,
+  page: Int?,
+  line: Int?,
+  cell: Int?,
   planted: Text,
   original: Text,
   outcome: Outcome,
@@ -59,25 +64,33 @@ pub fn for_candidate(state: State, entry: Entry) -> EntryView {
     }),
     result: receipt?.findings.map(findings => ResultView {
       marks: state.marks.get(entry.place) else panic("every report is marked at closing"),
-      mistakes: mistake_views(entry.trial, given.mistakes, findings),
+      mistakes: mistake_views(entry.trial, given.mistakes, findings, layout),
     }),
   }
 }
 
-fn mistake_views(trial: Trial, planted: [Mistake], findings: [Finding]) -> List<MistakeView> {
+fn mistake_views(
+  trial: Trial,
+  planted: [Mistake],
+  findings: [Finding],
+  layout: Layout?,
+) -> List<MistakeView> {
   wrong_words = trial.wrong_words()
-  var views = List<MistakeView>(), shift = 0  // how far the earlier mistakes have moved the cells
+  var views = List<MistakeView>()
   for index, mistake in planted {
+    position = mistakes.position_in_copy(planted, mistake.at)
+    at = layout?.location_of(position)
     views.push(MistakeView {
       kind: mistake.kind,
-      position: mistake.at + shift,
+      position,
+      page: at?.page,
+      line: at?.line,
+      cell: at?.cell,
       planted: braille.text(mistake.planted),
       original: braille.text([trial.terms.passage[mistake.at]]),
       outcome: findings[index].outcome,
       is_excused: marking.is_excused(findings[index], wrong_words),
     })
-
-    shift += mistake.planted.size - 1
   }
 
   views

@@ -25,6 +25,18 @@ pub fn Layout.position_of(self, at: Location) -> Size? {
   if at.cell <= line.size() + 1 { line.start + at.cell - 1 } else { none }
 }
 
+pub fn Layout.location_of(self, position: Size) -> Location {
+  for page, lines in @pages {
+    for index, line in lines {
+      if line.start <= position <= line.end {
+        return Location { page: page + 1, line: index + 1, cell: position - line.start + 1 }
+      }
+    }
+  }
+
+  panic("every cell of a passage is on a line")
+}
+
 // Returns the first cell that's past the width, if a line has one.
 pub fn Layout.first_spill(self) -> Location? {
   for page, lines in @pages {

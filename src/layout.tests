@@ -21,3 +21,12 @@ test "each line of a copy's file is the original's with its own mistakes, and fi
     expect wanted.size <= layout.width
   }
 }
+
+test "every position has a place, which leads back to it" (seed: Int) {
+  var rng = random.new(seed)
+  CopiedFile { layout, given, .. } = samples.narrow_file(edit rng)
+  own = layout.in_copy(given.mistakes)
+  for position in 0..=given.cells.size {
+    expect own.position_of(own.location_of(position)) == position
+  }
+}

@@ -716,6 +716,47 @@ test "the true text earns the same by position, by place or as a file" with scen
   })
 }
 
+test "a query has its place in the original, and its cells as characters" with scenarios {
+  with_server(() => {
+    eve = sign_up("eve")
+    id = set_trial(eve, file_trial(samples.fox_file.replace("over", "ovir")))
+    for candidate in admit_with_copy(eve, id, 3, file => file.contains(" OVIR ")) {
+      expect hand_in(candidate, id, samples.fox_file).status() == 201
+    }
+
+    wait(day + 5s)
+    review = eve.get("/trials/{id}")
+    expect review.int_at("queries.size") == 1 and review.int_at("queries.0.suggestions.size") == 1
+    expect ["position", "page", "line", "cell", "flagged_by"].map(
+      name => review.int_at("queries.0.{name}")
+    ) == [27, 1, 2, 7, 3]
+    expect review.text_at("queries.0.brf") == "OVIR "
+    expect review.text_at("queries.0.suggestions.0.brf") == "OVER "
+
+    final = finalize(eve, id, [(27, "wrong")])
+    for i in 0..3 {
+      expect final.json_at("candidates.{i}.marks")
+        == `{"finds":4,"repairs":4,"false_alarms":0,"upheld_flags":1,"excused":0,"score":9}`
+    }
+  })
+}
+
+test "a query about an indent is at the word before it, with the line end as a space"
+    with scenarios {
+  with_server(() => {
+    eve = sign_up("eve")
+    id = set_trial(eve, file_trial())
+    for name in ["ann", "bo"] {
+      _ = hand_in(admit(eve, id, name), id, samples.fox_file.replace("  lazy", " lazy"))
+    }
+
+    review = close(eve, id)
+    expect ["page", "line", "cell"].map(name => review.int_at("queries.0.{name}")) == [1, 2, 12]
+    expect review.text_at("queries.0.brf") == "THE   "
+    expect review.text_at("queries.0.suggestions.0.brf") == "THE  "
+  })
+}
+
 // ## Lists
 
 test "a member lists the trials that they set, and those that they entered" with scenarios {

@@ -6,7 +6,7 @@ import ./brf
 import ./marking { Marks, Query }
 import ./state { Ruling, Stage, State, Trial }
 
-// Only a trial that was set from a file shows `brf` and `width`.
+// Only a trial that was set from a file shows any `brf`, `width`, `page`, `line` or `cell`.
 pub data TrialView {
   id: Text,
   title: Text,
@@ -27,13 +27,17 @@ pub TrialView is Json
 
 pub data QueryView {
   position: Int,
+  page: Int?,
+  line: Int?,
+  cell: Int?,
   cells: Text,
+  brf: Text?,
   flagged_by: Int,
   suggestions: List<SuggestionView>,
   original: Ruling?,
 }
 
-pub data SuggestionView { cells: Text, suggested_by: Int }
+pub data SuggestionView { cells: Text, brf: Text?, suggested_by: Int }
 
 // A candidate who sent no report has no marks.
 pub data CandidateView { alias: Text, name: Text?, marks: Marks? }
@@ -68,12 +72,19 @@ pub fn for_examiner(state: State, user_id: Str, id: Str) -> TrialView {
 }
 
 fn query_view(query: Query, trial: Trial) -> QueryView {
+  layout = trial.terms.layout
+  (at, word) = (layout?.location_of(query.word), braille.word_at(trial.terms.passage, query.word))
   QueryView {
     position: query.word,
-    cells: braille.text(braille.word_at(trial.terms.passage, query.word)),
+    page: at?.page,
+    line: at?.line,
+    cell: at?.cell,
+    cells: braille.text(word),
+    brf: layout.map(_ => brf.text(word)),
     flagged_by: query.flagged_by,
     suggestions: query.suggestions.map(one => SuggestionView {
       cells: braille.text(one.cells),
+      brf: layout.map(_ => brf.text(one.cells)),
       suggested_by: one.suggested_by,
     }),
     original: trial.rulings.get(query.word),
