@@ -1,4 +1,7 @@
 // Where the cells of a passage fall on the pages and lines of the file that it came from.
+part proofs/lines
+
+import ./braille { Cell }
 import ./mistakes { Mistake }
 
 pub type Width = Int where 10 <= it <= 100
@@ -20,12 +23,17 @@ pub fn Layout.lines(self) -> List<Line> { @pages.flat_map(lines => lines) }
 
 // One past a line's last cell is its line end. Returns none if there's no such place.
 pub fn Layout.position_of(self, at: Location) -> Size? {
+  claim (result is not none) == @has(at)
+  claim if result is some(position) { @is_at(at, position) }
+
   if at.page < 1 or at.line < 1 or at.cell < 1 { return none }
   line = try (try @pages.get(at.page - 1)).get(at.line - 1)
   if at.cell <= line.size() + 1 { line.start + at.cell - 1 } else { none }
 }
 
 pub fn Layout.location_of(self, position: Size) -> Location {
+  claim @is_at(result, position)
+
   for page, lines in @pages {
     for index, line in lines {
       if line.start <= position <= line.end {
@@ -37,8 +45,24 @@ pub fn Layout.location_of(self, position: Size) -> Location {
   panic("every cell of a passage is on a line")
 }
 
+spec fn Layout.has(self, at: Location) -> Bool {
+  1 <= at.page <= @pages.size
+    and 1 <= at.line <= @pages[at.page - 1].size
+    and 1 <= at.cell <= @line_at(at).end - @line_at(at).start + 1
+}
+
+spec fn Layout.is_at(self, at: Location, position: Int) -> Bool {
+  @has(at) and position == @line_at(at).start + at.cell - 1
+}
+
+spec fn Layout.line_at(self, at: Location) -> Line { @pages[at.page - 1][at.line - 1] }
+
 // Returns the first cell that's past the width, if a line has one.
 pub fn Layout.first_spill(self) -> Location? {
+  claim (result is none) == every lines in @pages {
+    every line in lines { line.end - line.start <= @width }
+  }
+
   for page, lines in @pages {
     if lines.find_where(line => line.size() > @width) is some(index) {
       return Location { page: page + 1, line: index + 1, cell: @width + 1 }
@@ -60,6 +84,9 @@ fn Line.has_room_for(self, planted: [Mistake], width: Width) -> Bool {
 
 // The same pages and lines, in a copy that has these mistakes.
 pub fn Layout.in_copy(self, planted: [Mistake]) -> Layout {
+  claim result.width == @width and result.pages.size == @pages.size
+  claim every page, lines in @pages { result.pages[page].size == lines.size }
+
   Layout { width: @width, pages: @pages.map(lines => lines.map(line => line.in_copy(planted))) }
 }
 
@@ -67,5 +94,41 @@ fn Line.in_copy(self, planted: [Mistake]) -> Line {
   Line {
     start: mistakes.position_in_copy(planted, @start),
     end: mistakes.position_in_copy(planted, @end),
+  }
+}
+
+// In a copy that may be saved, each line fits the width, holds just what became of the original's
+// line, and still has its line end.
+pub proof fn copy_keeps_each_line(
+  passage: [Cell],
+  layout: Layout,
+  planted: [Mistake],
+  page: Size,
+  index: Size,
+) {
+  require page < layout.pages.size and index < layout.pages[page].size
+  require layout.pages[page][index].start <= layout.pages[page][index].end <= passage.size
+  require mistakes.are_well_planted(passage, planted), layout.has_room_for(planted)
+  claim if layout.in_copy(planted) returns own {
+    (line, moved) = (layout.pages[page][index], own.pages[page][index])
+    cells = mistakes.copied(passage, planted, passage.size)
+    moved.end - moved.start <= layout.width
+      and moved.start <= moved.end <= cells.size
+      and cells[..moved.start] == mistakes.copied(passage, planted, line.start)
+      and cells[..moved.end] == mistakes.copied(passage, planted, line.end)
+      and cells.get(moved.end) == passage.get(line.end)
+  }
+
+  line = layout.pages[page][index]
+  prove mistakes.are_in_order(passage, planted)
+  growth_adds_up(planted, line.start, line.end)
+  only_doubling_adds_cells(passage, planted, line.start, line.end)
+  size_of_copy(passage, planted, line.start)
+  size_of_copy(passage, planted, line.end)
+  copy_starts_with(passage, planted, line.start, line.end)
+  copy_starts_with(passage, planted, line.start, passage.size)
+  copy_starts_with(passage, planted, line.end, passage.size)
+  if line.end < passage.size {
+    copy_starts_with(passage, planted, line.end + 1, passage.size)
   }
 }

@@ -8,10 +8,14 @@
 // - A trial's passage or closing time changes under its candidates. `State.rules` refuses that.
 // - A copy has too few mistakes, or two that overlap. `State.rules` tests each one as it's saved,
 //   and `Terms.allows` claims what that test means.
+// - A copy's line spills over, or a word moves to another line. `State.rules` tests each copy as
+//   it's saved, and `layout.copy_keeps_each_line` proves what that test means.
 // - Two candidates get the same copy. `planting.new_copy` claims they don't, an index refuses it,
 //   and `State.rules` keeps each place to one member.
 // - A correction that restores the original goes uncredited. Only the corrected text is marked, and
 //   `marking.restoring_earns_credit` proves it for a report with no wrong edit.
+// - One text earns different marks by position, by place or as a file. A `Report` holds nothing of
+//   its form, and submissions.tests checks that each form leaves the same text.
 // - A mistake that was left in earns credit. `with_shared_flags` claims that a second reading adds
 //   none, and comparison.tests checks the marks against a search of every alignment.
 // - A report is changed, or handed in late. `State.rules` refuses that.

@@ -168,7 +168,14 @@ pub fn copy_with(passage: [Cell], mistakes: [Mistake]) -> List<Cell> {
 
 // Returns where the original's cell at `at`, or what was planted in its place, is in the copy.
 pub fn position_in_copy(mistakes: [Mistake], at: Size) -> Int {
+  claim result == at + growth(mistakes, 0, at)
+
   at + mistakes.sum(one => if one.at < at { one.planted.size - 1 } else { 0 })
+}
+
+// How many cells the mistakes add to the original's, from `from` up to `to`.
+pub spec fn growth(mistakes: [Mistake], from: Int, to: Int) -> Int {
+  mistakes.sum(one => if from <= one.at < to { one.planted.size - 1 } else { 0 })
 }
 
 pub spec fn are_in_order(passage: [Cell], mistakes: [Mistake]) -> Bool {

@@ -34,6 +34,8 @@ fn Terms.allows(self, planted: PlantedCopy) -> Bool {
       and planted.cells == mistakes.copied(@passage, planted.mistakes, @passage.size)
   }
 
+  claim if result and @layout is some(layout) { layout.has_room_for(planted.mistakes) }
+
   mistakes.is_fair(@passage, @mistakes_per_kind, planted.mistakes)
     and planted.cells == mistakes.copy_with(@passage, planted.mistakes)
     and if @layout is some(layout) { layout.has_room_for(planted.mistakes) } else { true }

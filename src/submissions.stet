@@ -70,6 +70,11 @@ fn NewCorrection.writing(self, index: Size) -> Writing {
 
 // Returns the text that's to be marked. `layout` is the original's.
 pub fn Submission.corrected(self, given: PlantedCopy, layout: Layout?) -> List<Cell> {
+  claim if succeeds { result.size <= corrections.max_corrected_cells }
+  claim if succeeds and self is :file(text) {
+    brf.read(text) returns file and result == file.passage
+  }
+
   written = @by_position(given.cells.size, layout?.in_copy(given.mistakes))
   corrections.apply(given.cells, written) catch why { fail refusal(why) }
 }
