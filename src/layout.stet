@@ -120,7 +120,6 @@ pub proof fn copy_keeps_each_line(
   }
 
   line = layout.pages[page][index]
-  prove mistakes.are_in_order(passage, planted)
   growth_adds_up(planted, line.start, line.end)
   only_doubling_adds_cells(passage, planted, line.start, line.end)
   size_of_copy(passage, planted, line.start)

@@ -13,22 +13,11 @@ proof fn only_doubling_adds_cells(passage: [Cell], planted: [Mistake], from: Int
     <= planted.count(one => one.kind == :doubled_cell and from <= one.at < to)
 }
 
-proof fn growth_of_one_cell(passage: [Cell], planted: [Mistake], at: Int) {
-  require mistakes.are_in_order(passage, planted), 0 <= at < passage.size
-  claim mistakes.growth(planted, at, at + 1) == mistakes.copied_cell(passage, planted, at).size - 1
-
-  if planted.size > 0 { growth_of_one_cell(passage, planted[..planted.size - 1], at) }
-}
-
 proof fn size_of_copy(passage: [Cell], planted: [Mistake], count: Int) {
   require mistakes.are_in_order(passage, planted), 0 <= count <= passage.size
   claim mistakes.copied(passage, planted, count).size == count + mistakes.growth(planted, 0, count)
 
-  if count > 0 {
-    size_of_copy(passage, planted, count - 1)
-    growth_adds_up(planted, count - 1, count)
-    growth_of_one_cell(passage, planted, count - 1)
-  }
+  if count > 0 { size_of_copy(passage, planted, count - 1) }
 }
 
 proof fn copy_starts_with(passage: [Cell], planted: [Mistake], fewer: Int, more: Int) {
