@@ -8,6 +8,9 @@ Each has the answer that the program gives today.
 - **Should a file that's wrapped at a double space keep both?** Spaces at a line's end are dropped,
   so the second survives only as an indent on the next line. Without that it's a different passage,
   and can cost a false alarm, as dropping an indent or an empty line does.
+- **Should a heavily padded file fit?** The request that sets a trial may have 64 KiB, which holds
+  any 5,000 cells with their line and page ends. But some 600 short lines that are each padded with
+  spaces to 100 cells get 413.
 
 ## Rules that must always hold
 1. My copy has as many of each kind of mistake as everyone else's, and no two of them overlap.

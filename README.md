@@ -50,14 +50,15 @@ Positions count cells from 0. `:id` is always a trial's id. A refusal is `{"erro
 | Route | Body | What it does |
 |-|-|-|
 | `POST /join`, `/login` | `name`, `password` | Returns the `token` that the other routes need. `POST /logout` ends it |
-| `POST /trials` | `title`, `passage`, `mistakes_per_kind`, `closes_at`, `examiner_key` | Sets a trial, with the caller as its examiner. A missing or wrong key gets 403 `not_an_examiner` |
+| `POST /trials` | `title`, `passage` or `brf` (with `width`), `mistakes_per_kind`, `closes_at`, `examiner_key` | Sets a trial, with the caller as its examiner. A missing or wrong key gets 403 `not_an_examiner` |
 | `POST /trials/:id/invitations` | | Returns a `code` for one candidate. It's shown only once |
 | `GET /trials/:id` | | Shows the examiner the `stage`, and after closing, the `queries` and the `candidates`' marks |
 | `POST /trials/:id/close` | | Closes ahead of `closes_at`, once everyone invited has reported. If it gets 409 `still_marking`, try again |
 | `POST /trials/:id/finalize` | `rulings`: a `position` and `original` (`right` or `wrong`) for each query | Makes the marks final, and shows the names |
 | `POST /entries` | `code`, `name` | Enters a trial, and returns the candidate's copy as `passage` |
-| `POST /entries/:id/report` | `corrections` | Seals the candidate's one report |
+| `POST /entries/:id/report` | `corrections` or `brf` | Seals the candidate's one report |
 | `GET /entries/:id` | | Shows a candidate their copy and report, and once it's final, their `result` |
+| `GET /entries/:id/copy` | | Gives a candidate just their copy's BRF file, as plain text |
 | `GET /trials`, `GET /entries` | | Lists the trials that the caller set or entered. Pass `next` back as `?from=` |
 
 A trial's stage is `open`, then `review` from closing, and then `final`. Reports are compared with
@@ -90,6 +91,36 @@ The marks have two other limits:
 A trial may have 5,000 cells, 100 mistakes of each kind and 200 candidates, and a member may set
 1,000 trials. NOTES.md has the other rules, and what was decided where the spec left a choice.
 
+## Trials from a BRF file
+Send the file's text as `brf` in place of `passage`, with a `width` from 10 to 100 (40 if left out).
+Candidates then get their copies as files, and can cite a `page`, `line` and `cell`, each from 1.
+
+- **Reading.** A file has the 64 characters of braille ASCII, in either case. LF or CRLF ends a line.
+  A form feed, with any one line end just before it, ends a line and its page. Spaces at a line's
+  end are dropped, as are empty lines and pages at the file's end.
+- **The passage** is the lines, joined by one blank cell each. Positions, limits and marks apply to
+  that, so indents and empty lines count. The request that sets a trial may have 64 KiB, including
+  the spaces that are dropped.
+- **Copies** keep the original's pages and lines. A line end never goes missing, and a line takes no
+  more doubled cells than it has cells to spare, so a file of full lines gets `too_short`.
+- **Views** gain `brf` and `width`. Files are written in capitals, with CRLF after every line and a
+  form feed after every page. Queries gain their `page`, `line` and `cell` in the original, and a
+  result's mistakes gain theirs in the copy. Queries and suggestions gain `brf`, with a line end as
+  a space. Rulings go by `position`, and so do the messages for `overlap` and `past_the_end`.
+- **A correction** may give `page`, `line` and `cell` in the copy in place of `position`, and `brf`
+  in place of `cells`, as in `{"page": 1, "line": 2, "cell": 10, "brf": "e"}`. One past a line's last
+  cell is its line end, and `length` may run over it, except on the last line.
+- **A report** may give `brf`, the whole corrected file, in place of `corrections`. Its lines may
+  have any width.
+
+| 400 with | Means |
+|-|-|
+| `bad_brf` | A file has some other character, at the page, line and cell that are named. Or a correction's `brf` has one, or a line end or a form feed |
+| `line_too_long` | The page and line that are named have more cells than `width` |
+| `no_such_place` | The copy lacks that page, line or cell |
+| `no_layout` | The trial was set with `passage`, so it has no places or files |
+| `bad_request` | The request has both forms of something, neither, part of a place, or `width` with `passage` |
+
 ## What's proved, and what isn't
 The proofs take the store, sign-in and the system's random numbers on trust.
 
@@ -112,6 +143,25 @@ trial, and that the key is in no reply, log line or file.
 **Only tested:** that planting finds a fair copy for any passage that was accepted, and that it
 finds the last copies of a tiny one. It tries at random, so it could still give up with a rare one
 left.
+
+### Files and places
+**Checked each time that a copy is saved:** it has lost no line end, and no line has more doubled
+cells than it has cells to spare.
+
+**Proved,** given where the original's lines start and end:
+- A copy that passes those checks has the same pages and lines. Each line holds just the original's
+  line with its own mistakes, still has its line end, and is no longer than the width.
+- A place has a position exactly when its page and line are there, and its cell is at most one past
+  the last. Places and positions are converted by counting from the start of that line.
+- A report that's a whole file leaves just the passage that's read from that file.
+
+**Only tested:**
+- Reading and writing files, which are tried against a plain reader on generated ones, and counting
+  the room for mistakes.
+- That the views and the report's route use the right layout, the original's or the copy's.
+- That a correction leaves the same text by position, by place or in a file, however that's wrapped.
+  Only that text is saved and marked.
+- The files with the most pages and words (test/largest_file.py).
 
 ### Credit and marks
 **Proved:**
