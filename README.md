@@ -95,9 +95,9 @@ A trial may have 5,000 cells, 100 mistakes of each kind and 200 candidates, and 
 Send the file's text as `brf` in place of `passage`, with a `width` from 10 to 100 (40 if left out).
 Candidates then get their copies as files, and can cite a `page`, `line` and `cell`, each from 1.
 
-- **Reading.** A file has the 64 characters of braille ASCII, in either case. LF or CRLF ends a line.
-  A form feed, with any one line end just before it, ends a line and its page. Spaces at a line's
-  end are dropped, as are empty lines and pages at the file's end.
+- **Reading.** A file has the 64 characters of braille ASCII, in either case. LF or CRLF ends a
+  line. A form feed, with any one line end just before it, ends a line and its page. Spaces at a
+  line's end are dropped, as are empty lines and pages at the file's end.
 - **The passage** is the lines, joined by one blank cell each. Positions, limits and marks apply to
   that, so indents and empty lines count. The request that sets a trial may have 64 KiB, including
   the spaces that are dropped.
@@ -108,8 +108,8 @@ Candidates then get their copies as files, and can cite a `page`, `line` and `ce
   result's mistakes gain theirs in the copy. Queries and suggestions gain `brf`, with a line end as
   a space. Rulings go by `position`, and so do the messages for `overlap` and `past_the_end`.
 - **A correction** may give `page`, `line` and `cell` in the copy in place of `position`, and `brf`
-  in place of `cells`, as in `{"page": 1, "line": 2, "cell": 10, "brf": "e"}`. One past a line's last
-  cell is its line end, and `length` may run over it, except on the last line.
+  in place of `cells`, as in `{"page": 1, "line": 2, "cell": 10, "brf": "e"}`. One past a line's
+  last cell is its line end, and `length` may run over it, except on the last line.
 - **A report** may give `brf`, the whole corrected file, in place of `corrections`. Its lines may
   have any width.
 
