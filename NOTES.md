@@ -2,15 +2,15 @@
 
 ## Open questions about the spec
 Each has the answer that the program gives today.
-- **Can a correction cover the last line's end?** The passage has no blank cell after its last line.
-  So that place takes an insertion, with `length` 0, and any other length gets `past_the_end`, just
-  as it does by position. The alternative is to let it pass, as if it replaced nothing.
-- **Should a file that's wrapped at a double space keep both?** Spaces at a line's end are dropped,
-  so the second survives only as an indent on the next line. Without that it's a different passage,
-  and can cost a false alarm, as dropping an indent or an empty line does.
-- **Should a heavily padded file fit?** The request that sets a trial may have 64 KiB, which holds
-  any 5,000 cells with their line and page ends. But some 600 short lines that are each padded with
-  spaces to 100 cells get 413.
+- **Should a withdrawn candidate leave `candidates` before the marks are final?** "When I come to
+  hire" is read as once they're final. In `review` they're still listed by alias, like anyone else.
+  The examiner knows whose code it was, so a row that vanished would tie that person to an alias and
+  its marks while rulings can still be made, against rule 5.
+- **Is it all right that closing early shows who has reported?** It tells the examiner that everyone
+  who isn't withdrawn has. If that leaves one report, they know whose it is before they rule, as if
+  they had invited one person. The alternative is to need two reports.
+- **Should an invitation whose code is lost be withdrawable?** Withdrawing takes the code, which
+  can't be shown again. So that trial still waits for its closing time, however far off.
 
 ## Rules that must always hold
 1. My copy has as many of each kind of mistake as everyone else's, and no two of them overlap.
@@ -31,6 +31,8 @@ Each has the answer that the program gives today.
     line is longer than the width.
 11. The same corrected passage earns the same marks, whether I hand it in by position, by place or
     as a file, however that's wrapped.
+12. Once I'm withdrawn, I can't enter with that code or hand in a report, and nobody waits for me.
+13. Someone else's withdrawal never cuts my time short.
 
 ## Other rules
 The owner has decided these, which the spec left open:
@@ -48,13 +50,17 @@ The owner has decided these, which the spec left open:
 - A trial has no minimum size, so an examiner who invites one person knows whose marks they are. The
   examiner also sees how many have entered and reported so far, and with a second account can try a
   code while the trial is open, though that spends it if it was unused.
-- Data is kept for good. Nothing deletes a trial or an account, or withdraws an invitation, so a
-  trial with an unused invitation waits for its closing time, however far off. That includes an
-  invitation whose reply was lost, since its code can't be shown again.
+- Data is kept for good. Nothing deletes a trial or an account, and a withdrawal deletes nothing.
 - A second space that's put back beside a doubled cell can be read as a failed repair of that cell.
   Reading it otherwise would change queries, and marks where the original is ruled right.
 - Deleting a repeated word can earn a repair in both words, if both had a mistake.
 - Trials that strangers set before the key was needed go on like any other.
+- The passage has no blank cell after its last line. So that line's end takes an insertion, with
+  `length` 0, and any other length gets `past_the_end`, just as it does by position.
+- A file that's wrapped at a double space keeps the second only as an indent on the next line.
+  Without that it's a different passage, and can cost a false alarm.
+- The request that sets a trial may have 64 KiB, so a heavily padded file gets 413, as some 600
+  short lines do if each is padded with spaces to 100 cells.
 
 These are the rest:
 - A wrong key is refused ahead of anything about the passage or the file, even that it isn't
@@ -81,6 +87,12 @@ These are the rest:
   room for mistakes.
 - Trying a code shows whether it has been used only to someone who could enter with it, so that the
   examiner can't find out who has entered.
+- A withdrawal answers the same whether or not the code was used. A code that isn't the trial's gets
+  404 even once it's final, and one that was already withdrawn then gets `final`.
+- It's the invitation that's withdrawn. Someone who never used theirs can enter with a new one, but
+  a member who had entered still gets `already_entered`.
+- A report gets `withdrawn` ahead of `already_sealed` and `closed`, but after any 400.
+- A withdrawal never closes a trial by itself.
 - An examiner can't enter their own trial, and a member can enter a trial only once.
 - Candidates aren't told how many mistakes there are, or their marks, until the trial is final.
 - A report has to be saved before the closing time. One whose corrections overlap, run past the end
