@@ -138,11 +138,11 @@ fn finalize(caller: SignedIn<Text>, request: Request, id: Str, new: NewRulings) 
   rulings = Map.of(new.rulings, one => (one.position, one.original))
   database.write(request, caller, (state, tx) => {
     var trial = access.own_trial(state, tx.user_id, id)
-    match trial.stage {
-      :open => fail error.conflict("the trial hasn't closed", code: "still_open")
-      :review => {}
-      :final => fail error.conflict("the marks are already final", code: "final")
+    if trial.stage == :open {
+      fail error.conflict("the trial hasn't closed", code: "still_open")
     }
+
+    trial.check_not_final()
 
     trial.rulings = rulings
     if rulings.size != new.rulings.size or not trial.has_all_rulings() {

@@ -17,6 +17,7 @@ pub data EntryView {
   closes_at: Moment,
   stage: Stage,
   name: Text,
+  is_withdrawn: Bool,
   passage: Text,
   brf: Text?,
   width: Int?,
@@ -55,6 +56,7 @@ pub fn for_candidate(state: State, entry: Entry) -> EntryView {
     closes_at: entry.trial.terms.closes_at,
     stage: entry.trial.stage,
     name: access.own_name(state, entry),
+    is_withdrawn: state.withdrawals.has(entry.place),
     passage: braille.text(given.cells),
     brf: layout.map(own => brf.write(given.cells, own.pages)),
     width: layout?.width,

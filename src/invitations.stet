@@ -1,4 +1,4 @@
-// The route by which an examiner invites a candidate.
+// The routes by which an examiner invites a candidate, and withdraws one who drops out.
 import clock
 import codec
 import error
@@ -6,13 +6,20 @@ import json { Json }
 import random
 import sha256
 import server/http { Created, Reply, Request, Response, SignedIn }
+import server/rules
 import server/verbs { Verbs }
 import ./access
 import ./planting { PlantedCopy }
-import ./state { database, Invitation, State }
+import ./state { database, Invitation, State, Withdrawal }
+import ./trial_view
 
 pub fn add_routes(edit router: http.Router<Text>) {
   router.write("POST /trials/:id/invitations", invite)
+
+  // This request holds a code.
+  router.with(http.Options { sensitive: true }, group => {
+    group.write("POST /trials/:id/withdrawals", withdraw)
+  })
 }
 
 const max_candidates = 200
@@ -63,4 +70,21 @@ fn add_place(edit state: State, trial_id: Str, take planted: PlantedCopy) -> Tex
   state.copies.insert((trial_id, alias), planted)
   state.invitations.insert(sha256.sha256(code), Invitation { trial_id, alias })
   code
+}
+
+// This never looks at whether the code was used, so it can't tell the examiner who has entered.
+fn withdraw(caller: SignedIn<Text>, request: Request, id: Str, sent: Code) -> Response {
+  code_hash = sha256.sha256(sent.code)
+
+  // A repeat is harmless, so it runs again. Otherwise it would get 409, as no response is kept.
+  database.write(request, rules.caller(caller).ignore_idempotency_key(), (state, tx) => {
+    trial = access.own_trial(state, tx.user_id, id)
+    invitation = error.found(state.invitations.get(code_hash))
+    if invitation.trial_id != id { fail error.not_found() }
+    trial.check_not_final()
+
+    place = (invitation.trial_id, invitation.alias)
+    if not state.withdrawals.has(place) { state.withdrawals.insert(place, Withdrawal {}) }
+    http.json_of(200, trial_view.for_examiner(state, tx.user_id, id))
+  })
 }

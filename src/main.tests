@@ -210,9 +210,14 @@ test "when two people use one code at once, only one gets in" with scenarios {
 
 // The candidate's real name is their account's, followed by " Smith".
 fn admit(examiner: TestClient, id: Str, name: Str) -> TestClient {
-  candidate = sign_up(name)
-  expect enter(candidate, invite(examiner, id).text_at("code"), "{name} Smith").status() == 201
-  candidate
+  admit_with_code(examiner, id, name).0
+}
+
+// Also returns the code that they entered with.
+fn admit_with_code(examiner: TestClient, id: Str, name: Str) -> (TestClient, Text) {
+  (candidate, code) = (sign_up(name), invite(examiner, id).text_at("code"))
+  expect enter(candidate, code, "{name} Smith").status() == 201
+  (candidate, code)
 }
 
 fn correction(position: Int, length: Int, cells: Str) -> Text {
@@ -421,7 +426,7 @@ test "a candidate learns where the mistakes were, and how they did, only once it
     _ = close(eve, id)
     waiting = json.parse(ann.get("/entries/{id}").body).root().entries()
     expect waiting.map(member => "{member.name}")
-      == ["id", "title", "closes_at", "stage", "name", "passage", "report"]
+      == ["id", "title", "closes_at", "stage", "name", "is_withdrawn", "passage", "report"]
 
     _ = finalize(eve, id)
     final = ann.get("/entries/{id}")
@@ -757,6 +762,55 @@ test "a query about an indent is at the word before it, with the line end as a s
   })
 }
 
+// ## Withdrawals
+
+const true_file = "THE QUICK BROWN FOX\nJUMPS OVER THE LAZY DOG"
+
+fn withdraw(examiner: TestClient, id: Str, code: Str) -> Reply {
+  examiner.post("/trials/{id}/withdrawals", json.object().put("code", code).finish())
+}
+
+fn counts(view: Reply) -> List<Int> {
+  ["invited", "entered", "reported", "withdrawn"].map(count => view.int_at(count))
+}
+
+test "a code is withdrawn once, used or not, and only its candidate's view changes" with scenarios {
+  with_server(() => {
+    eve = sign_up("eve")
+    id = set_trial(eve)
+    (ann, (bob, used)) = (admit(eve, id, "ann"), admit_with_code(eve, id, "bob"))
+    (unused, anns) = (invite(eve, id).text_at("code"), ann.get("/entries/{id}"))
+    expect counts(eve.get("/trials/{id}")) == [3, 2, 0, 0]
+    expect counts(withdraw(eve, id, unused)) == [3, 2, 0, 1]
+
+    retrying = eve.with_header("idempotency-key", "first")
+    view = withdraw(retrying, id, used)
+    expect view.status() == 200 and counts(view) == [3, 2, 0, 2]
+    for again in [withdraw(retrying, id, used), withdraw(eve, id, used), eve.get("/trials/{id}")] {
+      expect again.status() == 200 and again.body == view.body
+    }
+
+    expect bob.get("/entries/{id}").json_at("is_withdrawn") == "true"
+    expect anns.json_at("is_withdrawn") == "false" and ann.get("/entries/{id}").body == anns.body
+    expect scenarios.count_writes_containing(used) == 0
+  })
+}
+
+test "only the examiner withdraws a code, and only one of that trial's" with scenarios {
+  with_server(() => {
+    eve = sign_up("eve")
+    (id, other) = (set_trial(eve, file_trial(true_file, none)), set_trial(eve))
+    (ann, code) = admit_with_code(eve, id, "ann")
+    made_up = withdraw(eve, id, each("0123456789abcdef0123456789abcdef", ""))
+    for reply in [withdraw(eve, id, invite(eve, other).text_at("code")), withdraw(ann, id, code)] {
+      expect reply.status() == 404 and reply.body == made_up.body
+    }
+
+    expect made_up.status() == 404 and eve.post("/trials/{id}/withdrawals", `{}`).status() == 400
+    for trial in [id, other] { expect eve.get("/trials/{trial}").int_at("withdrawn") == 0 }
+  })
+}
+
 // ## Lists
 
 test "a member lists the trials that they set, and those that they entered" with scenarios {
@@ -830,13 +884,15 @@ test "nobody else can tell which member entered, even one who was named in an ea
       expect eve.get("/trials/{id}").int_at("reported") == 1
       _ = report(bo, id, [])
       expect close(eve, id).int_at("candidates.size") == 2
+      expect [eve, bo, anonymous()].map(one => withdraw(one, id, code).status()) == [200, 404, 401]
     },
     except: ["POST /trials/:id/finalize"],
   )
 }
 
 // Eve sends the same number of invitations in each world, so she gets the same codes. But Ann's is
-// the first of her trial's in one, and the last in the other.
+// the first of her trial's in one, and the last in the other. Eve's other codes change trials to
+// make that so, and a withdrawal rightly tells her which trial a code is for.
 test "the examiner can't tell which invitation an alias came from" with scenarios {
   two_worlds.run(
     with_server,
@@ -862,7 +918,7 @@ test "the examiner can't tell which invitation an alias came from" with scenario
       expect eve.get("/trials/{id}").int_at("candidates.size") == 1
       expect refusal(close(eve, id)) == "409 closed"
     },
-    except: ["POST /trials/:id/close", "POST /trials/:id/finalize"],
+    except: ["POST /trials/:id/close", "POST /trials/:id/finalize", "POST /trials/:id/withdrawals"],
   )
 }
 
@@ -900,6 +956,43 @@ test "trying a code doesn't tell the examiner whether it has been used" with sce
     wait(day)
     for client in [eve, accomplice, stranger] {
       expect enter(client, used).body == enter(client, unused).body
+    }
+  })
+}
+
+test "withdrawing a code doesn't tell anyone whether it has been used" with scenarios {
+  two_worlds.run(with_server, worlds => {
+    (eve, ann) = (sign_up("eve"), sign_up("ann"))
+    id = set_trial(eve)
+    bo = admit(eve, id, "bo")
+    (first, second) = (invite(eve, id).text_at("code"), invite(eve, id).text_at("code"))
+    _ = worlds.secretly_either(
+      owner: ann,
+      outsiders: [eve, bo, anonymous()],
+      () => sit(ann, id, first),
+      () => sit(ann, id, second),
+    )
+
+    expect counts(withdraw(eve, id, first)) == [3, 2, 1, 1]
+    expect close(eve, id).status() == 409 and finalize(eve, id).status() == 409
+  })
+}
+
+// The examiner knows whose code it is, so any change to a row would put a name to its alias.
+test "until the marks are final, a withdrawal changes just one count in the examiner's view"
+    with scenarios {
+  with_server(() => {
+    eve = sign_up("eve")
+    id = set_trial(eve)
+    codes = List.filled_by(4, _ => invite(eve, id).text_at("code"))
+    for i in 0..2 { _ = sit(sign_up("ann{i}"), id, codes[i]) }
+    _ = enter(sign_up("bo"), codes[2])
+    wait(day + 5s)
+    review = eve.get("/trials/{id}")
+    expect review.int_at("candidates.size") == 3
+    for i, code in codes {
+      expect withdraw(eve, id, code).body
+        == review.body.replace(`"withdrawn":0`, `"withdrawn":` + "{i + 1}")
     }
   })
 }
@@ -1030,6 +1123,7 @@ fn set_up_customer(name: Str) -> Customer {
   // They swap parts in a second trial, which is set from a file and stays open.
   second = set_trial(candidate, file_trial(title: "{name}'s second trial"))
   _ = enter(examiner, invite(candidate, second).text_at("code"), name)
+  _ = withdraw(candidate, second, invite(candidate, second).text_at("code"))
   spare = as_user(name)
     .with_login(anonymous().post("/login", "name={name}&password={name}+password", :form))
 
@@ -1071,6 +1165,7 @@ test "whatever strangers send to any route, they store only their accounts" (
   refused = [
     "POST /trials",
     "POST /trials/:id/invitations",
+    "POST /trials/:id/withdrawals",
     "POST /trials/:id/close",
     "POST /trials/:id/finalize",
     "POST /entries",

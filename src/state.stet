@@ -82,6 +82,12 @@ pub fn Trial.check_open(self, now: Moment) {
   if not @is_open(now) { fail error.conflict("the trial has closed", code: "closed") }
 }
 
+pub fn Trial.check_not_final(self) {
+  if @stage == :final {
+    fail error.conflict("the marks are already final", code: "final")
+  }
+}
+
 pub data TrialIndexes { examiner: store.Index<Text>, closes: store.Due }
 
 pub TrialIndexes is store.Indexes<Text, Trial> {
@@ -106,6 +112,9 @@ pub CopyIndexes is store.Indexes<Place, PlantedCopy> {
 
 // An invitation has been used once its place has a name.
 pub data Invitation { trial_id: Text, alias: Text }
+
+// A place that has one of these was withdrawn by the examiner, and keeps all of its other rows.
+pub data Withdrawal {}
 
 // An entry's key is a trial's id and a member's, and its row is that candidate's alias.
 pub data EntryIndexes { member: store.Index<Text> }
@@ -136,6 +145,7 @@ pub type State {
   pub invitations: store.Table<[u8; 32], Invitation> = store.Table(),  // by the hash of its code
   pub entries: store.Table<(Text, Text), Text, store.InMemory, EntryIndexes> = store.Table(),
   pub marks: store.Table<Place, Marks> = store.Table(),
+  pub withdrawals: store.Table<Place, Withdrawal> = store.Table(),
 
   // These can only be read through access.stet. Their owner is the trial.
   pub names: store.Table<Place, Private<Name>> = store.Table(),
@@ -171,7 +181,7 @@ pub State is saved_state.Stored {
 
   fn rules(before: State, after: State, edit tx: Tx) {
     // A new table won't compile until it's listed here.
-    State { trials, copies, invitations: _, entries, marks, names, reports } = after
+    State { trials, copies, invitations: _, entries, marks, withdrawals, names, reports } = after
 
     terms_are_fixed = trials.all_changes(before.trials, (_, was, now) => match was {
       some(trial) => now?.terms == trial.terms
@@ -250,6 +260,19 @@ pub State is saved_state.Stored {
     kept_reports_are_sealed =
       tx.keeps_rule("a report is sealed once, by its candidate, before closing", reports_are_sealed)
     proved require kept_reports_are_sealed
+
+    withdrawn_for_good = withdrawals.all_changes(before.withdrawals, (place, was, _) => {
+      was is none
+        and before.trials.get(place.0) is some(trial)
+        and trial.terms.examiner == tx.user_id
+        and trial.stage != :final
+    })
+
+    kept_withdrawn_for_good = tx.keeps_rule(
+      "a place is withdrawn for good, by its examiner, before the marks are final",
+      withdrawn_for_good,
+    )
+    proved require kept_withdrawn_for_good
 
     marked_in_turn = marks.all_changes(before.marks, ((trial_id, _), _, _) => {
       trials.get(trial_id)?.stage != :open and before.trials.get(trial_id)?.stage != :final

@@ -210,6 +210,23 @@ test "a trial closes once, and cuts nobody short" {
   expect not allows(before, "eve", state => state.set_stage(:open))
 }
 
+fn State.withdraw(edit self, alias: Str) { @withdrawals.put(("t", alias), Withdrawal {}) }
+
+test "a place is withdrawn for good, by its examiner, before the marks are final" {
+  var before = with_entry()
+  expect allows(before, "eve", state => state.withdraw("a"))
+  expect not allows(before, each("ann", ""), state => state.withdraw("a"))
+
+  var withdrawn = with_entry()
+  withdrawn.withdraw("a")
+  expect not allows(withdrawn, "eve", state => state.withdrawals.remove(("t", "a")))
+
+  before.set_stage(:review)
+  expect allows(before, "eve", closing, state => state.withdraw("a"))
+  before.set_stage(:final)
+  expect not allows(before, "eve", state => state.withdraw("a"))
+}
+
 const no_marks = Marks {
   finds: 0,
   repairs: 0,

@@ -19,6 +19,7 @@ pub data TrialView {
   invited: Int,
   entered: Int,
   reported: Int,
+  withdrawn: Int,
   queries: List<QueryView>,
   candidates: List<CandidateView>,
 }
@@ -64,6 +65,7 @@ pub fn for_examiner(state: State, user_id: Str, id: Str) -> TrialView {
     invited: state.copies.count_under(id),
     entered: state.entries.count_under(id),
     reported: state.reports.count_under(id),
+    withdrawn: state.withdrawals.count_under(id),
     queries: trial.queries.map(query => query_view(query, trial)),
 
     // An alias that showed up as someone entered would give away whose it was.
