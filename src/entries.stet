@@ -35,7 +35,7 @@ fn enter(caller: SignedIn<Text>, request: Request, new: NewEntry) -> Response {
     trial.check_open(tx.now)
 
     // This comes last, so that the examiner can't try the codes to see who has entered.
-    if state.names.has((id, alias)) { fail unusable_code() }
+    if state.names.has((id, alias)) or state.withdrawals.has((id, alias)) { fail unusable_code() }
 
     state.entries.insert((id, tx.user_id), alias)
     state.names.insert((id, alias), Private(id, new.name))
@@ -68,6 +68,10 @@ fn seal_report(caller: SignedIn<Text>, request: Request, id: Str, new: NewReport
   corrected = submission.corrected(planted, layout)
   database.write(request, caller, (state, tx) => {
     entry = access.own_entry(state, tx.user_id, id)
+    if state.withdrawals.has(entry.place) {
+      fail error.conflict("you have been withdrawn from this trial", code: "withdrawn")
+    }
+
     if state.reports.has(entry.place) {
       fail error.conflict("your report is already sealed", code: "already_sealed")
     }

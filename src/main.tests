@@ -811,6 +811,42 @@ test "only the examiner withdraws a code, and only one of that trial's" with sce
   })
 }
 
+test "a withdrawn code is refused just as a used one is, whoever tries it" with scenarios {
+  with_server(() => {
+    (eve, bob, cy) = (sign_up("eve"), sign_up("bob"), sign_up("cy"))
+    id = set_trial(eve)
+    ((ann, used), withdrawn) = (admit_with_code(eve, id, "ann"), invite(eve, id).text_at("code"))
+    _ = withdraw(eve, id, withdrawn)
+    for (client, status) in [(eve, 403), (ann, 409), (bob, 404)] {
+      reply = enter(client, withdrawn)
+      expect reply.status() == status and reply.body == enter(client, used).body
+    }
+
+    expect enter(bob, invite(eve, id).text_at("code")).json_at("is_withdrawn") == "false"
+    _ = withdraw(eve, id, used)
+    expect refusal(enter(ann, invite(eve, id).text_at("code"))) == "409 already_entered"
+
+    wait(day)
+    expect enter(cy, withdrawn).body == enter(cy, used).body
+  })
+}
+
+test "a withdrawn candidate's report is refused, ahead of being late or a second one"
+    with scenarios {
+  with_server(() => {
+    eve = sign_up("eve")
+    id = set_trial(eve)
+    (ann, code) = admit_with_code(eve, id, "ann")
+    sealed = each(0, 1)
+    if sealed == 1 { _ = report(ann, id, []) }
+    _ = withdraw(eve, id, code)
+    expect refusal(report(ann, id, [])) == "409 withdrawn"
+    wait(day)
+    expect refusal(report(ann, id, [])) == "409 withdrawn"
+    expect counts(eve.get("/trials/{id}")) == [1, 1, sealed, 1]
+  })
+}
+
 // ## Lists
 
 test "a member lists the trials that they set, and those that they entered" with scenarios {

@@ -274,6 +274,23 @@ pub State is saved_state.Stored {
     )
     proved require kept_withdrawn_for_good
 
+    withdrawn_cannot_enter = entries.all_changes(before.entries, ((trial_id, _), _, now) => {
+      now is some(alias) and not withdrawals.has((trial_id, alias))
+    })
+
+    kept_withdrawn_cannot_enter =
+      tx.keeps_rule("nobody takes a place that was withdrawn", withdrawn_cannot_enter)
+    proved require kept_withdrawn_cannot_enter
+
+    // A report that was sealed earlier still has to gain its comparison.
+    withdrawn_cannot_report = reports.all_changes(before.reports, (place, was, _) => {
+      was is not none or not withdrawals.has(place)
+    })
+
+    kept_withdrawn_cannot_report =
+      tx.keeps_rule("a withdrawn candidate hands in no report", withdrawn_cannot_report)
+    proved require kept_withdrawn_cannot_report
+
     marked_in_turn = marks.all_changes(before.marks, ((trial_id, _), _, _) => {
       trials.get(trial_id)?.stage != :open and before.trials.get(trial_id)?.stage != :final
     })

@@ -227,6 +227,25 @@ test "a place is withdrawn for good, by its examiner, before the marks are final
   expect not allows(before, "eve", state => state.withdraw("a"))
 }
 
+test "nobody takes a place that was withdrawn" {
+  var before = with_entry()
+  before.withdraw("b")
+  expect allows(before, "bo", state => state.enter("bo", "c"))
+  expect not allows(before, "bo", state => state.enter("bo", "b"))
+}
+
+test "a withdrawn candidate hands in no report, but one that they had sealed is compared" {
+  var before = with_entry()
+  place: Place = ("t", "a")
+  before.withdraw("b")
+  expect allows(before, "ann", state => state.reports.put(place, report_of([1])))
+  before.withdraw("a")
+  expect not allows(before, "ann", state => state.reports.put(place, report_of([1])))
+
+  before.reports.put(place, report_of([1]))
+  expect allows(before, "", state => state.reports.put(place, report_of([1], Comparison {})))
+}
+
 const no_marks = Marks {
   finds: 0,
   repairs: 0,
