@@ -53,7 +53,7 @@ fn close(edit state: State, edit tx: Tx, id: Str) {
   if trial.stage != :open { fail error.conflict("the trial has closed", code: "closed") }
   if not state.may_close(id, tx.now) {
     fail error.conflict(
-      "a trial closes early only once everyone invited has reported",
+      "a trial closes early only once everyone who isn't withdrawn has reported",
       code: "reports_due",
     )
   }

@@ -847,6 +847,17 @@ test "a withdrawn candidate's report is refused, ahead of being late or a second
   })
 }
 
+test "a trial with nobody left in it doesn't close early" with scenarios {
+  with_server(() => {
+    eve = sign_up("eve")
+    id = set_trial(eve, file_trial(true_file, none))
+    _ = withdraw(eve, id, invite(eve, id).text_at("code"))
+    expect refusal(close(eve, id)) == "409 reports_due"
+    _ = hand_in(admit(eve, id, "bob"), id, true_file)
+    expect close(eve, id).text_at("stage") == "review"
+  })
+}
+
 // ## Lists
 
 test "a member lists the trials that they set, and those that they entered" with scenarios {

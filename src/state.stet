@@ -165,12 +165,20 @@ pub fn State.is_comparing(self, trial_id: Str) -> Bool {
 // A trial may close early if that cuts nobody short.
 pub fn State.may_close(self, trial_id: Str, now: Moment) -> Bool {
   claim if result and @trials.row(trial_id) is some(trial) and now < trial.terms.closes_at {
-    @reports.count_under(trial_id) == @copies.count_under(trial_id)
+    every alias: Text {
+      if @copies.row((trial_id, alias)) is not none
+          and @withdrawals.row((trial_id, alias)) is none {
+        @reports.row((trial_id, alias)) is not none
+      }
+    }
   }
 
   trial = @trials.get(trial_id) else return false
-  invited = @copies.count_under(trial_id)
-  now >= trial.terms.closes_at or (invited > 0 and @reports.count_under(trial_id) == invited)
+  if now >= trial.terms.closes_at { return true }
+
+  // Counts wouldn't do, since a place may have both a report and a withdrawal.
+  remaining = @copies.all().under(trial_id).keys().filter(place => not @withdrawals.has(place))
+  not remaining.is_empty() and remaining.all(place => @reports.has(place))
 }
 
 pub const database = saved_state.Database<State>.new()

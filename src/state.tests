@@ -246,6 +246,25 @@ test "a withdrawn candidate hands in no report, but one that they had sealed is 
   expect allows(before, "", state => state.reports.put(place, report_of([1], Comparison {})))
 }
 
+type Standing = due | reported | withdrawn | withdrawn_after_reporting
+
+test "a trial closes early exactly when nobody is due, and someone who reported is still in it" {
+  var before = with_trial()
+  standings = [each(Standing.all), each(Standing.all), each(Standing.all)]
+  for i, standing in standings {
+    before.copies.put(("t", "{i}"), some_copy(i))
+    if standing is :reported | :withdrawn_after_reporting {
+      before.reports.put(("t", "{i}"), report_of([1]))
+    }
+
+    if standing is :withdrawn | :withdrawn_after_reporting { before.withdraw("{i}") }
+  }
+
+  expect allows(before, "eve", closing - 1ms, state => state.set_stage(:review))
+    == (standings.has(:reported) and not standings.has(:due))
+  expect allows(before, "", closing, state => state.set_stage(:review))
+}
+
 const no_marks = Marks {
   finds: 0,
   repairs: 0,
