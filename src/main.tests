@@ -858,6 +858,100 @@ test "a trial with nobody left in it doesn't close early" with scenarios {
   })
 }
 
+// Returns the name and score of each candidate in a final view.
+fn results(view: Reply) -> List<Text> {
+  List.filled_by(view.int_at("candidates.size"), i => {
+    "{view.text_at("candidates.{i}.name")}: {view.int_at("candidates.{i}.marks.score")}"
+  })
+}
+
+test "nobody waits for a code that's withdrawn unused, and none is withdrawn once it's final"
+    with scenarios {
+  with_server(() => {
+    eve = sign_up("eve")
+    id = set_trial(eve, file_trial(true_file, none))
+    ((ann, anns), bob) = (admit_with_code(eve, id, "ann"), admit(eve, id, "bob"))
+    cys = invite(eve, id).text_at("code")
+    for candidate in [ann, bob] { _ = hand_in(candidate, id, true_file) }
+    expect refusal(close(eve, id)) == "409 reports_due"
+
+    view = withdraw(eve, id, cys)
+    expect counts(view) == [3, 2, 2, 1] and view.text_at("stage") == "open"
+    expect withdraw(eve, id, cys).body == view.body
+    expect enter(sign_up("cy"), cys).status() == 404
+    expect close(eve, id).text_at("stage") == "review"
+    final = finalize(eve, id)
+    expect results(final).sorted() == ["ann Smith: 8", "bob Smith: 8"]
+
+    for code in [anns, cys] { expect refusal(withdraw(eve, id, code)) == "409 final" }
+    expect withdraw(eve, id, "made-up").status() == 404 and withdraw(ann, id, anns).status() == 404
+    expect eve.get("/trials/{id}").body == final.body
+  })
+}
+
+test "a candidate who entered stays withdrawn after a restart, and isn't in the results"
+    with scenarios {
+  with_server(() => {
+    eve = sign_up("eve")
+    id = set_trial(eve, file_trial(true_file, none))
+    (ann, (bob, code)) = (admit(eve, id, "ann"), admit_with_code(eve, id, "bob"))
+    _ = hand_in(ann, id, true_file)
+    _ = withdraw(eve, id, code)
+
+    kill()
+    start([])
+    expect [bob, ann].map(one => one.get("/entries/{id}").json_at("is_withdrawn"))
+      == ["true", "false"]
+    expect refusal(hand_in(bob, id, true_file)) == "409 withdrawn"
+    expect close(eve, id).text_at("stage") == "review"
+    expect results(finalize(eve, id)) == ["ann Smith: 8"]
+  })
+}
+
+// Sets trials with OVIR for OVER, and has the candidates enter each, until none of them has a
+// mistake in that word. Returns that trial's id, and their codes.
+fn misspelled_trial(examiner: TestClient, candidates: [(TestClient, Str)]) -> (Text, List<Text>) {
+  loop {
+    id = set_trial(examiner, file_trial(true_file.replace("OVER", "OVIR"), none))
+    codes = candidates.map(_ => invite(examiner, id).text_at("code"))
+    views = List.filled_by(codes.size, i => enter(candidates[i].0, codes[i], candidates[i].1))
+    if views.all(view => view.text_at("brf").contains(" OVIR ")) { return (id, codes) }
+  }
+}
+
+test "a withdrawn candidate's sealed report is marked and queried, but stands in for nobody's"
+    with scenarios {
+  with_server(() => {
+    (eve, ann, bob, cy) = (sign_up("eve"), sign_up("ann"), sign_up("bob"), sign_up("cy"))
+    (id, codes) = misspelled_trial(eve, [(ann, "Ann"), (bob, "Bob"), (cy, "Cy")])
+    for candidate in [ann, bob] { _ = hand_in(candidate, id, true_file) }
+    _ = withdraw(eve, id, codes[0])
+    expect refusal(close(eve, id)) == "409 reports_due"
+
+    expect hand_in(cy, id, true_file.replace("OVER", "OVIR")).status() == 201
+    review = close(eve, id)
+    expect review.int_at("queries.size") == 1 and review.int_at("queries.0.flagged_by") == 2
+    expect review.int_at("candidates.size") == 3
+    final = finalize(eve, id, [(review.int_at("queries.0.position"), "wrong")])
+    expect results(final) == ["Bob: 9", "Cy: 8"]
+    expect ann.get("/entries/{id}").int_at("result.marks.score") == 9
+  })
+}
+
+test "a candidate who is withdrawn in review isn't in the results, but gets their own"
+    with scenarios {
+  with_server(() => {
+    eve = sign_up("eve")
+    id = set_trial(eve)
+    (ann, (bob, code)) = (admit(eve, id, "ann"), admit_with_code(eve, id, "bob"))
+    for candidate in [ann, bob] { _ = retype(candidate, id, samples.fox) }
+    _ = close(eve, id)
+    expect withdraw(eve, id, code).text_at("stage") == "review"
+    expect results(finalize(eve, id)) == ["ann Smith: 8"]
+    expect bob.get("/entries/{id}").int_at("result.marks.score") == 8
+  })
+}
+
 // ## Lists
 
 test "a member lists the trials that they set, and those that they entered" with scenarios {

@@ -69,7 +69,7 @@ pub fn for_examiner(state: State, user_id: Str, id: Str) -> TrialView {
     queries: trial.queries.map(query => query_view(query, trial)),
 
     // An alias that showed up as someone entered would give away whose it was.
-    candidates: if trial.stage == :open { [] } else { ranking(state, id) },
+    candidates: if trial.stage == :open { [] } else { ranking(state, id, trial.stage) },
   }
 }
 
@@ -94,9 +94,12 @@ fn query_view(query: Query, trial: Trial) -> QueryView {
 }
 
 // The best come first, and those who tie stay in the order of their aliases.
-fn ranking(state: State, id: Str) -> List<CandidateView> {
+fn ranking(state: State, id: Str, stage: Stage) -> List<CandidateView> {
+  // The withdrawn stay until it's final. The examiner knows whose code it was, so an alias that
+  // vanished would give away whose marks it had.
   places = state.names.all().under(id).keys()
   places
+    .filter(place => stage != :final or not state.withdrawals.has(place))
     .map(place => CandidateView {
       alias: place.1,
       name: access.candidate_name(state, place),
