@@ -1251,6 +1251,46 @@ test "whatever fails, a report that was acknowledged is kept and is marked in fu
   })
 }
 
+test "an entry or a report that races its withdrawal is either counted by then or refused"
+    with scenarios {
+  with_server(() => {
+    (eve, cy) = (sign_up("eve"), sign_up("cy"))
+    id = set_trial(eve)
+    (ann, (bob, bobs)) = (admit(eve, id, "ann"), admit_with_code(eve, id, "bob"))
+    cys = invite(eve, id).text_at("code")
+    replies = simulate(only: [], () => tasks.map_index(5, i => match i {
+      0 => retype(bob, id, samples.fox)
+      1 => withdraw(eve, id, bobs)
+      2 => withdraw(eve, id, cys)
+      3 => enter(cy, cys)
+      else => close(eve, id)
+    }))
+
+    (reported, entered) = (replies[1].int_at("reported"), replies[2].int_at("entered"))
+    expect replies[0].status() == if reported == 1 { 201 } else { 409 }
+    expect replies[3].status() == if entered == 3 { 201 } else { 404 }
+    expect refusal(replies[4]) == "409 reports_due"
+    expect counts(eve.get("/trials/{id}")) == [3, entered, reported, 2]
+
+    expect retype(ann, id, samples.fox).status() == 201
+    _ = close(eve, id)
+    expect results(finalize(eve, id)) == ["ann Smith: 8"]
+  })
+}
+
+test "whatever fails, a withdrawal that was acknowledged is kept" with scenarios {
+  with_server(() => {
+    eve = sign_up("eve")
+    id = set_trial(eve)
+    (ann, code) = admit_with_code(eve, id, "ann")
+    reply = simulate(() => withdraw(eve, id, code))
+    scenarios.power_loss()
+    start([])
+    if reply.end is :status(200) { expect refusal(report(ann, id, [])) == "409 withdrawn" }
+    expect counts(withdraw(eve, id, code)) == [1, 1, 0, 1]
+  })
+}
+
 // ## Every route
 
 fn set_up_customer(name: Str) -> Customer {
