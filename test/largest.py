@@ -71,6 +71,10 @@ def close(trial):
             assert json.load(refusal)["error"] == "still_marking" and time.monotonic() < give_up_at
 
 
+def withdraw(code):
+    return call(trial + "/withdrawals", examiner, {"code": code})
+
+
 def finalize(ruling):
     rulings = [{"position": query["position"], "original": ruling} for query in review["queries"]]
     return call(trial + "/finalize", examiner, {"rulings": rulings})
@@ -107,6 +111,7 @@ try:
     server.terminate()
     assert server.wait(timeout=30) == 0
     shutil.copytree("data", "in_review")
+    shutil.copytree("data", "to_withdraw")
     server = start()
 
     final = timed("finalizing", lambda: finalize("right"))
@@ -125,5 +130,14 @@ try:
     *others, perfect = timed("admitting every fault", lambda: finalize("wrong"))["candidates"]
     assert perfect["name"] == "Candidate 0" and perfect["marks"] == best["marks"]
     assert all(one["marks"]["upheld_flags"] == WORDS for one in others)
+
+    server.terminate()
+    assert server.wait(timeout=30) == 0
+
+    # A withdrawal answers with the whole view, which is largest in review.
+    server = start("to_withdraw")
+    timed("withdrawing all but one", lambda: [withdraw(code)["withdrawn"] for code in codes[1:]])
+    assert withdraw(codes[1]) == {**review, "withdrawn": CANDIDATES - 1}
+    assert timed("finalizing without them", lambda: finalize("right"))["candidates"] == [best]
 finally:
     server.kill()
