@@ -7,7 +7,7 @@ import ./access
 import ./entry_view { EntryView }
 import ./marking { Marks }
 import ./planting { PlantedCopy }
-import ./state { Name, Place, Report, State }
+import ./state { Name, Place, Report, State, Withdrawal }
 import ./trial_view { TrialView }
 
 type Outcome<T> = replied(T) | refused(error.Error)
@@ -41,12 +41,33 @@ pub fn examiner_learns_no_identity(
   proof_only(identical(before, after))
 }
 
+// Until the marks are final, the view doesn't depend on which places were withdrawn, apart from how
+// many. The examiner knows whose code each was.
+pub fn withdrawal_gives_no_alias_away(
+  edit state: State,
+  other: State,
+  user_id: Str,
+  id: Str,
+) -> ProofOnly<Bool> fails nothing {
+  claim result
+
+  if state.trials.get(id)?.stage == :final
+      or state.withdrawals.count_under(id) != other.withdrawals.count_under(id) {
+    return proof_only(true)
+  }
+
+  before = examiner_sees(state, user_id, id)
+  state.withdrawals = copy other.withdrawals
+  after = examiner_sees(state, user_id, id)
+  proof_only(identical(before, after))
+}
+
 fn candidate_sees(state: State, user_id: Str, id: Str) -> Outcome<EntryView> {
   entry = access.own_entry(state, user_id, id) catch why { return :refused(why) }
   :replied(entry_view.for_candidate(state, entry))
 }
 
-// The view depends on nothing of anyone else's: no name, copy, report or marks.
+// The view depends on nothing of anyone else's: no name, copy, report, marks or withdrawal.
 pub fn candidate_learns_of_nobody_else(
   edit state: State,
   user_id: Str,
@@ -62,6 +83,7 @@ pub fn candidate_learns_of_nobody_else(
   state.names.put(place, other.name)
   state.reports.put(place, other.report)
   state.marks.put(place, other.marks)
+  state.withdrawals.put(place, Withdrawal {})
   after = candidate_sees(state, user_id, id)
   proof_only(identical(before, after))
 }

@@ -162,16 +162,25 @@ pub fn State.is_comparing(self, trial_id: Str) -> Bool {
   @reports.count_by(it => it.uncompared, trial_id) > 0
 }
 
+// The place was invited, and hasn't been withdrawn.
+spec fn State.is_in_trial(self, place: Place) -> Bool {
+  @copies.row(place) is not none and @withdrawals.row(place) is none
+}
+
+spec fn State.is_due(self, place: Place) -> Bool {
+  @is_in_trial(place) and @reports.row(place) is none
+}
+
 // A trial may close early if that cuts nobody short.
 pub fn State.may_close(self, trial_id: Str, now: Moment) -> Bool {
+  spec nobody_is_due = every alias: Text { not @is_due((trial_id, alias)) }
+  spec someone_is_left = any alias: Text { @is_in_trial((trial_id, alias)) }
   claim if result and @trials.row(trial_id) is some(trial) and now < trial.terms.closes_at {
-    every alias: Text {
-      if @copies.row((trial_id, alias)) is not none
-          and @withdrawals.row((trial_id, alias)) is none {
-        @reports.row((trial_id, alias)) is not none
-      }
-    }
+    nobody_is_due and someone_is_left
   }
+
+  // It doesn't wait for anyone who was withdrawn.
+  claim if @trials.row(trial_id) is not none and nobody_is_due and someone_is_left { result }
 
   trial = @trials.get(trial_id) else return false
   if now >= trial.terms.closes_at { return true }

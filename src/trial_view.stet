@@ -51,6 +51,19 @@ pub fn for_examiner(state: State, user_id: Str, id: Str) -> TrialView {
 
   claim if succeeds { state.trials.row(id)?.stage == result.stage }
 
+  // The final list has everyone who entered and wasn't withdrawn, and nobody who was.
+  claim if succeeds and result.stage == :final {
+    every one in result.candidates { state.withdrawals.row((id, one.alias)) is none }
+  }
+
+  claim if succeeds and result.stage == :final {
+    every alias: Text {
+      if state.names.row((id, alias)) is not none and state.withdrawals.row((id, alias)) is none {
+        any one in result.candidates { one.alias == alias }
+      }
+    }
+  }
+
   trial = access.own_trial(state, user_id, id)
   terms = trial.terms
   TrialView {
@@ -68,8 +81,13 @@ pub fn for_examiner(state: State, user_id: Str, id: Str) -> TrialView {
     withdrawn: state.withdrawals.count_under(id),
     queries: trial.queries.map(query => query_view(query, trial)),
 
-    // An alias that showed up as someone entered would give away whose it was.
-    candidates: if trial.stage == :open { [] } else { ranking(state, id, trial.stage) },
+    // An alias that showed up as someone entered would give away whose it was, and so would one
+    // that vanished as their code was withdrawn.
+    candidates: match trial.stage {
+      :open => []
+      :review => ranking(state, id)
+      :final => ranking(state, id).filter(one => not state.withdrawals.has((id, one.alias)))
+    },
   }
 }
 
@@ -94,12 +112,9 @@ fn query_view(query: Query, trial: Trial) -> QueryView {
 }
 
 // The best come first, and those who tie stay in the order of their aliases.
-fn ranking(state: State, id: Str, stage: Stage) -> List<CandidateView> {
-  // The withdrawn stay until it's final. The examiner knows whose code it was, so an alias that
-  // vanished would give away whose marks it had.
+fn ranking(state: State, id: Str) -> List<CandidateView> {
   places = state.names.all().under(id).keys()
   places
-    .filter(place => stage != :final or not state.withdrawals.has(place))
     .map(place => CandidateView {
       alias: place.1,
       name: access.candidate_name(state, place),
