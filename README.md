@@ -52,8 +52,9 @@ Positions count cells from 0. `:id` is always a trial's id. A refusal is `{"erro
 | `POST /join`, `/login` | `name`, `password` | Returns the `token` that the other routes need. `POST /logout` ends it |
 | `POST /trials` | `title`, `passage` or `brf` (with `width`), `mistakes_per_kind`, `closes_at`, `examiner_key` | Sets a trial, with the caller as its examiner. A missing or wrong key gets 403 `not_an_examiner` |
 | `POST /trials/:id/invitations` | | Returns a `code` for one candidate. It's shown only once |
+| `POST /trials/:id/withdrawals` | `code` | Withdraws that invitation for good, used or not, and returns the examiner's view |
 | `GET /trials/:id` | | Shows the examiner the `stage`, and after closing, the `queries` and the `candidates`' marks |
-| `POST /trials/:id/close` | | Closes ahead of `closes_at`, once everyone invited has reported. If it gets 409 `still_marking`, try again |
+| `POST /trials/:id/close` | | Closes ahead of `closes_at`, once everyone who isn't withdrawn has reported. If it gets 409 `still_marking`, try again |
 | `POST /trials/:id/finalize` | `rulings`: a `position` and `original` (`right` or `wrong`) for each query | Makes the marks final, and shows the names |
 | `POST /entries` | `code`, `name` | Enters a trial, and returns the candidate's copy as `passage` |
 | `POST /entries/:id/report` | `corrections` or `brf` | Seals the candidate's one report |
@@ -90,6 +91,21 @@ The marks have two other limits:
 
 A trial may have 5,000 cells, 100 mistakes of each kind and 200 candidates, and a member may set
 1,000 trials. NOTES.md has the other rules, and what was decided where the spec left a choice.
+
+## Withdrawing a candidate
+If someone drops out, the examiner withdraws the `code` that they were sent. Doing it again changes
+nothing, and it can't be undone. A code that isn't this trial's gets 404, as does anyone but its
+examiner. Once the marks are final, it gets 409 `final`.
+
+- **Views.** The examiner's has `withdrawn`, the number of invitations withdrawn. They still count
+  in `invited`, `entered`, `reported` and the limit of 200. A candidate's has `is_withdrawn`.
+- **Entering** with that code is refused just as with a used one, and a report gets 409 `withdrawn`.
+- **A report that was already sealed** is marked and counts toward queries, and its candidate gets
+  their own result.
+- **Closing early** takes a report from everyone who isn't withdrawn, and at least one such person.
+  Otherwise it gets 409 `reports_due`.
+- **`candidates`** leaves out the withdrawn once the marks are final. In `review` it still lists them
+  by alias, since a row that vanished would show the examiner whose it was.
 
 ## Trials from a BRF file
 Send the file's text as `brf` in place of `passage`, with a `width` from 10 to 100 (40 if left out).
@@ -196,8 +212,8 @@ cells than it has cells to spare.
 
 ### Sealing and stages
 **Proved,** for every route:
-- A trial's passage and closing time never change. It closes early only if it has as many reports as
-  copies.
+- A trial's passage and closing time never change. It closes early only if each invitation that
+  isn't withdrawn has its own report, and there's at least one.
 - A report is saved only by its candidate and before closing. Its text and time never change, and
   it's never removed. It gains its comparison with the original once.
 - Only the examiner makes a trial final, with a ruling on every query. Final marks never change.
@@ -207,6 +223,18 @@ cells than it has cells to spare.
 **Only tested:** that closing happens on time, races, crashes and disk faults, a rush of reports
 just before closing (test/rush.py), and the largest trial (test/largest.py).
 
+### Withdrawals
+**Proved:**
+- On every route, only the examiner withdraws an invitation, before the marks are final, and nothing
+  undoes it. Nobody then enters with it, and its candidate hands in no report.
+- The test for closing early passes exactly when everyone who isn't withdrawn has reported, and
+  there's at least one such person. So it waits for nobody who's withdrawn, and for everyone else.
+- The final `candidates` has everyone who entered and wasn't withdrawn, and nobody who was.
+
+**Only tested:** that the route withdraws the invitation whose code was sent, which refusal each
+request gets, that a trial which passes that test does close, races, crashes and disk faults, and
+data from before there were withdrawals (test/old_data.py).
+
 ### Secrets
 **Proved:**
 - A name can't be read until the trial is final, nor a report until it has closed, except through
@@ -215,12 +243,13 @@ just before closing (test/rush.py), and the largest trial (test/largest.py).
   Beyond their number, it takes nothing from the invitations, the copies, the sealed reports or the
   record of which member has which place. What closing saves from the reports, the queries and the
   marks, is meant to be shown.
+- Until it's final, that view depends on how many were withdrawn, and not on which.
 - An alias is 8 random bytes, drawn apart from its invitation's code.
-- A candidate's view takes nothing from anyone else's name, copy, report or marks.
+- A candidate's view takes nothing from anyone else's name, copy, report, marks or withdrawal.
 
 **Only tested:** that each route sends those views to the right caller, that invitations get their
 aliases in that way, and that no other reply or refusal gives away a name, a member, an invitation's
 number, a report or another member's trial, or tells the examiner whether a code was used.
 
-**Not covered:** how long a reply takes, and what an examiner can work out from a very small trial
-or by watching its counts (see NOTES.md).
+**Not covered:** how long a reply takes, and what an examiner can work out from a very small trial,
+by watching its counts, or from whether it will close early after a withdrawal (see NOTES.md).

@@ -24,7 +24,10 @@
 // - A report is read before closing, or a name before the marks are final. The claim below and
 //   those in access.stet rule that out.
 // - The examiner can tie an alias to a member or an invitation. privacy.stet and
-//   `invitations.add_place` rule that out of the view and the alias.
+//   `invitations.add_place` rule that out of the view and the alias, even after a withdrawal.
+// - A withdrawn candidate enters or reports. `State.rules` refuses that.
+// - A trial waits for someone who was withdrawn, or a withdrawal cuts someone else's time short.
+//   `State.may_close` claims neither happens, and `State.rules` lets no trial close without it.
 // - A spot that many flagged is passed over, or final marks change. `marking.queries` claims to
 //   find every such spot, `closing.close` to save them, and `State.rules` refuses the rest.
 // - Someone who mended the original's fault misses its upheld flag, by the luck of their copy.
