@@ -104,8 +104,8 @@ examiner. Once the marks are final, it gets 409 `final`.
   their own result.
 - **Closing early** takes a report from everyone who isn't withdrawn, and at least one such person.
   Otherwise it gets 409 `reports_due`.
-- **`candidates`** leaves out the withdrawn once the marks are final. In `review` it still lists them
-  by alias, since a row that vanished would show the examiner whose it was.
+- **`candidates`** leaves out the withdrawn once the marks are final. In `review` it still lists
+  them by alias, since a row that vanished would show the examiner whose it was.
 
 ## Trials from a BRF file
 Send the file's text as `brf` in place of `passage`, with a `width` from 10 to 100 (40 if left out).
