@@ -43,6 +43,22 @@ test "a mistake that's planted on the original's fault doesn't hide it" {
   expect queries(4, [agreeing, agreeing]).is_empty()  // Nobody flagged an untouched cell.
 }
 
+test "a word of one cell that everyone changed is queried only if two left it as a flag does" {
+  (passage, spoiled) = (braille.cells("⠑ ⠗ ⠑ ⠗"), braille.cells("⠿⠿⠿⠿⠿⠿⠿"))
+  mirrored_end = [Mistake { kind: :mirrored_cell, at: 6, planted: braille.cells("⠺") }]
+  doubled_end = [
+    Mistake { kind: :missing_space, at: 1, planted: [] },
+    Mistake { kind: :doubled_cell, at: 6, planted: braille.cells("⠗⠗") },
+  ]
+
+  untouched = comparison.compare(passage, [], spoiled)
+  mirrored = comparison.compare(passage, mirrored_end, spoiled)
+  doubled = comparison.compare(passage, doubled_end, spoiled)
+  expect queries(7, [untouched, mirrored, doubled]).map(query => query.word) == [0, 2, 4, 6]
+  expect queries(7, [untouched, doubled, doubled]).map(query => query.word) == [0, 2, 4]
+  expect queries(7, [mirrored, mirrored, doubled]).map(query => query.word) == [0, 2, 4]
+}
+
 test "two candidates who delete a repeated word are counted together, wherever their mistakes were" {
   faulty = braille.cells("⠕⠋ ⠞⠓⠑ ⠞⠓⠑ ⠙⠕⠛")
   reports = [5, 9].map(at => {

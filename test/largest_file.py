@@ -80,6 +80,23 @@ def spoiled(copy):
     return {"corrections": corrections[:-1]}
 
 
+def places_to_query(file, spoiled_copies):
+    """Every word is flagged, unless a mistake was planted on its only cell."""
+    pages = pages_of(file)
+    places = [(page + 1, 1, cell) for page, line in enumerate(pages) if line for cell in (1, 3)]
+    if not pages[0]:
+        places.insert(0, (1, 1, 1))  # the empty pages before the first word
+
+    # Only the last word has no space, so only it can be one cell. Changing a mistake there is a
+    # failed repair, which counts only if it reads as someone's flag does. A doubled cell's doesn't.
+    if pages[-1] == "E R":
+        endings = [pages_of(copy)[-1] for copy in spoiled_copies]
+        alike = [line for line in endings if not line.endswith("RR")]
+        if len(alike) < 2 or not any(line.endswith("R") for line in alike):
+            places.pop()
+    return places
+
+
 def close(trial_id):
     """Tries until the reports have been compared, which goes on after they're sealed."""
     give_up_at = time.monotonic() + 600
@@ -96,17 +113,18 @@ def run(file):
         invite(crowded)
 
     trial_id = set_trial(file)
+    copies = []
     for token in candidates:
         call("/entries", token, {"code": invite(trial_id), "name": "A Candidate"})
         copy = fetch(f"/entries/{trial_id}/copy", token)
         assert len(pages_of(copy)) == len(pages_of(file))
         report = padded(file) if token == candidates[0] else spoiled(copy)
         call(f"/entries/{trial_id}/report", token, report)
+        copies.append(copy)
 
     queries = close(trial_id)["queries"]
-    assert len(queries) >= len(file.split()) * 0.9
-    last = queries[-1]
-    assert (last["page"], last["line"], last["cell"]) == (len(pages_of(file)), 1, 3)
+    places = [(query["page"], query["line"], query["cell"]) for query in queries]
+    assert places == places_to_query(file, copies[1:])
 
     rulings = [{"position": query["position"], "original": "right"} for query in queries]
     call(f"/trials/{trial_id}/finalize", examiner, {"rulings": rulings})
