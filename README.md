@@ -138,7 +138,9 @@ Candidates then get their copies as files, and can cite a `page`, `line` and `ce
 | `bad_request` | The request has both forms of something, neither, part of a place, or `width` with `passage` |
 
 ## What's proved, and what isn't
-The proofs take the store, sign-in and the system's random numbers on trust.
+The proofs take the store, sign-in and the system's random numbers on trust. Those about routes say
+what can't happen. That a proper request is accepted, such as a report that's on time, is only
+tested.
 
 ### The examiner's key
 **Proved:** `POST /trials` saves a trial only after the request's key has passed a check. It passes
@@ -183,32 +185,36 @@ cells than it has cells to spare.
 **Proved:**
 - Corrections can be applied exactly when they're inside the copy, don't overlap and leave at most
   6,000 cells. Each replaces just the cells that it covers.
-- If the corrections undo some or all of a fair copy's mistakes and change nothing else, then
-  however they were written, just those count as repaired, each earns 2, and there's no false alarm.
-  No text but the original has every mistake repaired and no false alarm.
-- Reading a deletion again, to count candidates at the same word, adds no credit in a word that's
-  still flagged, or for a wrong or doubled cell that the first reading found left in.
-- Given what a report found and flagged, and how each report left each word, each count in its marks
-  and the score are as in the table above. So a word that's ruled wrong gives one upheld flag to
-  each candidate who flagged it or left it as a flagger did. Ruling the original wrong never lowers
-  a score.
-- Given the reports' flags, a word is queried exactly when at least two candidates, and at least a
-  third, flagged it or left it just as someone who flagged it did. A query has a suggestion only if
-  two of them made it.
+- If a report undoes some or all of its copy's mistakes **and changes nothing else**, then however
+  it was written, just those count as repaired, each earns 2, and there's no false alarm.
+- Before any ruling, no text but the original has every mistake repaired and no false alarm.
+
+**Proved,** given what each report is read as having found, repaired and flagged, and how it left
+each word:
+- Each count in the marks, and the score, are as in the table above. So a word that's ruled wrong
+  gives one upheld flag to each candidate who flagged it or left it as a flagger did.
+- Ruling the original wrong never lowers a score.
+- A word is queried exactly when at least two of the reports, and at least a third, flagged it. A
+  failed repair counts too, if it leaves the word as a flagger did. A copy that already read that
+  way doesn't count.
+- A query has a suggestion only if two candidates made it.
 - Closing takes its queries from all of the trial's reports. Closing and making it final each mark
   every report, under the rulings that the trial then has.
 
 **Only tested:**
-- Telling finds, repairs and false alarms apart in a report that also has a wrong edit, and so which
-  words are flagged. It's tried on generated reports, and against a search of every alignment, which
-  bounds the final marks from above and below.
+- Reading a report that changes anything else, even if that mends a real fault in the original. A
+  repair should still earn its credit, and a mistake that's left in should earn nothing. It's tried
+  on generated reports, and against a search of every way to match short texts with the original.
+  **Both rules can fail beside a word that's added or removed** (REVIEWS.md, bugs 1 and 2).
 - That candidates who mend one fault in the original are counted at the same word, whatever their
   copies, and keep their repairs. It's tried on generated faults. Adding or removing a whole word is
   a case where they may not be, as above.
 - Working out how each report left each word. On generated faults in the original, all who hand in
-  the true text get the same score, whichever one mistake their copy had.
+  the true text get the same score, whichever one mistake their copy had. REVIEWS.md's bug 3 is a
+  case where they don't.
 - That the routes pass on the caller's own copy, corrections and rulings, and that the background
   job compares each report with its own copy and original.
+- That the views show each candidate with their own name and marks, and list the best first.
 
 ### Sealing and stages
 **Proved,** for every route:
@@ -227,13 +233,13 @@ just before closing (test/rush.py), and the largest trial (test/largest.py).
 **Proved:**
 - On every route, only the examiner withdraws an invitation, before the marks are final, and nothing
   undoes it. Nobody then enters with it, and its candidate hands in no report.
-- The test for closing early passes exactly when everyone who isn't withdrawn has reported, and
+- A trial is allowed to close early exactly when everyone who isn't withdrawn has reported, and
   there's at least one such person. So it waits for nobody who's withdrawn, and for everyone else.
 - The final `candidates` has everyone who entered and wasn't withdrawn, and nobody who was.
 
-**Only tested:** that the route withdraws the invitation whose code was sent, which refusal each
-request gets, that a trial which passes that test does close, races, crashes and disk faults, and
-data from before there were withdrawals (test/old_data.py).
+**Only tested:** that a code leads to its own invitation, both in withdrawing and in entering, which
+refusal each request gets, races, crashes and disk faults, and data from before there were
+withdrawals (test/old_data.py).
 
 ### Secrets
 **Proved:**
