@@ -669,6 +669,42 @@ test "a report with a wrong place, character or form is refused, and isn't seale
   })
 }
 
+test "a report that leaves nothing to read is refused, and the candidate may send another"
+    with scenarios {
+  with_server(() => {
+    eve = sign_up("eve")
+    id = set_trial(eve, file_trial(samples.letter, 100))
+    ann = admit(eve, id, "ann")
+    refused = [
+      hand_in(ann, id, ""),
+      hand_in(ann, id, "  \r\n\u{c}"),
+      report(ann, id, [correction(0, samples.letter.size, "")]),
+      report(ann, id, [correction(0, samples.letter.size, "   ")]),
+    ]
+
+    for reply in refused { expect refusal(reply) == "400 nothing_left" }
+    expect eve.get("/trials/{id}").int_at("reported") == 0
+
+    expect report(ann, id, []).status() == 201
+    expect refusal(hand_in(ann, id, "")) == "400 nothing_left"  // ahead of `already_sealed`
+    expect close(eve, id).int_at("candidates.0.marks.score") == 0
+  })
+}
+
+test "any other 400 comes ahead of nothing_left" with scenarios {
+  with_server(() => {
+    eve = sign_up("eve")
+    id = set_trial(eve)
+    (ann, size) = (admit(eve, id, "ann"), samples.fox.char_count())
+    expect refusal(hand_in(ann, id, "")) == "400 no_layout"
+    expect refusal(report(ann, id, [correction(0, size + 1, "")])) == "400 past_the_end"
+    expect refusal(report(ann, id, [correction(0, size, ""), correction(1, 1, "")]))
+      == "400 overlap"
+    expect refusal(retype(ann, id, " ".repeat(6_001))) == "400 too_long"
+    expect refusal(retype(ann, id, " ".repeat(6_000))) == "400 nothing_left"
+  })
+}
+
 test "a trial that was set with a passage has no files or places" with scenarios {
   with_server(() => {
     eve = sign_up("eve")

@@ -12,6 +12,8 @@ pub const fox = "⠞⠓⠑ ⠟⠥⠊⠉⠅ ⠃⠗⠕⠺⠝ ⠋⠕⠭ ⠚⠥⠍�
 // It has two pages, and its first line has 20 cells.
 pub const fox_file = "the quick brown fox4  \njumps over the\u{c}  lazy dog\n\n"
 
+pub const letter = "PLEASE DELIVER THE LETTER TOMORROW MORNING BEFORE WORK"
+
 pub fn laid_out(file: Str, width: Width) -> (List<Cell>, Layout) {
   read = brf.read(file)
   (read.passage, Layout { width, pages: read.pages })
