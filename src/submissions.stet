@@ -75,6 +75,11 @@ pub fn Submission.corrected(self, given: PlantedCopy, layout: Layout?) -> List<C
     brf.read(text) returns file and result == file.passage
   }
 
+  // In whatever form it's written, a report that leaves nothing to read isn't sealed.
+  claim if succeeds {
+    any cell in result { cell != braille.blank }
+  }
+
   written = @by_position(given.cells.size, layout?.in_copy(given.mistakes))
   corrections.apply(given.cells, written) catch why { fail refusal(why) }
 }
