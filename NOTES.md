@@ -33,6 +33,7 @@ Each has the answer that the program gives today.
     as a file, however that's wrapped.
 12. Once I'm withdrawn, I can't enter with that code or hand in a report, and nobody waits for me.
 13. Someone else's withdrawal never cuts my time short.
+14. A report that leaves nothing to read never uses up my one report.
 
 ## Other rules
 The owner has decided these, which the spec left open:

@@ -70,6 +70,9 @@ A correction puts `cells` in place of the `length` cells (1 if left out) at `pos
 it was handed out. So `{"position": 7, "length": 0, "cells": " "}` inserts a space, and
 `{"position": 7, "cells": ""}` deletes a cell. Only the text that results is marked.
 
+A report in any form that leaves no cells, or only blank ones, gets 400 `nothing_left`, after any
+other 400, and the candidate may send another. One with no corrections is accepted.
+
 | In the marks | Counts | Points |
 |-|-|-:|
 | `finds` | Planted mistakes that were changed, rightly or not | 1 |
@@ -185,6 +188,7 @@ cells than it has cells to spare.
 **Proved:**
 - Corrections can be applied exactly when they're inside the copy, don't overlap and leave at most
   6,000 cells. Each replaces just the cells that it covers.
+- The text that's taken from a report, in any form, has a cell that isn't blank.
 - If a report undoes some or all of its copy's mistakes **and changes nothing else**, then however
   it was written, just those count as repaired, each earns 2, and there's no false alarm.
 - Before any ruling, no text but the original has every mistake repaired and no false alarm.

@@ -81,7 +81,12 @@ pub fn Submission.corrected(self, given: PlantedCopy, layout: Layout?) -> List<C
   }
 
   written = @by_position(given.cells.size, layout?.in_copy(given.mistakes))
-  corrections.apply(given.cells, written) catch why { fail refusal(why) }
+  cells = corrections.apply(given.cells, written) catch why { fail refusal(why) }
+  if cells.all(cell => cell == braille.blank) {
+    fail error.bad_request("this report leaves nothing to read", code: "nothing_left")
+  }
+
+  cells
 }
 
 fn Submission.by_position(self, copy_size: Size, layout: Layout?) -> List<Correction> {

@@ -37,6 +37,14 @@ fn wrapped(text: Str, edit rng: Rng) -> Text {
   file + ["", "\n", " \n\n\u{c}"][rng.below(3)]
 }
 
+fn expect_to_leave(sample: CopiedFile, body: Str, wanted: Str) {
+  answer = brf.text(corrected(sample, body)) catch error.Error { code: "nothing_left", .. } {
+    "refused"
+  }
+
+  expect answer == if wanted.is_blank() { "refused" } else { wanted }
+}
+
 test "a correction leaves the same text by position, by place or in a file, however that's wrapped" (
   seed: Int,
 ) {
@@ -51,14 +59,27 @@ test "a correction leaves the same text by position, by place or in a file, howe
   file = brf.write(given, sample.layout.in_copy(sample.given.mistakes).pages)
   for start in [json.object().put("position", position), counted_place(file, position)] {
     for (name, text) in [("cells", braille.text(cells)), ("brf", brf.text(cells))] {
-      expect corrected(sample, one_correction(start.put("length", length).put(name, text)))
-        == wanted
+      body = one_correction(start.put("length", length).put(name, text))
+      expect_to_leave(sample, body, brf.text(wanted))
     }
   }
 
   // A file can't end with a space.
   whole = json.object().put("brf", wrapped(brf.text(wanted), edit rng)).finish()
-  expect brf.text(corrected(sample, whole)) == brf.text(wanted).trim_end()
+  expect_to_leave(sample, whole, brf.text(wanted).trim_end())
+}
+
+test "a report may delete or blank all of a copy but one cell" {
+  (passage, layout) = samples.laid_out(" ab\ncd\n", 10)
+  sample = CopiedFile { passage, layout, given: PlantedCopy { mistakes: [], cells: passage } }
+  (position, cells) = (each(0, 1), each("", "  "))
+  start = json.object().put("position", position).put(each("cells", "brf"), cells)
+  expect brf.text(corrected(sample, one_correction(start.put("length", 5 - position)))).trim()
+    == "D"
+  expect corrected(sample, one_correction(start.put("length", 6 - position))) fails error.Error {
+    code: "nothing_left",
+    ..,
+  }
 }
 
 test "the last line's end takes an insertion, and has no cell to replace" {
