@@ -5,6 +5,7 @@ import random
 import server/private_rows { Private }
 import server/saved_state
 import ./braille { Braille, Cell }
+import ./brf
 import ./entry_view
 import ./layout { Layout }
 import ./marking { Marks }
@@ -178,6 +179,29 @@ test "mending a misplaced space is upheld at both words, whatever was planted on
   planted = each(mistake(:missing_space, 3, ""), mistake(:mirrored_cell, 4, "⠋"))
   closed = closed_trial(typed, [flagger, flagger, Sitting { planted: [planted], text: meant }])
   expect final_marks(closed, :wrong).map(marks => marks.upheld_flags) == [2, 2, 2]
+}
+
+// These are in BRF. The candidate's copy has the four `typos`, and they hand in `text`.
+fn sitting(original: Str, typos: [Str], text: Str) -> Sitting {
+  planted = samples.planted_as(brf.cells(original), typos)
+  expect mistakes.is_fair(brf.cells(original), 1, planted)
+  Sitting { planted, text: brf.cells(text) }
+}
+
+// The original has its middle two lines the wrong way round, and all three candidates swap them.
+// Only Ann, who is first, has a mistake there.
+fn trial_with_swapped_lines() -> State {
+  (first, last) = ("WITH SEVERAL PASSENGERS ON BOARD AND", "WHERE THE FERRY WAS ALREADY WAITING")
+  (until, travelled) = ("UNTIL IT REACHED THE SMALL HARBOUR", "TRAVELLED NORTH THROUGH THE HILLS")
+  (original, meant) = ("{first} {until} {travelled} {last}", "{first} {travelled} {until} {last}")
+  ann = sitting(original, ["RITH", "ONBOARD", "THEE SMALL", "BERRY"], meant)
+  rival = sitting(original, ["RITH", "ONBOARD", "BERRY", "WWAS"], meant)
+  closed_trial(brf.cells(original), [ann, rival, rival])
+}
+
+test "all who put two lines back in order have the same upheld flags" {
+  marks = final_marks(trial_with_swapped_lines(), :wrong)
+  expect marks.map(one => one.upheld_flags) == [10, 10, 10]
 }
 
 // Ann alone sits a trial that was set from a file, and sends `body`. Returns her final result.

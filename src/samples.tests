@@ -86,3 +86,12 @@ pub fn possible_mistakes(passage: [Cell]) -> List<Mistake> {
 
   all
 }
+
+// Returns the mistakes that make a copy of the passage have each of these typos, which are in BRF.
+pub fn planted_as(passage: [Cell], typos: [Str]) -> List<Mistake> {
+  all = possible_mistakes(passage)
+  typos.map(typo => {
+    all.first_where(one => brf.text(mistakes.copy_with(passage, [one])).contains(typo))
+      else panic("no mistake makes that typo")
+  })
+}
