@@ -204,6 +204,21 @@ test "all who put two lines back in order have the same upheld flags" {
   expect marks.map(one => one.upheld_flags) == [10, 10, 10]
 }
 
+test "whatever the text, all who hand it in have the same number of upheld flags" (seed: Int) {
+  var rng = random.new(seed), sittings = List<Sitting>()
+  passage = samples.confusing_cells(20, edit rng)
+  texts = [samples.confusing_cells(16, edit rng), passage[8..] + passage[..8]]
+  for one in samples.possible_mistakes(passage) {
+    sittings.push(Sitting { planted: [one], text: texts[rng.below(2)] })
+  }
+
+  var upheld_by_text = Map<List<Cell>, Size>()
+  for index, marks in final_marks(closed_trial(passage, sittings), :wrong) {
+    expect upheld_by_text.get_or_insert(sittings[index].text, marks.upheld_flags)
+      == marks.upheld_flags
+  }
+}
+
 // Ann alone sits a trial that was set from a file, and sends `body`. Returns her final result.
 fn anns_result(body: Str) -> entry_view.ResultView {
   (passage, layout) = samples.laid_out(samples.fox_file, 20)
