@@ -34,6 +34,7 @@ Each has the answer that the program gives today.
 12. Once I'm withdrawn, I can't enter with that code or hand in a report, and nobody waits for me.
 13. Someone else's withdrawal never cuts my time short.
 14. A report that leaves nothing to read never uses up my one report.
+15. Candidates who hand in the same text have the same number of upheld flags.
 
 ## Other rules
 The owner has decided these, which the spec left open:
@@ -110,7 +111,8 @@ These are the rest:
 - A failed repair counts toward a query if it leaves the word just as someone who flagged it did,
   since a mistake may have been planted on the original's own fault.
 - For an upheld flag, two texts leave a word alike if they read the same there, or across it and the
-  word before or after it, as when both mend a misplaced space.
+  word before or after it, as when both mend a misplaced space. A word that's upheld for one
+  candidate is upheld for all who handed in the same text, in any trial that isn't yet final.
 - A query shows only the suggestions that at least two candidates made, since one person's could
   spell their name.
 - A trial with no queries still waits for its examiner to make it final.

@@ -197,6 +197,7 @@ cells than it has cells to spare.
 each word:
 - Each count in the marks, and the score, are as in the table above. So a word that's ruled wrong
   gives one upheld flag to each candidate who flagged it or left it as a flagger did.
+- Candidates who hand in the same text have the same number of upheld flags.
 - Ruling the original wrong never lowers a score.
 - A word is queried exactly when at least two of the reports, and at least a third, flagged it. A
   failed repair counts too, if it leaves the word as a flagger did. A copy that already read that

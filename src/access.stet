@@ -103,22 +103,27 @@ pub fn only_gains_comparison(earlier: Private<Report>, later: Private<Report>) -
     and (now.sealed_at == was.sealed_at and now.corrected == was.corrected)
 }
 
-// Returns what each of a closed trial's reports showed.
-pub fn opened_reports(state: State, trial_id: Str) -> List<(Place, Comparison)> {
+pub data Opened { place: Place, corrected: List<Cell>, compared: Comparison }
+
+// Returns each of a closed trial's reports, and what it showed.
+pub fn opened_reports(state: State, trial_id: Str) -> List<Opened> {
   claim if not result.is_empty() {
     state.trials.row(trial_id) is some(trial) and trial.stage != :open
   }
 
   // It has every report of this trial, once each, and no others.
   claim result.size == state.reports.count_in(:under(trial_id))
-  claim result.all_distinct(((place, _)) => place)
-  claim every (place, report) in result {
-    place.0 == trial_id and identical(report_at(state, place), some(report))
+  claim result.all_distinct(one => one.place)
+  claim every one in result {
+    one.place.0 == trial_id
+      and report_at(state, one.place) is some(report)
+      and report.corrected == one.corrected
+      and identical(report.comparison, some(one.compared))
   }
 
   claim every alias: Text {
     if state.reports.row((trial_id, alias)) is not none {
-      any (place, _) in result { place.1 == alias }
+      any one in result { one.place.1 == alias }
     }
   }
 
@@ -127,14 +132,14 @@ pub fn opened_reports(state: State, trial_id: Str) -> List<(Place, Comparison)> 
   reader = private_rows.read_as(trial_id)
   state.reports.all().under(trial_id).to_list().map(((place, stored)) => {
     report = stored.read(reader) else panic("a trial owns its reports")
-    (place, report.compared())
+    Opened { place, corrected: report.corrected, compared: report.compared() }
   })
 }
 
-// What a place's report showed. Only claims can call this.
-pub spec fn report_at(state: State, place: Place) -> Comparison? {
+// Only claims can call this.
+pub spec fn report_at(state: State, place: Place) -> Report? {
   stored = try state.reports.row(place)
-  stored.read(private_rows.read_as(place.0))?.comparison
+  stored.read(private_rows.read_as(place.0))
 }
 
 // Returns none until the marks are final.

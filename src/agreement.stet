@@ -2,15 +2,30 @@
 //
 // A mistake may be planted right on a fault in the original. Mending that cell then counts as a
 // find, and the copy may even read correctly as it is. Either way, there's nothing left to flag.
+// A mistake can also sway how a text is split among the words, so all who handed in the same text
+// agree with whatever one of them flagged or agrees with.
 import ./braille { Cell }
 import ./comparison { Comparison, Finding }
 import ./mistakes { Mistake }
 
-// One candidate's text, as their report was read. The original's word that starts at `word` became
-// the part of it that starts at `starts[word]`, and `is_flagged[word]` says if it has a flag.
-pub data Sheet { text: List<Cell>, starts: List<Size>, is_flagged: List<Bool> }
+// `text` is one candidate's, as their report was read, which may not be quite what they handed in.
+// The original's word that starts at `word` became the part of it that starts at `starts[word]`,
+// and `is_flagged[word]` says if it has a flag.
+pub data Sheet {
+  handed_in: List<Cell>,
+  text: List<Cell>,
+  starts: List<Size>,
+  is_flagged: List<Bool>,
+}
 
-pub fn Sheet.new(passage: [Cell], planted: [Mistake], report: Comparison) -> Sheet {
+pub fn Sheet.new(
+  passage: [Cell],
+  planted: [Mistake],
+  handed_in: [Cell],
+  report: Comparison,
+) -> Sheet {
+  claim result.is_of(passage, handed_in, report)
+
   var missed = Map<Size, Mistake>()
   for index, Finding { word, outcome } in report.findings {
     if outcome == :missed {
@@ -18,13 +33,12 @@ pub fn Sheet.new(passage: [Cell], planted: [Mistake], report: Comparison) -> She
     }
   }
 
-  var text = List<Cell>(), starts = List<Size>(), is_flagged = List.filled(passage.size, false)
+  var text = List<Cell>(), starts = List<Size>()
   while starts.size < passage.size {
     word = starts.size
     original = braille.word_at(passage, word)
     starts.grow_by(original.size, text.size)
     if report.flags.get(word) is some(cells) {
-      is_flagged[word] = true
       text.extend(cells)
     } else if report.attempts.get(word) is some(cells) {
       text.extend(cells)
@@ -36,7 +50,22 @@ pub fn Sheet.new(passage: [Cell], planted: [Mistake], report: Comparison) -> She
   }
 
   starts.push(text.size)
-  Sheet { text, starts, is_flagged }
+  var is_flagged = List.filled(passage.size, false)
+  for word, _ in report.flags {
+    invariant is_flagged.size == passage.size and every done in 0..passage.size {
+      is_flagged[done] == (report.flags.has(done) and not _rest.has(done))
+    }
+
+    is_flagged[word] = true
+  }
+
+  Sheet { handed_in, text, starts, is_flagged }
+}
+
+pub spec fn Sheet.is_of(self, passage: [Cell], handed_in: [Cell], report: Comparison) -> Bool {
+  @handed_in == handed_in
+    and @is_flagged.size == passage.size
+    and every word in 0..passage.size { @is_flagged[word] == report.flags.has(word) }
 }
 
 fn Sheet.has_flag(self, word: Size) -> Bool { @is_flagged[word] }
@@ -48,8 +77,37 @@ fn Sheet.reading(self, stretch: Stretch) -> [Cell] {
   @text[@starts[stretch.from]..@starts[stretch.to]]
 }
 
-// Returns, for each sheet, those of `words` that it didn't flag, but left just as one that did.
+// Returns, for each sheet, those of `words` where any sheet with the same text agrees with a flag.
 pub fn agreed_words(passage: [Cell], sheets: [Sheet], words: Set<Size>) -> List<Set<Size>> {
+  claim result.size == sheets.size
+  claim every i, sheet in sheets {
+    every word: Size {
+      result[i].has(word)
+        == (words.has(word) and any twin in sheets {
+          twin.handed_in == sheet.handed_in and agrees(passage, twin, sheets, word)
+        })
+    }
+  }
+
+  own = own_agreed_words(passage, sheets, words)
+  var by_text = Map<List<Cell>, Set<Size>>()
+  for index, sheet in sheets {
+    invariant every i in 0..index { by_text.has(sheets[i].handed_in) }
+    invariant every text: List<Cell> {
+      every word: Size {
+        (by_text.get(text) is some(agreed) and agreed.has(word))
+          == any i in 0..index { sheets[i].handed_in == text and own[i].has(word) }
+      }
+    }
+
+    by_text.get_or_insert(sheet.handed_in, Set()).add_all(own[index])
+  }
+
+  sheets.map(sheet => by_text[sheet.handed_in])
+}
+
+// Returns, for each sheet, those of `words` that it flagged, or left just as one that did.
+fn own_agreed_words(passage: [Cell], sheets: [Sheet], words: Set<Size>) -> List<Set<Size>> {
   claim result.size == sheets.size
   claim every i, sheet in sheets {
     every word: Size {
@@ -84,7 +142,7 @@ pub fn agreed_words(passage: [Cell], sheets: [Sheet], words: Set<Size>) -> List<
 }
 
 spec fn agrees(passage: [Cell], sheet: Sheet, sheets: [Sheet], word: Size) -> Bool {
-  not sheet.has_flag(word) and any stretch in stretches(passage, word) {
+  sheet.has_flag(word) or any stretch in stretches(passage, word) {
     any other in sheets {
       other.has_flag(word) and other.reading(stretch) == sheet.reading(stretch)
     }
@@ -98,8 +156,8 @@ fn who_agrees(passage: [Cell], sheets: [Sheet], word: Size) -> List<Bool> {
   flagged =
     stretches(passage, word).map(stretch => (stretch, flagged_readings(sheets, word, stretch)))
   sheets.map(
-    sheet => not sheet.has_flag(word)
-      and flagged.any(((stretch, readings)) => readings.has(sheet.reading(stretch)))
+    sheet => sheet.has_flag(word)
+      or flagged.any(((stretch, readings)) => readings.has(sheet.reading(stretch)))
   )
 }
 

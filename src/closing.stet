@@ -7,12 +7,11 @@ import server/http { Request, Response, SignedIn }
 import server/jobs
 import server/saved_state { Tx }
 import server/verbs { Verbs }
-import ./access
+import ./access { Opened }
 import ./agreement { Sheet }
 import ./braille { Cell }
-import ./comparison { Comparison }
 import ./marking
-import ./state { database, Place, Ruling, State, Trial }
+import ./state { database, Ruling, State, Trial }
 import ./trial_view
 
 pub fn add_routes(edit router: http.Router<Text>) {
@@ -45,7 +44,7 @@ fn close(edit state: State, edit tx: Tx, id: Str) {
         and state.trials.row(id) is some(closed)
         and closed.stage == :review
         and closed.queries
-          == marking.queries(closed.terms.passage.size, opened.map(((_, report)) => report))
+          == marking.queries(closed.terms.passage.size, opened.map(one => one.compared))
     }
   }
 
@@ -67,48 +66,44 @@ fn close(edit state: State, edit tx: Tx, id: Str) {
   state.trials.put(id, trial)  // The reports can't be opened until this is done.
 
   reports = access.opened_reports(state, id)
-  trial.queries = marking.queries(trial.terms.passage.size, reports.map(((_, report)) => report))
+  trial.queries = marking.queries(trial.terms.passage.size, reports.map(one => one.compared))
   state.trials.put(id, trial)
   mark(edit state, trial.terms.passage, reports, trial.wrong_words())
 }
 
-fn mark(
-  edit state: State,
-  passage: [Cell],
-  reports: [(Place, Comparison)],
-  wrong_words: Set<Size>,
-) {
-  proved require reports.all_distinct(((place, _)) => place)
+fn mark(edit state: State, passage: [Cell], reports: [Opened], wrong_words: Set<Size>) {
+  proved require reports.all_distinct(one => one.place)
   claim have_marks(state, passage, reports, wrong_words)
 
   agreed = agreement.agreed_words(passage, sheets_of(state, passage, reports), wrong_words)
-  for index, (place, report) in reports {
+  for index, Opened { place, compared, .. } in reports {
     invariant every i in 0..index {
-      state.marks.row(reports[i].0) == marking.marks(reports[i].1, wrong_words, agreed[i])
+      state.marks.row(reports[i].place)
+        == marking.marks(reports[i].compared, wrong_words, agreed[i])
     }
 
-    state.marks.put(place, marking.marks(report, wrong_words, agreed[index]))
+    state.marks.put(place, marking.marks(compared, wrong_words, agreed[index]))
   }
 }
 
-fn sheets_of(state: State, passage: [Cell], reports: [(Place, Comparison)]) -> List<Sheet> {
-  reports.map(((place, report)) => Sheet(passage, state.copy_at(place).mistakes, report))
+fn sheets_of(state: State, passage: [Cell], reports: [Opened]) -> List<Sheet> {
+  reports.map(one => Sheet(passage, state.copy_at(one.place).mistakes, one.corrected, one.compared))
 }
 
 spec fn have_marks(
   state: State,
   passage: [Cell],
-  reports: [(Place, Comparison)],
+  reports: [Opened],
   wrong_words: Set<Size>,
 ) -> Bool {
   agreed = agreement.agreed_words(passage, sheets_of(state, passage, reports), wrong_words)
-  every i, (place, report) in reports {
-    state.marks.row(place) == marking.marks(report, wrong_words, agreed[i])
+  every i, one in reports {
+    state.marks.row(one.place) == marking.marks(one.compared, wrong_words, agreed[i])
   }
 }
 
 // Each of the trial's `reports` has the marks that it earns beside them all, under the rulings.
-spec fn are_marked(state: State, id: Str, reports: [(Place, Comparison)]) -> Bool {
+spec fn are_marked(state: State, id: Str, reports: [Opened]) -> Bool {
   state.trials.row(id) is some(trial)
     and have_marks(state, trial.terms.passage, reports, trial.wrong_words())
 }

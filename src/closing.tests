@@ -6,13 +6,14 @@ import server/private_rows { Private }
 import server/saved_state
 import ./braille { Braille, Cell }
 import ./brf
+import ./comparison
 import ./entry_view
 import ./layout { Layout }
 import ./marking { Marks }
 import ./mistakes { Kind, Mistake }
 import ./planting { PlantedCopy }
 import ./samples
-import ./state { Report, Terms }
+import ./state { Place, Report, Terms }
 import ./submissions { NewReport }
 
 // One candidate's mistakes, and the text that they handed in.

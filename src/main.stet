@@ -34,6 +34,8 @@
 // - Someone who mended the original's fault misses its upheld flag, by the luck of their copy.
 //   `agreement.agreed_words` claims to find all who left a word as a flagger did, and closing.tests
 //   tries every mistake that could be planted near a fault.
+// - One text earns two candidates different numbers of upheld flags.
+//   `marking.one_text_is_upheld_alike` rules that out, however each report was read.
 
 import cores
 import settings

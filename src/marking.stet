@@ -212,6 +212,40 @@ pub proof fn admitting_a_fault_costs_nobody(
   }
 }
 
+// Two candidates who hand in the same text have the same number of upheld flags, however
+// differently their reports were read.
+pub proof fn one_text_is_upheld_alike(
+  passage: [Cell],
+  sheets: [Sheet],
+  reports: [Comparison],
+  wrong_words: Set<Size>,
+  text: [Cell],
+  ann: Size,
+  bob: Size,
+) {
+  require ann < sheets.size, bob < sheets.size, reports.size == sheets.size
+  require sheets[ann].is_of(passage, text, reports[ann]),
+    sheets[bob].is_of(passage, text, reports[bob])
+  require every word in wrong_words { word < passage.size }
+  claim if agreement.agreed_words(passage, sheets, wrong_words) returns agreed {
+    marks(reports[ann], wrong_words, agreed[ann]).upheld_flags
+      == marks(reports[bob], wrong_words, agreed[bob]).upheld_flags
+  }
+
+  if agreement.agreed_words(passage, sheets, wrong_words) returns agreed {
+    prove every word in wrong_words.keys() {
+      (reports[ann].flags.has(word) or agreed[ann].has(word))
+        == (reports[bob].flags.has(word) or agreed[bob].has(word))
+    }
+
+    count_same(
+      wrong_words.keys(),
+      word => reports[ann].flags.has(word) or agreed[ann].has(word),
+      word => reports[bob].flags.has(word) or agreed[bob].has(word),
+    )
+  }
+}
+
 // However the corrections were written, if they undo some of a copy's mistakes and leave the rest,
 // each one that they undo earns its 2 points, and nothing is taken off.
 pub proof fn restoring_earns_credit(
