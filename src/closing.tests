@@ -189,6 +189,44 @@ fn sitting(original: Str, typos: [Str], text: Str) -> Sitting {
   Sitting { planted, text: brf.cells(text) }
 }
 
+fn State.queried(self) -> List<Size> { @trial().queries.map(query => query.word) }
+
+fn State.counts_if(self, ruling: Ruling) -> List<[Int; 6]> {
+  final_marks(copy self, ruling).map(marks => marks.counts())
+}
+
+test "adding a missing word doesn't cost the repair beside it" {
+  original = "PLEASE DELIVER ANOTHER TOMORROW MORNING BEFORE WORK"
+  meant = "PLEASE DELIVER ANOTHER LETTER TOMORROW MORNING BEFORE WORK"
+  ann = sitting(original, ["PLEAIE", "TTOMORROW", "MORNINGBEFORE", "W[RK"], meant)
+  rival = sitting(original, ["PLEAIE", "DDELIVER", "MORNINGBEFORE", "W[RK"], meant)
+  closed = closed_trial(brf.cells(original), [ann, rival, rival])
+  expect closed.queried() == [15]
+  expect closed.counts_if(:wrong) == List.filled(3, [4, 4, 0, 1, 0, 9])
+  expect closed.counts_if(:right) == List.filled(3, [4, 4, 1, 0, 0, 6])
+}
+
+test "deleting a repeated word doesn't cost the repair of the one that's left" {
+  original = "THERE THERE WE FOUND OUR MISSING BAGS AGAIN"
+  meant = "THERE WE FOUND OUR MISSING BAGS AGAIN"
+  ann = sitting(original, ["THERE THEWE", "WEFOUND", "O*R", "AAGAIN"], meant)
+  rival = sitting(original, ["DOUND", "O*R", "MISSINGBAGS", "AAGAIN"], meant)
+  closed = closed_trial(brf.cells(original), [ann, rival, rival])
+  expect closed.queried() == [0]
+  expect closed.counts_if(:wrong) == List.filled(3, [4, 4, 0, 1, 0, 9])
+  expect closed.counts_if(:right) == List.filled(3, [4, 4, 1, 0, 0, 6])
+}
+
+test "putting back a second space doesn't cost the repair of a doubled cell beside it" {
+  (start, counts) = each(("FOX 4", [4, 4, 0, 2, 0, 10]), ("FOX4", [4, 4, 0, 1, 0, 9]))
+  original = "THE QUICK BROWN {start} JUMPS OVER THE LAZY DOG"
+  meant = "THE QUICK BROWN FOX4  JUMPS OVER THE LAZY DOG"
+  ann = sitting(original, ["THEQUICK", "JJUMPS", "OVIR", "BAZY"], meant)
+  rival = sitting(original, ["THEQUICK", "OVIR", "BAZY", "DDOG"], meant)
+  expect closed_trial(brf.cells(original), [ann, rival, rival]).counts_if(:wrong)
+    == List.filled(3, counts)
+}
+
 // The original has its middle two lines the wrong way round, and all three candidates swap them.
 // Only Ann, who is first, has a mistake there.
 fn trial_with_swapped_lines() -> State {
@@ -200,9 +238,8 @@ fn trial_with_swapped_lines() -> State {
   closed_trial(brf.cells(original), [ann, rival, rival])
 }
 
-test "all who put two lines back in order have the same upheld flags" {
-  marks = final_marks(trial_with_swapped_lines(), :wrong)
-  expect marks.map(one => one.upheld_flags) == [10, 10, 10]
+test "all who put two lines back in order have the same upheld flags and score" {
+  expect trial_with_swapped_lines().counts_if(:wrong) == List.filled(3, [4, 4, 0, 10, 0, 18])
 }
 
 test "whatever the text, all who hand it in have the same number of upheld flags" (seed: Int) {
