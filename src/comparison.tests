@@ -1,4 +1,5 @@
 import random { Rng }
+import ./brf
 import ./marking { Marks }
 import ./mistakes { Kind }
 import ./planting
@@ -137,6 +138,45 @@ test "whatever else is deleted, a wrong cell that's still in the text earns noth
       }
     }
   }
+}
+
+fn next_space(cells: [Cell], from: Size) -> Size {
+  from + (cells[from..].find(0) else (cells.size - from))
+}
+
+// Returns the passage with `word` standing by itself in place of the cells from `start` to `end`.
+// On each side, some cells may be removed, and some added that are easily taken for the word's.
+fn among_changes(cells: [Cell], start: Size, end: Size, word: [Cell], edit rng: Rng) -> List<Cell> {
+  lookalikes = word + word + [0, 0]
+  before = cells[..max(start - rng.below(12), 0)] + rng.sample(lookalikes, rng.below(8))
+  after = rng.sample(lookalikes, rng.below(8)) + cells[min(end + rng.below(12), cells.size)..]
+  [before, copy word, after].filter(part => not part.is_empty()).join([0])
+}
+
+test "a restored word that stands in its place is repaired, whatever changes beside it" (
+  seed: Int,
+) {
+  var rng = random.new(seed)
+  cells = brf.cells(samples.letter)
+  for one in rng.sample(samples.possible_mistakes(cells), 10) {
+    (start, end) = (braille.word_start(cells, one.at), next_space(cells, one.at))
+    text = among_changes(cells, start, end, cells[start..end], edit rng)
+    expect compare(cells, [one], text).findings[0].outcome == :repaired
+  }
+}
+
+test "whichever two runs of words are swapped, the copy sways no repair or flag" (seed: Int) {
+  var rng = random.new(seed)
+  cells = brf.cells("{samples.letter} AT THEIR OTHER OFFICE ")
+  starts = Set.of(braille.word_starts(cells)).keys() + [cells.size]
+  middle = rng.between(2, starts.size - 3)
+  (from, to) = (starts[rng.below(middle - 1)], starts[rng.between(middle + 2, starts.size - 1)])
+  text = cells[..from] + cells[starts[middle]..to] + cells[from..starts[middle]] + cells[to..]
+
+  made = planting.new_copy(cells, 2, [], edit rng) else panic("it's the first")
+  seen = compare(cells, made.mistakes, text)
+  expect seen.findings.all(finding => finding.outcome == :repaired)
+  expect seen.flags == compare(cells, [], text).flags
 }
 
 test "changing every word on the off chance earns nothing" (seed: Int) {
