@@ -35,6 +35,8 @@ Each has the answer that the program gives today.
 13. Someone else's withdrawal never cuts my time short.
 14. A report that leaves nothing to read never uses up my one report.
 15. Candidates who hand in the same text have the same number of upheld flags.
+16. If I restore a word and leave it standing by itself in its place, I get the repair, whatever I
+    add or remove beside it.
 
 ## Other rules
 The owner has decided these, which the spec left open:
@@ -53,8 +55,6 @@ The owner has decided these, which the spec left open:
   examiner also sees how many have entered and reported so far, and with a second account can try a
   code while the trial is open, though that spends it if it was unused.
 - Data is kept for good. Nothing deletes a trial or an account, and a withdrawal deletes nothing.
-- A second space that's put back beside a doubled cell can be read as a failed repair of that cell.
-  Reading it otherwise would change queries, and marks where the original is ruled right.
 - Deleting a repeated word can earn a repair in both words, if both had a mistake.
 - Trials that strangers set before the key was needed go on like any other.
 - The passage has no blank cell after its last line. So that line's end takes an insertion, with

@@ -85,10 +85,7 @@ other 400, and the candidate may send another. One with no corrections is accept
 takes a missed mistake or a slip beside it, or rarely just a planted mistake among very short words.
 A ruling doesn't reach that other word, so they can keep a false alarm or miss an upheld flag.
 
-The marks have two other limits:
-- **Putting back a second space can cost a repair.** If the true text has two spaces where the
-  original has one, and a copy has the next cell doubled, the space can be read as a failed repair.
-  That candidate gets the upheld flag, but still ends behind an equal rival.
+The marks have one other limit:
 - **Deleting a repeated word can earn 1 point too many,** where the original is ruled right. If both
   words had a mistake, both can count as repaired, though only one word is left.
 

@@ -1,10 +1,11 @@
 // Comparing a candidate's corrected text with the original, to see what became of each mistake.
 //
-// The text is split into one piece for each word of the original. Of all the ways to do that, the
-// one that's used supposes the fewest wrong edits, and among those, is worth most to the candidate.
-// It takes time in proportion to the product of the two sizes. flags.stet then decides which words
-// the wrong edits count against.
-part flags, proofs/rows, proofs/credit
+// settling.stet first settles the mistakes whose words stand in their places. The text is then
+// split into one piece for each word of the original. Of all the ways to do that, the one that's
+// used supposes the fewest wrong edits, and among those, is worth most to the candidate. It takes
+// time in proportion to the product of the two sizes. flags.stet then decides which words the wrong
+// edits count against.
+part flags, settling, proofs/rows, proofs/credit
 
 import json { Json }
 import ./braille { Cell }
@@ -67,7 +68,7 @@ fn best_reading(passage: [Cell], planted: [Mistake], corrected: [Cell]) -> Compa
   }
 
   words = words_of(passage, planted)
-  pieces = best_split(words, corrected)
+  pieces = settled_split(passage, planted, words, corrected)
   seen = read_pieces(words, pieces, corrected)
   proof split_is_fair(passage, planted, corrected, words, pieces, seen)
   seen
@@ -114,6 +115,9 @@ data Word { start: Size, cells: List<Cell> = [], mistake: Mistake? = none }
 fn words_of(passage: [Cell], planted: [Mistake]) -> List<Word> {
   claim cover(result, passage, passage.size)
   claim if mistakes.are_well_planted(passage, planted) { hold(result, planted) }
+  claim every word in result {
+    word.mistake is none or word.has_mistake_before(word.cells.size)
+  }
 
   var words = List<Word>()
   for at, start in braille.word_starts(passage) {
@@ -132,7 +136,7 @@ fn words_of(passage: [Cell], planted: [Mistake]) -> List<Word> {
 // Returns each word's piece of the corrected text.
 fn best_split(words: [Word], corrected: [Cell]) -> List<Piece> {
   proved require corrected.size <= max_corrected_cells and 0 < words.size <= braille.max_cells
-  proved require every word in words { 0 < word.cells.size <= braille.max_cells }
+  require every word in words { 0 < word.cells.size <= braille.max_cells }
   claim is_split(result, words, corrected)
   claim if could_be(words, words.size, corrected, corrected.size) {
     every piece in result { is_clean(piece) }

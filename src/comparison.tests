@@ -246,7 +246,11 @@ test "the marks are those of the best account, as a search of all of them finds"
   }
 
   text = samples.confusing_cells(rng.below(7), edit rng)
-  best = 2 * all.size - best_account(cells, all, 0, text, false, edit_price: 1).1
+
+  // A mistake whose word stands in its place is repaired, whatever the account of the rest.
+  settled = standing.outcomes(cells, all, text)
+  rest = all.filter(one => not settled.has(one.at))
+  best = 2 * all.size - best_account(cells, rest, 0, text, false, edit_price: 1).1
   (first, final) = (best_reading(cells, all, text), compare(cells, all, text))
   expect points_of(first) == best
 
@@ -260,6 +264,6 @@ test "the marks are those of the best account, as a search of all of them finds"
     }
   }
 
-  most = 2 * all.size - best_account(cells, all, 0, text, false, edit_price: 0).1
+  most = 2 * all.size - best_account(cells, rest, 0, text, false, edit_price: 0).1
   expect best <= points_of(final) <= most + gained
 }

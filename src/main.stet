@@ -14,6 +14,8 @@
 //   and `State.rules` keeps each place to one member.
 // - A correction that restores the original goes uncredited. Only the corrected text is marked, and
 //   `marking.restoring_earns_credit` proves it for a report with no wrong edit.
+// - A restored word loses its repair to a change beside it. settling.stet credits it before any
+//   edit is counted, and comparison.tests draws such changes.
 // - One text earns different marks by position, by place or as a file. A `Report` holds nothing of
 //   its form, and submissions.tests checks that each form leaves the same text.
 // - A mistake that was left in earns credit. `with_shared_flags` claims that a second reading adds

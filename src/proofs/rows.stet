@@ -5,6 +5,8 @@ part of comparison
 
 // The first `count` cells of a word, with its mistake left in or repaired.
 spec fn Word.spelled(self, count: Int, is_left: Bool) -> [Cell] {
+  claim if @mistake is none and 0 <= count <= @cells.size { result == @cells[..count] }
+
   if not 0 < count <= @cells.size { return [] }
   @spelled(count - 1, is_left) + @spelled_cell(count - 1, is_left)
 }

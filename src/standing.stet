@@ -1,0 +1,183 @@
+// Finding the words that stand by themselves in their places in a corrected text.
+//
+// Counting wrong edits can't show that, since it may take fewer to spell a word out of its
+// neighbors' cells. So here the text is lined up with the original to match the most whole words,
+// and only then to take the fewest edits. Each word of the text belongs to the word of the original
+// that it lines up with best, or to all that tie, as when "the the" becomes "the".
+import ./braille { Cell, blank }
+import ./comparison { Outcome }
+import ./mistakes { Mistake }
+
+// A mistake is repaired if its word stands in its place as the original has it. The result is keyed
+// by each mistake's `at`, and leaves out any other.
+pub fn outcomes(passage: [Cell], planted: [Mistake], corrected: [Cell]) -> Map<Size, Outcome> {
+  words = spans_of_words(passage).map(span => Spelling { span, cells: span.of(passage) })
+  spellings = words + planted.map(mistake => as_copied(passage, words, mistake))
+  lineup = Lineup(passage, planted, spellings, corrected)
+
+  var settled = Map<Size, Outcome>()
+  for index, mistake in planted {
+    restored = lineup.score_in_place(words.partition_point(word => word.span.end < mistake.at))
+    left_in = lineup.score_in_place(words.size + index)
+
+    // If the text has both, the place goes to the one that lines up better.
+    if restored is some(score) and not (left_in is some(other) and other > score) {
+      settled[mistake.at] = :repaired
+    }
+  }
+
+  settled
+}
+
+data Span { start: Size, end: Size }
+
+fn Span.of(self, cells: [Cell]) -> [Cell] { cells[@start..@end] }
+
+// Here a word doesn't include any spaces.
+fn spans_of_words(cells: [Cell]) -> List<Span> {
+  var spans = List<Span>(), start: Size = 0
+  for word in cells.split_where(cell => cell == blank) {
+    if not word.is_empty() { spans.push(Span { start, end: start + word.size }) }
+    start += word.size + 1
+  }
+
+  spans
+}
+
+// A way of lining up the texts scores this for each word that it matches, less 1 for each edit.
+const word_score = 1 << 16  // This is more than all the edits can cost.
+
+fn words_matched(score: Int) -> Int { score.ceil_div(word_score) }
+
+// A word that the text may have for a span of the original, and the score for matching it there.
+data Spelling { span: Span, cells: List<Cell>, score: Int = word_score }
+
+// The mistake counts as one edit. A missing space makes one word out of two, and matches both.
+fn as_copied(passage: [Cell], words: [Spelling], mistake: Mistake) -> Spelling {
+  own = words.filter(word => word.span.start - 1 <= mistake.at <= word.span.end)
+  span = Span { start: own[0].span.start, end: own[own.size - 1].span.end }
+  cells = passage[span.start..mistake.at] + mistake.planted + passage[mistake.at + 1..span.end]
+  Spelling { span, cells, score: own.size * word_score - 1 }
+}
+
+fn Spelling.reversed(self, passage_size: Size) -> Spelling {
+  span = Span { start: passage_size - @span.end, end: passage_size - @span.start }
+  Spelling { span, cells: @cells.reversed(), score: @score }
+}
+
+// A slot is the index of a word of the text. `slots` has the ones that belong to each spelling, and
+// `scores` has the best score with each slot matched.
+data Lineup { passage: [Cell], spellings: [Spelling], slots: List<List<u16>>, scores: List<i32> }
+
+fn Lineup.new(
+  passage: [Cell],
+  planted: [Mistake],
+  spellings: [Spelling],
+  corrected: [Cell],
+) -> Lineup {
+  // A wrong cell that was planted shows where its word is, just as the right one would.
+  var expected = passage.map(cell => [cell, cell])
+  for mistake in planted {
+    if mistake.planted is [cell] { expected[mistake.at][1] = cell }
+  }
+
+  // The best score after a match is the best before it, with everything read backward.
+  text = Indexed(corrected)
+  var totals = scores_before(expected, spellings, text)
+  backward = spellings.map(one => one.reversed(passage.size))
+  after = scores_before(expected.reversed(), backward, Indexed(corrected.reversed()))
+
+  var scores = List.filled(text.words.size, i32(0))
+  for index, spelling in spellings {
+    for nth, slot in text.slots_of(spelling) {
+      totals[index][nth] += i32(spelling.score) + after[index][after[index].size - 1 - nth]
+      scores[slot] = max(scores[slot], totals[index][nth])
+    }
+  }
+
+  var slots = List.filled(spellings.size, List<u16>())
+  for index, spelling in spellings {
+    for nth, slot in text.slots_of(spelling) {
+      if totals[index][nth] == scores[slot] { slots[index].push(u16(slot)) }
+    }
+  }
+
+  Lineup { passage, spellings, slots, scores }
+}
+
+// Returns none unless the spelling is in its place. It's there if matching it still lets the most
+// words match, or if it has kept a neighbor, as when its whole line was moved.
+fn Lineup.score_in_place(self, index: Size) -> i32? {
+  own = @spellings[index].span
+  var by_a_neighbor = Set<Int>()
+  for other, Spelling { span, .. } in @spellings {
+    if @are_adjacent(span, own) {
+      by_a_neighbor.extend(@slots[other].map(slot => Int(slot) + 1))
+    }
+
+    if @are_adjacent(own, span) {
+      by_a_neighbor.extend(@slots[other].map(slot => Int(slot) - 1))
+    }
+  }
+
+  most = words_matched(try @scores.max())
+  in_place =
+    @slots[index].filter(slot => words_matched(@scores[slot]) == most or by_a_neighbor.has(slot))
+  in_place.map(slot => @scores[slot]).max()
+}
+
+fn Lineup.are_adjacent(self, first: Span, second: Span) -> Bool {
+  first.end < second.start and @passage[first.end..second.start].all(cell => cell == blank)
+}
+
+// A text, its words, and the slots in which each of them occurs.
+data Indexed { cells: List<Cell>, words: List<Span>, slots: Map<List<Cell>, List<Size>> }
+
+fn Indexed.new(take cells: List<Cell>) -> Indexed {
+  words = spans_of_words(cells)
+  slots = indexes(words.size).group_by(slot => copy words[slot].of(cells))
+  Indexed { cells, words, slots }
+}
+
+fn Indexed.slots_of(self, spelling: Spelling) -> [Size] {
+  if @slots.get(spelling.cells) is some(slots) { slots } else { [] }
+}
+
+fn indexes(count: Size) -> List<Size> { List.filled_by(count, index => Size(index)) }
+
+// Returns, for each spelling and each time that it occurs in the text, the best score for all that
+// comes before it. `expected` has the cells that need no edit at each position in the original.
+fn scores_before(expected: [[Cell; 2]], spellings: [Spelling], text: Indexed) -> List<List<i32>> {
+  starting = indexes(spellings.size).group_by(index => spellings[index].span.start)
+  ending = indexes(spellings.size).group_by(index => spellings[index].span.end)
+  var before = List.filled(spellings.size, List<i32>())
+
+  // The row has the best score for the original so far and the text up to each position.
+  var row = List.filled_by(text.cells.size + 1, end => -end)
+  for at, cells in expected {
+    for index in starting.get(at) else [] {
+      before[index] = text.slots_of(spellings[index]).map(slot => i32(row[text.words[slot].start]))
+    }
+
+    pass_cell(edit row, cells, text.cells)
+    for index in ending.get(at + 1) else [] {
+      for nth, slot in text.slots_of(spellings[index]) {
+        edit best = row[text.words[slot].end]
+        best = max(best, before[index][nth] + spellings[index].score)
+      }
+    }
+  }
+
+  before
+}
+
+// Moves the row past one cell of the original, and any that were inserted after it.
+fn pass_cell(edit row: List<Int>, expected: [Cell; 2], text: [Cell]) {
+  var earlier = row[0]
+  row[0] -= 1
+  for at, cell in text {
+    written = if cell == expected[0] or cell == expected[1] { earlier } else { earlier - 1 }
+    earlier = row[at + 1]
+    row[at + 1] = max(written, max(earlier, row[at]) - 1)
+  }
+}
