@@ -227,6 +227,35 @@ test "putting back a second space doesn't cost the repair of a doubled cell besi
     == List.filled(3, counts)
 }
 
+// The original has `typed` for "TOMORROW MORNING". Ann's copy has `typo` there, and she hands in
+// `left`. Her two rivals hand in the true text.
+fn letter_trial(typed: Str, typo: Str, left: Str) -> State {
+  original = samples.letter.replace("TOMORROW MORNING", typed)
+  other_kind = if typo.size < typed.size { "DDELIVER" } else { "DELIVERTHE" }
+  anns_text = samples.letter.replace("TOMORROW MORNING", left)
+  ann = sitting(original, ["PLEAIE", other_kind, typo, "W[RK"], anns_text)
+  rival = sitting(original, ["PLEAIE", "DELIVERTHE", "BEFFORE", "W[RK"], samples.letter)
+  closed_trial(brf.cells(original), [ann, rival, rival])
+}
+
+test "a doubled cell that's left in is missed, though the space before it was deleted" {
+  closed = letter_trial("TOMORROW MORNING", "TOMORROW MMORNING", "TOMORROWMMORNING")
+  expect closed.queried().is_empty()
+  expect closed.counts_if(:right)[0] == [3, 3, 1, 0, 0, 4]
+}
+
+test "a mistake that's left in is missed, though the original's fault beside it was mended" {
+  (typed, typo, left, query) = each(
+    ("TO MORROW MORNING", "TO MMORROW MORNING", "TOMMORROW MORNING", 26),
+    ("TOMORROW OMRNING", "TOMORROWOMRNING", "TOMORROWMORNING", 35),
+    ("TOMORROW TOMORROW MORNING", "TOMORROW TTOMORROW MORNING", "TTOMORROW MORNING", 26),
+  )
+
+  closed = letter_trial(typed, typo, left)
+  expect closed.queried() == [query]
+  expect closed.counts_if(:wrong) == [[3, 3, 0, 1, 0, 7], [4, 4, 0, 1, 0, 9], [4, 4, 0, 1, 0, 9]]
+}
+
 // The original has its middle two lines the wrong way round, and all three candidates swap them.
 // Only Ann, who is first, has a mistake there.
 fn trial_with_swapped_lines() -> State {

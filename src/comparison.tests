@@ -53,6 +53,12 @@ test "a mistake that's left in earns nothing, though the word before it ends as 
   expect seen.findings == [Finding { word: 4, outcome: :missed }]
 }
 
+test "a copy that's handed in twice over earns nothing" {
+  given = "⠓⠊ ⠙⠊⠙⠝⠕⠞ ⠎⠎⠑⠑ ⠓⠑⠇ ⠙⠕⠛"
+  expect marking.marks(compared("{given} {given}"), Set(), Set())
+    == Marks { finds: 0, repairs: 0, false_alarms: 1, upheld_flags: 0, excused: 0, score: -2 }
+}
+
 test "a space in the wrong place is a false alarm" {
   expect marked("⠓⠊ ⠙⠊⠙⠝ ⠕⠞ ⠎⠎⠑⠑ ⠓⠑⠇ ⠙⠕⠛") == "missed missed missed missed flag:7"
 }
