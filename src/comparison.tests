@@ -171,6 +171,22 @@ test "a restored word that stands in its place is repaired, whatever changes bes
   }
 }
 
+test "a word that's left as it was copied is missed, whichever words go or come beside it" (
+  seed: Int,
+) {
+  var rng = random.new(seed)
+  others = "A OTHER TOTTER MERE ERROR WOW".words().map(word => brf.cells(word))
+  cells = brf.cells(samples.letter)
+  for one in rng.sample(samples.possible_mistakes(cells), 10) {
+    given = mistakes.copy_with(cells, [one]).split_where(cell => cell == 0).map(word => copy word)
+    index = cells[..one.at].count(cell => cell == 0)
+    before = given[..max(index - rng.below(3), 0)] + rng.sample(others, rng.below(3))
+    after = rng.sample(others, rng.below(3)) + given[min(index + 1 + rng.below(3), given.size)..]
+    text = (before + [given[index]] + after).join([0])
+    expect compare(cells, [one], text).findings[0].outcome == :missed
+  }
+}
+
 test "whichever two runs of words are swapped, the copy sways no repair or flag" (seed: Int) {
   var rng = random.new(seed)
   cells = brf.cells("{samples.letter} AT THEIR OTHER OFFICE ")
@@ -193,55 +209,63 @@ test "changing every word on the off chance earns nothing" (seed: Int) {
   expect points_of(compare(cells, all, [])) <= 0
 }
 
-// Tries every account of how `text` came from the copy of `cells[at..]`. Returns the lowest price
-// of their wrong edits, and the fewest points lost at that price. If edits are free, that's the
-// fewest that any account loses. `is_flagged` is about the word so far.
+// One story of how a text came from a copy. `missed` has the `at` of each mistake that it leaves
+// in.
+data Account { edits: Int = 0, alarms: Int = 0, found: Int = 0, missed: List<Size> = [] }
+
+fn Account.plus(self, other: Account) -> Account {
+  Account {
+    edits: @edits + other.edits,
+    alarms: @alarms + other.alarms,
+    found: @found + other.found,
+    missed: @missed + other.missed,
+  }
+}
+
+fn Account.points_lost(self) -> Int { 2 * @alarms + 2 * @missed.size + @found }
+
+// Tries every account of how `text` came from the copy of `cells[at..]`, and returns the one with
+// the lowest `rank`. `is_flagged` is about the word so far.
 fn best_account(
   cells: [Cell],
   all: [Mistake],
-  at: Int,
   text: [Cell],
-  is_flagged: Bool,
-  edit_price: Int,
-) -> (Int, Int) {
+  rank: fn(Account) -> List<Int>,
+  at: Int = 0,
+  is_flagged: Bool = false,
+) -> Account {
+  slip = Account { edits: 1, alarms: if is_flagged { 0 } else { 1 } }
   if at == cells.size {
-    return (text.size * edit_price, if text.is_empty() or is_flagged { 0 } else { 2 })
+    return if text.is_empty() { Account {} } else { Account { ..slip, edits: text.size } }
   }
 
   starts_word = at + 1 < cells.size and cells[at] == 0 and cells[at + 1] != 0
-  alarm = if is_flagged { 0 } else { 2 }
-  var accounts = List<(Int, Int)>()
+  var accounts = List<Account>()
   if not text.is_empty() {
-    (edits, lost) = best_account(cells, all, at, text[1..], true, edit_price)
-    accounts.push((edits + edit_price, lost + alarm))
+    accounts.push(slip.plus(best_account(cells, all, text[1..], rank, at, true)))
   }
 
   here = all.first_where(one => one.at == at)
   for size in 0..=min(text.size, if here?.kind == :doubled_cell { 2 } else { 1 }) {
-    (edits_here, lost_here, flags) = if text[..size] == [cells[at]] {
-      (0, 0, false)
+    (step, flags) = if text[..size] == [cells[at]] {
+      (Account {}, false)
     } else if here is some(one) {
-      if text[..size] == one.planted { (0, 2, false) } else { (1, 1, false) }
+      is_left = text[..size] == one.planted
+      (if is_left { Account { missed: [one.at] } } else { Account { edits: 1, found: 1 } }, false)
     } else {
-      (1, alarm, true)
+      (slip, true)
     }
 
-    (edits, lost) = best_account(
-      cells,
-      all,
-      at + 1,
-      text[size..],
-      (is_flagged or flags) and not starts_word,
-      edit_price,
-    )
-    accounts.push((edits + edits_here * edit_price, lost + lost_here))
+    stays_flagged = (is_flagged or flags) and not starts_word
+    accounts.push(step.plus(best_account(cells, all, text[size..], rank, at + 1, stays_flagged)))
   }
 
-  accounts.min() else panic("a cell can always be deleted")
+  accounts.min_by(rank) else panic("a cell can always be deleted")
 }
 
-test "the marks are those of the best account, as a search of all of them finds" (seed: Int) {
-  var rng = random.new(seed), all = List<Mistake>()
+// Returns a passage, its mistakes and a corrected text, all short enough to search.
+fn short_report(edit rng: Rng) -> (List<Cell>, List<Mistake>, List<Cell>) {
+  var all = List<Mistake>()
   cells = samples.confusing_cells(rng.between(1, 7), edit rng)
   for at in 0..cells.size {
     kind = Kind.all[rng.below(4)]
@@ -251,12 +275,34 @@ test "the marks are those of the best account, as a search of all of them finds"
     }
   }
 
-  text = samples.confusing_cells(rng.below(7), edit rng)
+  (cells, all, samples.confusing_cells(rng.below(7), edit rng))
+}
+
+test "unless its word stands restored, a mistake is missed if that reads just as well" (seed: Int) {
+  var rng = random.new(seed)
+  (cells, all, text) = short_report(edit rng)
+  settled = standing.outcomes(cells, all, text)
+  rest = all.filter(one => settled.get(one.at) != :repaired)
+  for index, finding in compare(cells, all, text).findings {
+    at = all[index].at
+    best = best_account(cells, rest, text, one => [
+      one.edits,
+      one.alarms,
+      -one.missed.count(left => left == at),
+    ])
+    if best.missed.has(at) { expect finding.outcome == :missed }
+  }
+}
+
+test "the marks are those of the best account, as a search of all of them finds" (seed: Int) {
+  var rng = random.new(seed)
+  (cells, all, text) = short_report(edit rng)
 
   // A mistake whose word stands in its place is repaired, whatever the account of the rest.
   settled = standing.outcomes(cells, all, text)
   rest = all.filter(one => not settled.has(one.at))
-  best = 2 * all.size - best_account(cells, rest, 0, text, false, edit_price: 1).1
+  best = 2 * all.size
+    - best_account(cells, rest, text, one => [one.edits, one.points_lost()]).points_lost()
   (first, final) = (best_reading(cells, all, text), compare(cells, all, text))
   expect points_of(first) == best
 
@@ -270,6 +316,6 @@ test "the marks are those of the best account, as a search of all of them finds"
     }
   }
 
-  most = 2 * all.size - best_account(cells, rest, 0, text, false, edit_price: 0).1
+  most = 2 * all.size - best_account(cells, rest, text, one => [one.points_lost()]).points_lost()
   expect best <= points_of(final) <= most + gained
 }
