@@ -154,13 +154,36 @@ test "a candidate with no flag is upheld only if they left the word as a flagger
 
 const true_text = "⠁ ⠛⠕⠕⠙ ⠙⠕⠛ ⠊⠎ ⠁ ⠏⠁⠇"
 
-// There's a candidate for every possible mistake, and they all hand in `true_text`.
+// There's a candidate for every possible mistake, and they all hand in `true_text`. Their scores
+// differ only by a mistake that could have been left in.
 fn expect_one_score(fault: samples.Fault) {
   meant = braille.cells(true_text)
   faulty = meant[..fault.at] + fault.typed + meant[fault.at + fault.length..]
   sittings = samples.possible_mistakes(faulty).map(one => Sitting { planted: [one], text: meant })
-  scores = final_marks(closed_trial(faulty, sittings), :wrong).map(marks => marks.score)
-  expect Set.of(scores).size == 1
+  var scores = Set<Int>()
+  for index, marks in final_marks(closed_trial(faulty, sittings), :wrong) {
+    is_missed = marks.finds + marks.excused == 0
+    is_left_in = is_missed and could_be_left_in(faulty, sittings[index].planted[0], meant)
+    scores.add(marks.score + if is_left_in { 2 } else { 0 })
+  }
+
+  expect scores.size == 1
+}
+
+// Whether deleting a cell beside the mistake is all that it takes to turn the copy into `text`.
+fn could_be_left_in(passage: [Cell], one: Mistake, text: [Cell]) -> Bool {
+  given = mistakes.copy_with(passage, [one])
+  beside: List<Int> = [one.at - 1, one.at + one.planted.size]
+  beside.any(at => 0 <= at < given.size and given[..at] + given[at + 1..] == text)
+}
+
+test "a mistake is missed if even the true text reads just as well with it left in" {
+  (original, typo) = each(("A G OD DOG", "G OOD"), ("A GOOD D DOG", "GOOD DDOG"))
+  (passage, text) = (brf.cells(original), brf.cells("A GOOD DOG"))
+  ann = Sitting { planted: samples.planted_as(passage, [typo]), text }
+  rival = Sitting { planted: samples.planted_as(passage, ["DOGG"]), text }
+  expect closed_trial(passage, [ann, rival, rival]).counts_if(:wrong)
+    == [[0, 0, 0, 1, 0, 1], [1, 1, 0, 1, 0, 3], [1, 1, 0, 1, 0, 3]]
 }
 
 test "whatever the original's fault, all who hand in the true text get one score" (seed: Int) {

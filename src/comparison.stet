@@ -4,13 +4,15 @@
 // split into one piece for each word of the original. Of all the ways to do that, the one that's
 // used supposes the fewest wrong edits, and among those, is worth most to the candidate. It takes
 // time in proportion to the product of the two sizes. flags.stet then decides which words the wrong
-// edits count against.
+// edits count against. Last, a mistake is missed if some other split that's as good leaves it in.
 part flags, settling, proofs/rows, proofs/credit
 
 import json { Json }
 import ./braille { Cell }
 import ./corrections { max_corrected_cells }
 import ./mistakes { Mistake }
+import ./standing
+import ./ties
 
 // A mistake is `found` if its cells were changed, but not back to the original's.
 pub table Outcome | points: Int {
@@ -32,7 +34,7 @@ pub data Comparison {
   // How the candidate left each word that they changed where nothing was planted.
   flags: Map<Size, List<Cell>> = Map(),
 
-  // The same for each other word whose mistake they found and didn't repair.
+  // The same for each other word that the best split reads as a failed repair.
   attempts: Map<Size, List<Cell>> = Map(),
 }
 
@@ -57,18 +59,35 @@ pub fn compare(passage: [Cell], planted: [Mistake], corrected: [Cell]) -> Compar
     corrected == passage
   }
 
-  best = best_reading(passage, planted, corrected)
-  if best.flags.is_empty() { best } else { with_shared_flags(passage, planted, best) }
+  words = words_of(passage, planted)
+  proof every_copy_could_be(passage, planted, words, corrected)
+  if only_undoes_mistakes(words, corrected) {
+    return best_reading(passage, planted, Map(), corrected)
+  }
+
+  settled = standing.outcomes(passage, planted, corrected)
+  best = best_reading(passage, planted, settled, corrected)
+  seen = if best.flags.is_empty() { best } else { with_shared_flags(passage, planted, best) }
+  with_ties_missed(passage, planted, settled, corrected, seen)
 }
 
-fn best_reading(passage: [Cell], planted: [Mistake], corrected: [Cell]) -> Comparison {
+fn best_reading(
+  passage: [Cell],
+  planted: [Mistake],
+  settled: Map<Size, Outcome>,
+  corrected: [Cell],
+) -> Comparison {
   proved require corrected.size <= max_corrected_cells and 0 < passage.size <= braille.max_cells
+  proved require if not settled.is_empty() and words_of(passage, planted) returns own {
+    not could_be(own, own.size, corrected, corrected.size)
+  }
+
   claim if mistakes.are_well_planted(passage, planted) {
     is_fair_reading(result, passage, planted, corrected)
   }
 
   words = words_of(passage, planted)
-  pieces = settled_split(passage, planted, words, corrected)
+  pieces = settled_split(words, settled, corrected)
   seen = read_pieces(words, pieces, corrected)
   proof split_is_fair(passage, planted, corrected, words, pieces, seen)
   seen

@@ -36,8 +36,13 @@ test "a mistake is missed, found or repaired" {
 }
 
 test "a false alarm beside a repair doesn't take its credit away" {
-  expect marked("⠁⠑ ⠙⠊ ⠝⠕⠞ ⠎⠑⠑ ⠓⠑⠗⠎ ⠙⠕⠛")
+  expect marked("⠁⠑ ⠊⠙ ⠝⠕⠞ ⠎⠑⠑ ⠓⠑⠗⠎ ⠙⠕⠛")
     == "repaired repaired repaired repaired flag:0 flag:3 flag:15"
+}
+
+test "a space that's written over the cell before a missing one doesn't repair it" {
+  expect marked("⠁⠑ ⠙⠊ ⠝⠕⠞ ⠎⠑⠑ ⠓⠑⠗⠎ ⠙⠕⠛")
+    == "repaired missed repaired repaired flag:0 flag:3 flag:15"
 }
 
 test "a mistake that's left in earns nothing, though its word was shortened" {
@@ -73,6 +78,12 @@ test "deleting a word doesn't also count against the one before, which ends as i
   expect flags.keys() == [4] and flags[4].is_empty()
 }
 
+test "deleting a word of one cell isn't flagged next door, though the copy had that cell twice" {
+  passage = brf.cells("WE SEE I THAT")
+  seen = compare(passage, samples.planted_as(passage, ["SEE E"]), brf.cells("WE SEE THAT"))
+  expect seen.flags.keys() == [7]
+}
+
 fn points_of(seen: Comparison) -> Int {
   seen.findings.sum(finding => finding.outcome.points) - 2 * seen.flags.size
 }
@@ -100,12 +111,37 @@ test "just the mistakes that were undone are repaired, with no false alarm" (see
   }
 }
 
-test "one slip in a perfect report costs at most a false alarm" (seed: Int, slip: [Cell; 1]) {
+fn are_a_slip_apart(a: [Cell], b: [Cell]) -> Bool {
+  if a == b { return true }
+  if a.first() == b.first() { return are_a_slip_apart(a[1..], b[1..]) }
+  rest = max(a.size, b.size) - 1
+  a.last_items(rest) == b.last_items(rest)
+}
+
+test "one slip in a perfect report costs at most a false alarm, and a mistake that it puts back" (
+  seed: Int,
+  slip: [Cell; 1],
+) {
   var rng = random.new(seed)
   (cells, all) = crowded(edit rng)
   at = rng.below(cells.size)
   text = cells[..at] + slip[..rng.below(2)] + cells[at + rng.below(2)..]
-  expect points_of(compare(cells, all, text)) >= 2 * all.size - 2
+  seen = compare(cells, all, text)
+
+  // A slip that spells a word as the copy had it reads as that word beside a lost or added one.
+  if standing.outcomes(cells, all, text).values().has(:missed) {
+    expect seen.flags.size <= 1 and seen.findings.count(one => one.outcome != :repaired) <= 2
+    return
+  }
+
+  // Otherwise a mistake is missed only if the text is also one slip away from leaving it in.
+  var left = List<Mistake>()
+  for index, finding in seen.findings {
+    if finding.outcome == :missed { left.push(all[index]) }
+  }
+
+  expect are_a_slip_apart(text, mistakes.copy_with(cells, left))
+  expect points_of(seen) >= 2 * (all.size - left.size) - 2
 }
 
 // The claims on `compare` say nothing of a report that has slips as well as repairs.
@@ -146,13 +182,15 @@ test "whatever else is deleted, a wrong cell that's still in the text earns noth
   }
 }
 
-fn next_space(cells: [Cell], from: Size) -> Size {
-  from + (cells[from..].find(0) else (cells.size - from))
+fn words_in(cells: [Cell]) -> List<List<Cell>> {
+  cells.split_where(cell => cell == 0).map(word => copy word)
 }
 
-// Returns the passage with `word` standing by itself in place of the cells from `start` to `end`.
+// Returns the passage with the word at `start` still standing by itself.
 // On each side, some cells may be removed, and some added that are easily taken for the word's.
-fn among_changes(cells: [Cell], start: Size, end: Size, word: [Cell], edit rng: Rng) -> List<Cell> {
+fn among_changes(cells: [Cell], start: Size, edit rng: Rng) -> List<Cell> {
+  word = words_in(cells[start..])[0]
+  end = start + word.size
   lookalikes = word + word + [0, 0]
   before = cells[..max(start - rng.below(12), 0)] + rng.sample(lookalikes, rng.below(8))
   after = rng.sample(lookalikes, rng.below(8)) + cells[min(end + rng.below(12), cells.size)..]
@@ -165,8 +203,11 @@ test "a restored word that stands in its place is repaired, whatever changes bes
   var rng = random.new(seed)
   cells = brf.cells(samples.letter)
   for one in rng.sample(samples.possible_mistakes(cells), 10) {
-    (start, end) = (braille.word_start(cells, one.at), next_space(cells, one.at))
-    text = among_changes(cells, start, end, cells[start..end], edit rng)
+    start = braille.word_start(cells, one.at)
+    text = among_changes(cells, start, edit rng)
+
+    // If what's added spells the copy's word, that may be the one in its place (standing.tests).
+    if words_in(text).has(words_in(mistakes.copy_with(cells, [one])[start..])[0]) { continue }
     expect compare(cells, [one], text).findings[0].outcome == :repaired
   }
 }
@@ -178,7 +219,7 @@ test "a word that's left as it was copied is missed, whichever words go or come 
   others = "A OTHER TOTTER MERE ERROR WOW".words().map(word => brf.cells(word))
   cells = brf.cells(samples.letter)
   for one in rng.sample(samples.possible_mistakes(cells), 10) {
-    given = mistakes.copy_with(cells, [one]).split_where(cell => cell == 0).map(word => copy word)
+    given = words_in(mistakes.copy_with(cells, [one]))
     index = cells[..one.at].count(cell => cell == 0)
     before = given[..max(index - rng.below(3), 0)] + rng.sample(others, rng.below(3))
     after = rng.sample(others, rng.below(3)) + given[min(index + 1 + rng.below(3), given.size)..]
@@ -209,8 +250,7 @@ test "changing every word on the off chance earns nothing" (seed: Int) {
   expect points_of(compare(cells, all, [])) <= 0
 }
 
-// One story of how a text came from a copy. `missed` has the `at` of each mistake that it leaves
-// in.
+// One story of how a text came from a copy. `missed` has the words whose mistakes it leaves in.
 data Account { edits: Int = 0, alarms: Int = 0, found: Int = 0, missed: List<Size> = [] }
 
 fn Account.plus(self, other: Account) -> Account {
@@ -224,40 +264,65 @@ fn Account.plus(self, other: Account) -> Account {
 
 fn Account.points_lost(self) -> Int { 2 * @alarms + 2 * @missed.size + @found }
 
-// Tries every account of how `text` came from the copy of `cells[at..]`, and returns the one with
-// the lowest `rank`. `is_flagged` is about the word so far.
+// The original with each word that stands in its place written as it stands, the word that each of
+// those cells is in, and the other mistakes.
+data Source { cells: List<Cell> = [], word_of: List<Size> = [], unsettled: List<Mistake> = [] }
+
+fn Source.new(passage: [Cell], all: [Mistake], settled: Map<Size, Outcome>) -> Source {
+  var source = Source {}
+  for at, word in braille.word_starts(passage) {
+    var cells: List<Cell> = [passage[at]]
+    if all.first_where(one => one.at == at) is some(one) {
+      if settled.get(at) == :missed { cells = one.planted }
+      if not settled.has(at) {
+        source.unsettled.push(Mistake { ..one, at: source.cells.size })
+      }
+    }
+
+    source.cells.extend(cells)
+    source.word_of.grow_by(cells.size, word)
+  }
+
+  source
+}
+
+// Tries every account of how `text` came from the source's cells from `at` on, and returns the one
+// with the lowest `rank`. `is_flagged` is about the word so far.
 fn best_account(
-  cells: [Cell],
-  all: [Mistake],
+  source: Source,
   text: [Cell],
   rank: fn(Account) -> List<Int>,
   at: Int = 0,
   is_flagged: Bool = false,
 ) -> Account {
+  Source { cells, word_of, unsettled } = source
   slip = Account { edits: 1, alarms: if is_flagged { 0 } else { 1 } }
   if at == cells.size {
     return if text.is_empty() { Account {} } else { Account { ..slip, edits: text.size } }
   }
 
-  starts_word = at + 1 < cells.size and cells[at] == 0 and cells[at + 1] != 0
+  starts_word = at + 1 < cells.size and word_of[at + 1] != word_of[at]
   var accounts = List<Account>()
   if not text.is_empty() {
-    accounts.push(slip.plus(best_account(cells, all, text[1..], rank, at, true)))
+    accounts.push(slip.plus(best_account(source, text[1..], rank, at, true)))
   }
 
-  here = all.first_where(one => one.at == at)
+  here = unsettled.first_where(one => one.at == at)
   for size in 0..=min(text.size, if here?.kind == :doubled_cell { 2 } else { 1 }) {
     (step, flags) = if text[..size] == [cells[at]] {
       (Account {}, false)
     } else if here is some(one) {
       is_left = text[..size] == one.planted
-      (if is_left { Account { missed: [one.at] } } else { Account { edits: 1, found: 1 } }, false)
+      (
+        if is_left { Account { missed: [word_of[at]] } } else { Account { edits: 1, found: 1 } },
+        false,
+      )
     } else {
       (slip, true)
     }
 
     stays_flagged = (is_flagged or flags) and not starts_word
-    accounts.push(step.plus(best_account(cells, all, text[size..], rank, at + 1, stays_flagged)))
+    accounts.push(step.plus(best_account(source, text[size..], rank, at + 1, stays_flagged)))
   }
 
   accounts.min_by(rank) else panic("a cell can always be deleted")
@@ -278,44 +343,54 @@ fn short_report(edit rng: Rng) -> (List<Cell>, List<Mistake>, List<Cell>) {
   (cells, all, samples.confusing_cells(rng.below(7), edit rng))
 }
 
+test "one cell that could be either of two mistakes earns credit for neither" {
+  passage = brf.cells("^A ACB^")
+  seen = compare(passage, samples.planted_as(passage, ["@A ", " @CB"]), brf.cells("@"))
+  expect seen.findings.all(finding => finding.outcome == :missed)
+}
+
+fn reads_as_well_left_in(source: Source, text: [Cell], word: Size) -> Bool {
+  best = best_account(source, text, one => [
+    one.edits,
+    one.alarms,
+    -one.missed.count(left => left == word),
+  ])
+  best.missed.has(word)
+}
+
 test "unless its word stands restored, a mistake is missed if that reads just as well" (seed: Int) {
   var rng = random.new(seed)
   (cells, all, text) = short_report(edit rng)
   settled = standing.outcomes(cells, all, text)
-  rest = all.filter(one => settled.get(one.at) != :repaired)
-  for index, finding in compare(cells, all, text).findings {
-    at = all[index].at
-    best = best_account(cells, rest, text, one => [
-      one.edits,
-      one.alarms,
-      -one.missed.count(left => left == at),
-    ])
-    if best.missed.has(at) { expect finding.outcome == :missed }
+  source = Source(cells, all, settled)
+  for index, Finding { word, outcome } in compare(cells, all, text).findings {
+    stands_as_copied = settled.get(all[index].at) == :missed
+    expect (outcome == :missed) == (stands_as_copied or reads_as_well_left_in(source, text, word))
   }
 }
 
 test "the marks are those of the best account, as a search of all of them finds" (seed: Int) {
   var rng = random.new(seed)
   (cells, all, text) = short_report(edit rng)
-
-  // A mistake whose word stands in its place is repaired, whatever the account of the rest.
   settled = standing.outcomes(cells, all, text)
-  rest = all.filter(one => not settled.has(one.at))
-  best = 2 * all.size
-    - best_account(cells, rest, text, one => [one.edits, one.points_lost()]).points_lost()
-  (first, final) = (best_reading(cells, all, text), compare(cells, all, text))
+  source = Source(cells, all, settled)
+  at_stake = 2 * source.unsettled.size + settled.values().sum(one => one.points)
+  best = at_stake - best_account(source, text, one => [one.edits, one.points_lost()]).points_lost()
+  (first, final) = (best_reading(cells, all, settled, text), compare(cells, all, text))
   expect points_of(first) == best
 
   // The final marks are no more than some account would give, but for the one thing that a second
-  // reading adds: the repair of a mistake in a word that it clears of any flag.
-  var gained = 0
+  // reading adds: the repair of a mistake that was found, in a word that it clears of any flag.
+  // They lose only the credit for each mistake that reads just as well left in.
+  var gained = 0, lost = 0
   for index, Finding { word, outcome } in first.findings {
-    was_changed = first.flags.has(word) or first.attempts.has(word)
-    if (was_changed or all[index].kind == :missing_space) and not final.flags.has(word) {
+    if reads_as_well_left_in(source, text, word) {
+      lost += outcome.points
+    } else if outcome == :found and not final.flags.has(word) {
       gained += final.findings[index].outcome.points - outcome.points
     }
   }
 
-  most = 2 * all.size - best_account(cells, rest, text, one => [one.points_lost()]).points_lost()
-  expect best <= points_of(final) <= most + gained
+  most = at_stake - best_account(source, text, one => [one.points_lost()]).points_lost()
+  expect best <= points_of(final) + lost <= most + gained
 }

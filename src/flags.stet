@@ -23,11 +23,9 @@ fn with_shared_flags(passage: [Cell], planted: [Mistake], best: Comparison) -> C
     if result.flags.has(finding.word) { finding.outcome == best.findings[i].outcome }
   }
 
-  // Nor does it for a mistake whose cells are still in the text. A missing space has none.
+  // Nor does it for a mistake that was read as left in.
   claim every i, finding in best.findings {
-    if finding.outcome == :missed and planted.get(i)?.kind != :missing_space {
-      result.findings[i].outcome == :missed
-    }
+    if finding.outcome == :missed { result.findings[i].outcome == :missed }
   }
 
   words = words_of(passage, planted)
@@ -38,16 +36,18 @@ fn with_shared_flags(passage: [Cell], planted: [Mistake], best: Comparison) -> C
   for word in words { text.extend(changes.get(word.start) else word.cells) }
   if text.size > max_corrected_cells { return best }
 
-  flags = best_reading(passage, [], text).flags
+  flags = best_reading(passage, [], Map(), text).flags
   if not 0 < flags.size <= best.flags.size { return best }
 
-  // A word that has lost its flag is now read as intact, so its mistake was repaired, unless the
-  // planted cells have only been read into the word next door.
-  findings = List.filled_by(best.findings.size, index => {
-    finding = best.findings[index]
+  // A word that has lost its flag is now read as intact, so a mistake that was found there was
+  // repaired.
+  findings = best.findings.map(finding => {
     is_intact = changes.has(finding.word) and not flags.has(finding.word)
-    is_left_in = finding.outcome == :missed and planted[index].kind != :missing_space
-    if is_intact and not is_left_in { Finding { ..finding, outcome: :repaired } } else { finding }
+    if is_intact and finding.outcome == :found {
+      Finding { ..finding, outcome: :repaired }
+    } else {
+      finding
+    }
   })
 
   var attempts = best.attempts

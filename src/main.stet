@@ -18,8 +18,9 @@
 //   edit is counted, and comparison.tests draws such changes.
 // - One text earns different marks by position, by place or as a file. A `Report` holds nothing of
 //   its form, and submissions.tests checks that each form leaves the same text.
-// - A mistake that was left in earns credit. `with_shared_flags` claims that a second reading adds
-//   none, and comparison.tests checks the marks against a search of every alignment.
+// - A mistake that was left in earns credit. settling.stet withholds it wherever the text reads
+//   just as well that way, `with_shared_flags` claims that a second reading adds none, and
+//   comparison.tests checks the marks against a search of every alignment.
 // - A report that leaves nothing to read is sealed. `Submission.corrected` claims to refuse it.
 // - A report is changed, or handed in late. `State.rules` refuses that.
 // - A report is late because the server was busy comparing others. package.stet keeps that work out

@@ -8,8 +8,8 @@ import ./braille { Cell, blank }
 import ./comparison { Outcome }
 import ./mistakes { Mistake }
 
-// A mistake is repaired if its word stands in its place as the original has it. The result is keyed
-// by each mistake's `at`, and leaves out any other.
+// A mistake is repaired if its word stands in its place as the original has it, and missed if it
+// stands there as the copy had it. The result is keyed by `at`, and leaves out any other mistake.
 pub fn outcomes(passage: [Cell], planted: [Mistake], corrected: [Cell]) -> Map<Size, Outcome> {
   words = spans_of_words(passage).map(span => Spelling { span, cells: span.of(passage) })
   spellings = words + planted.map(mistake => as_copied(passage, words, mistake))
@@ -23,6 +23,8 @@ pub fn outcomes(passage: [Cell], planted: [Mistake], corrected: [Cell]) -> Map<S
     // If the text has both, the place goes to the one that lines up better.
     if restored is some(score) and not (left_in is some(other) and other > score) {
       settled[mistake.at] = :repaired
+    } else if left_in is not none {
+      settled[mistake.at] = :missed
     }
   }
 
@@ -50,14 +52,14 @@ const word_score = 1 << 16  // This is more than all the edits can cost.
 fn words_matched(score: Int) -> Int { score.ceil_div(word_score) }
 
 // A word that the text may have for a span of the original, and the score for matching it there.
-data Spelling { span: Span, cells: List<Cell>, score: Int = word_score }
+data Spelling { span: Span, cells: List<Cell>, score: i32 = word_score }
 
 // The mistake counts as one edit. A missing space makes one word out of two, and matches both.
 fn as_copied(passage: [Cell], words: [Spelling], mistake: Mistake) -> Spelling {
   own = words.filter(word => word.span.start - 1 <= mistake.at <= word.span.end)
   span = Span { start: own[0].span.start, end: own[own.size - 1].span.end }
   cells = passage[span.start..mistake.at] + mistake.planted + passage[mistake.at + 1..span.end]
-  Spelling { span, cells, score: own.size * word_score - 1 }
+  Spelling { span, cells, score: i32(own.size * word_score - 1) }
 }
 
 fn Spelling.reversed(self, passage_size: Size) -> Spelling {
@@ -90,7 +92,7 @@ fn Lineup.new(
   var scores = List.filled(text.words.size, i32(0))
   for index, spelling in spellings {
     for nth, slot in text.slots_of(spelling) {
-      totals[index][nth] += i32(spelling.score) + after[index][after[index].size - 1 - nth]
+      totals[index][nth] += spelling.score + after[index][after[index].size - 1 - nth]
       scores[slot] = max(scores[slot], totals[index][nth])
     }
   }
@@ -153,10 +155,10 @@ fn scores_before(expected: [[Cell; 2]], spellings: [Spelling], text: Indexed) ->
   var before = List.filled(spellings.size, List<i32>())
 
   // The row has the best score for the original so far and the text up to each position.
-  var row = List.filled_by(text.cells.size + 1, end => -end)
+  var row = List.filled_by(text.cells.size + 1, end => i32(-end))
   for at, cells in expected {
     for index in starting.get(at) else [] {
-      before[index] = text.slots_of(spellings[index]).map(slot => i32(row[text.words[slot].start]))
+      before[index] = text.slots_of(spellings[index]).map(slot => row[text.words[slot].start])
     }
 
     pass_cell(edit row, cells, text.cells)
@@ -172,12 +174,14 @@ fn scores_before(expected: [[Cell; 2]], spellings: [Spelling], text: Indexed) ->
 }
 
 // Moves the row past one cell of the original, and any that were inserted after it.
-fn pass_cell(edit row: List<Int>, expected: [Cell; 2], text: [Cell]) {
-  var earlier = row[0]
+fn pass_cell(edit row: List<i32>, expected: [Cell; 2], text: [Cell]) {
+  for at, cell in reverse text {
+    written = if cell == expected[0] or cell == expected[1] { row[at] } else { row[at] - 1 }
+    row[at + 1] = max(written, row[at + 1] - 1)
+  }
+
   row[0] -= 1
-  for at, cell in text {
-    written = if cell == expected[0] or cell == expected[1] { earlier } else { earlier - 1 }
-    earlier = row[at + 1]
-    row[at + 1] = max(written, max(earlier, row[at]) - 1)
+  for end in 1..row.size {
+    if row[end - 1] - 1 > row[end] { row[end] = row[end - 1] - 1 }
   }
 }

@@ -33,5 +33,5 @@ test "a word's twin stands in for it only if they line up equally well" {
 
 test "if the text has the word both ways, its place goes to the one that lines up better" {
   expect outcome("SEE THE DOG", "TTHE", each("SEE THE TTHE DOG", "SEE TTHE THE DOG")) == :repaired
-  expect outcome("SEE THE THEME", "TTHE", "SEE TTHE THE") is none
+  expect outcome("SEE THE THEME", "TTHE", "SEE TTHE THE") == :missed
 }

@@ -187,6 +187,19 @@ proof fn copy_could_be(
   }
 }
 
+proof fn every_copy_could_be(passage: [Cell], planted: [Mistake], words: [Word], text: [Cell]) {
+  require cover(words, passage, passage.size)
+  claim every left: List<Mistake> {
+    if hold(words, planted)
+        and is_part_of(left, planted)
+        and text == mistakes.copied(passage, left, passage.size) {
+      could_be(words, words.size, text, text.size)
+    }
+  } by {
+    copy_could_be(passage, planted, left, words, text, words.size)
+  }
+}
+
 proof fn clean_split_is_a_copy(
   passage: [Cell],
   planted: [Mistake],

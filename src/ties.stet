@@ -1,0 +1,123 @@
+// Finding the mistakes that could have been left in, without the corrected text reading any worse.
+//
+// The search in comparison.stet keeps only one best reading, and each mistake may be left in by a
+// different one. So this works out the cheapest way to reach each mistake from both ends.
+import ./braille { Cell }
+import ./comparison { Outcome }
+import ./mistakes { Mistake }
+
+// Returns the `at` of each mistake that isn't settled, and is left in by some reading that has the
+// fewest wrong edits, and among those, the fewest false alarms.
+pub fn left_in(
+  passage: [Cell],
+  planted: [Mistake],
+  settled: Map<Size, Outcome>,
+  text: [Cell],
+) -> Set<Size> {
+  steps = steps_of(passage, planted, settled)
+  (before, best) = costs_before_mistakes(steps, text)
+  (after, _) = costs_before_mistakes(steps.reversed(), text.reversed())
+
+  var tied = Set<Size>()
+  for mistake in planted.filter(one => not settled.has(one.at)) {
+    (first, second) = (before[mistake.at], after[mistake.at])
+    for start in 0..=text.size {
+      if not text[start..].starts_with(mistake.planted) { continue }
+      rest = text.size - start - mistake.planted.size
+      cost =
+        min(first.clean[start] + second.clean[rest], first.flagged[start] + second.flagged[rest])
+      if cost == best { tied.add(mistake.at) }
+    }
+  }
+
+  tied
+}
+
+// What a reading has to get through, where cells may be inserted in a gap. Each step is the same
+// backward, as are any planted cells.
+type Step = word_edge | gap | cell(Cell) | mistake(Cell, Mistake)
+
+fn steps_of(passage: [Cell], planted: [Mistake], settled: Map<Size, Outcome>) -> List<Step> {
+  var steps = List<Step>()
+  for at, start in braille.word_starts(passage) {
+    if start == at { steps.push(:word_edge) }
+    if planted.first_where(one => one.at == at) is some(mistake) and settled.get(at) != :repaired {
+      if settled.has(at) {
+        for cell in mistake.planted { steps += [:gap, :cell(cell)] }
+      } else {
+        steps += [:gap, :mistake(passage[at], mistake)]
+      }
+    } else {
+      steps += [:gap, :cell(passage[at])]
+    }
+  }
+
+  steps + [:gap, :word_edge]
+}
+
+// A false alarm costs 1 at each edge of its word.
+const edit_cost = 1 << 13   // This is more than all the false alarms can cost.
+const impossible = 1 << 29  // This is more than all the edits can cost.
+
+// The cost of the steps so far and the text up to each position, if the word that they've reached
+// is a false alarm, and if it isn't.
+data Costs { flagged: List<i32>, clean: List<i32> }
+
+// Returns the costs on reaching each mistake, by its `at`, and the cost of the best reading.
+fn costs_before_mistakes(steps: [Step], text: [Cell]) -> (Map<Size, Costs>, i32) {
+  start = List.filled_by(text.size + 1, end => i32(if end == 0 { 0 } else { impossible }))
+  var costs = Costs { flagged: start, clean: start }, before = Map<Size, Costs>()
+  for step in steps {
+    match step {
+      :word_edge => costs.pass_word_edge()
+      :gap => allow_insertions(edit costs.flagged)
+      :cell(cell) => costs.pass_cell(cell, text)
+      :mistake(cell, mistake) => {
+        before[mistake.at] = costs
+        pass_mistake(edit costs.flagged, cell, mistake.planted, text)
+        pass_mistake(edit costs.clean, cell, mistake.planted, text)
+      }
+    }
+  }
+
+  (before, costs.clean[text.size])
+}
+
+fn Costs.pass_word_edge(edit self) {
+  for end in 0..@clean.size {
+    @clean[end] = min(@clean[end], @flagged[end] + 1)
+    @flagged[end] = @clean[end] + 1
+  }
+}
+
+fn allow_insertions(edit row: List<i32>) {
+  // With `min`, each step would wait for the one before, which is several times as slow.
+  for end in 1..row.size {
+    if row[end - 1] + edit_cost < row[end] { row[end] = row[end - 1] + edit_cost }
+  }
+}
+
+fn Costs.pass_cell(edit self, cell: Cell, text: [Cell]) {
+  for at, written in reverse text {
+    is_kept = written == cell
+    @clean[at + 1] = if is_kept { @clean[at] } else { impossible }
+    @flagged[at + 1] =
+      min(@flagged[at] + if is_kept { 0 } else { edit_cost }, @flagged[at + 1] + edit_cost)
+  }
+
+  @clean[0] = impossible
+  @flagged[0] += edit_cost
+}
+
+// Anything but the original's cell or the planted ones is one edit, if it's no longer than those.
+fn pass_mistake(edit row: List<i32>, cell: Cell, planted: [Cell], text: [Cell]) {
+  for end in reverse 0..row.size {
+    var best: i32 = impossible
+    for start in max(end - max(planted.size, 1), 0)..=end {
+      is_free = text[start..end] == [cell] or text[start..end] == planted
+      best = min(best, row[start] + if is_free { 0 } else { edit_cost })
+    }
+
+    row[end] = best
+  }
+}
