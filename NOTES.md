@@ -2,15 +2,14 @@
 
 ## Open questions about the spec
 Each has the answer that the program gives today.
-- **Should a withdrawn candidate leave `candidates` before the marks are final?** "When I come to
-  hire" is read as once they're final. In `review` they're still listed by alias, like anyone else.
-  The examiner knows whose code it was, so a row that vanished would tie that person to an alias and
-  its marks while rulings can still be made, against rule 5.
-- **Is it all right that closing early shows who has reported?** It tells the examiner that everyone
-  who isn't withdrawn has. If that leaves one report, they know whose it is before they rule, as if
-  they had invited one person. The alternative is to need two reports.
-- **Should an invitation whose code is lost be withdrawable?** Withdrawing takes the code, which
-  can't be shown again. So that trial still waits for its closing time, however far off.
+- **Is a wrong cell in a missing space's place still a find?** `DID-NOT` for `DIDNOT` takes one
+  wrong edit either way, but leaving the mistake in adds a false alarm. That isn't read as "just as
+  well", so it's still found. Otherwise it would cost 3 points.
+- **Which word is a missing space's?** It's the one before the space. So `THEFERRY` is repaired in
+  `THE ERRY`, but missed in `TH FERRY`, which reads just as well as a space written over the `E`.
+- **What if a text has a word both restored and as it was copied?** Rules 9 and 16 then clash, so
+  its place goes to the one that lines up better, and a tie is a repair. For the copy `SEE TTHE
+  THEME`, `SEE THE TTHE THEME` is repaired, and `SEE TTHE THE` is missed.
 
 ## Rules that must always hold
 1. My copy has as many of each kind of mistake as everyone else's, and no two of them overlap.
@@ -63,6 +62,18 @@ The owner has decided these, which the spec left open:
   Without that it's a different passage, and can cost a false alarm.
 - The request that sets a trial may have 64 KiB, so a heavily padded file gets 413, as some 600
   short lines do if each is padded with spaces to 100 cells.
+- A withdrawn candidate stays in `candidates` until the marks are final. The examiner knows whose
+  code it was, so a row that vanished in `review` would tie that person to an alias, against rule 5.
+- Closing early tells the examiner that everyone who isn't withdrawn has reported. If that leaves
+  one report, they know whose it is before they rule, as if they had invited one person.
+- An invitation whose code is lost can't be withdrawn, so that trial waits for its closing time,
+  however far off. Repeating the request with its `Idempotency-Key` gets `already_done`, and no
+  code.
+- It's the invitation that's withdrawn. Someone who never used theirs can enter with a new one, but
+  a member who had entered still gets `already_entered`, even if it was withdrawn by mistake.
+- A correction's `length` may be left out, but a null there gets 400 `bad_request`.
+- A text can't always show what its writer meant, so README.md's two rules on credit say what counts
+  as restored or left in, for rules 3, 9 and 16. The limits that it gives on the marks are accepted.
 
 These are the rest:
 - A wrong key is refused ahead of anything about the passage or the file, even that it isn't
@@ -75,7 +86,8 @@ These are the rest:
 - A word's spaces include its line end, and any empty lines and indent that follow. So a query about
   one of those has the place of the word before it, which may be on an earlier page.
 - A report with both forms of something, neither, or part of a place is refused ahead of
-  `no_layout`, and that ahead of `bad_brf` or `no_such_place`. A null counts as left out.
+  `no_layout`, and that ahead of `bad_brf` or `no_such_place`. A null counts as left out, except for
+  `length`.
 - A page, line or cell of 0 or less is a place that the copy lacks.
 - A word has at most one mistake, and a missing space takes both of the words that it joins.
 - A passage is refused unless, for each mistake of a kind, it has 3 words that could take a missing
@@ -91,8 +103,6 @@ These are the rest:
   examiner can't find out who has entered.
 - A withdrawal answers the same whether or not the code was used. A code that isn't the trial's gets
   404 even once it's final, and one that was already withdrawn then gets `final`.
-- It's the invitation that's withdrawn. Someone who never used theirs can enter with a new one, but
-  a member who had entered still gets `already_entered`.
 - A report gets `withdrawn` ahead of `already_sealed` and `closed`, but after any 400.
 - A withdrawal never closes a trial by itself.
 - An examiner can't enter their own trial, and a member can enter a trial only once.
@@ -102,12 +112,17 @@ These are the rest:
 - Putting more cells in a mistake's place than either the copy or the original had there is also a
   false alarm.
 - A correction that changes nothing earns and costs nothing.
-- Where a corrected text can be read in several ways, it's marked by the one with the fewest wrong
-  edits, and among those, by the one that earns most.
+- A word is "in its place" if it can be matched with the original's while the most whole words match
+  in order, or if it was moved together with a neighbor. A word that could be either of two equal
+  ones is the one that takes fewer edits, or both if they tie.
+- A text "reads just as well" with a mistake left in if its word stands in its place as the copy had
+  it, or if that takes no more wrong edits and no more false alarms.
+- After those two rules, a text that can be read in several ways is marked by the one with the
+  fewest wrong edits, and among those, by the one that earns most. That reading also gives the flags
+  and suggestions, so a suggestion may have a cell of a mistake that was left in next door.
 - A deletion that could be in either of two words, as when "the the" becomes "the", is then flagged
   where it would be in a copy with no mistakes, unless that takes more false alarms. A word that's
-  left intact by that reading has its mistake counted as repaired, unless the planted cells are
-  still in the text.
+  left intact by that reading has its mistake counted as repaired, unless it reads as left in.
 - A failed repair counts toward a query if it leaves the word just as someone who flagged it did,
   since a mistake may have been planted on the original's own fault.
 - For an upheld flag, two texts leave a word alike if they read the same there, or across it and the

@@ -78,16 +78,39 @@ other 400, and the candidate may send another. One with no corrections is accept
 | `finds` | Planted mistakes that were changed, rightly or not | 1 |
 | `repairs` | Those of them that were restored | 1 more |
 | `false_alarms` | Words that were changed where nothing was planted | -2 |
-| `upheld_flags` | Such words where the original was ruled wrong, in place of the false alarm. Also any other word that was ruled wrong, if it was left just as someone who flagged it did, even by changing nothing | 1 |
+| `upheld_flags` | Such words where the original was ruled wrong, in place of the false alarm. Also any other word that was ruled wrong, if it was left just as someone who flagged it did, even by changing nothing, or is upheld for someone with the same text | 1 |
 | `excused` | Mistakes that weren't restored, in words where the original was ruled wrong. They don't count as finds | 2 |
 
-**When a whole word is added or removed, a candidate's flag may land on the word next door.** That
-takes a missed mistake or a slip beside it, or rarely just a planted mistake among very short words.
-A ruling doesn't reach that other word, so they can keep a false alarm or miss an upheld flag.
+A text can't always show what its writer meant, so two rules on credit come first:
+1. A mistake is **repaired** if its word stands in its place just as the original has it, with a
+   space or the passage's edge on each side.
+2. Otherwise, if the text reads just as well with the mistake left in, it's **missed**.
 
-The marks have one other limit:
+Candidates who hand in the same text have the same number of upheld flags. A report is compared
+once, so one that an earlier build compared keeps that reading.
+
+### Limits on the marks
+- **When a whole word is added, removed or moved, a flag may land on another word nearby.** That
+  takes a slip there, or a planted mistake whose word doesn't stand in its place. A ruling doesn't
+  reach that other word, so the candidate can keep a false alarm, or miss an upheld flag unless
+  someone with the same text has it.
+- **A repair can be missed if another change keeps its word from standing.** Typing `M` for the
+  space before a mended `MORNING` reads as leaving `MMORNING` in. Rarely, that's so even for the
+  true text, as when the original has `G OD` for `GOOD`, and the copy has `G OOD`.
+- **A restored word may not count as in its place** if it's moved alone past two or more others, or
+  if an equal word nearby was removed and it lines up better with that one. The same goes if the
+  copy's spelling is beside it and lines up better.
+- **A mistake that's left in can still earn credit** if its word doesn't stand as it was copied, and
+  mending it takes fewer wrong edits, as when `LETTER TTOMORROW` is cut down to `LTTOMORROW`.
 - **Deleting a repeated word can earn 1 point too many,** where the original is ruled right. If both
   words had a mistake, both can count as repaired, though only one word is left.
+- **Mending a word's last cell beside a missed space can earn no upheld flag.** If the original has
+  `LETTE TOMORROW`, making `LETTETOMORROW` into `LETTERTOMORROW` reads as a failed repair.
+- **A fault in the original may raise no query,** since a copy that happens to read correctly there
+  doesn't count toward one. Whoever mended it then keeps a false alarm.
+- **Any flag on a word that's ruled wrong is upheld,** even one that spoils it further.
+- **Badly spoiled reports can make every word a query.** One cell that isn't blank is enough for a
+  report to be sealed.
 
 A trial may have 5,000 cells, 100 mistakes of each kind and 200 candidates, and a member may set
 1,000 trials. NOTES.md has the other rules, and what was decided where the spec left a choice.
@@ -204,16 +227,16 @@ each word:
   every report, under the rulings that the trial then has.
 
 **Only tested:**
-- Reading a report that changes anything else, even if that mends a real fault in the original. A
-  repair should still earn its credit, and a mistake that's left in should earn nothing. It's tried
-  on generated reports, and against a search of every way to match short texts with the original.
-  **Both rules can fail beside a word that's added or removed** (REVIEWS.md, bugs 1 and 2).
+- Reading a report that changes anything else, even if that mends a real fault in the original. That
+  includes both rules on credit. Finding the words that stand in their places is tried on generated
+  changes beside a word, and on swapped runs of words. Given those words, the rest is tried against
+  a search of every way to match short texts with the original.
 - That candidates who mend one fault in the original are counted at the same word, whatever their
-  copies, and keep their repairs. It's tried on generated faults. Adding or removing a whole word is
-  a case where they may not be, as above.
+  copies, and keep their repairs. It's tried on generated faults, and has the limits above.
 - Working out how each report left each word. On generated faults in the original, all who hand in
-  the true text get the same score, whichever one mistake their copy had. REVIEWS.md's bug 3 is a
-  case where they don't.
+  the true text get the same score, whichever one mistake their copy had, unless that text reads
+  just as well with it left in.
+- That a report which is refused with `nothing_left` isn't sealed, and that another may follow.
 - That the routes pass on the caller's own copy, corrections and rulings, and that the background
   job compares each report with its own copy and original.
 - That the views show each candidate with their own name and marks, and list the best first.
