@@ -237,12 +237,6 @@ pub proof fn one_text_is_upheld_alike(
       (reports[ann].flags.has(word) or agreed[ann].has(word))
         == (reports[bob].flags.has(word) or agreed[bob].has(word))
     }
-
-    count_same(
-      wrong_words.keys(),
-      word => reports[ann].flags.has(word) or agreed[ann].has(word),
-      word => reports[bob].flags.has(word) or agreed[bob].has(word),
-    )
   }
 }
 

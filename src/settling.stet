@@ -47,8 +47,6 @@ fn Word.written(self, is_left: Bool) -> List<Cell> {
 
   var cells = List<Cell>()
   for offset, cell in @cells {
-    invariant cells == @spelled(offset, is_left)
-
     if is_left and @mistake is some(own) and own.at == @start + offset {
       cells.extend(own.planted)
     } else {
