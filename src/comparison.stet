@@ -155,7 +155,7 @@ fn words_of(passage: [Cell], planted: [Mistake]) -> List<Word> {
 // Returns each word's piece of the corrected text.
 fn best_split(words: [Word], corrected: [Cell]) -> List<Piece> {
   proved require corrected.size <= max_corrected_cells and 0 < words.size <= braille.max_cells
-  require every word in words { 0 < word.cells.size <= braille.max_cells }
+  proved require every word in words { 0 < word.cells.size <= braille.max_cells }
   claim is_split(result, words, corrected)
   claim if could_be(words, words.size, corrected, corrected.size) {
     every piece in result { is_clean(piece) }

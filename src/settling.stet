@@ -8,6 +8,7 @@ part of comparison
 // Returns each word's piece of the corrected text. `settled` is keyed by each mistake's `at`.
 fn settled_split(words: [Word], settled: Map<Size, Outcome>, corrected: [Cell]) -> List<Piece> {
   proved require corrected.size <= max_corrected_cells and 0 < words.size <= braille.max_cells
+  proved require every word in words { 0 < word.cells.size <= braille.max_cells }
   proved require settled.is_empty() or not could_be(words, words.size, corrected, corrected.size)
   proved require every word in words {
     word.mistake is none or word.has_mistake_before(word.cells.size)
@@ -38,7 +39,9 @@ fn Word.settled(self, outcome: Outcome?) -> Word {
   }
 
   if outcome is none { return self }
-  Word { start: @start, cells: @written(outcome == :missed) }
+  cells = @written(outcome == :missed)
+  if not 0 < cells.size <= braille.max_cells { panic("a copy has every word, and no more cells") }
+  Word { start: @start, cells }
 }
 
 // The word's cells, with its mistake left in or repaired.
