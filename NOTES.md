@@ -1,15 +1,7 @@
 # Notes
 
 ## Open questions about the spec
-Each has the answer that the program gives today.
-- **Is a wrong cell in a missing space's place still a find?** `DID-NOT` for `DIDNOT` takes one
-  wrong edit either way, but leaving the mistake in adds a false alarm. That isn't read as "just as
-  well", so it's still found. Otherwise it would cost 3 points.
-- **Which word is a missing space's?** It's the one before the space. So `THEFERRY` is repaired in
-  `THE ERRY`, but missed in `TH FERRY`, which reads just as well as a space written over the `E`.
-- **What if a text has a word both restored and as it was copied?** Rules 9 and 16 then clash, so
-  its place goes to the one that lines up better, and a tie is a repair. For the copy `SEE TTHE
-  THEME`, `SEE THE TTHE THEME` is repaired, and `SEE TTHE THE` is missed.
+There are none.
 
 ## Rules that must always hold
 1. My copy has as many of each kind of mistake as everyone else's, and no two of them overlap.
@@ -74,6 +66,12 @@ The owner has decided these, which the spec left open:
 - A correction's `length` may be left out, but a null there gets 400 `bad_request`.
 - A text can't always show what its writer meant, so README.md's two rules on credit say what counts
   as restored or left in, for rules 3, 9 and 16. The limits that it gives on the marks are accepted.
+- A wrong cell where a space was missing is a find, as in `DID-NOT` for `DIDNOT`.
+- A missing space belongs to the word before it. So `THEFERRY` is repaired in `THE ERRY`, but missed
+  in `TH FERRY`, which reads just as well as a space written over the `E`.
+- If a text has a word both restored and as it was copied, the one that lines up better counts, and
+  a tie is a repair. For the copy `SEE TTHE THEME`, `SEE THE TTHE THEME` is repaired, and
+  `SEE TTHE THE` is missed.
 
 These are the rest:
 - A wrong key is refused ahead of anything about the passage or the file, even that it isn't
