@@ -6,10 +6,10 @@ import server/private_rows { Private }
 import server/saved_state
 import ./braille { Braille, Cell }
 import ./brf
-import ./comparison
+import ./comparison { Outcome }
 import ./entry_view
 import ./layout { Layout }
-import ./marking { Marks }
+import ./marking { Marks, Query }
 import ./mistakes { Kind, Mistake }
 import ./planting { PlantedCopy }
 import ./samples
@@ -214,6 +214,11 @@ fn sitting(original: Str, typos: [Str], text: Str) -> Sitting {
 
 fn State.queried(self) -> List<Size> { @trial().queries.map(query => query.word) }
 
+// What became of each of a candidate's mistakes.
+fn State.outcomes(self, candidate: Size) -> List<Outcome> {
+  access.opened_reports(self, "t")[candidate].compared.findings.map(finding => finding.outcome)
+}
+
 fn State.counts_if(self, ruling: Ruling) -> List<[Int; 6]> {
   final_marks(copy self, ruling).map(marks => marks.counts())
 }
@@ -277,6 +282,59 @@ test "a mistake that's left in is missed, though the original's fault beside it 
   closed = letter_trial(typed, typo, left)
   expect closed.queried() == [query]
   expect closed.counts_if(:wrong) == [[3, 3, 0, 1, 0, 7], [4, 4, 0, 1, 0, 9], [4, 4, 0, 1, 0, 9]]
+}
+
+// The original has "OVIR" for "OVER". Only Ann and Bob report, and she hands in the true text.
+fn trial_of_two(bobs_mirrored_cell: Str, bobs_word: Str) -> State {
+  original = "THE QUICK BROWN FOX JUMPS OVIR THE LAZY DOG"
+  ann = sitting(original, ["THEQUICK", "BRORN", "BAZY", "DDOG"], original.replace("OVIR", "OVER"))
+  bobs_typos = ["THEQUICK", bobs_mirrored_cell, "BAZY", "DDOG"]
+  bob = sitting(original, bobs_typos, original.replace("OVIR", bobs_word))
+  closed_trial(brf.cells(original), [ann, bob])
+}
+
+test "any flag on a word that's ruled wrong is upheld, even one that spoils it further" {
+  closed = trial_of_two("BRORN", "XVIR")
+  expect closed.trial().queries == [Query { word: 26, flagged_by: 2, suggestions: [] }]
+  expect closed.counts_if(:wrong) == List.filled(2, [4, 4, 0, 1, 0, 9])
+  expect closed.counts_if(:right) == List.filled(2, [4, 4, 1, 0, 0, 6])
+}
+
+test "a copy that happens to read correctly doesn't count toward a query" {
+  closed = trial_of_two("OVER", "OVER")
+  expect closed.queried().is_empty()
+  expect closed.counts_if(:right) == [[4, 4, 1, 0, 0, 6], [3, 3, 0, 0, 0, 6]]
+  expect closed.outcomes(1) == [:repaired, :missed, :repaired, :repaired]
+}
+
+test "mending a word's last cell beside a missed space reads as a failed repair" {
+  original = samples.letter.replace("LETTER", "LETTE")
+  anns_text = samples.letter.replace("LETTER ", "LETTER")
+  ann = sitting(original, ["PLEAIE", "DDELIVER", "LETTETOMORROW", "W[RK"], anns_text)
+  rival = sitting(original, ["PLEAIE", "DDELIVER", "MORNINGBEFORE", "W[RK"], samples.letter)
+  closed = closed_trial(brf.cells(original), [ann, rival, rival])
+  expect closed.trial().queries.map(query => (query.word, query.flagged_by)) == [(19, 2)]
+  expect closed.outcomes(0) == [:repaired, :repaired, :found, :repaired]
+  expect closed.counts_if(:wrong) == [[3, 3, 0, 0, 1, 8], [4, 4, 0, 1, 0, 9], [4, 4, 0, 1, 0, 9]]
+  expect closed.counts_if(:right) == [[4, 3, 0, 0, 0, 7], [4, 4, 1, 0, 0, 6], [4, 4, 1, 0, 0, 6]]
+}
+
+test "a mistake that's left in is repaired if that takes fewer wrong edits" {
+  anns_text = samples.letter.replace("LETTER TOMORROW", "LTTOMORROW")
+  ann = sitting(samples.letter, ["PLEAIE", "DELIVERTHE", "TTOMORROW", "W[RK"], anns_text)
+  closed = closed_trial(brf.cells(samples.letter), [ann])
+  expect closed.outcomes(0) == List.filled(4, Outcome.repaired)
+  expect closed.counts_if(:right) == [[4, 4, 1, 0, 0, 6]]
+}
+
+test "deleting a repeated word repairs the mistakes in both, though only one is left" {
+  original = "THERE THERE WE FOUND OUR MISSING BAGS AGAIN"
+  meant = "THERE WE FOUND OUR MISSING BAGS AGAIN"
+  ann = sitting(original, ["THEWE THERE", "THERE TTHERE", "O*R", "MISSINGBAGS"], meant)
+  rival = sitting(original, ["DOUND", "O*R", "MISSINGBAGS", "AAGAIN"], meant)
+  closed = closed_trial(brf.cells(original), [ann, rival, rival])
+  expect closed.trial().queries.map(query => (query.word, query.flagged_by)) == [(0, 3)]
+  expect closed.counts_if(:right) == List.filled(3, [4, 4, 1, 0, 0, 6])
 }
 
 // The original has its middle two lines the wrong way round, and all three candidates swap them.

@@ -153,6 +153,19 @@ test "only the examiner invites, and only until closing" with scenarios {
   })
 }
 
+test "an invitation that's asked for twice with one idempotency key is made once, and shown once"
+    with scenarios {
+  with_server(() => {
+    eve = sign_up("eve")
+    id = set_trial(eve)
+    retrying = eve.with_header("idempotency-key", "first")
+    (first, second) = (invite(retrying, id), invite(retrying, id))
+    expect first.status() == 201 and refusal(second) == "409 already_done"
+    expect not second.contains(first.text_at("code")) and not second.body.contains(`"code"`)
+    expect eve.get("/trials/{id}").int_at("invited") == 1
+  })
+}
+
 test "invitations stop at 200, or when the passage has no new copy left" with scenarios {
   with_server(() => {
     eve = sign_up("eve")
@@ -666,6 +679,22 @@ test "a report with a wrong place, character or form is refused, and isn't seale
     sealed = report(ann, id, [correction_at(1, 1, 20, " ")])
     expect sealed.status() == 201
       and sealed.text_at("report.corrected") == sealed.text_at("passage")
+  })
+}
+
+test "a null in a report counts as left out, except for a length" with scenarios {
+  with_server(() => {
+    eve = sign_up("eve")
+    id = set_trial(eve, file_trial(width: 100))
+    ann = admit(eve, id, "ann")
+    refused = report(ann, id, [`{"position": 0, "length": null, "brf": "A"}`])
+    expect refusal(refused) == "400 bad_request"
+    expect refused.text_at("field") == "corrections[0].length"
+
+    nulls = `{"position":null,"page":1,"line":1,"cell":1,"length":0,"cells":null,"brf":""}`
+    sealed = ann.post("/entries/{id}/report", `{"brf":null,"corrections":[` + nulls + "]}")
+    expect sealed.status() == 201
+    expect sealed.text_at("report.corrected") == sealed.text_at("passage")
   })
 }
 
