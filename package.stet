@@ -9,7 +9,7 @@ limits src/main.stet
   // An account's name would give a candidate away, so the other modules can't look one up.
   only src/accounts, src/main may use server/members
   // Comparing is slow, so no route may do it. It could make someone's report late.
-  only src/comparing may use src/comparison.compare
+  only src/comparing may use src/reading/stages.compare
   only src/comparing may use src/access.text_to_compare, src/access.add_comparison
   only src/access may use settings.Secret.expose
   nobody may use saved_state.Tx.skip_proof

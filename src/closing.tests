@@ -12,6 +12,7 @@ import ./layout { Layout }
 import ./marking { Marks, Query }
 import ./mistakes { Kind, Mistake }
 import ./planting { PlantedCopy }
+import ./reading/stages
 import ./samples
 import ./state { Place, Report, Terms }
 import ./submissions { NewReport }
@@ -36,7 +37,7 @@ fn closed_trial(passage: List<Cell>, sittings: [Sitting], layout: Layout? = none
   for index, Sitting { planted, text } in sittings {
     place: Place = ("t", "{index}")
     cells = mistakes.copy_with(passage, planted)
-    compared = comparison.compare(passage, planted, text)
+    compared = stages.compare(passage, planted, text)
     report = Report { sealed_at: now, corrected: text, comparison: compared }
     state.copies.put(place, PlantedCopy { mistakes: planted, cells })
     state.reports.put(place, Private("t", report))

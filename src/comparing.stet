@@ -10,6 +10,7 @@ import server/jobs { Job }
 import server/saved_state { Tx }
 import ./access
 import ./comparison { Comparison }
+import ./reading/stages
 import ./state { database, Place, State }
 
 data Sealed { trial_id: Text, alias: Text }
@@ -42,7 +43,7 @@ fn compare(job: Job<Sealed>) -> Comparison {
   trial = state.trials.get(place.0) else panic("a trial is never removed")
   (original, planted) = (copy trial.terms.passage, state.copy_at(place).mistakes)
   corrected = access.text_to_compare(state, place)
-  cores.compute(() => comparison.compare(original, planted, corrected))
+  cores.compute(() => stages.compare(original, planted, corrected))
     else fail error.unavailable(code: "busy")
 }
 

@@ -5,6 +5,7 @@ import ./braille { Cell }
 import ./comparison { Comparison, Finding, Outcome, false_alarm_penalty }
 import ./corrections { Correction }
 import ./mistakes { Mistake }
+import ./reading/stages
 
 // Asks the examiner about the word of the original that starts at `word`.
 pub data Query { word: Size, flagged_by: Size, suggestions: List<Suggestion> }
@@ -249,22 +250,22 @@ pub proof fn restoring_earns_credit(
   written: [Correction],
 ) {
   require 0 < passage.size <= braille.max_cells
-  require mistakes.are_well_planted(passage, planted), comparison.is_part_of(left, planted)
+  require mistakes.are_well_planted(passage, planted), stages.is_part_of(left, planted)
   claim if corrections.apply(mistakes.copy_with(passage, planted), written) returns corrected
       and corrected == mistakes.copied(passage, left, passage.size)
-      and comparison.compare(passage, planted, corrected) returns report {
+      and stages.compare(passage, planted, corrected) returns report {
     marks(report, Set(), Set()).score == 2 * planted.count(mistake => not left.has(mistake))
   }
 
   if corrections.apply(mistakes.copy_with(passage, planted), written) returns corrected
       and corrected == mistakes.copied(passage, left, passage.size)
-      and comparison.compare(passage, planted, corrected) returns report {
+      and stages.compare(passage, planted, corrected) returns report {
     repairs_earn_two_each(report, planted, left)
   }
 }
 
 proof fn repairs_earn_two_each(report: Comparison, planted: [Mistake], left: [Mistake]) {
-  require comparison.misses_only(report, planted, left)
+  require stages.misses_only(report, planted, left)
   claim marks(report, Set(), Set()).score == 2 * planted.count(mistake => not left.has(mistake))
 
   prove every n in 0..planted.size + 1 {

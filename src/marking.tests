@@ -35,9 +35,9 @@ test "a query shows what candidates agree on, and nothing that only one of them 
 test "a mistake that's planted on the original's fault doesn't hide it" {
   faulty = braille.cells("⠇⠁⠵⠚")
   on_the_fault = [Mistake { kind: :dropped_dot, at: 3, planted: braille.cells("⠘") }]
-  flagger = comparison.compare(faulty, [], braille.cells("⠇⠁⠵⠽"))
-  agreeing = comparison.compare(faulty, on_the_fault, braille.cells("⠇⠁⠵⠽"))
-  guessing = comparison.compare(faulty, on_the_fault, braille.cells("⠇⠁⠵⠙"))
+  flagger = stages.compare(faulty, [], braille.cells("⠇⠁⠵⠽"))
+  agreeing = stages.compare(faulty, on_the_fault, braille.cells("⠇⠁⠵⠽"))
+  guessing = stages.compare(faulty, on_the_fault, braille.cells("⠇⠁⠵⠙"))
   expect queries(4, [flagger, agreeing]).map(query => query.flagged_by) == [2]
   expect queries(4, [flagger, guessing]).is_empty()
   expect queries(4, [agreeing, agreeing]).is_empty()  // Nobody flagged an untouched cell.
@@ -51,9 +51,9 @@ test "a word of one cell that everyone changed is queried only if two left it as
     Mistake { kind: :doubled_cell, at: 6, planted: braille.cells("⠗⠗") },
   ]
 
-  untouched = comparison.compare(passage, [], spoiled)
-  mirrored = comparison.compare(passage, mirrored_end, spoiled)
-  doubled = comparison.compare(passage, doubled_end, spoiled)
+  untouched = stages.compare(passage, [], spoiled)
+  mirrored = stages.compare(passage, mirrored_end, spoiled)
+  doubled = stages.compare(passage, doubled_end, spoiled)
   expect queries(7, [untouched, mirrored, doubled]).map(query => query.word) == [0, 2, 4, 6]
   expect queries(7, [untouched, doubled, doubled]).map(query => query.word) == [0, 2, 4]
   expect queries(7, [mirrored, mirrored, doubled]).map(query => query.word) == [0, 2, 4]
@@ -63,7 +63,7 @@ test "two candidates who delete a repeated word are counted together, wherever t
   faulty = braille.cells("⠕⠋ ⠞⠓⠑ ⠞⠓⠑ ⠙⠕⠛")
   reports = [5, 9].map(at => {
     mirrored = [Mistake { kind: :mirrored_cell, at, planted: braille.cells("⠊") }]
-    comparison.compare(faulty, mirrored, braille.cells("⠕⠋ ⠞⠓⠑ ⠙⠕⠛"))
+    stages.compare(faulty, mirrored, braille.cells("⠕⠋ ⠞⠓⠑ ⠙⠕⠛"))
   })
 
   expect queries(faulty.size, reports).map(query => query.flagged_by) == [2]
@@ -72,7 +72,7 @@ test "two candidates who delete a repeated word are counted together, wherever t
 test "a space that's put back beside a stray word earns its repair" {
   // The copy reads "doga and" or "dog aand".
   missing = [Mistake { kind: :missing_space, at: each(3, 5), planted: [] }]
-  seen = comparison.compare(braille.cells("⠙⠕⠛ ⠁ ⠁⠝⠙"), missing, braille.cells("⠙⠕⠛ ⠁⠝⠙"))
+  seen = stages.compare(braille.cells("⠙⠕⠛ ⠁ ⠁⠝⠙"), missing, braille.cells("⠙⠕⠛ ⠁⠝⠙"))
   expect marks(seen, Set.of([4]), Set()).score == 3
 }
 
@@ -94,9 +94,9 @@ test "whatever their copy, someone who mends the original's fault loses nothing 
     unmended[..at] + meant[fault.at..fault.at + fault.length] + unmended[at + fault.typed.size..]
 
   // Two others had no mistake near it. The examiner agrees with them.
-  others = comparison.compare(faulty, [], meant)
+  others = stages.compare(faulty, [], meant)
   wrong_words = Set.of(queries(faulty.size, [others, others]).map(query => query.word))
-  seen = comparison.compare(faulty, made.mistakes, text)
+  seen = stages.compare(faulty, made.mistakes, text)
   expect marks(seen, wrong_words, Set()).false_alarms == 0
   for index, finding in seen.findings {
     if not missed.has(made.mistakes[index]) { expect points(finding, wrong_words) == 2 }

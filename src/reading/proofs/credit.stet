@@ -1,7 +1,7 @@
 // Why `compare` credits just the mistakes that were undone. If the text is the original with some
 // mistakes left in, the best split needs no wrong edit. Such a split spells out the text, and no
 // other choice of mistakes gives that text, so its outcomes are the true ones.
-part of comparison
+part of stages
 
 // ## Words
 

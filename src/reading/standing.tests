@@ -1,5 +1,5 @@
-import ./brf
-import ./samples
+import ../brf
+import ../samples
 
 // The original's copy has one mistake, which makes `typo`.
 fn outcome(original: Str, typo: Str, text: Str) -> Outcome? {

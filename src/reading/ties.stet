@@ -1,10 +1,10 @@
 // Finding the mistakes that could have been left in, without the corrected text reading any worse.
 //
-// The search in comparison.stet keeps only one best reading, and each mistake may be left in by a
+// The search in stages.stet keeps only one best reading, and each mistake may be left in by a
 // different one. So this works out the cheapest way to reach each mistake from both ends.
-import ./braille { Cell }
-import ./comparison { Outcome }
-import ./mistakes { Mistake }
+import ../braille { Cell }
+import ../comparison { Outcome }
+import ../mistakes { Mistake }
 
 // Returns the `at` of each mistake that isn't settled, and is left in by some reading that has the
 // fewest wrong edits, and among those, the fewest false alarms.

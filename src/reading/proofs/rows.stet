@@ -1,7 +1,7 @@
-// Why the search in comparison.stet is right about one word. Its rows are honest, in that a path
+// Why the search in stages.stet is right about one word. Its rows are honest, in that a path
 // never costs less than what it supposes, and they give credit, in that a word which is there is
 // never passed over. credit.stet puts the words together.
-part of comparison
+part of stages
 
 // The first `count` cells of a word, with its mistake left in or repaired.
 spec fn Word.spelled(self, count: Int, is_left: Bool) -> [Cell] {

@@ -3,7 +3,7 @@
 // A mistake whose word stands in its place is settled first. The text is split as if the original
 // had that word as it stands, so the mistake can't sway any flag. Any other mistake is missed if
 // the text reads just as well with it left in.
-part of comparison
+part of stages
 
 // Returns each word's piece of the corrected text. `settled` is keyed by each mistake's `at`.
 fn settled_split(words: [Word], settled: Map<Size, Outcome>, corrected: [Cell]) -> List<Piece> {

@@ -4,7 +4,7 @@
 // "the the" becomes "the" by losing either word, and the best reading keeps whichever had a mistake
 // to repair. But queries and rulings are about one word for everyone. So the candidate's own
 // changes are read again, against the original alone.
-part of comparison
+part of stages
 
 // `best` is the best reading of a report that flagged something. The copy only sways where a
 // deletion is read, so a report without one is left as it is.

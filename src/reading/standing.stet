@@ -4,9 +4,9 @@
 // neighbors' cells. So here the text is lined up with the original to match the most whole words,
 // and only then to take the fewest edits. Each word of the text belongs to the word of the original
 // that it lines up with best, or to all that tie, as when "the the" becomes "the".
-import ./braille { Cell, blank }
-import ./comparison { Outcome }
-import ./mistakes { Mistake }
+import ../braille { Cell, blank }
+import ../comparison { Outcome }
+import ../mistakes { Mistake }
 
 // A mistake is repaired if its word stands in its place as the original has it, and missed if it
 // stands there as the copy had it. The result is keyed by `at`, and leaves out any other mistake.

@@ -1,9 +1,9 @@
 import random { Rng }
-import ./brf
-import ./marking { Marks }
-import ./mistakes { Kind }
-import ./planting
-import ./samples
+import ../brf
+import ../marking { Marks }
+import ../mistakes { Kind }
+import ../planting
+import ../samples
 
 fn mistake(kind: Kind, at: Size, cells: braille.Braille) -> Mistake {
   Mistake { kind, at, planted: braille.cells(cells) }
