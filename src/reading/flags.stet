@@ -29,7 +29,7 @@ fn with_shared_flags(passage: [Cell], planted: [Mistake], best: Comparison) -> C
   }
 
   words = words_of(passage, planted)
-  if not words.any(word => word.is_cut_in(best.flags)) { return best }
+  if not words.any(word => is_cut(word, best.flags)) { return best }
 
   changes = own_changes(words, best)
   var text = List<Cell>()
@@ -62,9 +62,9 @@ fn own_changes(words: [Word], best: Comparison) -> Map<Size, List<Cell>> {
   var changes = best.flags
   for index, word in words {
     neighbors = words[max(index - 1, 0)..min(index + 2, words.size)]
-    if changes.has(word.start) or not neighbors.any(one => one.is_cut_in(best.flags)) { continue }
+    if changes.has(word.start) or not neighbors.any(one => is_cut(one, best.flags)) { continue }
 
-    if word.is_cut_in(best.attempts) {
+    if is_cut(word, best.attempts) {
       changes[word.start] = best.attempts[word.start]
     } else if missed.has(word.start) and word.mistake?.kind == :missing_space {
       changes[word.start] = copy word.cells[..word.cells.size - 1]
@@ -74,6 +74,7 @@ fn own_changes(words: [Word], best: Comparison) -> Map<Size, List<Cell>> {
   changes
 }
 
-fn Word.is_cut_in(self, readings: Map<Size, List<Cell>>) -> Bool {
-  readings.get(@start) is some(reading) and reading.size < @cells.size
+// Whether `readings` has the word with fewer cells than the original's.
+fn is_cut(word: Word, readings: Map<Size, List<Cell>>) -> Bool {
+  readings.get(word.start) is some(reading) and reading.size < word.cells.size
 }

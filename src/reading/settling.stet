@@ -29,37 +29,6 @@ fn settled_split(words: [Word], settled: Map<Size, Outcome>, corrected: [Cell]) 
   })
 }
 
-fn Word.settled(self, outcome: Outcome?) -> Word {
-  claim if outcome is none {
-    result == self
-  } else {
-    result.mistake is none and every is_left: Bool {
-      result.spelled(result.cells.size, is_left) == @spelled(@cells.size, outcome == :missed)
-    }
-  }
-
-  if outcome is none { return self }
-  cells = @written(outcome == :missed)
-  if not 0 < cells.size <= braille.max_cells { panic("a copy has every word, and no more cells") }
-  Word { start: @start, cells }
-}
-
-// The word's cells, with its mistake left in or repaired.
-fn Word.written(self, is_left: Bool) -> List<Cell> {
-  claim result == @spelled(@cells.size, is_left)
-
-  var cells = List<Cell>()
-  for offset, cell in @cells {
-    if is_left and @mistake is some(own) and own.at == @start + offset {
-      cells.extend(own.planted)
-    } else {
-      cells.push(cell)
-    }
-  }
-
-  cells
-}
-
 fn with_ties_missed(
   passage: [Cell],
   planted: [Mistake],
@@ -82,42 +51,4 @@ fn with_ties_missed(
   })
 
   Comparison { ..seen, findings }
-}
-
-// Such a report has just one reading with no wrong edit, so neither rule is needed.
-fn only_undoes_mistakes(words: [Word], text: [Cell]) -> Bool {
-  claim result == could_be(words, words.size, text, text.size)
-
-  var ends: List<Int> = [0]  // where the words so far could end
-  for index, word in words {
-    invariant every end: Int { ends.has(end) == could_be(words, index, text, end) }
-
-    ends = ends_after(word, ends, text)
-  }
-
-  ends.has(text.size)
-}
-
-fn ends_after(word: Word, starts: [Int], text: [Cell]) -> List<Int> {
-  claim every end: Int {
-    result.has(end) == any start in starts { word.is_read(text, start, end) }
-  }
-
-  var ends = List<Int>()
-  (restored, copied) = (word.written(false), word.written(true))
-  for index, start in starts {
-    invariant every end: Int {
-      ends.has(end) == any done in starts[..index] { word.is_read(text, done, end) }
-    }
-
-    if text[start..].starts_with(restored) { ends.push_unique(start + restored.size) }
-    if text[start..].starts_with(copied) { ends.push_unique(start + copied.size) }
-  }
-
-  ends
-}
-
-spec fn Word.is_read(self, text: [Cell], start: Int, end: Int) -> Bool {
-  reads(text, start, end, @spelled(@cells.size, false))
-    or reads(text, start, end, @spelled(@cells.size, true))
 }

@@ -13,6 +13,9 @@ import ../corrections { max_corrected_cells }
 import ../mistakes { Mistake }
 import ./standing
 import ./ties
+import ./words {
+  Word, could_be, cover, end_of_words, hold, holds, only_undoes_mistakes, reads, word_end, words_of,
+}
 
 // The mistakes have to be in order, and in different words.
 pub fn compare(passage: [Cell], planted: [Mistake], corrected: [Cell]) -> Comparison {
@@ -103,29 +106,6 @@ pub spec fn misses_only(seen: Comparison, planted: [Mistake], left: [Mistake]) -
     and every i, finding in seen.findings {
       finding.outcome == if left.has(planted[i]) { :missed } else { :repaired }
     }
-}
-
-data Word { start: Size, cells: List<Cell> = [], mistake: Mistake? = none }
-
-fn words_of(passage: [Cell], planted: [Mistake]) -> List<Word> {
-  claim cover(result, passage, passage.size)
-  claim if mistakes.are_well_planted(passage, planted) { hold(result, planted) }
-  claim every word in result {
-    word.mistake is none or word.has_mistake_before(word.cells.size)
-  }
-
-  var words = List<Word>()
-  for at, start in braille.word_starts(passage) {
-    invariant cover(words, passage, at)
-
-    if start == at { words.push(Word { start }) }
-    edit word = words[words.size - 1]
-    word.cells.push(passage[at])
-    if planted.first_where(mistake => mistake.at == at) is some(mistake) { word.mistake = mistake }
-    proof a_word_has_one_mistake(passage, planted, at, start)
-  }
-
-  words
 }
 
 // Returns each word's piece of the corrected text.

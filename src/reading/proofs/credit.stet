@@ -3,48 +3,6 @@
 // other choice of mistakes gives that text, so its outcomes are the true ones.
 part of stages
 
-// ## Words
-
-spec fn word_end(word: Word) -> Int { word.start + word.cells.size }
-
-// Where the first `count` words end.
-spec fn end_of_words(words: [Word], count: Int) -> Int {
-  if 0 < count <= words.size { word_end(words[count - 1]) } else { 0 }
-}
-
-// These are the words of the passage's first `size` cells.
-spec fn cover(words: [Word], passage: [Cell], size: Int) -> Bool {
-  words.size <= size and end_of_words(words, words.size) == size and every i, word in words {
-    word.start == end_of_words(words, i)
-      and word_end(word) <= size
-      and braille.is_in_word(passage, word_end(word) - 1, word.start)
-      and word.cells == passage[word.start..word_end(word)]
-  }
-}
-
-// Each word has the mistake that was planted in it.
-spec fn hold(words: [Word], planted: [Mistake]) -> Bool {
-  every word in words { holds(word, planted) }
-}
-
-spec fn holds(word: Word, planted: [Mistake]) -> Bool {
-  (if word.mistake is some(own) { planted.has(own) and word.start <= own.at < word_end(word) })
-    and every mistake in planted {
-      if word.start <= mistake.at < word_end(word) { word.mistake == mistake }
-    }
-}
-
-proof fn a_word_has_one_mistake(passage: [Cell], planted: [Mistake], at: Int, start: Int) {
-  require braille.is_in_word(passage, at, start)
-  claim if mistakes.are_well_planted(passage, planted) {
-    every j in 0..planted.size {
-      every i in 0..j {
-        planted[i].at < planted[j].at and not (start <= planted[i].at and planted[j].at <= at)
-      }
-    }
-  }
-}
-
 // ## The split
 
 // Where the piece at `index` ends, which is where the next one starts.
@@ -56,16 +14,6 @@ spec fn is_split(pieces: [Piece], words: [Word], text: [Cell]) -> Bool {
   pieces.size == words.size
     and end_of(pieces, -1, text) == 0
     and every i, piece in pieces { is_true_of(piece, words[i], text, end_of(pieces, i, text)) }
-}
-
-// Whether `text[..end]` is the first `count` words, each with its mistake left in or repaired.
-spec fn could_be(words: [Word], count: Int, text: [Cell], end: Int) -> Bool {
-  if not 0 < count <= words.size { return end == 0 }
-  word = words[count - 1]
-  (left, repaired) = (word.spelled(word.cells.size, true), word.spelled(word.cells.size, false))
-  (reads(text, end - left.size, end, left) and could_be(words, count - 1, text, end - left.size))
-    or (reads(text, end - repaired.size, end, repaired)
-      and could_be(words, count - 1, text, end - repaired.size))
 }
 
 // What `paths_through` found for one word: from `costs`, these pieces lead to the costs `after` it.

@@ -3,32 +3,6 @@
 // never passed over. credit.stet puts the words together.
 part of stages
 
-// The first `count` cells of a word, with its mistake left in or repaired.
-spec fn Word.spelled(self, count: Int, is_left: Bool) -> [Cell] {
-  claim if @mistake is none and 0 <= count <= @cells.size { result == @cells[..count] }
-
-  if not 0 < count <= @cells.size { return [] }
-  @spelled(count - 1, is_left) + @spelled_cell(count - 1, is_left)
-}
-
-spec fn Word.spelled_cell(self, offset: Int, is_left: Bool) -> [Cell] {
-  require 0 <= offset < @cells.size
-
-  if is_left and @mistake is some(own) and own.at == @start + offset {
-    own.planted
-  } else {
-    [@cells[offset]]
-  }
-}
-
-spec fn Word.has_mistake_before(self, count: Int) -> Bool {
-  @mistake is some(own) and @start <= own.at < @start + count
-}
-
-spec fn reads(text: [Cell], start: Int, end: Int, cells: [Cell]) -> Bool {
-  0 <= start <= end <= text.size and text[start..end] == cells
-}
-
 // A clean piece supposes no wrong edit.
 spec fn is_clean(piece: Piece) -> Bool { not piece.is_flagged and piece.outcome != :found }
 
