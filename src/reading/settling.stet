@@ -5,8 +5,8 @@
 // the text reads just as well with it left in.
 part of stages
 
-// Returns each word's piece of the corrected text. `settled` is keyed by each mistake's `at`.
-fn settled_split(words: [Word], settled: Map<Size, Outcome>, corrected: [Cell]) -> List<Piece> {
+// Returns each word's piece of the corrected text.
+fn settled_split(words: [Word], settled: Settled, corrected: [Cell]) -> List<Piece> {
   proved require corrected.size <= max_corrected_cells and 0 < words.size <= braille.max_cells
   proved require every word in words { 0 < word.cells.size <= braille.max_cells }
   proved require settled.is_empty() or not could_be(words, words.size, corrected, corrected.size)
@@ -21,34 +21,9 @@ fn settled_split(words: [Word], settled: Map<Size, Outcome>, corrected: [Cell]) 
 
   if settled.is_empty() { return best_split(words, corrected) }
 
-  outcomes: List<Outcome?> = words.map(word => settled.get(try word.mistake?.at))
-  pieces = best_split(List.filled_by(words.size, i => words[i].settled(outcomes[i])), corrected)
+  pieces = best_split(as_settled(words, settled), corrected)
   List.filled_by(words.size, i => Piece {
     ..pieces[i],
-    outcome: outcomes[i] else pieces[i].outcome,
+    outcome: words[i].outcome_in(settled) else pieces[i].outcome,
   })
-}
-
-fn with_ties_missed(
-  passage: [Cell],
-  planted: [Mistake],
-  settled: Map<Size, Outcome>,
-  corrected: [Cell],
-  take seen: Comparison,
-) -> Comparison {
-  // It only ever takes credit away.
-  claim identical(result.flags, seen.flags)
-  claim result.findings.size == seen.findings.size and every i, finding in result.findings {
-    finding == seen.findings[i] or finding == Finding { ..seen.findings[i], outcome: :missed }
-  }
-
-  if planted.all(one => settled.has(one.at)) { return seen }
-
-  left_in = ties.left_in(passage, planted, settled, corrected)
-  findings = List.filled_by(seen.findings.size, index => {
-    finding = seen.findings[index]
-    if left_in.has(planted[index].at) { Finding { ..finding, outcome: :missed } } else { finding }
-  })
-
-  Comparison { ..seen, findings }
 }

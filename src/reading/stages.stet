@@ -14,7 +14,8 @@ import ../mistakes { Mistake }
 import ./standing
 import ./ties
 import ./words {
-  Word, could_be, cover, end_of_words, hold, holds, only_undoes_mistakes, reads, word_end, words_of,
+  Settled, Word, as_settled, could_be, cover, end_of_words, hold, holds, only_undoes_mistakes,
+  reads, word_end, words_of,
 }
 
 // The mistakes have to be in order, and in different words.
@@ -47,13 +48,13 @@ pub fn compare(passage: [Cell], planted: [Mistake], corrected: [Cell]) -> Compar
   settled = standing.outcomes(passage, planted, corrected)
   best = best_reading(passage, planted, settled, corrected)
   seen = if best.flags.is_empty() { best } else { with_shared_flags(passage, planted, best) }
-  with_ties_missed(passage, planted, settled, corrected, seen)
+  ties.with_ties_missed(words, settled, corrected, seen)
 }
 
 fn best_reading(
   passage: [Cell],
   planted: [Mistake],
-  settled: Map<Size, Outcome>,
+  settled: Settled,
   corrected: [Cell],
 ) -> Comparison {
   proved require corrected.size <= max_corrected_cells and 0 < passage.size <= braille.max_cells

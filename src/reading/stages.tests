@@ -268,13 +268,13 @@ fn Account.points_lost(self) -> Int { 2 * @alarms + 2 * @missed.size + @found }
 // those cells is in, and the other mistakes.
 data Source { cells: List<Cell> = [], word_of: List<Size> = [], unsettled: List<Mistake> = [] }
 
-fn Source.new(passage: [Cell], all: [Mistake], settled: Map<Size, Outcome>) -> Source {
+fn Source.new(passage: [Cell], all: [Mistake], settled: Settled) -> Source {
   var source = Source {}
   for at, word in braille.word_starts(passage) {
     var cells: List<Cell> = [passage[at]]
     if all.first_where(one => one.at == at) is some(one) {
-      if settled.get(at) == :missed { cells = one.planted }
-      if not settled.has(at) {
+      if settled.get(word) == :missed { cells = one.planted }
+      if not settled.has(word) {
         source.unsettled.push(Mistake { ..one, at: source.cells.size })
       }
     }
@@ -363,8 +363,8 @@ test "unless its word stands restored, a mistake is missed if that reads just as
   (cells, all, text) = short_report(edit rng)
   settled = standing.outcomes(cells, all, text)
   source = Source(cells, all, settled)
-  for index, Finding { word, outcome } in compare(cells, all, text).findings {
-    stands_as_copied = settled.get(all[index].at) == :missed
+  for Finding { word, outcome } in compare(cells, all, text).findings {
+    stands_as_copied = settled.get(word) == :missed
     expect (outcome == :missed) == (stands_as_copied or reads_as_well_left_in(source, text, word))
   }
 }

@@ -5,26 +5,27 @@
 // and only then to take the fewest edits. Each word of the text belongs to the word of the original
 // that it lines up with best, or to all that tie, as when "the the" becomes "the".
 import ../braille { Cell, blank }
-import ../comparison { Outcome }
 import ../mistakes { Mistake }
+import ./words { Settled }
 
 // A mistake is repaired if its word stands in its place as the original has it, and missed if it
-// stands there as the copy had it. The result is keyed by `at`, and leaves out any other mistake.
-pub fn outcomes(passage: [Cell], planted: [Mistake], corrected: [Cell]) -> Map<Size, Outcome> {
+// stands there as the copy had it. The result leaves out any other mistake.
+internal fn outcomes(passage: [Cell], planted: [Mistake], corrected: [Cell]) -> Settled {
   words = spans_of_words(passage).map(span => Spelling { span, cells: span.of(passage) })
   spellings = words + planted.map(mistake => as_copied(passage, words, mistake))
   lineup = Lineup(passage, planted, spellings, corrected)
 
-  var settled = Map<Size, Outcome>()
+  var settled = Settled()
   for index, mistake in planted {
-    restored = lineup.score_in_place(words.partition_point(word => word.span.end < mistake.at))
+    word = braille.word_start(passage, mistake.at)
+    restored = lineup.score_in_place(words.partition_point(one => one.span.end < mistake.at))
     left_in = lineup.score_in_place(words.size + index)
 
     // If the text has both, the place goes to the one that lines up better.
     if restored is some(score) and not (left_in is some(other) and other > score) {
-      settled[mistake.at] = :repaired
+      settled[word] = :repaired
     } else if left_in is not none {
-      settled[mistake.at] = :missed
+      settled[word] = :missed
     }
   }
 

@@ -3,30 +3,48 @@
 // The search in stages.stet keeps only one best reading, and each mistake may be left in by a
 // different one. So this works out the cheapest way to reach each mistake from both ends.
 import ../braille { Cell }
-import ../comparison { Outcome }
-import ../mistakes { Mistake }
+import ../comparison { Comparison, Finding }
+import ./words { Settled, Word, as_settled }
 
-// Returns the `at` of each mistake that isn't settled, and is left in by some reading that has the
-// fewest wrong edits, and among those, the fewest false alarms.
-pub fn left_in(
-  passage: [Cell],
-  planted: [Mistake],
-  settled: Map<Size, Outcome>,
-  text: [Cell],
-) -> Set<Size> {
-  steps = steps_of(passage, planted, settled)
+internal fn with_ties_missed(
+  words: [Word],
+  settled: Settled,
+  corrected: [Cell],
+  take seen: Comparison,
+) -> Comparison {
+  // It only ever takes credit away.
+  claim identical(result.flags, seen.flags)
+  claim result.findings.size == seen.findings.size and every i, finding in result.findings {
+    finding == seen.findings[i] or finding == Finding { ..seen.findings[i], outcome: :missed }
+  }
+
+  if seen.findings.all(finding => settled.has(finding.word)) { return seen }
+
+  tied = left_in(as_settled(words, settled), corrected)
+  findings = seen.findings.map(finding => {
+    if tied.has(finding.word) { Finding { ..finding, outcome: :missed } } else { finding }
+  })
+
+  Comparison { ..seen, findings }
+}
+
+// Returns each word whose mistake is left in by some reading that has the fewest wrong edits, and
+// among those, the fewest false alarms.
+fn left_in(words: [Word], text: [Cell]) -> Set<Size> {
+  steps = steps_of(words)
   (before, best) = costs_before_mistakes(steps, text)
   (after, _) = costs_before_mistakes(steps.reversed(), text.reversed())
 
   var tied = Set<Size>()
-  for mistake in planted.filter(one => not settled.has(one.at)) {
-    (first, second) = (before[mistake.at], after[mistake.at])
+  for word in words {
+    mistake = word.mistake else continue
+    (first, second) = (before[word.start], after[word.start])
     for start in 0..=text.size {
       if not text[start..].starts_with(mistake.planted) { continue }
       rest = text.size - start - mistake.planted.size
       cost =
         min(first.clean[start] + second.clean[rest], first.flagged[start] + second.flagged[rest])
-      if cost == best { tied.add(mistake.at) }
+      if cost == best { tied.add(word.start) }
     }
   }
 
@@ -35,20 +53,19 @@ pub fn left_in(
 
 // What a reading has to get through, where cells may be inserted in a gap. Each step is the same
 // backward, as are any planted cells.
-type Step = word_edge | gap | cell(Cell) | mistake(Cell, Mistake)
+type Step = word_edge | gap | cell(Cell) | mistake(word: Size, cell: Cell, planted: List<Cell>)
 
-fn steps_of(passage: [Cell], planted: [Mistake], settled: Map<Size, Outcome>) -> List<Step> {
+fn steps_of(words: [Word]) -> List<Step> {
   var steps = List<Step>()
-  for at, start in braille.word_starts(passage) {
-    if start == at { steps.push(:word_edge) }
-    if planted.first_where(one => one.at == at) is some(mistake) and settled.get(at) != :repaired {
-      if settled.has(at) {
-        for cell in mistake.planted { steps += [:gap, :cell(cell)] }
+  for word in words {
+    steps.push(:word_edge)
+    for offset, cell in word.cells {
+      steps.push(:gap)
+      if word.mistake is some(mistake) and mistake.at == word.start + offset {
+        steps.push(:mistake(word.start, cell, mistake.planted))
       } else {
-        steps += [:gap, :mistake(passage[at], mistake)]
+        steps.push(:cell(cell))
       }
-    } else {
-      steps += [:gap, :cell(passage[at])]
     }
   }
 
@@ -63,7 +80,7 @@ const impossible = 1 << 29  // This is more than all the edits can cost.
 // is a false alarm, and if it isn't.
 data Costs { flagged: List<i32>, clean: List<i32> }
 
-// Returns the costs on reaching each mistake, by its `at`, and the cost of the best reading.
+// Returns the costs on reaching each mistake, by its word, and the cost of the best reading.
 fn costs_before_mistakes(steps: [Step], text: [Cell]) -> (Map<Size, Costs>, i32) {
   start = List.filled_by(text.size + 1, end => i32(if end == 0 { 0 } else { impossible }))
   var costs = Costs { flagged: start, clean: start }, before = Map<Size, Costs>()
@@ -72,10 +89,10 @@ fn costs_before_mistakes(steps: [Step], text: [Cell]) -> (Map<Size, Costs>, i32)
       :word_edge => costs.pass_word_edge()
       :gap => allow_insertions(edit costs.flagged)
       :cell(cell) => costs.pass_cell(cell, text)
-      :mistake(cell, mistake) => {
-        before[mistake.at] = costs
-        pass_mistake(edit costs.flagged, cell, mistake.planted, text)
-        pass_mistake(edit costs.clean, cell, mistake.planted, text)
+      :mistake(word, cell, planted) => {
+        before[word] = costs
+        pass_mistake(edit costs.flagged, cell, planted, text)
+        pass_mistake(edit costs.clean, cell, planted, text)
       }
     }
   }

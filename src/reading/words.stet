@@ -28,7 +28,20 @@ internal fn words_of(passage: [Cell], planted: [Mistake]) -> List<Word> {
   words
 }
 
-internal fn Word.settled(self, outcome: Outcome?) -> Word {
+// What became of each mistake that's no longer in question, by where its word starts.
+internal type Settled = Map<Size, Outcome>
+
+// Returns the words that a search has to account for. One whose mistake is settled is written just
+// as the candidate left it, and has no mistake, so that it can't sway how the rest is read.
+internal fn as_settled(words: [Word], settled: Settled) -> List<Word> {
+  List.filled_by(words.size, i => words[i].as_settled(words[i].outcome_in(settled)))
+}
+
+internal fn Word.outcome_in(self, settled: Settled) -> Outcome? {
+  if @mistake is none { none } else { settled.get(@start) }
+}
+
+fn Word.as_settled(self, outcome: Outcome?) -> Word {
   claim if outcome is none {
     result == self
   } else {
