@@ -1,18 +1,22 @@
 // Deciding which words a report has flagged, so that candidates who made one change are counted
 // together.
 //
-// "the the" becomes "the" by losing either word, and the best reading keeps whichever had a mistake
-// to repair. But queries and rulings are about one word for everyone. So the candidate's own
-// changes are read again, against the original alone.
-part of stages
+// Deleted cells can often be read as either of two runs, and a mistake among them sways which is
+// cheaper. standing.stet can't settle such a mistake, as its word is gone. But queries and rulings
+// are about one word for everyone. So the candidate's own changes are read again, against the
+// original alone.
+import ../braille { Cell }
+import ../comparison { Comparison, Finding }
+import ../corrections { max_corrected_cells }
+import ./split
+import ./words { Settled, Word, are_searchable }
 
-// `best` is the best reading of a report that flagged something. The copy only sways where a
-// deletion is read, so a report without one is left as it is.
-fn with_shared_flags(passage: [Cell], planted: [Mistake], best: Comparison) -> Comparison {
-  proved require 0 < passage.size <= braille.max_cells and not best.flags.is_empty()
+// The copy only sways where a deletion is read, so a report without one is left as it is.
+internal fn with_shared_flags(words: [Word], take best: Comparison) -> Comparison {
+  proved require are_searchable(words)
 
   // Reading it again never adds a false alarm or clears them all, and never takes credit away.
-  claim 0 < result.flags.size <= best.flags.size
+  claim result.flags.size <= best.flags.size and result.flags.is_empty() == best.flags.is_empty()
   claim result.findings.size == best.findings.size and every i, finding in result.findings {
     finding.word == best.findings[i].word
       and (finding.outcome == best.findings[i].outcome or finding.outcome == :repaired)
@@ -28,7 +32,6 @@ fn with_shared_flags(passage: [Cell], planted: [Mistake], best: Comparison) -> C
     if finding.outcome == :missed { result.findings[i].outcome == :missed }
   }
 
-  words = words_of(passage, planted)
   if not words.any(word => is_cut(word, best.flags)) { return best }
 
   changes = own_changes(words, best)
@@ -36,7 +39,8 @@ fn with_shared_flags(passage: [Cell], planted: [Mistake], best: Comparison) -> C
   for word in words { text.extend(changes.get(word.start) else word.cells) }
   if text.size > max_corrected_cells { return best }
 
-  flags = best_reading(passage, [], Map(), text).flags
+  unplanted = words.map(word => Word { ..word, mistake: none })
+  flags = split.best_reading(unplanted, Settled(), text).flags
   if not 0 < flags.size <= best.flags.size { return best }
 
   // A word that has lost its flag is now read as intact, so a mistake that was found there was

@@ -1,5 +1,6 @@
 import random { Rng }
 import ../brf
+import ../comparison { Finding, Outcome }
 import ../marking { Marks }
 import ../mistakes { Kind }
 import ../planting
@@ -22,11 +23,48 @@ fn compared(text: braille.Braille) -> Comparison {
   compare(original, four, braille.cells(text))
 }
 
-fn marked(text: braille.Braille) -> Text {
-  seen = compared(text)
+fn marked(text: braille.Braille) -> Text { summary(compared(text)) }
+
+fn summary(seen: Comparison) -> Text {
   outcomes = seen.findings.map(finding => "{finding.outcome.name}")
   (outcomes + seen.flags.keys().sorted().map(word => "flag:{word}")).join(" ")
 }
+
+// ## Why each stage is needed
+
+// The copy has one mistake, which makes `typo`. Returns how stage 2 would read the text by itself,
+// how it does after stage 1, and how `compare` does.
+fn readings(original: Str, typo: Str, typed: Str) -> [Text; 3] {
+  (passage, corrected) = (brf.cells(original), brf.cells(typed))
+  planted = samples.planted_as(passage, [typo])
+  (words, settled) = (words_of(passage, planted), standing.outcomes(passage, planted, corrected))
+  [
+    summary(split.best_reading(words, Settled(), corrected)),
+    summary(split.best_reading(words, settled, corrected)),
+    summary(compare(passage, planted, corrected)),
+  ]
+}
+
+test "stage 1 keeps a restored word from being spelled out of its neighbor's cells" {
+  expect readings("ANOTHER TOMORROW", "TTOMORROW", "ANOTHER LETTER TOMORROW")
+    == ["missed flag:8", "repaired flag:0", "repaired flag:0"]
+}
+
+test "stage 2 tells a failed repair from a flag" {
+  expect readings("THE DOG", "THI", "THA DIG") == ["found flag:4", "found flag:4", "found flag:4"]
+}
+
+test "stage 3 flags a deleted word, though a mistake in it drew the flag next door" {
+  expect readings("SEE A ANOTHER", "SEE @", "SEE ANOTHER")
+    == ["found flag:0", "found flag:0", "found flag:4"]
+}
+
+test "stage 4 takes back a repair that reads just as well as the mistake left in" {
+  expect readings("TOMORROW MORNING", "MMORNING", "TOMORROWMMORNING")
+    == ["repaired flag:0", "repaired flag:0", "missed flag:0"]
+}
+
+// ## All the stages together
 
 test "a mistake is missed, found or repaired" {
   expect marked("⠓⠊ ⠙⠊⠙⠝⠕⠞ ⠎⠎⠑⠑ ⠓⠑⠇ ⠙⠕⠛") == "missed missed missed missed"
@@ -376,7 +414,8 @@ test "the marks are those of the best account, as a search of all of them finds"
   source = Source(cells, all, settled)
   at_stake = 2 * source.unsettled.size + settled.values().sum(one => one.points)
   best = at_stake - best_account(source, text, one => [one.edits, one.points_lost()]).points_lost()
-  (first, final) = (best_reading(cells, all, settled, text), compare(cells, all, text))
+  (first, final) =
+    (split.best_reading(words_of(cells, all), settled, text), compare(cells, all, text))
   expect points_of(first) == best
 
   // The final marks are no more than some account would give, but for the one thing that a second

@@ -1,6 +1,6 @@
 // Finding the mistakes that could have been left in, without the corrected text reading any worse.
 //
-// The search in stages.stet keeps only one best reading, and each mistake may be left in by a
+// The search in split.stet keeps only one best reading, and each mistake may be left in by a
 // different one. So this works out the cheapest way to reach each mistake from both ends.
 import ../braille { Cell }
 import ../comparison { Comparison, Finding }

@@ -10,9 +10,7 @@ internal data Word { start: Size, cells: List<Cell> = [], mistake: Mistake? = no
 internal fn words_of(passage: [Cell], planted: [Mistake]) -> List<Word> {
   claim cover(result, passage, passage.size)
   claim if mistakes.are_well_planted(passage, planted) { hold(result, planted) }
-  claim every word in result {
-    word.mistake is none or word.has_mistake_before(word.cells.size)
-  }
+  claim if 0 < passage.size <= braille.max_cells { are_searchable(result) }
 
   var words = List<Word>()
   for at, start in braille.word_starts(passage) {
@@ -72,7 +70,7 @@ fn Word.written(self, is_left: Bool) -> List<Cell> {
   cells
 }
 
-// Such a report has just one reading with no wrong edit, so neither rule is needed.
+// Whether the text is the original, with each mistake either left in or repaired.
 internal fn only_undoes_mistakes(words: [Word], text: [Cell]) -> Bool {
   claim result == could_be(words, words.size, text, text.size)
 

@@ -3,46 +3,7 @@
 // other choice of mistakes gives that text, so its outcomes are the true ones.
 part of stages
 
-// ## The split
-
-// Where the piece at `index` ends, which is where the next one starts.
-spec fn end_of(pieces: [Piece], index: Int, text: [Cell]) -> Int {
-  if 0 <= index + 1 < pieces.size { pieces[index + 1].start } else { text.size }
-}
-
-spec fn is_split(pieces: [Piece], words: [Word], text: [Cell]) -> Bool {
-  pieces.size == words.size
-    and end_of(pieces, -1, text) == 0
-    and every i, piece in pieces { is_true_of(piece, words[i], text, end_of(pieces, i, text)) }
-}
-
-// What `paths_through` found for one word: from `costs`, these pieces lead to the costs `after` it.
-spec fn leads_to(after: [Int], pieces: [Piece], word: Word, costs: [Int], text: [Cell]) -> Bool {
-  after.size == text.size + 1
-    and pieces.size == after.size
-    and costs.size == after.size
-    and every end, piece in pieces {
-      is_true_of(piece, word, text, end)
-        and after[end] >= costs[piece.start] + (if is_clean(piece) { 0 } else { edit_cost })
-        and after[end] < costs[0] + impossible
-    }
-}
-
 // ## The findings
-
-spec fn findings_of(words: [Word], pieces: [Piece], count: Int) -> [Finding] {
-  if not (0 < count <= words.size and count <= pieces.size) { return [] }
-  earlier = findings_of(words, pieces, count - 1)
-  outcome = pieces[count - 1].outcome else return earlier
-  earlier + [Finding { word: words[count - 1].start, outcome }]
-}
-
-// `seen` has the outcomes and flags of the first `count` pieces.
-spec fn shows(seen: Comparison, words: [Word], pieces: [Piece], count: Int) -> Bool {
-  count <= pieces.size
-    and seen.findings == findings_of(words, pieces, count)
-    and seen.flags.is_empty() == every i in 0..count { not pieces[i].is_flagged }
-}
 
 spec fn is_marked(
   passage: [Cell],
@@ -266,7 +227,30 @@ proof fn outcomes_are_found(words: [Word], pieces: [Piece], count: Int) {
   }
 }
 
-// These are the claims of `best_reading`.
+// `compare` holds its first reading to the same claim as its last.
+proof fn reading_is_fair(
+  passage: [Cell],
+  planted: [Mistake],
+  text: [Cell],
+  words: [Word],
+  seen: Comparison,
+) {
+  require cover(words, passage, passage.size)
+  require if mistakes.are_well_planted(passage, planted) { hold(words, planted) }
+  require any pieces: List<Piece> { is_read_from(seen, pieces, words, text) }
+  claim if mistakes.are_well_planted(passage, planted) {
+    is_fair_reading(seen, passage, planted, text)
+  }
+
+  prove every pieces: List<Piece> {
+    if mistakes.are_well_planted(passage, planted) and is_read_from(seen, pieces, words, text) {
+      is_fair_reading(seen, passage, planted, text)
+    }
+  } by {
+    split_is_fair(passage, planted, text, words, pieces, seen)
+  }
+}
+
 proof fn split_is_fair(
   passage: [Cell],
   planted: [Mistake],
@@ -275,29 +259,9 @@ proof fn split_is_fair(
   pieces: [Piece],
   seen: Comparison,
 ) {
-  require if mistakes.are_well_planted(passage, planted) {
-    is_marked(passage, planted, text, words, pieces)
-  }
+  require is_marked(passage, planted, text, words, pieces), is_read_from(seen, pieces, words, text)
+  claim is_fair_reading(seen, passage, planted, text)
 
-  require shows(seen, words, pieces, words.size)
-  require if could_be(words, words.size, text, text.size) {
-    every piece in pieces { is_clean(piece) }
-  }
-
-  claim if mistakes.are_well_planted(passage, planted) { has_each_finding(seen, passage, planted) }
-  claim if mistakes.are_well_planted(passage, planted) {
-    every left: List<Mistake> {
-      if is_part_of(left, planted) and text == mistakes.copied(passage, left, passage.size) {
-        misses_only(seen, planted, left)
-      }
-    }
-  }
-
-  claim if mistakes.are_well_planted(passage, planted) and misses_only(seen, planted, []) {
-    text == passage
-  }
-
-  if not mistakes.are_well_planted(passage, planted) { return }
   findings_follow_mistakes(passage, planted, text, words, pieces, words.size)
   prove seen.findings.size == planted.size
   prove every left: List<Mistake> {

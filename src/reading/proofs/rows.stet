@@ -1,13 +1,13 @@
-// Why the search in stages.stet is right about one word. Its rows are honest, in that a path
+// Why the search in split.stet is right about one word. Its rows are honest, in that a path
 // never costs less than what it supposes, and they give credit, in that a word which is there is
-// never passed over. credit.stet puts the words together.
-part of stages
+// never passed over. pieces.stet puts the words together.
+part of split
 
 // A clean piece supposes no wrong edit.
-spec fn is_clean(piece: Piece) -> Bool { not piece.is_flagged and piece.outcome != :found }
+internal spec fn is_clean(piece: Piece) -> Bool { not piece.is_flagged and piece.outcome != :found }
 
 // The piece has an outcome if the word has a mistake, and if it's clean, the text reads as it says.
-spec fn is_true_of(piece: Piece, word: Word, text: [Cell], end: Int) -> Bool {
+internal spec fn is_true_of(piece: Piece, word: Word, text: [Cell], end: Int) -> Bool {
   piece.start <= end <= text.size
     and (piece.outcome is not none) == word.has_mistake_before(word.cells.size)
     and if is_clean(piece) {

@@ -20,6 +20,14 @@ internal spec fn cover(words: [Word], passage: [Cell], size: Int) -> Bool {
   }
 }
 
+// There are no more words or cells than a passage has, and each mistake is inside its word.
+internal spec fn are_searchable(words: [Word]) -> Bool {
+  0 < words.size <= braille.max_cells and every word in words {
+    0 < word.cells.size <= braille.max_cells
+      and (word.mistake is none or word.has_mistake_before(word.cells.size))
+  }
+}
+
 // Each word has the mistake that was planted in it.
 internal spec fn hold(words: [Word], planted: [Mistake]) -> Bool {
   every word in words { holds(word, planted) }
