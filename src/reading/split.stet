@@ -2,12 +2,13 @@
 // flagged and what became of each mistake.
 //
 // Of all the ways to split it, the one that's used supposes the fewest wrong edits, and among
-// those, is worth most to the candidate.
+// those, is worth most to the candidate. edits.stet says what a wrong edit is.
 part proofs/rows, proofs/pieces
 
 import ../braille { Cell }
 import ../comparison { Comparison, Finding, Outcome, false_alarm_penalty }
 import ../corrections { max_corrected_cells }
+import ./edits { edit_cost, impossible }
 import ./words { Settled, Word, are_searchable, as_settled, could_be, reads }
 
 internal fn best_reading(words: [Word], settled: Settled, corrected: [Cell]) -> Comparison {
@@ -123,11 +124,6 @@ internal data Piece { start: u16, outcome: Outcome? = none, is_flagged: Bool = f
 // that it loses, plus `edit_cost` for each wrong edit. A row has a Path for every position.
 data Path { cost: Int, piece: Piece }
 
-const edit_cost = 1 << 20  // This is more than all the points that can be lost.
-
-// This is more than all the edits can cost, yet can be added for every cell.
-const impossible = 1 << 40
-
 fn Path.plus(self, cost: Int) -> Path { Path { cost: @cost + cost, piece: @piece } }
 
 fn cheaper(a: Path, b: Path) -> Path {
@@ -163,14 +159,14 @@ fn paths_through(word: Word, costs: [Int], corrected: [Cell], is_last: Bool) -> 
     invariant scan.is_honest(clean, false) and scan.gives_credit(clean)
     invariant scan.is_honest(flagged, true) and scan.is_ready(flagged)
 
-    allow_insertions(edit flagged)
+    add_insertions_to_paths(edit flagged)
     spec (clean_before, flagged_before) = (clean, flagged)
     if word.mistake is some(mistake) and mistake.at == word.start + offset {
-      pass_mistake(edit clean, cell, mistake.planted, corrected)
-      pass_mistake(edit flagged, cell, mistake.planted, corrected)
+      move_paths_past_mistake(edit clean, cell, mistake.planted, corrected)
+      move_paths_past_mistake(edit flagged, cell, mistake.planted, corrected)
     } else {
-      pass_cell(edit clean, cell, corrected, change_cost: impossible)
-      pass_cell(edit flagged, cell, corrected, change_cost: edit_cost)
+      move_paths_past_cell(edit clean, cell, corrected, change_cost: impossible)
+      move_paths_past_cell(edit flagged, cell, corrected, change_cost: edit_cost)
     }
 
     proof step_is_sound(scan, clean, clean_before, false)
@@ -179,19 +175,19 @@ fn paths_through(word: Word, costs: [Int], corrected: [Cell], is_last: Bool) -> 
   }
 
   // What's inserted between two words counts against the second, if there is one.
-  if is_last { allow_insertions(edit flagged) }
+  if is_last { add_insertions_to_paths(edit flagged) }
   for end, path in flagged { clean[end] = cheaper(clean[end], path) }
   clean
 }
 
-fn allow_insertions(edit row: List<Path>) {
+fn add_insertions_to_paths(edit row: List<Path>) {
   claim has_insertions(row, old row)
 
   for end in 1..row.size { row[end] = cheaper(row[end], row[end - 1].plus(edit_cost)) }
 }
 
 // Moves the row past an untouched cell, which was kept, replaced or deleted.
-fn pass_cell(edit row: List<Path>, cell: Cell, corrected: [Cell], change_cost: Int) {
+fn move_paths_past_cell(edit row: List<Path>, cell: Cell, corrected: [Cell], change_cost: Int) {
   proved require row.size == corrected.size + 1
   claim row.size == (old row).size
   claim every end in 0..row.size {
@@ -199,7 +195,8 @@ fn pass_cell(edit row: List<Path>, cell: Cell, corrected: [Cell], change_cost: I
   }
 
   for end in reverse 1..row.size {
-    written = row[end - 1].plus(if corrected[end - 1] == cell { 0 } else { change_cost })
+    written =
+      row[end - 1].plus(if edits.is_kept(corrected[end - 1], cell) { 0 } else { change_cost })
     row[end] = cheaper(written, row[end].plus(change_cost))
   }
 
@@ -207,7 +204,7 @@ fn pass_cell(edit row: List<Path>, cell: Cell, corrected: [Cell], change_cost: I
 }
 
 // Moves the row past the original's `cell`, which the copy had as `planted`.
-fn pass_mistake(edit row: List<Path>, cell: Cell, planted: [Cell], corrected: [Cell]) {
+fn move_paths_past_mistake(edit row: List<Path>, cell: Cell, planted: [Cell], corrected: [Cell]) {
   proved require row.size == corrected.size + 1
   claim row.size == (old row).size
   claim every end in 0..row.size {
@@ -216,7 +213,7 @@ fn pass_mistake(edit row: List<Path>, cell: Cell, planted: [Cell], corrected: [C
 
   for end in reverse 0..row.size {
     var best = row[end].plus(impossible)
-    for size in 0..min(max(planted.size, 1), end) + 1 {
+    for size in 0..min(edits.most_cells_for(planted), end) + 1 {
       invariant if size == 0 {
         best.cost == row[end].cost + impossible
       } else {
@@ -233,17 +230,13 @@ fn pass_mistake(edit row: List<Path>, cell: Cell, planted: [Cell], corrected: [C
         best.cost <= row[end - planted.size].cost + 2
       }
 
-      outcome = outcome_of(corrected[end - size..end], cell, planted)
+      outcome = edits.outcome_of(corrected[end - size..end], cell, planted)
       lost = Outcome.repaired.points - outcome.points
-      var path = row[end - size].plus(if outcome == :found { lost + edit_cost } else { lost })
+      var path = row[end - size].plus(lost + edits.cost_of(outcome))
       path.piece.outcome = outcome
       best = cheaper(best, path)
     }
 
     row[end] = best
   }
-}
-
-fn outcome_of(written: [Cell], original: Cell, planted: [Cell]) -> Outcome {
-  if written == [original] { :repaired } else if written == planted { :missed } else { :found }
 }

@@ -162,7 +162,7 @@ fn scores_before(expected: [[Cell; 2]], spellings: [Spelling], text: Indexed) ->
       before[index] = text.slots_of(spellings[index]).map(slot => row[text.words[slot].start])
     }
 
-    pass_cell(edit row, cells, text.cells)
+    move_scores_past_cell(edit row, cells, text.cells)
     for index in ending.get(at + 1) else [] {
       for nth, slot in text.slots_of(spellings[index]) {
         edit best = row[text.words[slot].end]
@@ -175,7 +175,7 @@ fn scores_before(expected: [[Cell; 2]], spellings: [Spelling], text: Indexed) ->
 }
 
 // Moves the row past one cell of the original, and any that were inserted after it.
-fn pass_cell(edit row: List<i32>, expected: [Cell; 2], text: [Cell]) {
+fn move_scores_past_cell(edit row: List<i32>, expected: [Cell; 2], text: [Cell]) {
   for at, cell in reverse text {
     written = if cell == expected[0] or cell == expected[1] { row[at] } else { row[at] - 1 }
     row[at + 1] = max(written, row[at + 1] - 1)

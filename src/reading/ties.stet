@@ -2,8 +2,10 @@
 //
 // The search in split.stet keeps only one best reading, and each mistake may be left in by a
 // different one. So this works out the cheapest way to reach each mistake from both ends.
+// edits.stet says what a wrong edit is, and why this search has rows of its own.
 import ../braille { Cell }
 import ../comparison { Comparison, Finding }
+import ./edits { edit_cost, impossible }
 import ./words { Settled, Word, as_settled }
 
 internal fn with_ties_missed(
@@ -72,10 +74,6 @@ fn steps_of(words: [Word]) -> List<Step> {
   steps + [:gap, :word_edge]
 }
 
-// A false alarm costs 1 at each edge of its word.
-const edit_cost = 1 << 13   // This is more than all the false alarms can cost.
-const impossible = 1 << 29  // This is more than all the edits can cost.
-
 // The cost of the steps so far and the text up to each position, if the word that they've reached
 // is a false alarm, and if it isn't.
 data Costs { flagged: List<i32>, clean: List<i32> }
@@ -86,13 +84,13 @@ fn costs_before_mistakes(steps: [Step], text: [Cell]) -> (Map<Size, Costs>, i32)
   var costs = Costs { flagged: start, clean: start }, before = Map<Size, Costs>()
   for step in steps {
     match step {
-      :word_edge => costs.pass_word_edge()
-      :gap => allow_insertions(edit costs.flagged)
-      :cell(cell) => costs.pass_cell(cell, text)
+      :word_edge => move_costs_past_word_edge(edit costs)
+      :gap => add_insertions_to_costs(edit costs.flagged)
+      :cell(cell) => move_costs_past_cell(edit costs, cell, text)
       :mistake(word, cell, planted) => {
         before[word] = costs
-        pass_mistake(edit costs.flagged, cell, planted, text)
-        pass_mistake(edit costs.clean, cell, planted, text)
+        move_costs_past_mistake(edit costs.flagged, cell, planted, text)
+        move_costs_past_mistake(edit costs.clean, cell, planted, text)
       }
     }
   }
@@ -100,39 +98,41 @@ fn costs_before_mistakes(steps: [Step], text: [Cell]) -> (Map<Size, Costs>, i32)
   (before, costs.clean[text.size])
 }
 
-fn Costs.pass_word_edge(edit self) {
-  for end in 0..@clean.size {
-    @clean[end] = min(@clean[end], @flagged[end] + 1)
-    @flagged[end] = @clean[end] + 1
+// A false alarm costs 1 at each edge of its word, so that it's the same backward.
+fn move_costs_past_word_edge(edit costs: Costs) {
+  for end in 0..costs.clean.size {
+    costs.clean[end] = min(costs.clean[end], costs.flagged[end] + 1)
+    costs.flagged[end] = costs.clean[end] + 1
   }
 }
 
-fn allow_insertions(edit row: List<i32>) {
+fn add_insertions_to_costs(edit row: List<i32>) {
   // With `min`, each step would wait for the one before, which is several times as slow.
   for end in 1..row.size {
     if row[end - 1] + edit_cost < row[end] { row[end] = row[end - 1] + edit_cost }
   }
 }
 
-fn Costs.pass_cell(edit self, cell: Cell, text: [Cell]) {
+fn move_costs_past_cell(edit costs: Costs, cell: Cell, text: [Cell]) {
   for at, written in reverse text {
-    is_kept = written == cell
-    @clean[at + 1] = if is_kept { @clean[at] } else { impossible }
-    @flagged[at + 1] =
-      min(@flagged[at] + if is_kept { 0 } else { edit_cost }, @flagged[at + 1] + edit_cost)
+    is_kept = edits.is_kept(written, cell)
+    costs.clean[at + 1] = if is_kept { costs.clean[at] } else { impossible }
+    costs.flagged[at + 1] = min(
+      costs.flagged[at] + if is_kept { 0 } else { edit_cost },
+      costs.flagged[at + 1] + edit_cost,
+    )
   }
 
-  @clean[0] = impossible
-  @flagged[0] += edit_cost
+  costs.clean[0] = impossible
+  costs.flagged[0] += edit_cost
 }
 
-// Anything but the original's cell or the planted ones is one edit, if it's no longer than those.
-fn pass_mistake(edit row: List<i32>, cell: Cell, planted: [Cell], text: [Cell]) {
+fn move_costs_past_mistake(edit row: List<i32>, cell: Cell, planted: [Cell], text: [Cell]) {
   for end in reverse 0..row.size {
     var best: i32 = impossible
-    for start in max(end - max(planted.size, 1), 0)..=end {
-      is_free = text[start..end] == [cell] or text[start..end] == planted
-      best = min(best, row[start] + if is_free { 0 } else { edit_cost })
+    for start in max(end - edits.most_cells_for(planted), 0)..=end {
+      outcome = edits.outcome_of(text[start..end], cell, planted)
+      best = min(best, row[start] + edits.cost_of(outcome))
     }
 
     row[end] = best
