@@ -1,7 +1,7 @@
 // Reading and writing BRF, in which each cell is an ASCII character.
 import error
 import ./braille { Cell, blank }
-import ./layout { Line, Location, Page }
+import ./layout { Line, Place, Page }
 
 // Cell n is character n.
 const characters = ` A1B'K2L@CIF/MSP"E3H9O6R^DJG>NTQ,*5<-U8V.%[$+X!&;:4\0Z7(_?W]#Y)=`
@@ -11,7 +11,7 @@ const form_feed = '\u{c}'
 // The passage is the file's lines, joined by one blank cell each.
 pub data File { passage: List<Cell> = [], pages: List<Page> = [] }
 
-pub data BadCharacter { at: Location }
+pub data BadCharacter { at: Place }
 
 pub fn BadCharacter.refusal(self) -> error.Error {
   error.bad_request(
@@ -55,7 +55,7 @@ fn drop_empty_end(edit pages: List<Page>) {
 pub fn cells(text: Str, page: Int = 1, line: Int = 1) -> List<Cell> {
   var read_so_far = List<Cell>()
   for index, byte in text.bytes {
-    cell = cell_of(byte) else fail BadCharacter { at: Location { page, line, cell: index + 1 } }
+    cell = cell_of(byte) else fail BadCharacter { at: Place { page, line, cell: index + 1 } }
     read_so_far.push(cell)
   }
 

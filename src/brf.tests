@@ -43,7 +43,7 @@ test "empty lines and pages at the end are dropped" {
 test "a bad character is named by its page, line and cell" {
   for bad in ["\t", "\r", "\r\r\n", "\u{0}", "\u{1a}", "\u{7f}", "⠁", "é"] {
     expect read(with_feeds("a\r\n|\n b{bad}{each("", "|", "c\t")}")) fails BadCharacter {
-      at: Location { page: 2, line: 2, cell: 3 },
+      at: Place { page: 2, line: 2, cell: 3 },
     }
   }
 }

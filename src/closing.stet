@@ -72,22 +72,21 @@ fn close(edit state: State, edit tx: Tx, id: Str) {
 }
 
 fn mark(edit state: State, passage: [Cell], reports: [Opened], wrong_words: Set<Size>) {
-  proved require reports.all_distinct(one => one.place)
+  proved require reports.all_distinct(one => one.seat)
   claim have_marks(state, passage, reports, wrong_words)
 
   agreed = agreement.agreed_words(passage, sheets_of(state, passage, reports), wrong_words)
-  for index, Opened { place, compared, .. } in reports {
+  for index, Opened { seat, compared, .. } in reports {
     invariant every i in 0..index {
-      state.marks.row(reports[i].place)
-        == marking.marks(reports[i].compared, wrong_words, agreed[i])
+      state.marks.row(reports[i].seat) == marking.marks(reports[i].compared, wrong_words, agreed[i])
     }
 
-    state.marks.put(place, marking.marks(compared, wrong_words, agreed[index]))
+    state.marks.put(seat, marking.marks(compared, wrong_words, agreed[index]))
   }
 }
 
 fn sheets_of(state: State, passage: [Cell], reports: [Opened]) -> List<Sheet> {
-  reports.map(one => Sheet(passage, state.copy_at(one.place).mistakes, one.corrected, one.compared))
+  reports.map(one => Sheet(passage, state.copy_at(one.seat).mistakes, one.corrected, one.compared))
 }
 
 spec fn have_marks(
@@ -98,7 +97,7 @@ spec fn have_marks(
 ) -> Bool {
   agreed = agreement.agreed_words(passage, sheets_of(state, passage, reports), wrong_words)
   every i, one in reports {
-    state.marks.row(one.place) == marking.marks(one.compared, wrong_words, agreed[i])
+    state.marks.row(one.seat) == marking.marks(one.compared, wrong_words, agreed[i])
   }
 }
 

@@ -14,7 +14,7 @@ import ./mistakes { Kind, Mistake }
 import ./planting { PlantedCopy }
 import ./reading/stages
 import ./samples
-import ./state { Place, Report, Terms }
+import ./state { Seat, Report, Terms }
 import ./submissions { NewReport }
 
 // One candidate's mistakes, and the text that they handed in.
@@ -35,14 +35,14 @@ fn closed_trial(passage: List<Cell>, sittings: [Sitting], layout: Layout? = none
 
   state.trials.put("t", Trial { terms })
   for index, Sitting { planted, text } in sittings {
-    place: Place = ("t", "{index}")
+    seat: Seat = ("t", "{index}")
     cells = mistakes.copy_with(passage, planted)
     compared = stages.compare(passage, planted, text)
     report = Report { sealed_at: now, corrected: text, comparison: compared }
-    state.copies.put(place, PlantedCopy { mistakes: planted, cells })
-    state.reports.put(place, Private("t", report))
-    state.entries.put(("t", "member {index}"), place.1)
-    state.names.put(place, Private("t", "Candidate {index}"))
+    state.copies.put(seat, PlantedCopy { mistakes: planted, cells })
+    state.reports.put(seat, Private("t", report))
+    state.entries.put(("t", "member {index}"), seat.1)
+    state.names.put(seat, Private("t", "Candidate {index}"))
   }
 
   close(edit state, edit tx, "t")

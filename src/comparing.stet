@@ -11,12 +11,12 @@ import server/saved_state { Tx }
 import ./access
 import ./comparison { Comparison }
 import ./reading/stages
-import ./state { database, Place, State }
+import ./state { database, Seat, State }
 
 data Sealed { trial_id: Text, alias: Text }
 Sealed is Json { is_saved = true }
 
-fn Sealed.place(self) -> Place { (@trial_id, @alias) }
+fn Sealed.seat(self) -> Seat { (@trial_id, @alias) }
 
 data Comparisons {}
 
@@ -33,20 +33,20 @@ pub fn add_routes(edit router: http.Router<Text>) {
 }
 
 // Examiners take turns, so that one's backlog doesn't keep another's trial from closing.
-pub fn enqueue(edit tx: Tx, examiner: Str, place: Place) {
-  Comparisons {}.add(edit tx, examiner, Sealed { trial_id: place.0, alias: place.1 })
+pub fn enqueue(edit tx: Tx, examiner: Str, seat: Seat) {
+  Comparisons {}.add(edit tx, examiner, Sealed { trial_id: seat.0, alias: seat.1 })
 }
 
 fn compare(job: Job<Sealed>) -> Comparison {
   state = database.state()
-  place = job.value.place()
-  trial = state.trials.get(place.0) else panic("a trial is never removed")
-  (original, planted) = (copy trial.terms.passage, state.copy_at(place).mistakes)
-  corrected = access.text_to_compare(state, place)
+  seat = job.value.seat()
+  trial = state.trials.get(seat.0) else panic("a trial is never removed")
+  (original, planted) = (copy trial.terms.passage, state.copy_at(seat).mistakes)
+  corrected = access.text_to_compare(state, seat)
   cores.compute(() => stages.compare(original, planted, corrected))
     else fail error.unavailable(code: "busy")
 }
 
 fn save(edit state: State, edit _tx: Tx, sealed: Sealed, compared: Comparison) {
-  access.add_comparison(edit state, sealed.place(), compared)
+  access.add_comparison(edit state, sealed.seat(), compared)
 }

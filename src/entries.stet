@@ -62,24 +62,24 @@ fn seal_report(caller: SignedIn<Text>, request: Request, id: Str, new: NewReport
   // A copy and a layout never change, so they can be read ahead of the write.
   (planted, layout) = database.read(request, state => {
     entry = access.own_entry(state, caller.id, id)
-    (state.copy_at(entry.place), entry.trial.terms.layout)
+    (state.copy_at(entry.seat), entry.trial.terms.layout)
   })
 
   corrected = submission.corrected(planted, layout)
   database.write(request, caller, (state, tx) => {
     entry = access.own_entry(state, tx.user_id, id)
-    if state.withdrawals.has(entry.place) {
+    if state.withdrawals.has(entry.seat) {
       fail error.conflict("you have been withdrawn from this trial", code: "withdrawn")
     }
 
-    if state.reports.has(entry.place) {
+    if state.reports.has(entry.seat) {
       fail error.conflict("your report is already sealed", code: "already_sealed")
     }
 
     entry.trial.check_open(tx.now)
     report = Report { sealed_at: tx.now, corrected, comparison: none }
-    state.reports.insert(entry.place, Private(id, report))
-    comparing.enqueue(edit tx, entry.trial.terms.examiner, entry.place)
+    state.reports.insert(entry.seat, Private(id, report))
+    comparing.enqueue(edit tx, entry.trial.terms.examiner, entry.seat)
     Created(entry_view.for_candidate(state, entry)).respond()
   })
 }

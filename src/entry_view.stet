@@ -47,16 +47,16 @@ pub data MistakeView {
 pub fn for_candidate(state: State, entry: Entry) -> EntryView {
   claim if result.result is not none { entry.trial.stage == :final }
 
-  given = state.copy_at(entry.place)
+  given = state.copy_at(entry.seat)
   layout = entry.trial.terms.layout?.in_copy(given.mistakes)
   receipt = access.own_receipt(state, entry)
   EntryView {
-    id: entry.place.0,
+    id: entry.seat.0,
     title: entry.trial.terms.title,
     closes_at: entry.trial.terms.closes_at,
     stage: entry.trial.stage,
     name: access.own_name(state, entry),
-    is_withdrawn: state.withdrawals.has(entry.place),
+    is_withdrawn: state.withdrawals.has(entry.seat),
     passage: braille.text(given.cells),
     brf: layout.map(own => brf.write(given.cells, own.pages)),
     width: layout?.width,
@@ -65,7 +65,7 @@ pub fn for_candidate(state: State, entry: Entry) -> EntryView {
       corrected: braille.text(sent.corrected),
     }),
     result: receipt?.findings.map(findings => ResultView {
-      marks: state.marks.get(entry.place) else panic("every report is marked at closing"),
+      marks: state.marks.get(entry.seat) else panic("every report is marked at closing"),
       mistakes: mistake_views(entry.trial, given.mistakes, findings, layout),
     }),
   }
@@ -81,7 +81,7 @@ fn mistake_views(
   var views = List<MistakeView>()
   for index, mistake in planted {
     position = mistakes.position_in_copy(planted, mistake.at)
-    at = layout?.location_of(position)
+    at = layout?.place_of(position)
     views.push(MistakeView {
       kind: mistake.kind,
       position,

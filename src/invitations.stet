@@ -47,14 +47,14 @@ fn invite(caller: SignedIn<Text>, request: Request, id: Str) -> Response {
       terms.layout,
     ) else fail error.conflict("the passage is too short for another copy", code: "no_more_copies")
 
-    code = add_place(edit state, id, planted)
+    code = add_seat(edit state, id, planted)
     tx.mark_response_secret()
     Created(Code { code }).respond()
   })
 }
 
-// Returns the code that lets someone take the new place.
-fn add_place(edit state: State, trial_id: Str, take planted: PlantedCopy) -> Text {
+// Returns the code that lets someone take the new seat.
+fn add_seat(edit state: State, trial_id: Str, take planted: PlantedCopy) -> Text {
   // The examiner knows who is sent which code, and in what order. So the alias is a random draw of
   // its own, with nothing else in it, and the code is another.
   claim any Random.bytes(size) returned drawn {
@@ -83,8 +83,8 @@ fn withdraw(caller: SignedIn<Text>, request: Request, id: Str, sent: Code) -> Re
     if invitation.trial_id != id { fail error.not_found() }
     trial.check_not_final()
 
-    place = (invitation.trial_id, invitation.alias)
-    if not state.withdrawals.has(place) { state.withdrawals.insert(place, Withdrawal {}) }
+    seat = (invitation.trial_id, invitation.alias)
+    if not state.withdrawals.has(seat) { state.withdrawals.insert(seat, Withdrawal {}) }
     http.json_of(200, trial_view.for_examiner(state, tx.user_id, id))
   })
 }

@@ -14,15 +14,15 @@ pub type Page = List<Line>
 
 pub data Layout { width: Width, pages: List<Page> }
 
-// What proofreaders call a place. All three count from 1.
-pub data Location { page: Int, line: Int, cell: Int }
+// Where a cell is in a file. All three count from 1.
+pub data Place { page: Int, line: Int, cell: Int }
 
 pub fn Line.size(self) -> Int { @end - @start }
 
 pub fn Layout.lines(self) -> List<Line> { @pages.flat_map(lines => lines) }
 
 // One past a line's last cell is its line end. Returns none if there's no such place.
-pub fn Layout.position_of(self, at: Location) -> Size? {
+pub fn Layout.position_of(self, at: Place) -> Size? {
   claim (result is not none) == @has(at)
   claim if result is some(position) { @is_at(at, position) }
 
@@ -31,13 +31,13 @@ pub fn Layout.position_of(self, at: Location) -> Size? {
   if at.cell <= line.size() + 1 { line.start + at.cell - 1 } else { none }
 }
 
-pub fn Layout.location_of(self, position: Size) -> Location {
+pub fn Layout.place_of(self, position: Size) -> Place {
   claim @is_at(result, position)
 
   for page, lines in @pages {
     for index, line in lines {
       if line.start <= position <= line.end {
-        return Location { page: page + 1, line: index + 1, cell: position - line.start + 1 }
+        return Place { page: page + 1, line: index + 1, cell: position - line.start + 1 }
       }
     }
   }
@@ -45,27 +45,27 @@ pub fn Layout.location_of(self, position: Size) -> Location {
   panic("every cell of a passage is on a line")
 }
 
-spec fn Layout.has(self, at: Location) -> Bool {
+spec fn Layout.has(self, at: Place) -> Bool {
   1 <= at.page <= @pages.size
     and 1 <= at.line <= @pages[at.page - 1].size
     and 1 <= at.cell <= @line_at(at).end - @line_at(at).start + 1
 }
 
-spec fn Layout.is_at(self, at: Location, position: Int) -> Bool {
+spec fn Layout.is_at(self, at: Place, position: Int) -> Bool {
   @has(at) and position == @line_at(at).start + at.cell - 1
 }
 
-spec fn Layout.line_at(self, at: Location) -> Line { @pages[at.page - 1][at.line - 1] }
+spec fn Layout.line_at(self, at: Place) -> Line { @pages[at.page - 1][at.line - 1] }
 
 // Returns the first cell that's past the width, if a line has one.
-pub fn Layout.first_spill(self) -> Location? {
+pub fn Layout.first_spill(self) -> Place? {
   claim (result is none) == every lines in @pages {
     every line in lines { line.end - line.start <= @width }
   }
 
   for page, lines in @pages {
     if lines.find_where(line => line.size() > @width) is some(index) {
-      return Location { page: page + 1, line: index + 1, cell: @width + 1 }
+      return Place { page: page + 1, line: index + 1, cell: @width + 1 }
     }
   }
 

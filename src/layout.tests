@@ -27,6 +27,6 @@ test "every position has a place, which leads back to it" (seed: Int) {
   CopiedFile { layout, given, .. } = samples.narrow_file(edit rng)
   own = layout.in_copy(given.mistakes)
   for position in 0..=given.cells.size {
-    expect own.position_of(own.location_of(position)) == position
+    expect own.position_of(own.place_of(position)) == position
   }
 }

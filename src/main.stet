@@ -11,7 +11,7 @@
 // - A copy's line spills over, or a word moves to another line. `State.rules` tests each copy as
 //   it's saved, and `layout.copy_keeps_each_line` proves what that test means.
 // - Two candidates get the same copy. `planting.new_copy` claims they don't, an index refuses it,
-//   and `State.rules` keeps each place to one member.
+//   and `State.rules` keeps each seat to one member.
 // - A correction that restores the original goes uncredited. Only the corrected text is marked, and
 //   `marking.restoring_earns_credit` proves it for a report with no wrong edit.
 // - A restored word loses its repair to a change beside it. settling.stet credits it before any
@@ -28,7 +28,7 @@
 // - A report is read before closing, or a name before the marks are final. The claim below and
 //   those in access.stet rule that out.
 // - The examiner can tie an alias to a member or an invitation. privacy.stet and
-//   `invitations.add_place` rule that out of the view and the alias, even after a withdrawal.
+//   `invitations.add_seat` rule that out of the view and the alias, even after a withdrawal.
 // - A withdrawn candidate enters or reports. `State.rules` refuses that.
 // - A trial waits for someone who was withdrawn, or a withdrawal cuts someone else's time short.
 //   `State.may_close` claims neither happens, and `State.rules` lets no trial close without it.

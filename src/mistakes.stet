@@ -166,7 +166,7 @@ pub fn copy_with(passage: [Cell], mistakes: [Mistake]) -> List<Cell> {
   cells
 }
 
-// Returns where the original's cell at `at`, or what was planted in its place, is in the copy.
+// Returns where the original's cell at `at`, or what was planted there, is in the copy.
 pub fn position_in_copy(mistakes: [Mistake], at: Size) -> Int {
   claim result == at + growth(mistakes, 0, at)
 

@@ -30,7 +30,7 @@ pub fn shortage(passage: [Cell], per_kind: Int, layout: Layout? = none) -> Short
 }
 
 fn Room.words_for(self, kind: Kind) -> Int {
-  words = Set.of(@places[kind].map(at => @word_of[at]))
+  words = Set.of(@positions[kind].map(at => @word_of[at]))
   if kind != :doubled_cell { return words.size }
 
   var by_line = Map<Size, Int>()
@@ -38,15 +38,15 @@ fn Room.words_for(self, kind: Kind) -> Int {
   by_line.map((line, count) => min(count, @spare[line])).sum()
 }
 
-fn places_for(kind: Kind, passage: [Cell], lines: [Line]) -> List<Size> {
-  var places = List<Size>()
+fn positions_for(kind: Kind, passage: [Cell], lines: [Line]) -> List<Size> {
+  var positions = List<Size>()
   for line in lines {
     for at in line.start..line.end {
-      if not mistakes.ways_to_plant(kind, passage, at).is_empty() { places.push(at) }
+      if not mistakes.ways_to_plant(kind, passage, at).is_empty() { positions.push(at) }
     }
   }
 
-  places
+  positions
 }
 
 // Fifty tries would miss the last of 24 copies about one time in eight.
@@ -85,10 +85,11 @@ pub fn new_copy(
 
 // Every try shares this.
 data Room {
-  word_of: List<Size>,            // where each cell's word starts
-  line_of: List<Size>,            // which line each cell is on
-  spare: List<Int>,               // how many doubled cells each line can take
-  places: Map<Kind, List<Size>>,  // where each kind of mistake could go, which is never a line end
+  word_of: List<Size>,  // where each cell's word starts
+  line_of: List<Size>,  // which line each cell is on
+  spare: List<Int>,     // how many doubled cells each line can take
+  // where each kind of mistake could go, which is never a line end
+  positions: Map<Kind, List<Size>>,
 }
 
 fn room_in(passage: [Cell], layout: Layout?) -> Room {
@@ -104,7 +105,7 @@ fn room_in(passage: [Cell], layout: Layout?) -> Room {
     word_of: braille.word_starts(passage),
     line_of,
     spare: lines.map(line => width - line.size()),
-    places: Map.of(Kind.all, kind => (kind, places_for(kind, passage, lines))),
+    positions: Map.of(Kind.all, kind => (kind, positions_for(kind, passage, lines))),
   }
 }
 
@@ -114,10 +115,10 @@ fn choose(passage: [Cell], room: Room, per_kind: Int, uses: [Int], edit rng: Rng
   word_of = room.word_of
   var chosen = List<Mistake>(), taken_words = Set<Size>(), spare = room.spare
   for kind in Kind.all {
-    var places = room.places[kind], wanted = per_kind
-    rng.shuffle(edit places)
-    places.sort_by_int(at => uses[at])
-    for at in places {
+    var positions = room.positions[kind], wanted = per_kind
+    rng.shuffle(edit positions)
+    positions.sort_by_int(at => uses[at])
+    for at in positions {
       if wanted == 0 { break }
       words = [word_of[at], word_of[if kind == :missing_space { at + 1 } else { at }]]
       if words.any(word => taken_words.has(word)) { continue }

@@ -53,8 +53,8 @@ test "a passage with only just enough room always gets fair copies" (seed: Int) 
 
 test "copies share no mistake while the passage has room" (seed: Int) {
   made = copies(braille.cells(samples.fox), 1, 6, seed)
-  places = made.flat_map(each_copy => each_copy.mistakes.map(mistake => mistake.at))
-  expect Set.of(places).size == 6 * 4
+  positions = made.flat_map(each_copy => each_copy.mistakes.map(mistake => mistake.at))
+  expect Set.of(positions).size == 6 * 4
 }
 
 test "a tiny passage gives every copy that it has, and never repeats one" (seed: Int) {

@@ -7,7 +7,7 @@ import ./access
 import ./entry_view { EntryView }
 import ./marking { Marks }
 import ./planting { PlantedCopy }
-import ./state { Name, Place, Report, State, Withdrawal }
+import ./state { Name, Seat, Report, State, Withdrawal }
 import ./trial_view { TrialView }
 
 type Outcome<T> = replied(T) | refused(error.Error)
@@ -16,7 +16,7 @@ fn examiner_sees(state: State, user_id: Str, id: Str) -> Outcome<TrialView> {
   :replied(trial_view.for_examiner(state, user_id, id) catch why { return :refused(why) })
 }
 
-// The view doesn't depend on which member has which place, on the invitations, on the copies or on
+// The view doesn't depend on which member has which seat, on the invitations, on the copies or on
 // the reports, apart from how many there are.
 pub fn examiner_learns_no_identity(
   edit state: State,
@@ -41,7 +41,7 @@ pub fn examiner_learns_no_identity(
   proof_only(identical(before, after))
 }
 
-// Until the marks are final, the view doesn't depend on which places were withdrawn, apart from how
+// Until the marks are final, the view doesn't depend on which seats were withdrawn, apart from how
 // many. The examiner knows whose code each was.
 pub fn withdrawal_gives_no_alias_away(
   edit state: State,
@@ -72,18 +72,18 @@ pub fn candidate_learns_of_nobody_else(
   edit state: State,
   user_id: Str,
   id: Str,
-  place: Place,
+  seat: Seat,
   other: Rows,
 ) -> ProofOnly<Bool> fails nothing {
   claim result
 
-  if place.0 == id and state.entries.get((id, user_id)) == place.1 { return proof_only(true) }
+  if seat.0 == id and state.entries.get((id, user_id)) == seat.1 { return proof_only(true) }
   before = candidate_sees(state, user_id, id)
-  state.copies.put(place, other.planted)
-  state.names.put(place, other.name)
-  state.reports.put(place, other.report)
-  state.marks.put(place, other.marks)
-  state.withdrawals.put(place, Withdrawal {})
+  state.copies.put(seat, other.planted)
+  state.names.put(seat, other.name)
+  state.reports.put(seat, other.report)
+  state.marks.put(seat, other.marks)
+  state.withdrawals.put(seat, Withdrawal {})
   after = candidate_sees(state, user_id, id)
   proof_only(identical(before, after))
 }

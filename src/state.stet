@@ -97,23 +97,23 @@ pub TrialIndexes is store.Indexes<Text, Trial> {
   }
 }
 
-// A place in a trial is a copy and all that follows from it. Its key is the trial's id and an
+// A seat in a trial is a copy and all that follows from it. Its key is the trial's id and an
 // alias, which is all that the examiner knows a candidate by until the marks are final.
-pub type Place = (Text, Text)
+pub type Seat = (Text, Text)
 
 pub data CopyIndexes { cells: store.Index<(Text, [u8; 32])> }
 
-pub CopyIndexes is store.Indexes<Place, PlantedCopy> {
+pub CopyIndexes is store.Indexes<Seat, PlantedCopy> {
   // No two copies in a trial are the same.
-  fn add_keys(edit self, place: Place, planted: PlantedCopy) {
-    @cells.add_unique((place.0, sha256.sha256(braille.text(planted.cells))))
+  fn add_keys(edit self, seat: Seat, planted: PlantedCopy) {
+    @cells.add_unique((seat.0, sha256.sha256(braille.text(planted.cells))))
   }
 }
 
-// An invitation has been used once its place has a name.
+// An invitation has been used once its seat has a name.
 pub data Invitation { trial_id: Text, alias: Text }
 
-// A place that has one of these was withdrawn by the examiner, and keeps all of its other rows.
+// A seat that has one of these was withdrawn by the examiner, and keeps all of its other rows.
 pub data Withdrawal {}
 
 // An entry's key is a trial's id and a member's, and its row is that candidate's alias.
@@ -133,43 +133,41 @@ pub fn Report.compared(self) -> Comparison {
 // A report is found by its trial's id until it has been compared.
 pub data ReportIndexes { uncompared: store.Index<Text> }
 
-pub ReportIndexes is store.Indexes<Place, Private<Report>> {
-  fn add_keys(edit self, place: Place, stored: Private<Report>) {
-    if stored.read_for_index(@uncompared).comparison is none { @uncompared.add(place.0) }
+pub ReportIndexes is store.Indexes<Seat, Private<Report>> {
+  fn add_keys(edit self, seat: Seat, stored: Private<Report>) {
+    if stored.read_for_index(@uncompared).comparison is none { @uncompared.add(seat.0) }
   }
 }
 
 pub type State {
   pub trials: store.Table<Text, Trial, store.InMemory, TrialIndexes> = store.Table(),
-  pub copies: store.Table<Place, PlantedCopy, store.InMemory, CopyIndexes> = store.Table(),
+  pub copies: store.Table<Seat, PlantedCopy, store.InMemory, CopyIndexes> = store.Table(),
   pub invitations: store.Table<[u8; 32], Invitation> = store.Table(),  // by the hash of its code
   pub entries: store.Table<(Text, Text), Text, store.InMemory, EntryIndexes> = store.Table(),
-  pub marks: store.Table<Place, Marks> = store.Table(),
-  pub withdrawals: store.Table<Place, Withdrawal> = store.Table(),
+  pub marks: store.Table<Seat, Marks> = store.Table(),
+  pub withdrawals: store.Table<Seat, Withdrawal> = store.Table(),
 
   // These can only be read through access.stet. Their owner is the trial.
-  pub names: store.Table<Place, Private<Name>> = store.Table(),
-  pub reports: store.Table<Place, Private<Report>, store.InMemory, ReportIndexes> = store.Table(),
+  pub names: store.Table<Seat, Private<Name>> = store.Table(),
+  pub reports: store.Table<Seat, Private<Report>, store.InMemory, ReportIndexes> = store.Table(),
 }
 
 pub State is store.Tables
 
-pub fn State.copy_at(self, place: Place) -> PlantedCopy {
-  @copies.get(place) else panic("every place has a copy")
+pub fn State.copy_at(self, seat: Seat) -> PlantedCopy {
+  @copies.get(seat) else panic("every seat has a copy")
 }
 
 pub fn State.is_comparing(self, trial_id: Str) -> Bool {
   @reports.count_by(it => it.uncompared, trial_id) > 0
 }
 
-// The place was invited, and hasn't been withdrawn.
-spec fn State.is_in_trial(self, place: Place) -> Bool {
-  @copies.row(place) is not none and @withdrawals.row(place) is none
+// The seat was invited, and hasn't been withdrawn.
+spec fn State.is_in_trial(self, seat: Seat) -> Bool {
+  @copies.row(seat) is not none and @withdrawals.row(seat) is none
 }
 
-spec fn State.is_due(self, place: Place) -> Bool {
-  @is_in_trial(place) and @reports.row(place) is none
-}
+spec fn State.is_due(self, seat: Seat) -> Bool { @is_in_trial(seat) and @reports.row(seat) is none }
 
 // A trial may close early if that cuts nobody short.
 pub fn State.may_close(self, trial_id: Str, now: Moment) -> Bool {
@@ -185,9 +183,9 @@ pub fn State.may_close(self, trial_id: Str, now: Moment) -> Bool {
   trial = @trials.get(trial_id) else return false
   if now >= trial.terms.closes_at { return true }
 
-  // Counts wouldn't do, since a place may have both a report and a withdrawal.
-  remaining = @copies.all().under(trial_id).keys().filter(place => not @withdrawals.has(place))
-  not remaining.is_empty() and remaining.all(place => @reports.has(place))
+  // Counts wouldn't do, since a seat may have both a report and a withdrawal.
+  remaining = @copies.all().under(trial_id).keys().filter(seat => not @withdrawals.has(seat))
+  not remaining.is_empty() and remaining.all(seat => @reports.has(seat))
 }
 
 pub const database = saved_state.Database<State>.new()
@@ -250,18 +248,17 @@ pub State is saved_state.Stored {
     )
     proved require kept_entries_are_own
 
-    places_are_free = entries.all_changes(before.entries, ((trial_id, _), _, now) => {
+    seats_are_free = entries.all_changes(before.entries, ((trial_id, _), _, now) => {
       now is some(alias)
         and not before.names.has((trial_id, alias))
         and names.has((trial_id, alias))
     })
 
-    kept_places_are_free =
-      tx.keeps_rule("a candidate takes a place that nobody has", places_are_free)
-    proved require kept_places_are_free
+    kept_seats_are_free = tx.keeps_rule("a candidate takes a seat that nobody has", seats_are_free)
+    proved require kept_seats_are_free
 
     names_are_fixed = names.all_old_rows(before.names, _ => false)
-    kept_names_are_fixed = tx.keeps_rule("a place never passes to someone else", names_are_fixed)
+    kept_names_are_fixed = tx.keeps_rule("a seat never passes to someone else", names_are_fixed)
     proved require kept_names_are_fixed
 
     reports_are_sealed = reports.all_changes(before.reports, ((trial_id, alias), was, now) => {
@@ -278,15 +275,15 @@ pub State is saved_state.Stored {
       tx.keeps_rule("a report is sealed once, by its candidate, before closing", reports_are_sealed)
     proved require kept_reports_are_sealed
 
-    withdrawn_for_good = withdrawals.all_changes(before.withdrawals, (place, was, _) => {
+    withdrawn_for_good = withdrawals.all_changes(before.withdrawals, (seat, was, _) => {
       was is none
-        and before.trials.get(place.0) is some(trial)
+        and before.trials.get(seat.0) is some(trial)
         and trial.terms.examiner == tx.user_id
         and trial.stage != :final
     })
 
     kept_withdrawn_for_good = tx.keeps_rule(
-      "a place is withdrawn for good, by its examiner, before the marks are final",
+      "a seat is withdrawn for good, by its examiner, before the marks are final",
       withdrawn_for_good,
     )
     proved require kept_withdrawn_for_good
@@ -296,12 +293,12 @@ pub State is saved_state.Stored {
     })
 
     kept_withdrawn_cannot_enter =
-      tx.keeps_rule("nobody takes a place that was withdrawn", withdrawn_cannot_enter)
+      tx.keeps_rule("nobody takes a seat that was withdrawn", withdrawn_cannot_enter)
     proved require kept_withdrawn_cannot_enter
 
     // A report that was sealed earlier still has to gain its comparison.
-    withdrawn_cannot_report = reports.all_changes(before.reports, (place, was, _) => {
-      was is not none or not withdrawals.has(place)
+    withdrawn_cannot_report = reports.all_changes(before.reports, (seat, was, _) => {
+      was is not none or not withdrawals.has(seat)
     })
 
     kept_withdrawn_cannot_report =

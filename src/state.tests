@@ -145,13 +145,13 @@ test "a candidate enters once, before closing, and isn't the examiner" {
   expect not allows(before, "eve", state => state.enter("eve", "b"))
 }
 
-test "a candidate takes a place that nobody has" {
+test "a candidate takes a seat that nobody has" {
   before = with_entry()
   expect not allows(before, "bo", state => state.enter("bo", "a"))
   expect not allows(before, "bo", state => state.entries.put(("t", "bo"), "b"))
 }
 
-test "a place never passes to someone else" {
+test "a seat never passes to someone else" {
   expect not allows(with_entry(), "bo", state => state.names.put(("t", "a"), Private("t", "Bo")))
 }
 
@@ -165,31 +165,31 @@ fn report_of(
 
 test "a report is sealed once, by its candidate, before closing" {
   var before = with_entry()
-  place: Place = ("t", "a")
+  seat: Seat = ("t", "a")
   report = report_of([1])
-  expect allows(before, "ann", closing - 1ms, state => state.reports.put(place, report))
-  expect not allows(before, "ann", closing, state => state.reports.put(place, report))
-  expect not allows(before, "eve", state => state.reports.put(place, report))
+  expect allows(before, "ann", closing - 1ms, state => state.reports.put(seat, report))
+  expect not allows(before, "ann", closing, state => state.reports.put(seat, report))
+  expect not allows(before, "eve", state => state.reports.put(seat, report))
 
-  before.reports.put(place, report)
-  expect not allows(before, "ann", state => state.reports.put(place, report_of([2])))
-  expect not allows(before, "ann", state => state.reports.remove(place))
+  before.reports.put(seat, report)
+  expect not allows(before, "ann", state => state.reports.put(seat, report_of([2])))
+  expect not allows(before, "ann", state => state.reports.remove(seat))
 }
 
 test "a sealed report gains its comparison once, even after the closing time, and nothing else" {
   var before = with_entry()
-  place: Place = ("t", "a")
-  before.reports.put(place, report_of([1]))
+  seat: Seat = ("t", "a")
+  before.reports.put(seat, report_of([1]))
   compared = report_of([1], Comparison {})
-  expect allows(before, "", closing, state => state.reports.put(place, compared))
+  expect allows(before, "", closing, state => state.reports.put(seat, compared))
   for changed in [report_of([2], Comparison {}), report_of([1], Comparison {}, closing)] {
-    expect not allows(before, "", state => state.reports.put(place, changed))
+    expect not allows(before, "", state => state.reports.put(seat, changed))
   }
 
-  before.reports.put(place, compared)
+  before.reports.put(seat, compared)
   flagged = Comparison { flags: Map.of_pairs([(0, [1])]) }
   for changed in [report_of([1]), report_of([1], flagged)] {
-    expect not allows(before, "", state => state.reports.put(place, changed))
+    expect not allows(before, "", state => state.reports.put(seat, changed))
   }
 }
 
@@ -212,7 +212,7 @@ test "a trial closes once, and cuts nobody short" {
 
 fn State.withdraw(edit self, alias: Str) { @withdrawals.put(("t", alias), Withdrawal {}) }
 
-test "a place is withdrawn for good, by its examiner, before the marks are final" {
+test "a seat is withdrawn for good, by its examiner, before the marks are final" {
   var before = with_entry()
   expect allows(before, "eve", state => state.withdraw("a"))
   expect not allows(before, each("ann", ""), state => state.withdraw("a"))
@@ -227,7 +227,7 @@ test "a place is withdrawn for good, by its examiner, before the marks are final
   expect not allows(before, "eve", state => state.withdraw("a"))
 }
 
-test "nobody takes a place that was withdrawn" {
+test "nobody takes a seat that was withdrawn" {
   var before = with_entry()
   before.withdraw("b")
   expect allows(before, "bo", state => state.enter("bo", "c"))
@@ -236,14 +236,14 @@ test "nobody takes a place that was withdrawn" {
 
 test "a withdrawn candidate hands in no report, but one that they had sealed is compared" {
   var before = with_entry()
-  place: Place = ("t", "a")
+  seat: Seat = ("t", "a")
   before.withdraw("b")
-  expect allows(before, "ann", state => state.reports.put(place, report_of([1])))
+  expect allows(before, "ann", state => state.reports.put(seat, report_of([1])))
   before.withdraw("a")
-  expect not allows(before, "ann", state => state.reports.put(place, report_of([1])))
+  expect not allows(before, "ann", state => state.reports.put(seat, report_of([1])))
 
-  before.reports.put(place, report_of([1]))
-  expect allows(before, "", state => state.reports.put(place, report_of([1], Comparison {})))
+  before.reports.put(seat, report_of([1]))
+  expect allows(before, "", state => state.reports.put(seat, report_of([1], Comparison {})))
 }
 
 type Standing = due | reported | withdrawn | withdrawn_after_reporting

@@ -5,7 +5,7 @@ import json { Json }
 import ./braille { Braille, Cell }
 import ./brf
 import ./corrections { Correction, Unusable }
-import ./layout { Layout, Location }
+import ./layout { Layout, Place }
 import ./planting { PlantedCopy }
 
 pub data NewReport is Json { corrections: List<NewCorrection>?, brf: Text? }
@@ -24,7 +24,7 @@ pub data NewCorrection {
 pub type Submission = edits(List<Edit>) | file(Text)
 
 pub data Edit { start: Start, length: Size, writing: Writing }
-pub type Start = position(Size) | location(Location)
+pub type Start = position(Size) | place(Place)
 pub type Writing = cells(Braille) | brf(Text)
 
 pub fn NewReport.submission(self) -> Submission {
@@ -47,7 +47,7 @@ pub fn NewReport.submission(self) -> Submission {
 fn NewCorrection.start(self, index: Size) -> Start {
   start: Start? = match (@position, @page, @line, @cell) {
     (some(position), none, none, none) => :position(position)
-    (none, some(page), some(line), some(cell)) => :location(Location { page, line, cell })
+    (none, some(page), some(line), some(cell)) => :place(Place { page, line, cell })
     else => none
   }
 
@@ -107,7 +107,7 @@ fn Submission.by_position(self, copy_size: Size, layout: Layout?) -> List<Correc
 fn Start.position_in(self, layout: Layout?) -> Size {
   match self {
     :position(position) => position
-    :location(at) => (layout else fail no_layout()).position_of(at) else fail error.bad_request(
+    :place(at) => (layout else fail no_layout()).position_of(at) else fail error.bad_request(
       "your copy has no page {at.page}, line {at.line}, cell {at.cell}",
       code: "no_such_place",
     )

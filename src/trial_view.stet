@@ -93,7 +93,7 @@ pub fn for_examiner(state: State, user_id: Str, id: Str) -> TrialView {
 
 fn query_view(query: Query, trial: Trial) -> QueryView {
   layout = trial.terms.layout
-  (at, word) = (layout?.location_of(query.word), braille.word_at(trial.terms.passage, query.word))
+  (at, word) = (layout?.place_of(query.word), braille.word_at(trial.terms.passage, query.word))
   QueryView {
     position: query.word,
     page: at?.page,
@@ -113,12 +113,12 @@ fn query_view(query: Query, trial: Trial) -> QueryView {
 
 // The best come first, and those who tie stay in the order of their aliases.
 fn ranking(state: State, id: Str) -> List<CandidateView> {
-  places = state.names.all().under(id).keys()
-  places
-    .map(place => CandidateView {
-      alias: place.1,
-      name: access.candidate_name(state, place),
-      marks: state.marks.get(place),
+  seats = state.names.all().under(id).keys()
+  seats
+    .map(seat => CandidateView {
+      alias: seat.1,
+      name: access.candidate_name(state, seat),
+      marks: state.marks.get(seat),
     })
     .sorted_by(one => (one.marks is none, -(one.marks?.score else 0)))
 }

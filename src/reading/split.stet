@@ -117,7 +117,7 @@ fn read_pieces(words: [Word], pieces: [Piece], corrected: [Cell]) -> Comparison 
 }
 
 // Where a word's piece of the corrected text starts, and what it shows. One is kept for each word
-// and each place where it might end, so it has to be small.
+// and each position where it might end, so it has to be small.
 internal data Piece { start: u16, outcome: Outcome? = none, is_flagged: Bool = false }
 
 // The cheapest way to account for the corrected text up to some position. Its cost is the points
