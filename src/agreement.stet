@@ -4,7 +4,7 @@
 // find, and the copy may even read correctly as it is. Either way, there's nothing left to flag.
 // A mistake can also sway how a text is split among the words, so all who handed in the same text
 // agree with whatever one of them flagged or agrees with.
-import ./braille { Cell }
+import ./braille { Cell, WordStart }
 import ./comparison { Comparison, Finding }
 import ./mistakes { Mistake }
 
@@ -26,7 +26,7 @@ pub fn Sheet.new(
 ) -> Sheet {
   claim result.is_of(passage, handed_in, report)
 
-  var missed = Map<Size, Mistake>()
+  var missed = Map<WordStart, Mistake>()
   for index, Finding { word, outcome } in report.findings {
     if outcome == :missed {
       missed[word] = Mistake { ..planted[index], at: planted[index].at - word }
@@ -68,7 +68,7 @@ pub spec fn Sheet.is_of(self, passage: [Cell], handed_in: [Cell], report: Compar
     and every word in 0..passage.size { @is_flagged[word] == report.flags.has(word) }
 }
 
-fn Sheet.has_flag(self, word: Size) -> Bool { @is_flagged[word] }
+fn Sheet.has_flag(self, word: WordStart) -> Bool { @is_flagged[word] }
 
 // The original's cells from the start of one word to the end of the same or a later one.
 data Stretch { from: Size, to: Size }
@@ -78,10 +78,14 @@ fn Sheet.reading(self, stretch: Stretch) -> [Cell] {
 }
 
 // Returns, for each sheet, those of `words` where any sheet with the same text agrees with a flag.
-pub fn agreed_words(passage: [Cell], sheets: [Sheet], words: Set<Size>) -> List<Set<Size>> {
+pub fn agreed_words(
+  passage: [Cell],
+  sheets: [Sheet],
+  words: Set<WordStart>,
+) -> List<Set<WordStart>> {
   claim result.size == sheets.size
   claim every i, sheet in sheets {
-    every word: Size {
+    every word: WordStart {
       result[i].has(word)
         == (words.has(word) and any twin in sheets {
           twin.handed_in == sheet.handed_in and agrees(passage, twin, sheets, word)
@@ -90,11 +94,11 @@ pub fn agreed_words(passage: [Cell], sheets: [Sheet], words: Set<Size>) -> List<
   }
 
   own = own_agreed_words(passage, sheets, words)
-  var by_text = Map<List<Cell>, Set<Size>>()
+  var by_text = Map<List<Cell>, Set<WordStart>>()
   for index, sheet in sheets {
     invariant every i in 0..index { by_text.has(sheets[i].handed_in) }
     invariant every text: List<Cell> {
-      every word: Size {
+      every word: WordStart {
         (by_text.get(text) is some(agreed) and agreed.has(word))
           == any i in 0..index { sheets[i].handed_in == text and own[i].has(word) }
       }
@@ -107,18 +111,22 @@ pub fn agreed_words(passage: [Cell], sheets: [Sheet], words: Set<Size>) -> List<
 }
 
 // Returns, for each sheet, those of `words` that it flagged, or left just as one that did.
-fn own_agreed_words(passage: [Cell], sheets: [Sheet], words: Set<Size>) -> List<Set<Size>> {
+fn own_agreed_words(
+  passage: [Cell],
+  sheets: [Sheet],
+  words: Set<WordStart>,
+) -> List<Set<WordStart>> {
   claim result.size == sheets.size
   claim every i, sheet in sheets {
-    every word: Size {
+    every word: WordStart {
       result[i].has(word) == (words.has(word) and agrees(passage, sheet, sheets, word))
     }
   }
 
-  var agreed = List.filled(sheets.size, Set<Size>())
+  var agreed = List.filled(sheets.size, Set<WordStart>())
   for word in words {
     invariant agreed.size == sheets.size and every i, sheet in sheets {
-      every done: Size {
+      every done: WordStart {
         agreed[i].has(done)
           == (words.has(done) and not _rest.has(done) and agrees(passage, sheet, sheets, done))
       }
@@ -128,7 +136,7 @@ fn own_agreed_words(passage: [Cell], sheets: [Sheet], words: Set<Size>) -> List<
     answers = who_agrees(passage, sheets, word)
     for index, does in answers {
       invariant agreed.size == sheets.size and every i in 0..sheets.size {
-        every done: Size {
+        every done: WordStart {
           agreed[i].has(done)
             == (before[i].has(done) or (done == word and i < index and answers[i]))
         }
@@ -141,7 +149,7 @@ fn own_agreed_words(passage: [Cell], sheets: [Sheet], words: Set<Size>) -> List<
   agreed
 }
 
-spec fn agrees(passage: [Cell], sheet: Sheet, sheets: [Sheet], word: Size) -> Bool {
+spec fn agrees(passage: [Cell], sheet: Sheet, sheets: [Sheet], word: WordStart) -> Bool {
   sheet.has_flag(word) or any stretch in stretches(passage, word) {
     any other in sheets {
       other.has_flag(word) and other.reading(stretch) == sheet.reading(stretch)
@@ -149,7 +157,7 @@ spec fn agrees(passage: [Cell], sheet: Sheet, sheets: [Sheet], word: Size) -> Bo
   }
 }
 
-fn who_agrees(passage: [Cell], sheets: [Sheet], word: Size) -> List<Bool> {
+fn who_agrees(passage: [Cell], sheets: [Sheet], word: WordStart) -> List<Bool> {
   claim result.size == sheets.size
   claim every i, sheet in sheets { result[i] == agrees(passage, sheet, sheets, word) }
 
@@ -161,7 +169,7 @@ fn who_agrees(passage: [Cell], sheets: [Sheet], word: Size) -> List<Bool> {
   )
 }
 
-fn flagged_readings(sheets: [Sheet], word: Size, stretch: Stretch) -> Set<List<Cell>> {
+fn flagged_readings(sheets: [Sheet], word: WordStart, stretch: Stretch) -> Set<List<Cell>> {
   claim every cells: List<Cell> {
     result.has(cells)
       == any sheet in sheets { sheet.has_flag(word) and sheet.reading(stretch) == cells }
@@ -177,7 +185,7 @@ fn flagged_readings(sheets: [Sheet], word: Size, stretch: Stretch) -> Set<List<C
 
 // Where a space was moved, the copy sways which word a cell is read into. So two texts also leave a
 // word alike if they agree on it and a neighbor, taken together.
-fn stretches(passage: [Cell], word: Size) -> List<Stretch> {
+fn stretches(passage: [Cell], word: WordStart) -> List<Stretch> {
   claim result.has(Stretch { from: word, to: braille.word_end(passage, word) })
 
   end = braille.word_end(passage, word)

@@ -37,12 +37,16 @@ test "cells read back from their text" (written: List<Cell>) {
   expect cells(text(written)) == written
 }
 
-// Returns, for each cell, where its word starts. A word includes the spaces after it.
-pub fn word_starts(passage: [Cell]) -> List<Size> {
+// A word includes the spaces after it, and is known by the position where it starts in the
+// original.
+pub type WordStart = Size
+
+// Returns, for each cell, where its word starts.
+pub fn word_starts(passage: [Cell]) -> List<WordStart> {
   claim result.size == passage.size
   claim every at, start in result { is_in_word(passage, at, start) }
 
-  var starts = List<Size>(), start: Size = 0
+  var starts = List<WordStart>(), start: WordStart = 0
   for at in 0..passage.size {
     if starts_new_word(passage, at) { start = at }
     starts.push(start)
@@ -62,10 +66,12 @@ pub spec fn follows_a_space(passage: [Cell], at: Int) -> Bool {
   0 < at < passage.size and passage[at - 1] == blank and passage[at] != blank
 }
 
-pub fn word_at(passage: [Cell], start: Size) -> [Cell] { passage[start..word_end(passage, start)] }
+pub fn word_at(passage: [Cell], start: WordStart) -> [Cell] {
+  passage[start..word_end(passage, start)]
+}
 
 // These two return where the word that has the cell at `at` starts, and where it ends.
-pub fn word_start(passage: [Cell], at: Size) -> Size {
+pub fn word_start(passage: [Cell], at: Size) -> WordStart {
   var start = at
   while start > 0 and not starts_new_word(passage, start) { start -= 1 }
   start

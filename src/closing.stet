@@ -9,7 +9,7 @@ import server/saved_state { Tx }
 import server/verbs { Verbs }
 import ./access { Opened }
 import ./agreement { Sheet }
-import ./braille { Cell }
+import ./braille { Cell, WordStart }
 import ./marking
 import ./state { database, Ruling, State, Trial }
 import ./trial_view
@@ -71,7 +71,7 @@ fn close(edit state: State, edit tx: Tx, id: Str) {
   mark(edit state, trial.terms.passage, reports, trial.wrong_words())
 }
 
-fn mark(edit state: State, passage: [Cell], reports: [Opened], wrong_words: Set<Size>) {
+fn mark(edit state: State, passage: [Cell], reports: [Opened], wrong_words: Set<WordStart>) {
   proved require reports.all_distinct(one => one.seat)
   claim have_marks(state, passage, reports, wrong_words)
 
@@ -93,7 +93,7 @@ spec fn have_marks(
   state: State,
   passage: [Cell],
   reports: [Opened],
-  wrong_words: Set<Size>,
+  wrong_words: Set<WordStart>,
 ) -> Bool {
   agreed = agreement.agreed_words(passage, sheets_of(state, passage, reports), wrong_words)
   every i, one in reports {

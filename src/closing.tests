@@ -213,7 +213,7 @@ fn sitting(original: Str, typos: [Str], text: Str) -> Sitting {
   Sitting { planted, text: brf.cells(text) }
 }
 
-fn State.queried(self) -> List<Size> { @trial().queries.map(query => query.word) }
+fn State.queried(self) -> List<WordStart> { @trial().queries.map(query => query.word) }
 
 // What became of each of a candidate's mistakes.
 fn State.outcomes(self, candidate: Size) -> List<Outcome> {

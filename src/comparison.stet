@@ -1,7 +1,7 @@
 // What a report showed when it was compared with the original. reading/stages.stet works that out,
 // and it's saved with the report.
 import json { Json }
-import ./braille { Cell }
+import ./braille { Cell, WordStart }
 
 // A mistake is `found` if its cells were changed, but not back to the original's.
 pub table Outcome | points: Int {
@@ -14,15 +14,14 @@ pub Outcome is Json
 
 pub const false_alarm_penalty = 2
 
-// A word is known by where it starts in the original.
-pub data Finding { word: Size, outcome: Outcome }
+pub data Finding { word: WordStart, outcome: Outcome }
 
 pub data Comparison {
   findings: List<Finding> = [],  // one for each mistake, in order
 
   // How the candidate left each word that they changed where nothing was planted.
-  flags: Map<Size, List<Cell>> = Map(),
+  flags: Map<WordStart, List<Cell>> = Map(),
 
   // The same for each other word that the best split reads as a failed repair.
-  attempts: Map<Size, List<Cell>> = Map(),
+  attempts: Map<WordStart, List<Cell>> = Map(),
 }

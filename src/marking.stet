@@ -1,14 +1,14 @@
 // Marking a trial's reports together: the questions for the examiner, and each candidate's score.
 import json { Json }
 import ./agreement { Sheet }
-import ./braille { Cell }
+import ./braille { Cell, WordStart }
 import ./comparison { Comparison, Finding, Outcome, false_alarm_penalty }
 import ./corrections { Correction }
 import ./mistakes { Mistake }
 import ./reading/stages
 
-// Asks the examiner about the word of the original that starts at `word`.
-pub data Query { word: Size, flagged_by: Size, suggestions: List<Suggestion> }
+// Asks the examiner about one word of the original.
+pub data Query { word: WordStart, flagged_by: Size, suggestions: List<Suggestion> }
 pub data Suggestion { cells: List<Cell>, suggested_by: Size }
 
 // Returns a query for each word that many of these reports flagged, in the passage's order.
@@ -50,29 +50,29 @@ pub fn queries(passage_size: Size, reports: [Comparison]) -> List<Query> {
   asked
 }
 
-spec fn is_flagged_by_many(word: Size, reports: [Comparison]) -> Bool {
+spec fn is_flagged_by_many(word: WordStart, reports: [Comparison]) -> Bool {
   are_many(reports.count(report => report.flags.has(word)), reports.size)
 }
 
 spec fn are_many(count: Int, total: Int) -> Bool { count >= 2 and 3 * count >= total }
 
 // How many candidates left the word just as someone who flagged it did, counting each once.
-spec fn disputers(word: Size, reports: [Comparison]) -> Int {
+spec fn disputers(word: WordStart, reports: [Comparison]) -> Int {
   reports.count(report => disputes(word, report, reports))
 }
 
-spec fn disputes(word: Size, report: Comparison, reports: [Comparison]) -> Bool {
+spec fn disputes(word: WordStart, report: Comparison, reports: [Comparison]) -> Bool {
   reading_of(word, report) is some(reading)
     and any other in reports { other.flags.get(word) == reading }
 }
 
-spec fn reading_of(word: Size, report: Comparison) -> List<Cell>? {
+spec fn reading_of(word: WordStart, report: Comparison) -> List<Cell>? {
   if report.flags.has(word) { report.flags.get(word) } else { report.attempts.get(word) }
 }
 
 // Returns how each candidate who disputes the word left it. A mistake may have been planted right
 // on the original's fault, so a failed repair counts too, if it reads as someone's flag does.
-fn disputing_readings(word: Size, reports: [Comparison]) -> List<List<Cell>> {
+fn disputing_readings(word: WordStart, reports: [Comparison]) -> List<List<Cell>> {
   claim result.size >= reports.count(report => report.flags.has(word))
   claim if result.size > 0 { reports.count(report => report.flags.has(word)) > 0 }
   claim result.size == disputers(word, reports)
@@ -133,7 +133,7 @@ pub data Marks is Json {
 
 // `wrong_words` are those where the examiner has ruled that the original was wrong. `agreed` are
 // words that the candidate left just as someone who flagged them did.
-pub fn marks(report: Comparison, wrong_words: Set<Size>, agreed: Set<Size>) -> Marks {
+pub fn marks(report: Comparison, wrong_words: Set<WordStart>, agreed: Set<WordStart>) -> Marks {
   claim result.score
     == result.finds
       + result.repairs
@@ -177,11 +177,11 @@ pub fn marks(report: Comparison, wrong_words: Set<Size>, agreed: Set<Size>) -> M
 }
 
 // Where the original was wrong, a planted mistake had no right answer.
-pub fn is_excused(finding: Finding, wrong_words: Set<Size>) -> Bool {
+pub fn is_excused(finding: Finding, wrong_words: Set<WordStart>) -> Bool {
   finding.outcome != :repaired and wrong_words.has(finding.word)
 }
 
-fn points(finding: Finding, wrong_words: Set<Size>) -> Int {
+fn points(finding: Finding, wrong_words: Set<WordStart>) -> Int {
   if is_excused(finding, wrong_words) { Outcome.repaired.points } else { finding.outcome.points }
 }
 
@@ -191,8 +191,8 @@ pub proof fn admitting_a_fault_costs_nobody(
   sheets: [Sheet],
   index: Size,
   report: Comparison,
-  fewer: Set<Size>,
-  more: Set<Size>,
+  fewer: Set<WordStart>,
+  more: Set<WordStart>,
 ) {
   require index < sheets.size, every word in fewer { more.has(word) }
   claim if agreement.agreed_words(passage, sheets, fewer) returns before
@@ -219,7 +219,7 @@ pub proof fn one_text_is_upheld_alike(
   passage: [Cell],
   sheets: [Sheet],
   reports: [Comparison],
-  wrong_words: Set<Size>,
+  wrong_words: Set<WordStart>,
   text: [Cell],
   ann: Size,
   bob: Size,

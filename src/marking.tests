@@ -2,7 +2,7 @@ import random
 import ./planting
 import ./samples
 
-fn flagging(word: Size, reading: List<Cell> = [1]) -> Comparison {
+fn flagging(word: WordStart, reading: List<Cell> = [1]) -> Comparison {
   Comparison { flags: Map.of_pairs([(word, reading)]) }
 }
 

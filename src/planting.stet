@@ -1,6 +1,6 @@
 // Choosing the mistakes for each candidate's copy.
 import random { Rng }
-import ./braille { Cell }
+import ./braille { Cell, WordStart }
 import ./layout { Layout, Line }
 import ./mistakes { Kind, Mistake }
 
@@ -85,9 +85,9 @@ pub fn new_copy(
 
 // Every try shares this.
 data Room {
-  word_of: List<Size>,  // where each cell's word starts
-  line_of: List<Size>,  // which line each cell is on
-  spare: List<Int>,     // how many doubled cells each line can take
+  word_of: List<WordStart>,  // where each cell's word starts
+  line_of: List<Size>,       // which line each cell is on
+  spare: List<Int>,          // how many doubled cells each line can take
   // where each kind of mistake could go, which is never a line end
   positions: Map<Kind, List<Size>>,
 }
@@ -113,7 +113,7 @@ fn room_in(passage: [Cell], layout: Layout?) -> Room {
 // can.
 fn choose(passage: [Cell], room: Room, per_kind: Int, uses: [Int], edit rng: Rng) -> List<Mistake> {
   word_of = room.word_of
-  var chosen = List<Mistake>(), taken_words = Set<Size>(), spare = room.spare
+  var chosen = List<Mistake>(), taken_words = Set<WordStart>(), spare = room.spare
   for kind in Kind.all {
     var positions = room.positions[kind], wanted = per_kind
     rng.shuffle(edit positions)

@@ -6,7 +6,7 @@ import server/private_rows { Private }
 import server/saved_state { Tx }
 import server/store
 import ./access
-import ./braille { Cell }
+import ./braille { Cell, WordStart }
 import ./comparison { Comparison }
 import ./layout { Layout }
 import ./marking { Marks, Query }
@@ -53,7 +53,7 @@ pub data Trial {
   terms: Terms,
   stage: Stage = :open,
   queries: List<Query> = [],
-  rulings: Map<Size, Ruling> = Map(),
+  rulings: Map<WordStart, Ruling> = Map(),
 }
 
 pub fn Trial.has_all_rulings(self) -> Bool {
@@ -64,8 +64,8 @@ pub fn Trial.has_all_rulings(self) -> Bool {
   @rulings.size == @queries.size and @queries.all(query => @rulings.has(query.word))
 }
 
-pub fn Trial.wrong_words(self) -> Set<Size> {
-  claim every word: Size { result.has(word) == (@rulings.get(word) == :wrong) }
+pub fn Trial.wrong_words(self) -> Set<WordStart> {
+  claim every word: WordStart { result.has(word) == (@rulings.get(word) == :wrong) }
 
   Set.of(@rulings.keys().filter(word => @rulings.get(word) == :wrong))
 }

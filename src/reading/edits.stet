@@ -8,7 +8,7 @@
 //   proofs say what each step does to it.
 // - ties.stet moves a row of costs, to learn what any best reading could leave in. It goes through
 //   the text twice, so it keeps bare 32-bit numbers, which are several times as fast as paths.
-// - standing.stet moves a row of scores, to match the most whole words. It counts no wrong edits,
+// - standing.stet moves a row of scores, to match the most bare words. It counts no wrong edits,
 //   and uses nothing here. Its plain edit distance only breaks ties between ways of matching.
 import ../braille { Cell }
 import ../comparison { Outcome }

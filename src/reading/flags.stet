@@ -5,7 +5,7 @@
 // cheaper. standing.stet can't settle such a mistake, as its word is gone. But queries and rulings
 // are about one word for everyone. So the candidate's own changes are read again, against the
 // original alone.
-import ../braille { Cell }
+import ../braille { Cell, WordStart }
 import ../comparison { Comparison, Finding }
 import ../corrections { max_corrected_cells }
 import ./split
@@ -61,7 +61,7 @@ internal fn with_shared_flags(words: [Word], take best: Comparison) -> Compariso
 
 // Returns how the candidate left each word that they flagged. A deletion may have been read as
 // ending on a planted mistake next door, such as a missing space, so that word is included too.
-fn own_changes(words: [Word], best: Comparison) -> Map<Size, List<Cell>> {
+fn own_changes(words: [Word], best: Comparison) -> Map<WordStart, List<Cell>> {
   missed = Set.of(best.findings.filter(one => one.outcome == :missed).map(one => one.word))
   var changes = best.flags
   for index, word in words {
@@ -79,6 +79,6 @@ fn own_changes(words: [Word], best: Comparison) -> Map<Size, List<Cell>> {
 }
 
 // Whether `readings` has the word with fewer cells than the original's.
-fn is_cut(word: Word, readings: Map<Size, List<Cell>>) -> Bool {
+fn is_cut(word: Word, readings: Map<WordStart, List<Cell>>) -> Bool {
   readings.get(word.start) is some(reading) and reading.size < word.cells.size
 }

@@ -1,4 +1,5 @@
 import random { Rng }
+import ../braille { WordStart }
 import ../brf
 import ../comparison { Finding, Outcome }
 import ../marking { Marks }
@@ -102,7 +103,7 @@ test "a copy that's handed in twice over earns nothing" {
     == Marks { finds: 0, repairs: 0, false_alarms: 1, upheld_flags: 0, excused: 0, score: -2 }
 }
 
-test "a space in the wrong place is a false alarm" {
+test "a misplaced space is a false alarm" {
   expect marked("⠓⠊ ⠙⠊⠙⠝ ⠕⠞ ⠎⠎⠑⠑ ⠓⠑⠇ ⠙⠕⠛") == "missed missed missed missed flag:7"
 }
 
@@ -220,14 +221,14 @@ test "whatever else is deleted, a wrong cell that's still in the text earns noth
   }
 }
 
-fn words_in(cells: [Cell]) -> List<List<Cell>> {
+fn bare_words_in(cells: [Cell]) -> List<List<Cell>> {
   cells.split_where(cell => cell == 0).map(word => copy word)
 }
 
 // Returns the passage with the word at `start` still standing by itself.
 // On each side, some cells may be removed, and some added that are easily taken for the word's.
 fn among_changes(cells: [Cell], start: Size, edit rng: Rng) -> List<Cell> {
-  word = words_in(cells[start..])[0]
+  word = bare_words_in(cells[start..])[0]
   end = start + word.size
   lookalikes = word + word + [0, 0]
   before = cells[..max(start - rng.below(12), 0)] + rng.sample(lookalikes, rng.below(8))
@@ -235,17 +236,18 @@ fn among_changes(cells: [Cell], start: Size, edit rng: Rng) -> List<Cell> {
   [before, copy word, after].filter(part => not part.is_empty()).join([0])
 }
 
-test "a restored word that stands in its place is repaired, whatever changes beside it" (
-  seed: Int,
-) {
+test "a restored word that stands is repaired, whatever changes beside it" (seed: Int) {
   var rng = random.new(seed)
   cells = brf.cells(samples.letter)
   for one in rng.sample(samples.possible_mistakes(cells), 10) {
     start = braille.word_start(cells, one.at)
     text = among_changes(cells, start, edit rng)
 
-    // If what's added spells the copy's word, that may be the one in its place (standing.tests).
-    if words_in(text).has(words_in(mistakes.copy_with(cells, [one])[start..])[0]) { continue }
+    // If what's added spells the copy's word, that may be the one that stands (standing.tests).
+    if bare_words_in(text).has(bare_words_in(mistakes.copy_with(cells, [one])[start..])[0]) {
+      continue
+    }
+
     expect compare(cells, [one], text).findings[0].outcome == :repaired
   }
 }
@@ -257,7 +259,7 @@ test "a word that's left as it was copied is missed, whichever words go or come 
   others = "A OTHER TOTTER MERE ERROR WOW".words().map(word => brf.cells(word))
   cells = brf.cells(samples.letter)
   for one in rng.sample(samples.possible_mistakes(cells), 10) {
-    given = words_in(mistakes.copy_with(cells, [one]))
+    given = bare_words_in(mistakes.copy_with(cells, [one]))
     index = cells[..one.at].count(cell => cell == 0)
     before = given[..max(index - rng.below(3), 0)] + rng.sample(others, rng.below(3))
     after = rng.sample(others, rng.below(3)) + given[min(index + 1 + rng.below(3), given.size)..]
@@ -289,7 +291,7 @@ test "changing every word on the off chance earns nothing" (seed: Int) {
 }
 
 // One story of how a text came from a copy. `missed` has the words whose mistakes it leaves in.
-data Account { edits: Int = 0, alarms: Int = 0, found: Int = 0, missed: List<Size> = [] }
+data Account { edits: Int = 0, alarms: Int = 0, found: Int = 0, missed: List<WordStart> = [] }
 
 fn Account.plus(self, other: Account) -> Account {
   Account {
@@ -302,9 +304,9 @@ fn Account.plus(self, other: Account) -> Account {
 
 fn Account.points_lost(self) -> Int { 2 * @alarms + 2 * @missed.size + @found }
 
-// The original with each word that stands in its place written as it stands, the word that each of
+// The original with each word that stands written as it stands, the word that each of
 // those cells is in, and the other mistakes.
-data Source { cells: List<Cell> = [], word_of: List<Size> = [], unsettled: List<Mistake> = [] }
+data Source { cells: List<Cell> = [], word_of: List<WordStart> = [], unsettled: List<Mistake> = [] }
 
 fn Source.new(passage: [Cell], all: [Mistake], settled: Settled) -> Source {
   var source = Source {}
@@ -387,7 +389,7 @@ test "one cell that could be either of two mistakes earns credit for neither" {
   expect seen.findings.all(finding => finding.outcome == :missed)
 }
 
-fn reads_as_well_left_in(source: Source, text: [Cell], word: Size) -> Bool {
+fn reads_as_well_left_in(source: Source, text: [Cell], word: WordStart) -> Bool {
   best = best_account(source, text, one => [
     one.edits,
     one.alarms,

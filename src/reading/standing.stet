@@ -1,27 +1,29 @@
-// Finding the words that stand by themselves in their places in a corrected text.
+// Finding the mistakes whose words still stand in a corrected text. A word stands if it's there
+// whole, with a space or the text's edge on each side, and lines up with the original's.
 //
 // Counting wrong edits can't show that, since it may take fewer to spell a word out of its
-// neighbors' cells. So here the text is lined up with the original to match the most whole words,
-// and only then to take the fewest edits. Each word of the text belongs to the word of the original
-// that it lines up with best, or to all that tie, as when "the the" becomes "the".
+// neighbors' cells. So here the text is lined up with the original to match the most bare words,
+// which are words without their spaces, and only then to take the fewest edits. Each bare word of
+// the text belongs to the one in the original that it lines up with best, or to all that tie, as
+// when "the the" becomes "the".
 import ../braille { Cell, blank }
 import ../mistakes { Mistake }
 import ./words { Settled }
 
-// A mistake is repaired if its word stands in its place as the original has it, and missed if it
-// stands there as the copy had it. The result leaves out any other mistake.
+// A mistake is repaired if its word stands as the original has it, and missed if it stands as the
+// copy had it. The result leaves out any other mistake.
 internal fn outcomes(passage: [Cell], planted: [Mistake], corrected: [Cell]) -> Settled {
-  words = spans_of_words(passage).map(span => Spelling { span, cells: span.of(passage) })
-  spellings = words + planted.map(mistake => as_copied(passage, words, mistake))
+  bare_words = bare_words_of(passage).map(span => Spelling { span, cells: span.of(passage) })
+  spellings = bare_words + planted.map(mistake => as_copied(passage, bare_words, mistake))
   lineup = Lineup(passage, planted, spellings, corrected)
 
   var settled = Settled()
   for index, mistake in planted {
     word = braille.word_start(passage, mistake.at)
-    restored = lineup.score_in_place(words.partition_point(one => one.span.end < mistake.at))
-    left_in = lineup.score_in_place(words.size + index)
+    restored = lineup.standing_score(bare_words.partition_point(one => one.span.end < mistake.at))
+    left_in = lineup.standing_score(bare_words.size + index)
 
-    // If the text has both, the place goes to the one that lines up better.
+    // If the text has both, the one that lines up better counts.
     if restored is some(score) and not (left_in is some(other) and other > score) {
       settled[word] = :repaired
     } else if left_in is not none {
@@ -36,31 +38,31 @@ data Span { start: Size, end: Size }
 
 fn Span.of(self, cells: [Cell]) -> [Cell] { cells[@start..@end] }
 
-// Here a word doesn't include any spaces.
-fn spans_of_words(cells: [Cell]) -> List<Span> {
+fn bare_words_of(cells: [Cell]) -> List<Span> {
   var spans = List<Span>(), start: Size = 0
-  for word in cells.split_where(cell => cell == blank) {
-    if not word.is_empty() { spans.push(Span { start, end: start + word.size }) }
-    start += word.size + 1
+  for bare in cells.split_where(cell => cell == blank) {
+    if not bare.is_empty() { spans.push(Span { start, end: start + bare.size }) }
+    start += bare.size + 1
   }
 
   spans
 }
 
-// A way of lining up the texts scores this for each word that it matches, less 1 for each edit.
-const word_score = 1 << 16  // This is more than all the edits can cost.
+// A way of lining up the texts scores this for each bare word that it matches, less 1 for each
+// edit.
+const match_score = 1 << 16  // This is more than all the edits can cost.
 
-fn words_matched(score: Int) -> Int { score.ceil_div(word_score) }
+fn matches_in(score: Int) -> Int { score.ceil_div(match_score) }
 
-// A word that the text may have for a span of the original, and the score for matching it there.
-data Spelling { span: Span, cells: List<Cell>, score: i32 = word_score }
+// A bare word that the text may have for a span of the original, and the score for that match.
+data Spelling { span: Span, cells: List<Cell>, score: i32 = match_score }
 
-// The mistake counts as one edit. A missing space makes one word out of two, and matches both.
-fn as_copied(passage: [Cell], words: [Spelling], mistake: Mistake) -> Spelling {
-  own = words.filter(word => word.span.start - 1 <= mistake.at <= word.span.end)
+// The mistake counts as one edit. A missing space makes one bare word of two, and matches both.
+fn as_copied(passage: [Cell], bare_words: [Spelling], mistake: Mistake) -> Spelling {
+  own = bare_words.filter(one => one.span.start - 1 <= mistake.at <= one.span.end)
   span = Span { start: own[0].span.start, end: own[own.size - 1].span.end }
   cells = passage[span.start..mistake.at] + mistake.planted + passage[mistake.at + 1..span.end]
-  Spelling { span, cells, score: i32(own.size * word_score - 1) }
+  Spelling { span, cells, score: i32(own.size * match_score - 1) }
 }
 
 fn Spelling.reversed(self, passage_size: Size) -> Spelling {
@@ -68,8 +70,8 @@ fn Spelling.reversed(self, passage_size: Size) -> Spelling {
   Spelling { span, cells: @cells.reversed(), score: @score }
 }
 
-// A slot is the index of a word of the text. `slots` has the ones that belong to each spelling, and
-// `scores` has the best score with each slot matched.
+// A slot is the index of a bare word of the text. `slots` has the ones that belong to each
+// spelling, and `scores` has the best score with each slot matched.
 data Lineup { passage: [Cell], spellings: [Spelling], slots: List<List<u16>>, scores: List<i32> }
 
 fn Lineup.new(
@@ -90,7 +92,7 @@ fn Lineup.new(
   backward = spellings.map(one => one.reversed(passage.size))
   after = scores_before(expected.reversed(), backward, Indexed(corrected.reversed()))
 
-  var scores = List.filled(text.words.size, i32(0))
+  var scores = List.filled(text.bare_words.size, i32(0))
   for index, spelling in spellings {
     for nth, slot in text.slots_of(spelling) {
       totals[index][nth] += spelling.score + after[index][after[index].size - 1 - nth]
@@ -108,9 +110,9 @@ fn Lineup.new(
   Lineup { passage, spellings, slots, scores }
 }
 
-// Returns none unless the spelling is in its place. It's there if matching it still lets the most
-// words match, or if it has kept a neighbor, as when its whole line was moved.
-fn Lineup.score_in_place(self, index: Size) -> i32? {
+// Returns none unless the spelling stands. It does if matching it still lets the most bare words
+// match, or if it has kept a neighbor, as when its whole line was moved.
+fn Lineup.standing_score(self, index: Size) -> i32? {
   own = @spellings[index].span
   var by_a_neighbor = Set<Int>()
   for other, Spelling { span, .. } in @spellings {
@@ -123,23 +125,23 @@ fn Lineup.score_in_place(self, index: Size) -> i32? {
     }
   }
 
-  most = words_matched(try @scores.max())
-  in_place =
-    @slots[index].filter(slot => words_matched(@scores[slot]) == most or by_a_neighbor.has(slot))
-  in_place.map(slot => @scores[slot]).max()
+  most = matches_in(try @scores.max())
+  standing =
+    @slots[index].filter(slot => matches_in(@scores[slot]) == most or by_a_neighbor.has(slot))
+  standing.map(slot => @scores[slot]).max()
 }
 
 fn Lineup.are_adjacent(self, first: Span, second: Span) -> Bool {
   first.end < second.start and @passage[first.end..second.start].all(cell => cell == blank)
 }
 
-// A text, its words, and the slots in which each of them occurs.
-data Indexed { cells: List<Cell>, words: List<Span>, slots: Map<List<Cell>, List<Size>> }
+// A text, its bare words, and the slots in which each of them occurs.
+data Indexed { cells: List<Cell>, bare_words: List<Span>, slots: Map<List<Cell>, List<Size>> }
 
 fn Indexed.new(take cells: List<Cell>) -> Indexed {
-  words = spans_of_words(cells)
-  slots = indexes(words.size).group_by(slot => copy words[slot].of(cells))
-  Indexed { cells, words, slots }
+  bare_words = bare_words_of(cells)
+  slots = indexes(bare_words.size).group_by(slot => copy bare_words[slot].of(cells))
+  Indexed { cells, bare_words, slots }
 }
 
 fn Indexed.slots_of(self, spelling: Spelling) -> [Size] {
@@ -159,13 +161,13 @@ fn scores_before(expected: [[Cell; 2]], spellings: [Spelling], text: Indexed) ->
   var row = List.filled_by(text.cells.size + 1, end => i32(-end))
   for at, cells in expected {
     for index in starting.get(at) else [] {
-      before[index] = text.slots_of(spellings[index]).map(slot => row[text.words[slot].start])
+      before[index] = text.slots_of(spellings[index]).map(slot => row[text.bare_words[slot].start])
     }
 
     move_scores_past_cell(edit row, cells, text.cells)
     for index in ending.get(at + 1) else [] {
       for nth, slot in text.slots_of(spellings[index]) {
-        edit best = row[text.words[slot].end]
+        edit best = row[text.bare_words[slot].end]
         best = max(best, before[index][nth] + spellings[index].score)
       }
     }

@@ -19,7 +19,7 @@ test "a missing space belongs to the word before it" {
   expect outcome("SEE THE DOG", "THEDOG", "SEE TH DOG") is none
 }
 
-test "a word is still in its place if it swaps with one word, or moves with a neighbor" {
+test "a word still stands if it swaps with one word, or moves with a neighbor" {
   original = "NOW SEE THE BIG OLD DOG"
   expect outcome(original, "TTHE", "NOW SEE BIG THE OLD DOG") == :repaired
   expect outcome(original, "TTHE", "NOW BIG OLD DOG SEE THE") == :repaired
@@ -32,7 +32,7 @@ test "a word's twin stands in for it only if they line up equally well" {
   expect outcome(original, "HAD HHAD", each("SHE HAD XHAD ENOUGH", "SHE HAD HHADENOUGH")) is none
 }
 
-test "if the text has the word both ways, its place goes to the one that lines up better" {
+test "if the text has the word both ways, the one that lines up better counts" {
   expect outcome("SEE THE DOG", "TTHE", each("SEE THE TTHE DOG", "SEE TTHE THE DOG")) == :repaired
   expect outcome("SEE THE THEME", "TTHE", "SEE TTHE THE") == :missed
 }

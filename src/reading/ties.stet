@@ -3,7 +3,7 @@
 // The search in split.stet keeps only one best reading, and each mistake may be left in by a
 // different one. So this works out the cheapest way to reach each mistake from both ends.
 // edits.stet says what a wrong edit is, and why this search has rows of its own.
-import ../braille { Cell }
+import ../braille { Cell, WordStart }
 import ../comparison { Comparison, Finding }
 import ./edits { edit_cost, impossible }
 import ./words { Settled, Word, as_settled }
@@ -32,12 +32,12 @@ internal fn with_ties_missed(
 
 // Returns each word whose mistake is left in by some reading that has the fewest wrong edits, and
 // among those, the fewest false alarms.
-fn left_in(words: [Word], text: [Cell]) -> Set<Size> {
+fn left_in(words: [Word], text: [Cell]) -> Set<WordStart> {
   steps = steps_of(words)
   (before, best) = costs_before_mistakes(steps, text)
   (after, _) = costs_before_mistakes(steps.reversed(), text.reversed())
 
-  var tied = Set<Size>()
+  var tied = Set<WordStart>()
   for word in words {
     mistake = word.mistake else continue
     (first, second) = (before[word.start], after[word.start])
@@ -55,7 +55,7 @@ fn left_in(words: [Word], text: [Cell]) -> Set<Size> {
 
 // What a reading has to get through, where cells may be inserted in a gap. Each step is the same
 // backward, as are any planted cells.
-type Step = word_edge | gap | cell(Cell) | mistake(word: Size, cell: Cell, planted: List<Cell>)
+type Step = word_edge | gap | cell(Cell) | mistake(word: WordStart, cell: Cell, planted: List<Cell>)
 
 fn steps_of(words: [Word]) -> List<Step> {
   var steps = List<Step>()
@@ -79,9 +79,9 @@ fn steps_of(words: [Word]) -> List<Step> {
 data Costs { flagged: List<i32>, clean: List<i32> }
 
 // Returns the costs on reaching each mistake, by its word, and the cost of the best reading.
-fn costs_before_mistakes(steps: [Step], text: [Cell]) -> (Map<Size, Costs>, i32) {
+fn costs_before_mistakes(steps: [Step], text: [Cell]) -> (Map<WordStart, Costs>, i32) {
   start = List.filled_by(text.size + 1, end => i32(if end == 0 { 0 } else { impossible }))
-  var costs = Costs { flagged: start, clean: start }, before = Map<Size, Costs>()
+  var costs = Costs { flagged: start, clean: start }, before = Map<WordStart, Costs>()
   for step in steps {
     match step {
       :word_edge => move_costs_past_word_edge(edit costs)

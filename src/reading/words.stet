@@ -1,11 +1,11 @@
 // The original as the stages see it: a list of words, each with any mistake that's planted in it.
 part proofs/spelling
 
-import ../braille { Cell }
+import ../braille { Cell, WordStart }
 import ../comparison { Outcome }
 import ../mistakes { Mistake }
 
-internal data Word { start: Size, cells: List<Cell> = [], mistake: Mistake? = none }
+internal data Word { start: WordStart, cells: List<Cell> = [], mistake: Mistake? = none }
 
 internal fn words_of(passage: [Cell], planted: [Mistake]) -> List<Word> {
   claim cover(result, passage, passage.size)
@@ -26,8 +26,8 @@ internal fn words_of(passage: [Cell], planted: [Mistake]) -> List<Word> {
   words
 }
 
-// What became of each mistake that's no longer in question, by where its word starts.
-internal type Settled = Map<Size, Outcome>
+// What became of each mistake that's no longer in question.
+internal type Settled = Map<WordStart, Outcome>
 
 // Returns the words that a search has to account for. One whose mistake is settled is written just
 // as the candidate left it, and has no mistake, so that it can't sway how the rest is read.
