@@ -8,12 +8,12 @@ import ./braille { Cell, WordStart }
 import ./comparison { Comparison, Finding }
 import ./mistakes { Mistake }
 
-// `text` is one candidate's, as their report was read, which may not be quite what they handed in.
+// `as_read` is one candidate's text as it was read, which may not be quite their `corrected` one.
 // The original's word that starts at `word` became the part of it that starts at `starts[word]`,
 // and `is_flagged[word]` says if it has a flag.
 pub data Sheet {
-  handed_in: List<Cell>,
-  text: List<Cell>,
+  corrected: List<Cell>,
+  as_read: List<Cell>,
   starts: List<Size>,
   is_flagged: List<Bool>,
 }
@@ -21,10 +21,10 @@ pub data Sheet {
 pub fn Sheet.new(
   passage: [Cell],
   planted: [Mistake],
-  handed_in: [Cell],
+  corrected: [Cell],
   report: Comparison,
 ) -> Sheet {
-  claim result.is_of(passage, handed_in, report)
+  claim result.is_of(passage, corrected, report)
 
   var missed = Map<WordStart, Mistake>()
   for index, Finding { word, outcome } in report.findings {
@@ -33,23 +33,23 @@ pub fn Sheet.new(
     }
   }
 
-  var text = List<Cell>(), starts = List<Size>()
+  var as_read = List<Cell>(), starts = List<Size>()
   while starts.size < passage.size {
     word = starts.size
     original = braille.word_at(passage, word)
-    starts.grow_by(original.size, text.size)
+    starts.grow_by(original.size, as_read.size)
     if report.flags.get(word) is some(cells) {
-      text.extend(cells)
+      as_read.extend(cells)
     } else if report.attempts.get(word) is some(cells) {
-      text.extend(cells)
+      as_read.extend(cells)
     } else if missed.get(word) is some(mistake) {
-      text.extend(mistakes.copy_with(original, [mistake]))
+      as_read.extend(mistakes.copy_with(original, [mistake]))
     } else {
-      text.extend(original)
+      as_read.extend(original)
     }
   }
 
-  starts.push(text.size)
+  starts.push(as_read.size)
   var is_flagged = List.filled(passage.size, false)
   for word, _ in report.flags {
     invariant is_flagged.size == passage.size and every done in 0..passage.size {
@@ -59,11 +59,11 @@ pub fn Sheet.new(
     is_flagged[word] = true
   }
 
-  Sheet { handed_in, text, starts, is_flagged }
+  Sheet { corrected, as_read, starts, is_flagged }
 }
 
-pub spec fn Sheet.is_of(self, passage: [Cell], handed_in: [Cell], report: Comparison) -> Bool {
-  @handed_in == handed_in
+pub spec fn Sheet.is_of(self, passage: [Cell], corrected: [Cell], report: Comparison) -> Bool {
+  @corrected == corrected
     and @is_flagged.size == passage.size
     and every word in 0..passage.size { @is_flagged[word] == report.flags.has(word) }
 }
@@ -74,7 +74,7 @@ fn Sheet.has_flag(self, word: WordStart) -> Bool { @is_flagged[word] }
 data Stretch { from: Size, to: Size }
 
 fn Sheet.reading(self, stretch: Stretch) -> [Cell] {
-  @text[@starts[stretch.from]..@starts[stretch.to]]
+  @as_read[@starts[stretch.from]..@starts[stretch.to]]
 }
 
 // Returns, for each sheet, those of `words` where any sheet with the same text agrees with a flag.
@@ -88,7 +88,7 @@ pub fn agreed_words(
     every word: WordStart {
       result[i].has(word)
         == (words.has(word) and any twin in sheets {
-          twin.handed_in == sheet.handed_in and agrees(passage, twin, sheets, word)
+          twin.corrected == sheet.corrected and agrees(passage, twin, sheets, word)
         })
     }
   }
@@ -96,18 +96,18 @@ pub fn agreed_words(
   own = own_agreed_words(passage, sheets, words)
   var by_text = Map<List<Cell>, Set<WordStart>>()
   for index, sheet in sheets {
-    invariant every i in 0..index { by_text.has(sheets[i].handed_in) }
-    invariant every text: List<Cell> {
+    invariant every i in 0..index { by_text.has(sheets[i].corrected) }
+    invariant every corrected: List<Cell> {
       every word: WordStart {
-        (by_text.get(text) is some(agreed) and agreed.has(word))
-          == any i in 0..index { sheets[i].handed_in == text and own[i].has(word) }
+        (by_text.get(corrected) is some(agreed) and agreed.has(word))
+          == any i in 0..index { sheets[i].corrected == corrected and own[i].has(word) }
       }
     }
 
-    by_text.get_or_insert(sheet.handed_in, Set()).add_all(own[index])
+    by_text.get_or_insert(sheet.corrected, Set()).add_all(own[index])
   }
 
-  sheets.map(sheet => by_text[sheet.handed_in])
+  sheets.map(sheet => by_text[sheet.corrected])
 }
 
 // Returns, for each sheet, those of `words` that it flagged, or left just as one that did.

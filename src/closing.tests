@@ -18,7 +18,7 @@ import ./state { Seat, Report, Terms }
 import ./submissions { NewReport }
 
 // One candidate's mistakes, and the text that they handed in.
-data Sitting { planted: List<Mistake>, text: List<Cell> }
+data Sitting { planted: List<Mistake>, corrected: List<Cell> }
 
 // Returns Eve's trial "t", just closed. Each candidate's alias is their index.
 fn closed_trial(passage: List<Cell>, sittings: [Sitting], layout: Layout? = none) -> State {
@@ -34,11 +34,11 @@ fn closed_trial(passage: List<Cell>, sittings: [Sitting], layout: Layout? = none
   }
 
   state.trials.put("t", Trial { terms })
-  for index, Sitting { planted, text } in sittings {
+  for index, Sitting { planted, corrected } in sittings {
     seat: Seat = ("t", "{index}")
     cells = mistakes.copy_with(passage, planted)
-    compared = stages.compare(passage, planted, text)
-    report = Report { sealed_at: now, corrected: text, comparison: compared }
+    compared = stages.compare(passage, planted, corrected)
+    report = Report { sealed_at: now, corrected, comparison: compared }
     state.copies.put(seat, PlantedCopy { mistakes: planted, cells })
     state.reports.put(seat, Private("t", report))
     state.entries.put(("t", "member {index}"), seat.1)
@@ -82,10 +82,14 @@ fn trial_with_a_slip(anns_word: Str = "⠕⠧⠑⠗") -> State {
   doubled = mistake(:doubled_cell, 40, "⠙⠙")
   ann = Sitting {
     planted: [space, mirrored, mistake(:dropped_dot, 28, "⠈"), doubled],
-    text: braille.cells(original.replace("⠕⠧⠊⠗", anns_word)),
+    corrected: braille.cells(original.replace("⠕⠧⠊⠗", anns_word)),
   }
 
-  bo = Sitting { planted: [space, dropped, mistake(:mirrored_cell, 28, "⠑"), doubled], text: meant }
+  bo = Sitting {
+    planted: [space, dropped, mistake(:mirrored_cell, 28, "⠑"), doubled],
+    corrected: meant,
+  }
+
   passage = braille.cells(original)
   others = [20, 21, 22, 31, 32, 35].map(at => Sitting {
     planted: [
@@ -94,7 +98,7 @@ fn trial_with_a_slip(anns_word: Str = "⠕⠧⠑⠗") -> State {
       dropped,
       Mistake { kind: :doubled_cell, at, planted: [passage[at], passage[at]] },
     ],
-    text: meant,
+    corrected: meant,
   })
 
   sittings = [ann, bo] + others
@@ -138,15 +142,15 @@ test "a trial that was made final under an earlier rule keeps its marks" {
 test "a candidate with no flag is upheld only if they left the word as a flagger did" {
   (typed, meant) = (braille.cells("⠕⠧⠊⠗ ⠊⠞"), braille.cells("⠕⠧⠑⠗ ⠊⠞"))
   (true_copy, worn_copy) = ([mistake(:mirrored_cell, 2, "⠑")], [mistake(:dropped_dot, 2, "⠈")])
-  flagger = Sitting { planted: [], text: meant }
+  flagger = Sitting { planted: [], corrected: meant }
   sittings = [
     flagger,
     flagger,
-    Sitting { planted: true_copy, text: meant },                     // an empty report
-    Sitting { planted: worn_copy, text: braille.cells("⠕⠧⠑⠗ ⠊⠎") },  // with a slip next door
-    Sitting { planted: worn_copy, text: braille.cells("⠕⠧⠈⠗ ⠊⠞") },  // an empty report
-    Sitting { planted: true_copy, text: typed },
-    Sitting { planted: [], text: typed },
+    Sitting { planted: true_copy, corrected: meant },                     // an empty report
+    Sitting { planted: worn_copy, corrected: braille.cells("⠕⠧⠑⠗ ⠊⠎") },  // with a slip next door
+    Sitting { planted: worn_copy, corrected: braille.cells("⠕⠧⠈⠗ ⠊⠞") },  // an empty report
+    Sitting { planted: true_copy, corrected: typed },
+    Sitting { planted: [], corrected: typed },
   ]
 
   expect final_marks(closed_trial(typed, sittings), :wrong).map(marks => marks.upheld_flags)
@@ -160,7 +164,8 @@ const true_text = "⠁ ⠛⠕⠕⠙ ⠙⠕⠛ ⠊⠎ ⠁ ⠏⠁⠇"
 fn expect_one_score(fault: samples.Fault) {
   meant = braille.cells(true_text)
   faulty = meant[..fault.at] + fault.typed + meant[fault.at + fault.length..]
-  sittings = samples.possible_mistakes(faulty).map(one => Sitting { planted: [one], text: meant })
+  sittings =
+    samples.possible_mistakes(faulty).map(one => Sitting { planted: [one], corrected: meant })
   var scores = Set<Int>()
   for index, marks in final_marks(closed_trial(faulty, sittings), :wrong) {
     is_missed = marks.finds + marks.excused == 0
@@ -171,18 +176,19 @@ fn expect_one_score(fault: samples.Fault) {
   expect scores.size == 1
 }
 
-// Whether deleting a cell beside the mistake is all that it takes to turn the copy into `text`.
-fn could_be_left_in(passage: [Cell], one: Mistake, text: [Cell]) -> Bool {
+// Whether deleting a cell beside the mistake is all that it takes to turn the copy into
+// `corrected`.
+fn could_be_left_in(passage: [Cell], one: Mistake, corrected: [Cell]) -> Bool {
   given = mistakes.copy_with(passage, [one])
   beside: List<Int> = [one.at - 1, one.at + one.planted.size]
-  beside.any(at => 0 <= at < given.size and given[..at] + given[at + 1..] == text)
+  beside.any(at => 0 <= at < given.size and given[..at] + given[at + 1..] == corrected)
 }
 
 test "a mistake is missed if even the true text reads just as well with it left in" {
   (original, typo) = each(("A G OD DOG", "G OOD"), ("A GOOD D DOG", "GOOD DDOG"))
-  (passage, text) = (brf.cells(original), brf.cells("A GOOD DOG"))
-  ann = Sitting { planted: samples.planted_as(passage, [typo]), text }
-  rival = Sitting { planted: samples.planted_as(passage, ["DOGG"]), text }
+  (passage, corrected) = (brf.cells(original), brf.cells("A GOOD DOG"))
+  ann = Sitting { planted: samples.planted_as(passage, [typo]), corrected }
+  rival = Sitting { planted: samples.planted_as(passage, ["DOGG"]), corrected }
   expect closed_trial(passage, [ann, rival, rival]).counts_if(:wrong)
     == [[0, 0, 0, 1, 0, 1], [1, 1, 0, 1, 0, 3], [1, 1, 0, 1, 0, 3]]
 }
@@ -200,17 +206,17 @@ test "whichever two cells the original has swapped, all who hand in the true tex
 
 test "mending a misplaced space is upheld at both words, whatever was planted on it" {
   (typed, meant) = (braille.cells("⠛⠕⠕ ⠙⠙⠕⠛"), braille.cells("⠛⠕⠕⠙ ⠙⠕⠛"))
-  flagger = Sitting { planted: [], text: meant }
+  flagger = Sitting { planted: [], corrected: meant }
   planted = each(mistake(:missing_space, 3, ""), mistake(:mirrored_cell, 4, "⠋"))
-  closed = closed_trial(typed, [flagger, flagger, Sitting { planted: [planted], text: meant }])
+  closed = closed_trial(typed, [flagger, flagger, Sitting { planted: [planted], corrected: meant }])
   expect final_marks(closed, :wrong).map(marks => marks.upheld_flags) == [2, 2, 2]
 }
 
-// These are in BRF. The candidate's copy has the four `typos`, and they hand in `text`.
-fn sitting(original: Str, typos: [Str], text: Str) -> Sitting {
+// These are in BRF. The candidate's copy has the four `typos`, and they hand in `corrected`.
+fn sitting(original: Str, typos: [Str], corrected: Str) -> Sitting {
   planted = samples.planted_as(brf.cells(original), typos)
   expect mistakes.is_fair(brf.cells(original), 1, planted)
-  Sitting { planted, text: brf.cells(text) }
+  Sitting { planted, corrected: brf.cells(corrected) }
 }
 
 fn State.queried(self) -> List<WordStart> { @trial().queries.map(query => query.word) }
@@ -358,12 +364,12 @@ test "whatever the text, all who hand it in have the same number of upheld flags
   passage = samples.confusing_cells(20, edit rng)
   texts = [samples.confusing_cells(16, edit rng), passage[8..] + passage[..8]]
   for one in samples.possible_mistakes(passage) {
-    sittings.push(Sitting { planted: [one], text: texts[rng.below(2)] })
+    sittings.push(Sitting { planted: [one], corrected: texts[rng.below(2)] })
   }
 
   var upheld_by_text = Map<List<Cell>, Size>()
   for index, marks in final_marks(closed_trial(passage, sittings), :wrong) {
-    expect upheld_by_text.get_or_insert(sittings[index].text, marks.upheld_flags)
+    expect upheld_by_text.get_or_insert(sittings[index].corrected, marks.upheld_flags)
       == marks.upheld_flags
   }
 }
@@ -379,8 +385,8 @@ fn anns_result(body: Str) -> entry_view.ResultView {
   ]
 
   given = PlantedCopy { mistakes: copy planted, cells: mistakes.copy_with(passage, planted) }
-  text = json.decode<NewReport>(body).submission().corrected(given, layout)
-  var state = closed_trial(passage, [Sitting { planted: given.mistakes, text }], layout)
+  corrected = json.decode<NewReport>(body).submission().corrected(given, layout)
+  var state = closed_trial(passage, [Sitting { planted: given.mistakes, corrected }], layout)
   make_final(edit state, "t", state.trial())
   view = entry_view.for_candidate(state, access.own_entry(state, "member 0", "t"))
   expect view.brf == anns_copy

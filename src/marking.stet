@@ -220,13 +220,13 @@ pub proof fn one_text_is_upheld_alike(
   sheets: [Sheet],
   reports: [Comparison],
   wrong_words: Set<WordStart>,
-  text: [Cell],
+  corrected: [Cell],
   ann: Size,
   bob: Size,
 ) {
   require ann < sheets.size, bob < sheets.size, reports.size == sheets.size
-  require sheets[ann].is_of(passage, text, reports[ann]),
-    sheets[bob].is_of(passage, text, reports[bob])
+  require sheets[ann].is_of(passage, corrected, reports[ann]),
+    sheets[bob].is_of(passage, corrected, reports[bob])
   require every word in wrong_words { word < passage.size }
   claim if agreement.agreed_words(passage, sheets, wrong_words) returns agreed {
     marks(reports[ann], wrong_words, agreed[ann]).upheld_flags

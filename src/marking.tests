@@ -90,13 +90,13 @@ test "whatever their copy, someone who mends the original's fault loses nothing 
   )
   at = fault.at + missed.filter(one => one.at < fault.at).sum(one => one.planted.size - 1)
   unmended = mistakes.copy_with(faulty, missed)
-  text =
+  corrected =
     unmended[..at] + meant[fault.at..fault.at + fault.length] + unmended[at + fault.typed.size..]
 
   // Two others had no mistake near it. The examiner agrees with them.
   others = stages.compare(faulty, [], meant)
   wrong_words = Set.of(queries(faulty.size, [others, others]).map(query => query.word))
-  seen = stages.compare(faulty, made.mistakes, text)
+  seen = stages.compare(faulty, made.mistakes, corrected)
   expect marks(seen, wrong_words, Set()).false_alarms == 0
   for index, finding in seen.findings {
     if not missed.has(made.mistakes[index]) { expect points(finding, wrong_words) == 2 }

@@ -10,9 +10,9 @@ import ./planting { PlantedCopy }
 import ./state { Name, Seat, Report, State, Withdrawal }
 import ./trial_view { TrialView }
 
-type Outcome<T> = replied(T) | refused(error.Error)
+type Answer<T> = replied(T) | refused(error.Error)
 
-fn examiner_sees(state: State, user_id: Str, id: Str) -> Outcome<TrialView> {
+fn examiner_sees(state: State, user_id: Str, id: Str) -> Answer<TrialView> {
   :replied(trial_view.for_examiner(state, user_id, id) catch why { return :refused(why) })
 }
 
@@ -62,7 +62,7 @@ pub fn withdrawal_gives_no_alias_away(
   proof_only(identical(before, after))
 }
 
-fn candidate_sees(state: State, user_id: Str, id: Str) -> Outcome<EntryView> {
+fn candidate_sees(state: State, user_id: Str, id: Str) -> Answer<EntryView> {
   entry = access.own_entry(state, user_id, id) catch why { return :refused(why) }
   :replied(entry_view.for_candidate(state, entry))
 }

@@ -246,22 +246,22 @@ test "a withdrawn candidate hands in no report, but one that they had sealed is 
   expect allows(before, "", state => state.reports.put(seat, report_of([1], Comparison {})))
 }
 
-type Standing = due | reported | withdrawn | withdrawn_after_reporting
+type Progress = due | reported | withdrawn | withdrawn_after_reporting
 
 test "a trial closes early exactly when nobody is due, and someone who reported is still in it" {
   var before = with_trial()
-  standings = [each(Standing.all), each(Standing.all), each(Standing.all)]
-  for i, standing in standings {
+  seats = [each(Progress.all), each(Progress.all), each(Progress.all)]
+  for i, progress in seats {
     before.copies.put(("t", "{i}"), some_copy(i))
-    if standing is :reported | :withdrawn_after_reporting {
+    if progress is :reported | :withdrawn_after_reporting {
       before.reports.put(("t", "{i}"), report_of([1]))
     }
 
-    if standing is :withdrawn | :withdrawn_after_reporting { before.withdraw("{i}") }
+    if progress is :withdrawn | :withdrawn_after_reporting { before.withdraw("{i}") }
   }
 
   expect allows(before, "eve", closing - 1ms, state => state.set_stage(:review))
-    == (standings.has(:reported) and not standings.has(:due))
+    == (seats.has(:reported) and not seats.has(:due))
   expect allows(before, "", closing, state => state.set_stage(:review))
 }
 

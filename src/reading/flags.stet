@@ -35,12 +35,12 @@ internal fn with_shared_flags(words: [Word], take best: Comparison) -> Compariso
   if not words.any(word => is_cut(word, best.flags)) { return best }
 
   changes = own_changes(words, best)
-  var text = List<Cell>()
-  for word in words { text.extend(changes.get(word.start) else word.cells) }
-  if text.size > max_corrected_cells { return best }
+  var changed = List<Cell>()
+  for word in words { changed.extend(changes.get(word.start) else word.cells) }
+  if changed.size > max_corrected_cells { return best }
 
   unplanted = words.map(word => Word { ..word, mistake: none })
-  flags = split.best_reading(unplanted, Settled(), text).flags
+  flags = split.best_reading(unplanted, Settled(), changed).flags
   if not 0 < flags.size <= best.flags.size { return best }
 
   // A word that has lost its flag is now read as intact, so a mistake that was found there was

@@ -142,7 +142,7 @@ fn paths_through(word: Word, costs: [Int], corrected: [Cell], is_last: Bool) -> 
       and path.cost < costs[0] + impossible
   }
 
-  claim Scan { word, count: word.cells.size, costs, text: corrected }.gives_credit(result)
+  claim Scan { word, count: word.cells.size, costs, corrected }.gives_credit(result)
 
   var clean =
     List.filled_by(costs.size, at => Path { cost: costs[at], piece: Piece { start: u16(at) } })
@@ -151,9 +151,9 @@ fn paths_through(word: Word, costs: [Int], corrected: [Cell], is_last: Bool) -> 
     piece: Piece { ..path.piece, is_flagged: true },
   })
 
-  spec var scan = Scan { word, count: 0, costs, text: corrected }
+  spec var scan = Scan { word, count: 0, costs, corrected }
   for offset, cell in word.cells {
-    invariant scan == Scan { word, count: offset, costs, text: corrected }
+    invariant scan == Scan { word, count: offset, costs, corrected }
 
     // Both rows are honest. The clean one gives the credit, and the flagged one fits any text.
     invariant scan.is_honest(clean, false) and scan.gives_credit(clean)

@@ -59,16 +59,16 @@ pub spec fn is_fair_reading(
   seen: Comparison,
   passage: [Cell],
   planted: [Mistake],
-  text: [Cell],
+  corrected: [Cell],
 ) -> Bool {
   // If the text is the original but for some of the mistakes, each of the others is credited.
   credits_what_was_undone = every left: List<Mistake> {
-    if is_part_of(left, planted) and text == mistakes.copied(passage, left, passage.size) {
+    if is_part_of(left, planted) and corrected == mistakes.copied(passage, left, passage.size) {
       misses_only(seen, planted, left)
     }
   }
 
-  only_the_original_is_perfect = if misses_only(seen, planted, []) { text == passage }
+  only_the_original_is_perfect = if misses_only(seen, planted, []) { corrected == passage }
   has_each_finding(seen, passage, planted)
     and credits_what_was_undone
     and only_the_original_is_perfect

@@ -12,7 +12,7 @@ fn mistake(kind: Kind, at: Size, cells: braille.Braille) -> Mistake {
 }
 
 // Compares a correction of "⠓⠊ ⠙⠊⠙⠝⠕⠞ ⠎⠎⠑⠑ ⠓⠑⠇ ⠙⠕⠛".
-fn compared(text: braille.Braille) -> Comparison {
+fn compared(corrected: braille.Braille) -> Comparison {
   original = braille.cells("⠓⠑ ⠙⠊⠙ ⠝⠕⠞ ⠎⠑⠑ ⠓⠑⠗ ⠙⠕⠛")
   four = [
     mistake(:mirrored_cell, 1, "⠊"),
@@ -21,10 +21,10 @@ fn compared(text: braille.Braille) -> Comparison {
     mistake(:dropped_dot, 17, "⠇"),
   ]
 
-  compare(original, four, braille.cells(text))
+  compare(original, four, braille.cells(corrected))
 }
 
-fn marked(text: braille.Braille) -> Text { summary(compared(text)) }
+fn marked(corrected: braille.Braille) -> Text { summary(compared(corrected)) }
 
 fn summary(seen: Comparison) -> Text {
   outcomes = seen.findings.map(finding => "{finding.outcome.name}")
@@ -35,14 +35,14 @@ fn summary(seen: Comparison) -> Text {
 
 // The copy has one mistake, which makes `typo`. Returns how stage 2 would read the text by itself,
 // how it does after stage 1, and how `compare` does.
-fn readings(original: Str, typo: Str, typed: Str) -> [Text; 3] {
-  (passage, corrected) = (brf.cells(original), brf.cells(typed))
+fn readings(original: Str, typo: Str, corrected: Str) -> [Text; 3] {
+  (passage, cells) = (brf.cells(original), brf.cells(corrected))
   planted = samples.planted_as(passage, [typo])
-  (words, settled) = (words_of(passage, planted), standing.outcomes(passage, planted, corrected))
+  (words, settled) = (words_of(passage, planted), standing.outcomes(passage, planted, cells))
   [
-    summary(split.best_reading(words, Settled(), corrected)),
-    summary(split.best_reading(words, settled, corrected)),
-    summary(compare(passage, planted, corrected)),
+    summary(split.best_reading(words, Settled(), cells)),
+    summary(split.best_reading(words, settled, cells)),
+    summary(compare(passage, planted, cells)),
   ]
 }
 
@@ -85,9 +85,9 @@ test "a space that's written over the cell before a missing one doesn't repair i
 }
 
 test "a mistake that's left in earns nothing, though its word was shortened" {
-  text = "⠓⠑ ⠙⠊⠙ ⠝⠕⠞ ⠎⠑⠑ ⠑⠇ ⠙⠕⠛"
-  expect marked(text) == "repaired repaired repaired missed flag:15"
-  expect marking.marks(compared(text), Set(), Set())
+  corrected = "⠓⠑ ⠙⠊⠙ ⠝⠕⠞ ⠎⠑⠑ ⠑⠇ ⠙⠕⠛"
+  expect marked(corrected) == "repaired repaired repaired missed flag:15"
+  expect marking.marks(compared(corrected), Set(), Set())
     == Marks { finds: 3, repairs: 3, false_alarms: 1, upheld_flags: 0, excused: 0, score: 4 }
 }
 
@@ -164,11 +164,11 @@ test "one slip in a perfect report costs at most a false alarm, and a mistake th
   var rng = random.new(seed)
   (cells, all) = crowded(edit rng)
   at = rng.below(cells.size)
-  text = cells[..at] + slip[..rng.below(2)] + cells[at + rng.below(2)..]
-  seen = compare(cells, all, text)
+  corrected = cells[..at] + slip[..rng.below(2)] + cells[at + rng.below(2)..]
+  seen = compare(cells, all, corrected)
 
   // A slip that spells a word as the copy had it reads as that word beside a lost or added one.
-  if standing.outcomes(cells, all, text).values().has(:missed) {
+  if standing.outcomes(cells, all, corrected).values().has(:missed) {
     expect seen.flags.size <= 1 and seen.findings.count(one => one.outcome != :repaired) <= 2
     return
   }
@@ -179,7 +179,7 @@ test "one slip in a perfect report costs at most a false alarm, and a mistake th
     if finding.outcome == :missed { left.push(all[index]) }
   }
 
-  expect are_a_slip_apart(text, mistakes.copy_with(cells, left))
+  expect are_a_slip_apart(corrected, mistakes.copy_with(cells, left))
   expect points_of(seen) >= 2 * (all.size - left.size) - 2
 }
 
@@ -212,9 +212,9 @@ test "whatever else is deleted, a wrong cell that's still in the text earns noth
     given = mistakes.copy_with(cells, [one])
     for from in 0..given.size {
       for to in from..=min(from + 8, given.size) {
-        text = given[..from] + given[to..]
-        if text.has(wrong) {
-          expect compare(cells, [one], text).findings[0].outcome == :missed
+        corrected = given[..from] + given[to..]
+        if corrected.has(wrong) {
+          expect compare(cells, [one], corrected).findings[0].outcome == :missed
         }
       }
     }
@@ -241,14 +241,14 @@ test "a restored word that stands is repaired, whatever changes beside it" (seed
   cells = brf.cells(samples.letter)
   for one in rng.sample(samples.possible_mistakes(cells), 10) {
     start = braille.word_start(cells, one.at)
-    text = among_changes(cells, start, edit rng)
+    corrected = among_changes(cells, start, edit rng)
 
     // If what's added spells the copy's word, that may be the one that stands (standing.tests).
-    if bare_words_in(text).has(bare_words_in(mistakes.copy_with(cells, [one])[start..])[0]) {
+    if bare_words_in(corrected).has(bare_words_in(mistakes.copy_with(cells, [one])[start..])[0]) {
       continue
     }
 
-    expect compare(cells, [one], text).findings[0].outcome == :repaired
+    expect compare(cells, [one], corrected).findings[0].outcome == :repaired
   }
 }
 
@@ -263,8 +263,8 @@ test "a word that's left as it was copied is missed, whichever words go or come 
     index = cells[..one.at].count(cell => cell == 0)
     before = given[..max(index - rng.below(3), 0)] + rng.sample(others, rng.below(3))
     after = rng.sample(others, rng.below(3)) + given[min(index + 1 + rng.below(3), given.size)..]
-    text = (before + [given[index]] + after).join([0])
-    expect compare(cells, [one], text).findings[0].outcome == :missed
+    corrected = (before + [given[index]] + after).join([0])
+    expect compare(cells, [one], corrected).findings[0].outcome == :missed
   }
 }
 
@@ -274,12 +274,12 @@ test "whichever two runs of words are swapped, the copy sways no repair or flag"
   starts = Set.of(braille.word_starts(cells)).keys() + [cells.size]
   middle = rng.between(2, starts.size - 3)
   (from, to) = (starts[rng.below(middle - 1)], starts[rng.between(middle + 2, starts.size - 1)])
-  text = cells[..from] + cells[starts[middle]..to] + cells[from..starts[middle]] + cells[to..]
+  corrected = cells[..from] + cells[starts[middle]..to] + cells[from..starts[middle]] + cells[to..]
 
   made = planting.new_copy(cells, 2, [], edit rng) else panic("it's the first")
-  seen = compare(cells, made.mistakes, text)
+  seen = compare(cells, made.mistakes, corrected)
   expect seen.findings.all(finding => finding.outcome == :repaired)
-  expect seen.flags == compare(cells, [], text).flags
+  expect seen.flags == compare(cells, [], corrected).flags
 }
 
 test "changing every word on the off chance earns nothing" (seed: Int) {
@@ -326,11 +326,11 @@ fn Source.new(passage: [Cell], all: [Mistake], settled: Settled) -> Source {
   source
 }
 
-// Tries every account of how `text` came from the source's cells from `at` on, and returns the one
-// with the lowest `rank`. `is_flagged` is about the word so far.
+// Tries every account of how `corrected` came from the source's cells from `at` on, and returns the
+// one with the lowest `rank`. `is_flagged` is about the word so far.
 fn best_account(
   source: Source,
-  text: [Cell],
+  corrected: [Cell],
   rank: fn(Account) -> List<Int>,
   at: Int = 0,
   is_flagged: Bool = false,
@@ -338,21 +338,21 @@ fn best_account(
   Source { cells, word_of, unsettled } = source
   slip = Account { edits: 1, alarms: if is_flagged { 0 } else { 1 } }
   if at == cells.size {
-    return if text.is_empty() { Account {} } else { Account { ..slip, edits: text.size } }
+    return if corrected.is_empty() { Account {} } else { Account { ..slip, edits: corrected.size } }
   }
 
   starts_word = at + 1 < cells.size and word_of[at + 1] != word_of[at]
   var accounts = List<Account>()
-  if not text.is_empty() {
-    accounts.push(slip.plus(best_account(source, text[1..], rank, at, true)))
+  if not corrected.is_empty() {
+    accounts.push(slip.plus(best_account(source, corrected[1..], rank, at, true)))
   }
 
   here = unsettled.first_where(one => one.at == at)
-  for size in 0..=min(text.size, if here?.kind == :doubled_cell { 2 } else { 1 }) {
-    (step, flags) = if text[..size] == [cells[at]] {
+  for size in 0..=min(corrected.size, if here?.kind == :doubled_cell { 2 } else { 1 }) {
+    (step, flags) = if corrected[..size] == [cells[at]] {
       (Account {}, false)
     } else if here is some(one) {
-      is_left = text[..size] == one.planted
+      is_left = corrected[..size] == one.planted
       (
         if is_left { Account { missed: [word_of[at]] } } else { Account { edits: 1, found: 1 } },
         false,
@@ -362,7 +362,7 @@ fn best_account(
     }
 
     stays_flagged = (is_flagged or flags) and not starts_word
-    accounts.push(step.plus(best_account(source, text[size..], rank, at + 1, stays_flagged)))
+    accounts.push(step.plus(best_account(source, corrected[size..], rank, at + 1, stays_flagged)))
   }
 
   accounts.min_by(rank) else panic("a cell can always be deleted")
@@ -389,8 +389,8 @@ test "one cell that could be either of two mistakes earns credit for neither" {
   expect seen.findings.all(finding => finding.outcome == :missed)
 }
 
-fn reads_as_well_left_in(source: Source, text: [Cell], word: WordStart) -> Bool {
-  best = best_account(source, text, one => [
+fn reads_as_well_left_in(source: Source, corrected: [Cell], word: WordStart) -> Bool {
+  best = best_account(source, corrected, one => [
     one.edits,
     one.alarms,
     -one.missed.count(left => left == word),
@@ -400,24 +400,26 @@ fn reads_as_well_left_in(source: Source, text: [Cell], word: WordStart) -> Bool 
 
 test "unless its word stands restored, a mistake is missed if that reads just as well" (seed: Int) {
   var rng = random.new(seed)
-  (cells, all, text) = short_report(edit rng)
-  settled = standing.outcomes(cells, all, text)
+  (cells, all, corrected) = short_report(edit rng)
+  settled = standing.outcomes(cells, all, corrected)
   source = Source(cells, all, settled)
-  for Finding { word, outcome } in compare(cells, all, text).findings {
+  for Finding { word, outcome } in compare(cells, all, corrected).findings {
     stands_as_copied = settled.get(word) == :missed
-    expect (outcome == :missed) == (stands_as_copied or reads_as_well_left_in(source, text, word))
+    expect (outcome == :missed)
+      == (stands_as_copied or reads_as_well_left_in(source, corrected, word))
   }
 }
 
 test "the marks are those of the best account, as a search of all of them finds" (seed: Int) {
   var rng = random.new(seed)
-  (cells, all, text) = short_report(edit rng)
-  settled = standing.outcomes(cells, all, text)
+  (cells, all, corrected) = short_report(edit rng)
+  settled = standing.outcomes(cells, all, corrected)
   source = Source(cells, all, settled)
   at_stake = 2 * source.unsettled.size + settled.values().sum(one => one.points)
-  best = at_stake - best_account(source, text, one => [one.edits, one.points_lost()]).points_lost()
+  best =
+    at_stake - best_account(source, corrected, one => [one.edits, one.points_lost()]).points_lost()
   (first, final) =
-    (split.best_reading(words_of(cells, all), settled, text), compare(cells, all, text))
+    (split.best_reading(words_of(cells, all), settled, corrected), compare(cells, all, corrected))
   expect points_of(first) == best
 
   // The final marks are no more than some account would give, but for the one thing that a second
@@ -425,13 +427,13 @@ test "the marks are those of the best account, as a search of all of them finds"
   // They lose only the credit for each mistake that reads just as well left in.
   var gained = 0, lost = 0
   for index, Finding { word, outcome } in first.findings {
-    if reads_as_well_left_in(source, text, word) {
+    if reads_as_well_left_in(source, corrected, word) {
       lost += outcome.points
     } else if outcome == :found and not final.flags.has(word) {
       gained += final.findings[index].outcome.points - outcome.points
     }
   }
 
-  most = at_stake - best_account(source, text, one => [one.points_lost()]).points_lost()
+  most = at_stake - best_account(source, corrected, one => [one.points_lost()]).points_lost()
   expect best <= points_of(final) + lost <= most + gained
 }

@@ -87,14 +87,14 @@ fn Lineup.new(
   }
 
   // The best score after a match is the best before it, with everything read backward.
-  text = Indexed(corrected)
-  var totals = scores_before(expected, spellings, text)
+  indexed = Indexed(corrected)
+  var totals = scores_before(expected, spellings, indexed)
   backward = spellings.map(one => one.reversed(passage.size))
   after = scores_before(expected.reversed(), backward, Indexed(corrected.reversed()))
 
-  var scores = List.filled(text.bare_words.size, i32(0))
+  var scores = List.filled(indexed.bare_words.size, i32(0))
   for index, spelling in spellings {
-    for nth, slot in text.slots_of(spelling) {
+    for nth, slot in indexed.slots_of(spelling) {
       totals[index][nth] += spelling.score + after[index][after[index].size - 1 - nth]
       scores[slot] = max(scores[slot], totals[index][nth])
     }
@@ -102,7 +102,7 @@ fn Lineup.new(
 
   var slots = List.filled(spellings.size, List<u16>())
   for index, spelling in spellings {
-    for nth, slot in text.slots_of(spelling) {
+    for nth, slot in indexed.slots_of(spelling) {
       if totals[index][nth] == scores[slot] { slots[index].push(u16(slot)) }
     }
   }
@@ -152,22 +152,27 @@ fn indexes(count: Size) -> List<Size> { List.filled_by(count, index => Size(inde
 
 // Returns, for each spelling and each time that it occurs in the text, the best score for all that
 // comes before it. `expected` has the cells that need no edit at each position in the original.
-fn scores_before(expected: [[Cell; 2]], spellings: [Spelling], text: Indexed) -> List<List<i32>> {
+fn scores_before(
+  expected: [[Cell; 2]],
+  spellings: [Spelling],
+  indexed: Indexed,
+) -> List<List<i32>> {
   starting = indexes(spellings.size).group_by(index => spellings[index].span.start)
   ending = indexes(spellings.size).group_by(index => spellings[index].span.end)
   var before = List.filled(spellings.size, List<i32>())
 
   // The row has the best score for the original so far and the text up to each position.
-  var row = List.filled_by(text.cells.size + 1, end => i32(-end))
+  var row = List.filled_by(indexed.cells.size + 1, end => i32(-end))
   for at, cells in expected {
     for index in starting.get(at) else [] {
-      before[index] = text.slots_of(spellings[index]).map(slot => row[text.bare_words[slot].start])
+      before[index] =
+        indexed.slots_of(spellings[index]).map(slot => row[indexed.bare_words[slot].start])
     }
 
-    move_scores_past_cell(edit row, cells, text.cells)
+    move_scores_past_cell(edit row, cells, indexed.cells)
     for index in ending.get(at + 1) else [] {
-      for nth, slot in text.slots_of(spellings[index]) {
-        edit best = row[text.bare_words[slot].end]
+      for nth, slot in indexed.slots_of(spellings[index]) {
+        edit best = row[indexed.bare_words[slot].end]
         best = max(best, before[index][nth] + spellings[index].score)
       }
     }
@@ -177,8 +182,8 @@ fn scores_before(expected: [[Cell; 2]], spellings: [Spelling], text: Indexed) ->
 }
 
 // Moves the row past one cell of the original, and any that were inserted after it.
-fn move_scores_past_cell(edit row: List<i32>, expected: [Cell; 2], text: [Cell]) {
-  for at, cell in reverse text {
+fn move_scores_past_cell(edit row: List<i32>, expected: [Cell; 2], corrected: [Cell]) {
+  for at, cell in reverse corrected {
     written = if cell == expected[0] or cell == expected[1] { row[at] } else { row[at] - 1 }
     row[at + 1] = max(written, row[at + 1] - 1)
   }

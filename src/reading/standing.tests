@@ -3,10 +3,10 @@ import ../comparison { Outcome }
 import ../samples
 
 // The original's copy has one mistake, which makes `typo`.
-fn outcome(original: Str, typo: Str, text: Str) -> Outcome? {
+fn outcome(original: Str, typo: Str, corrected: Str) -> Outcome? {
   passage = brf.cells(original)
   planted = samples.planted_as(passage, [typo])
-  outcomes(passage, planted, brf.cells(text)).get(braille.word_start(passage, planted[0].at))
+  outcomes(passage, planted, brf.cells(corrected)).get(braille.word_start(passage, planted[0].at))
 }
 
 test "a word stands by itself between spaces or the passage's edges" {

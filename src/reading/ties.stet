@@ -32,18 +32,18 @@ internal fn with_ties_missed(
 
 // Returns each word whose mistake is left in by some reading that has the fewest wrong edits, and
 // among those, the fewest false alarms.
-fn left_in(words: [Word], text: [Cell]) -> Set<WordStart> {
+fn left_in(words: [Word], corrected: [Cell]) -> Set<WordStart> {
   steps = steps_of(words)
-  (before, best) = costs_before_mistakes(steps, text)
-  (after, _) = costs_before_mistakes(steps.reversed(), text.reversed())
+  (before, best) = costs_before_mistakes(steps, corrected)
+  (after, _) = costs_before_mistakes(steps.reversed(), corrected.reversed())
 
   var tied = Set<WordStart>()
   for word in words {
     mistake = word.mistake else continue
     (first, second) = (before[word.start], after[word.start])
-    for start in 0..=text.size {
-      if not text[start..].starts_with(mistake.planted) { continue }
-      rest = text.size - start - mistake.planted.size
+    for start in 0..=corrected.size {
+      if not corrected[start..].starts_with(mistake.planted) { continue }
+      rest = corrected.size - start - mistake.planted.size
       cost =
         min(first.clean[start] + second.clean[rest], first.flagged[start] + second.flagged[rest])
       if cost == best { tied.add(word.start) }
@@ -79,23 +79,23 @@ fn steps_of(words: [Word]) -> List<Step> {
 data Costs { flagged: List<i32>, clean: List<i32> }
 
 // Returns the costs on reaching each mistake, by its word, and the cost of the best reading.
-fn costs_before_mistakes(steps: [Step], text: [Cell]) -> (Map<WordStart, Costs>, i32) {
-  start = List.filled_by(text.size + 1, end => i32(if end == 0 { 0 } else { impossible }))
+fn costs_before_mistakes(steps: [Step], corrected: [Cell]) -> (Map<WordStart, Costs>, i32) {
+  start = List.filled_by(corrected.size + 1, end => i32(if end == 0 { 0 } else { impossible }))
   var costs = Costs { flagged: start, clean: start }, before = Map<WordStart, Costs>()
   for step in steps {
     match step {
       :word_edge => move_costs_past_word_edge(edit costs)
       :gap => add_insertions_to_costs(edit costs.flagged)
-      :cell(cell) => move_costs_past_cell(edit costs, cell, text)
+      :cell(cell) => move_costs_past_cell(edit costs, cell, corrected)
       :mistake(word, cell, planted) => {
         before[word] = costs
-        move_costs_past_mistake(edit costs.flagged, cell, planted, text)
-        move_costs_past_mistake(edit costs.clean, cell, planted, text)
+        move_costs_past_mistake(edit costs.flagged, cell, planted, corrected)
+        move_costs_past_mistake(edit costs.clean, cell, planted, corrected)
       }
     }
   }
 
-  (before, costs.clean[text.size])
+  (before, costs.clean[corrected.size])
 }
 
 // A false alarm costs 1 at each edge of its word, so that it's the same backward.
@@ -113,8 +113,8 @@ fn add_insertions_to_costs(edit row: List<i32>) {
   }
 }
 
-fn move_costs_past_cell(edit costs: Costs, cell: Cell, text: [Cell]) {
-  for at, written in reverse text {
+fn move_costs_past_cell(edit costs: Costs, cell: Cell, corrected: [Cell]) {
+  for at, written in reverse corrected {
     is_kept = edits.is_kept(written, cell)
     costs.clean[at + 1] = if is_kept { costs.clean[at] } else { impossible }
     costs.flagged[at + 1] = min(
@@ -127,11 +127,11 @@ fn move_costs_past_cell(edit costs: Costs, cell: Cell, text: [Cell]) {
   costs.flagged[0] += edit_cost
 }
 
-fn move_costs_past_mistake(edit row: List<i32>, cell: Cell, planted: [Cell], text: [Cell]) {
+fn move_costs_past_mistake(edit row: List<i32>, cell: Cell, planted: [Cell], corrected: [Cell]) {
   for end in reverse 0..row.size {
     var best: i32 = impossible
     for start in max(end - edits.most_cells_for(planted), 0)..=end {
-      outcome = edits.outcome_of(text[start..end], cell, planted)
+      outcome = edits.outcome_of(corrected[start..end], cell, planted)
       best = min(best, row[start] + edits.cost_of(outcome))
     }
 

@@ -71,33 +71,33 @@ fn Word.written(self, is_left: Bool) -> List<Cell> {
 }
 
 // Whether the text is the original, with each mistake either left in or repaired.
-internal fn only_undoes_mistakes(words: [Word], text: [Cell]) -> Bool {
-  claim result == could_be(words, words.size, text, text.size)
+internal fn only_undoes_mistakes(words: [Word], corrected: [Cell]) -> Bool {
+  claim result == could_be(words, words.size, corrected, corrected.size)
 
   var ends: List<Int> = [0]  // where the words so far could end
   for index, word in words {
-    invariant every end: Int { ends.has(end) == could_be(words, index, text, end) }
+    invariant every end: Int { ends.has(end) == could_be(words, index, corrected, end) }
 
-    ends = ends_after(word, ends, text)
+    ends = ends_after(word, ends, corrected)
   }
 
-  ends.has(text.size)
+  ends.has(corrected.size)
 }
 
-fn ends_after(word: Word, starts: [Int], text: [Cell]) -> List<Int> {
+fn ends_after(word: Word, starts: [Int], corrected: [Cell]) -> List<Int> {
   claim every end: Int {
-    result.has(end) == any start in starts { word.is_read(text, start, end) }
+    result.has(end) == any start in starts { word.is_read(corrected, start, end) }
   }
 
   var ends = List<Int>()
   (restored, copied) = (word.written(false), word.written(true))
   for index, start in starts {
     invariant every end: Int {
-      ends.has(end) == any done in starts[..index] { word.is_read(text, done, end) }
+      ends.has(end) == any done in starts[..index] { word.is_read(corrected, done, end) }
     }
 
-    if text[start..].starts_with(restored) { ends.push_unique(start + restored.size) }
-    if text[start..].starts_with(copied) { ends.push_unique(start + copied.size) }
+    if corrected[start..].starts_with(restored) { ends.push_unique(start + restored.size) }
+    if corrected[start..].starts_with(copied) { ends.push_unique(start + copied.size) }
   }
 
   ends

@@ -8,26 +8,26 @@ part of stages
 spec fn is_marked(
   passage: [Cell],
   planted: [Mistake],
-  text: [Cell],
+  corrected: [Cell],
   words: [Word],
   pieces: [Piece],
 ) -> Bool {
   mistakes.are_well_planted(passage, planted)
     and cover(words, passage, passage.size)
     and hold(words, planted)
-    and is_split(pieces, words, text)
+    and is_split(pieces, words, corrected)
 }
 
 // After `count` words, there's a finding for each mistake so far, with its word's outcome.
 proof fn findings_follow_mistakes(
   passage: [Cell],
   planted: [Mistake],
-  text: [Cell],
+  corrected: [Cell],
   words: [Word],
   pieces: [Piece],
   count: Int,
 ) {
-  require is_marked(passage, planted, text, words, pieces), 0 <= count <= words.size
+  require is_marked(passage, planted, corrected, words, pieces), 0 <= count <= words.size
 
   spec found = findings_of(words, pieces, count)
   claim found.size <= planted.size
@@ -44,8 +44,13 @@ proof fn findings_follow_mistakes(
   }
 
   if count > 0 {
-    findings_follow_mistakes(passage, planted, text, words, pieces, count - 1)
-    prove is_true_of(pieces[count - 1], words[count - 1], text, end_of(pieces, count - 1, text))
+    findings_follow_mistakes(passage, planted, corrected, words, pieces, count - 1)
+    prove is_true_of(
+      pieces[count - 1],
+      words[count - 1],
+      corrected,
+      end_of(pieces, count - 1, corrected),
+    )
   }
 }
 
@@ -75,7 +80,7 @@ proof fn copy_could_be(
   planted: [Mistake],
   left: [Mistake],
   words: [Word],
-  text: [Cell],
+  corrected: [Cell],
   count: Int,
 ) {
   require is_part_of(left, planted),
@@ -85,40 +90,45 @@ proof fn copy_could_be(
 
   spec cells = mistakes.copied(passage, left, end_of_words(words, count))
 
-  require cells.is_prefix_of(text)
+  require cells.is_prefix_of(corrected)
 
-  claim could_be(words, count, text, cells.size)
+  claim could_be(words, count, corrected, cells.size)
 
   if count > 0 {
     word = words[count - 1]
     word_is_copied(passage, planted, left, word, word.cells.size)
-    copy_could_be(passage, planted, left, words, text, count - 1)
+    copy_could_be(passage, planted, left, words, corrected, count - 1)
   }
 }
 
-proof fn every_copy_could_be(passage: [Cell], planted: [Mistake], words: [Word], text: [Cell]) {
+proof fn every_copy_could_be(
+  passage: [Cell],
+  planted: [Mistake],
+  words: [Word],
+  corrected: [Cell],
+) {
   require cover(words, passage, passage.size)
   claim every left: List<Mistake> {
     if hold(words, planted)
         and is_part_of(left, planted)
-        and text == mistakes.copied(passage, left, passage.size) {
-      could_be(words, words.size, text, text.size)
+        and corrected == mistakes.copied(passage, left, passage.size) {
+      could_be(words, words.size, corrected, corrected.size)
     }
   } by {
-    copy_could_be(passage, planted, left, words, text, words.size)
+    copy_could_be(passage, planted, left, words, corrected, words.size)
   }
 }
 
 proof fn clean_split_is_a_copy(
   passage: [Cell],
   planted: [Mistake],
-  text: [Cell],
+  corrected: [Cell],
   words: [Word],
   pieces: [Piece],
   missed: [Mistake],
   count: Int,
 ) {
-  require is_marked(passage, planted, text, words, pieces),
+  require is_marked(passage, planted, corrected, words, pieces),
     is_part_of(missed, planted),
     0 <= count <= words.size
   require every i, piece in pieces {
@@ -126,15 +136,15 @@ proof fn clean_split_is_a_copy(
   }
 
   claim reads(
-    text,
+    corrected,
     0,
-    end_of(pieces, count - 1, text),
+    end_of(pieces, count - 1, corrected),
     mistakes.copied(passage, missed, end_of_words(words, count)),
   )
 
   if count > 0 {
     word = words[count - 1]
-    clean_split_is_a_copy(passage, planted, text, words, pieces, missed, count - 1)
+    clean_split_is_a_copy(passage, planted, corrected, words, pieces, missed, count - 1)
     word_is_copied(passage, planted, missed, word, word.cells.size)
   }
 }
@@ -200,22 +210,22 @@ proof fn words_are_in_order(passage: [Cell], words: [Word]) {
 proof fn clean_split_shows_its_text(
   passage: [Cell],
   planted: [Mistake],
-  text: [Cell],
+  corrected: [Cell],
   words: [Word],
   pieces: [Piece],
 ) {
-  require is_marked(passage, planted, text, words, pieces),
+  require is_marked(passage, planted, corrected, words, pieces),
     every piece in pieces { is_clean(piece) }
 
   spec missed = missed_in(planted, words, pieces)
-  claim is_part_of(missed, planted) and text == mistakes.copied(passage, missed, passage.size)
+  claim is_part_of(missed, planted) and corrected == mistakes.copied(passage, missed, passage.size)
   claim every j, finding in findings_of(words, pieces, words.size) {
     j < planted.size and finding.outcome == if missed.has(planted[j]) { :missed } else { :repaired }
   }
 
   words_are_in_order(passage, words)
-  clean_split_is_a_copy(passage, planted, text, words, pieces, missed, words.size)
-  findings_follow_mistakes(passage, planted, text, words, pieces, words.size)
+  clean_split_is_a_copy(passage, planted, corrected, words, pieces, missed, words.size)
+  findings_follow_mistakes(passage, planted, corrected, words, pieces, words.size)
 }
 
 proof fn outcomes_are_found(words: [Word], pieces: [Piece], count: Int) {
@@ -231,52 +241,54 @@ proof fn outcomes_are_found(words: [Word], pieces: [Piece], count: Int) {
 proof fn reading_is_fair(
   passage: [Cell],
   planted: [Mistake],
-  text: [Cell],
+  corrected: [Cell],
   words: [Word],
   seen: Comparison,
 ) {
   require cover(words, passage, passage.size)
   require if mistakes.are_well_planted(passage, planted) { hold(words, planted) }
-  require any pieces: List<Piece> { is_read_from(seen, pieces, words, text) }
+  require any pieces: List<Piece> { is_read_from(seen, pieces, words, corrected) }
   claim if mistakes.are_well_planted(passage, planted) {
-    is_fair_reading(seen, passage, planted, text)
+    is_fair_reading(seen, passage, planted, corrected)
   }
 
   prove every pieces: List<Piece> {
-    if mistakes.are_well_planted(passage, planted) and is_read_from(seen, pieces, words, text) {
-      is_fair_reading(seen, passage, planted, text)
+    if mistakes.are_well_planted(passage, planted)
+        and is_read_from(seen, pieces, words, corrected) {
+      is_fair_reading(seen, passage, planted, corrected)
     }
   } by {
-    split_is_fair(passage, planted, text, words, pieces, seen)
+    split_is_fair(passage, planted, corrected, words, pieces, seen)
   }
 }
 
 proof fn split_is_fair(
   passage: [Cell],
   planted: [Mistake],
-  text: [Cell],
+  corrected: [Cell],
   words: [Word],
   pieces: [Piece],
   seen: Comparison,
 ) {
-  require is_marked(passage, planted, text, words, pieces), is_read_from(seen, pieces, words, text)
-  claim is_fair_reading(seen, passage, planted, text)
+  require is_marked(passage, planted, corrected, words, pieces),
+    is_read_from(seen, pieces, words, corrected)
+  claim is_fair_reading(seen, passage, planted, corrected)
 
-  findings_follow_mistakes(passage, planted, text, words, pieces, words.size)
+  findings_follow_mistakes(passage, planted, corrected, words, pieces, words.size)
   prove seen.findings.size == planted.size
   prove every left: List<Mistake> {
-    if is_part_of(left, planted) and text == mistakes.copied(passage, left, passage.size) {
+    if is_part_of(left, planted) and corrected == mistakes.copied(passage, left, passage.size) {
       misses_only(seen, planted, left)
     }
   } by {
-    copy_could_be(passage, planted, left, words, text, words.size)
-    clean_split_shows_its_text(passage, planted, text, words, pieces)
+    copy_could_be(passage, planted, left, words, corrected, words.size)
+    clean_split_shows_its_text(passage, planted, corrected, words, pieces)
     copies_differ(passage, planted, left, missed_in(planted, words, pieces), passage.size)
   }
 
   if misses_only(seen, planted, []) {
     outcomes_are_found(words, pieces, words.size)
-    clean_split_is_a_copy(passage, planted, text, words, pieces, [], words.size)
+    clean_split_is_a_copy(passage, planted, corrected, words, pieces, [], words.size)
     mistakes.untouched_cells_are_copied(passage, [], 0, passage.size)
   }
 }

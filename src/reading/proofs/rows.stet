@@ -7,18 +7,18 @@ part of split
 internal spec fn is_clean(piece: Piece) -> Bool { not piece.is_flagged and piece.outcome != :found }
 
 // The piece has an outcome if the word has a mistake, and if it's clean, the text reads as it says.
-internal spec fn is_true_of(piece: Piece, word: Word, text: [Cell], end: Int) -> Bool {
-  piece.start <= end <= text.size
+internal spec fn is_true_of(piece: Piece, word: Word, corrected: [Cell], end: Int) -> Bool {
+  piece.start <= end <= corrected.size
     and (piece.outcome is not none) == word.has_mistake_before(word.cells.size)
     and if is_clean(piece) {
-      reads(text, piece.start, end, word.spelled(word.cells.size, piece.outcome == :missed))
+      reads(corrected, piece.start, end, word.spelled(word.cells.size, piece.outcome == :missed))
     }
 }
 
 // ## What holds of a row
 
 // The search has passed `count` cells of `word`. `costs` are those of the words before it.
-spec data Scan { word: Word, count: Int, costs: List<Int>, text: List<Cell> }
+spec data Scan { word: Word, count: Int, costs: List<Int>, corrected: List<Cell> }
 
 spec fn Scan.next(self) -> Scan { Scan { ..self, count: @count + 1 } }
 
@@ -38,7 +38,7 @@ spec fn Scan.is_honest_at(self, path: Path, end: Int, is_flagged: Bool) -> Bool 
     and if piece.outcome == :found {
       extra >= edit_cost
     } else {
-      reads(@text, piece.start, end, @word.spelled(@count, piece.outcome == :missed))
+      reads(@corrected, piece.start, end, @word.spelled(@count, piece.outcome == :missed))
         or extra >= if is_flagged { edit_cost } else { impossible }
     }
 }
@@ -54,7 +54,7 @@ spec fn Scan.credits(self, cost: Int, end: Int, is_left: Bool) -> Bool {
   cells = @word.spelled(@count, is_left)
   start = end - cells.size
   lost = if is_left and @word.has_mistake_before(@count) { 2 } else { 0 }
-  if reads(@text, start, end, cells) { start < @costs.size and cost <= @costs[start] + lost }
+  if reads(@corrected, start, end, cells) { start < @costs.size and cost <= @costs[start] + lost }
 }
 
 // Edits can turn the word into any text at all, so an impossible path never wins.
@@ -93,11 +93,11 @@ spec fn is_past_cell(
   row: [Path],
   end: Int,
   cell: Cell,
-  text: [Cell],
+  corrected: [Cell],
   change_cost: Int,
 ) -> Bool {
-  if not (0 <= end < row.size and end <= text.size) { return false }
-  is_kept = end > 0 and text[end - 1] == cell
+  if not (0 <= end < row.size and end <= corrected.size) { return false }
+  is_kept = end > 0 and corrected[end - 1] == cell
   path.cost <= row[end].cost + change_cost
     and (if is_kept { path.cost <= row[end - 1].cost })
     and ((path.piece == row[end].piece and path.cost == row[end].cost + change_cost)
@@ -112,13 +112,15 @@ spec fn is_past_mistake(
   end: Int,
   cell: Cell,
   planted: [Cell],
-  text: [Cell],
+  corrected: [Cell],
 ) -> Bool {
-  if not (0 <= end < row.size and end <= text.size) { return false }
-  (any from in 0..end + 1 { is_reading(path, row[from], text[from..end], cell, planted) })
+  if not (0 <= end < row.size and end <= corrected.size) { return false }
+  (any from in 0..end + 1 {
+    is_reading(path, row[from], corrected[from..end], cell, planted)
+  })
     and path.cost <= row[end].cost + 2 + edit_cost
-    and (if reads(text, end - 1, end, [cell]) { path.cost <= row[end - 1].cost })
-    and (if reads(text, end - planted.size, end, planted) {
+    and (if reads(corrected, end - 1, end, [cell]) { path.cost <= row[end - 1].cost })
+    and (if reads(corrected, end - planted.size, end, planted) {
       path.cost <= row[end - planted.size].cost + 2
     })
 }
@@ -138,16 +140,23 @@ spec fn Scan.is_step(self, path: Path, earlier: [Path], end: Int, is_flagged: Bo
   if not 0 <= @count < @word.cells.size { return false }
   cell = @word.cells[@count]
   if @word.mistake is some(own) and own.at == @word.start + @count {
-    is_past_mistake(path, earlier, end, cell, own.planted, @text)
+    is_past_mistake(path, earlier, end, cell, own.planted, @corrected)
   } else {
-    is_past_cell(path, earlier, end, cell, @text, if is_flagged { edit_cost } else { impossible })
+    is_past_cell(
+      path,
+      earlier,
+      end,
+      cell,
+      @corrected,
+      if is_flagged { edit_cost } else { impossible },
+    )
   }
 }
 
 // ## Each step keeps what holds
 
 proof fn step_is_sound(scan: Scan, row: [Path], earlier: [Path], is_flagged: Bool) {
-  require row.size == earlier.size, row.size == scan.text.size + 1
+  require row.size == earlier.size, row.size == scan.corrected.size + 1
   require every end in 0..row.size { scan.is_step(row[end], earlier, end, is_flagged) }
   require scan.is_honest(earlier, is_flagged)
   require if is_flagged { scan.reaches_all(earlier) } else { scan.gives_credit(earlier) }
@@ -160,11 +169,11 @@ proof fn step_is_sound(scan: Scan, row: [Path], earlier: [Path], is_flagged: Boo
 }
 
 proof fn step_is_honest(scan: Scan, path: Path, earlier: [Path], end: Int, is_flagged: Bool) {
-  require earlier.size == scan.text.size + 1
+  require earlier.size == scan.corrected.size + 1
   require scan.is_step(path, earlier, end, is_flagged), scan.is_honest(earlier, is_flagged)
   claim scan.next().is_honest_at(path, end, is_flagged)
 
-  Scan { word, count, text, .. } = scan
+  Scan { word, count, corrected, .. } = scan
   if word.mistake is some(own) and own.at == word.start + count {
     spellings_agree_up_to_the_mistake(word, count)
   }

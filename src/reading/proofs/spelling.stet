@@ -75,21 +75,22 @@ internal spec fn Word.has_mistake_before(self, count: Int) -> Bool {
   @mistake is some(own) and @start <= own.at < @start + count
 }
 
-internal spec fn reads(text: [Cell], start: Int, end: Int, cells: [Cell]) -> Bool {
-  0 <= start <= end <= text.size and text[start..end] == cells
+internal spec fn reads(corrected: [Cell], start: Int, end: Int, cells: [Cell]) -> Bool {
+  0 <= start <= end <= corrected.size and corrected[start..end] == cells
 }
 
-spec fn Word.is_read(self, text: [Cell], start: Int, end: Int) -> Bool {
-  reads(text, start, end, @spelled(@cells.size, false))
-    or reads(text, start, end, @spelled(@cells.size, true))
+spec fn Word.is_read(self, corrected: [Cell], start: Int, end: Int) -> Bool {
+  reads(corrected, start, end, @spelled(@cells.size, false))
+    or reads(corrected, start, end, @spelled(@cells.size, true))
 }
 
-// Whether `text[..end]` is the first `count` words, each with its mistake left in or repaired.
-internal spec fn could_be(words: [Word], count: Int, text: [Cell], end: Int) -> Bool {
+// Whether `corrected[..end]` is the first `count` words, each with its mistake left in or repaired.
+internal spec fn could_be(words: [Word], count: Int, corrected: [Cell], end: Int) -> Bool {
   if not 0 < count <= words.size { return end == 0 }
   word = words[count - 1]
   (left, repaired) = (word.spelled(word.cells.size, true), word.spelled(word.cells.size, false))
-  (reads(text, end - left.size, end, left) and could_be(words, count - 1, text, end - left.size))
-    or (reads(text, end - repaired.size, end, repaired)
-      and could_be(words, count - 1, text, end - repaired.size))
+  (reads(corrected, end - left.size, end, left)
+      and could_be(words, count - 1, corrected, end - left.size))
+    or (reads(corrected, end - repaired.size, end, repaired)
+      and could_be(words, count - 1, corrected, end - repaired.size))
 }
