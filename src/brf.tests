@@ -50,7 +50,7 @@ test "a bad character is named by its page, line and cell" {
 
 type Piece = letter | space | line_feed | carriage_return | feed
 
-// Reads a file a character at a time, in the ticket's words, and returns each page's lines.
+// Reads a file a character at a time, by README.md's rules, and returns each page's lines.
 fn plain_pages(pieces: [Piece]) -> List<List<Text>>? {
   var pages: List<List<Text>> = [[""]], rest = pieces
   while rest.first() is some(piece) {

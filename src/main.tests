@@ -318,7 +318,7 @@ test "a trial closes by itself, even if the server was down, and marks every rep
   })
 }
 
-test "a trial closes early only once everyone invited has reported" with scenarios {
+test "a trial closes early only once everyone who isn't withdrawn has reported" with scenarios {
   with_server(() => {
     (eve, bo) = (sign_up("eve"), sign_up("bo"))
     id = set_trial(eve)

@@ -13,12 +13,6 @@ pub data Suggestion { cells: List<Cell>, suggested_by: Size }
 
 // Returns a query for each word that many of these reports flagged, in the passage's order.
 pub fn queries(passage_size: Size, reports: [Comparison]) -> List<Query> {
-  claim every word in 0..passage_size {
-    if is_flagged_by_many(word, reports) {
-      any query in result { query.word == word }
-    }
-  }
-
   claim every query in result { reports.count(report => report.flags.has(query.word)) > 0 }
   claim every word in 0..passage_size {
     (any query in result { query.word == word }) == are_many(disputers(word, reports), reports.size)
@@ -48,10 +42,6 @@ pub fn queries(passage_size: Size, reports: [Comparison]) -> List<Query> {
   }
 
   asked
-}
-
-spec fn is_flagged_by_many(word: WordStart, reports: [Comparison]) -> Bool {
-  are_many(reports.count(report => report.flags.has(word)), reports.size)
 }
 
 spec fn are_many(count: Int, total: Int) -> Bool { count >= 2 and 3 * count >= total }

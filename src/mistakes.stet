@@ -107,12 +107,9 @@ fn is_raised(cell: Cell?) -> Bool { cell is some(dots_up) and dots_up != blank }
 
 // Returns whether these are real mistakes, `per_kind` of each kind, in order and apart.
 pub fn is_fair(passage: [Cell], per_kind: Int, mistakes: [Mistake]) -> Bool {
-  claim if result {
-    every i in 1..mistakes.size { mistakes[i - 1].at < mistakes[i].at }
-  }
-
   claim result == (has_equal_numbers(mistakes, per_kind) and are_well_planted(passage, mistakes))
 
+  proof only_neighbors_need_testing(passage, mistakes)
   Kind.all.all(kind => mistakes.count(mistake => mistake.kind == kind) == per_kind)
     and mistakes.all(mistake => mistake.is_real(passage))
     and every i in 1..mistakes.size { are_apart(passage, mistakes[i - 1], mistakes[i]) }
@@ -134,6 +131,21 @@ pub spec fn are_well_planted(passage: [Cell], mistakes: [Mistake]) -> Bool {
 
 spec fn is_kept_space(passage: [Cell], mistakes: [Mistake], at: Int) -> Bool {
   0 <= at < passage.size and passage[at] == blank and every one in mistakes { one.at != at }
+}
+
+proof fn only_neighbors_need_testing(passage: [Cell], mistakes: [Mistake]) {
+  spec are_real = every one in mistakes { is_mistake(one.kind, passage, one.at, one.planted) }
+  spec neighbors_are_apart = every i in 1..mistakes.size {
+    any at in mistakes[i - 1].at + 1..mistakes[i].at { at < passage.size and passage[at] == blank }
+  }
+
+  claim are_well_planted(passage, mistakes) == (are_real and neighbors_are_apart)
+
+  prove if neighbors_are_apart {
+    every j in 0..mistakes.size {
+      every i in 0..j { mistakes[i].at < mistakes[j].at }
+    }
+  }
 }
 
 fn Mistake.is_real(self, passage: [Cell]) -> Bool {
