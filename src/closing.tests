@@ -13,7 +13,7 @@ import ./marking { Marks, Query }
 import ./mistakes { Kind, Mistake }
 import ./planting { PlantedCopy }
 import ./reading/stages
-import ./samples
+import ./samples { mistake }
 import ./state { Seat, Report, Terms }
 import ./submissions { NewReport }
 
@@ -63,8 +63,22 @@ fn Marks.counts(self) -> [Int; 6] {
   [@finds, @repairs, @false_alarms, @upheld_flags, @excused, @score]
 }
 
-fn mistake(kind: Kind, at: Size, cells: Braille) -> Mistake {
-  Mistake { kind, at, planted: braille.cells(cells) }
+// These are in BRF. The candidate's copy has the four `typos`, and they hand in `corrected`.
+fn sitting(original: Str, typos: [Str], corrected: Str) -> Sitting {
+  planted = samples.planted_as(brf.cells(original), typos)
+  expect mistakes.is_fair(brf.cells(original), 1, planted)
+  Sitting { planted, corrected: brf.cells(corrected) }
+}
+
+fn State.queried(self) -> List<WordStart> { @trial().queries.map(query => query.word) }
+
+// What became of each of a candidate's mistakes.
+fn State.outcomes(self, candidate: Size) -> List<Outcome> {
+  access.opened_reports(self, "t")[candidate].compared.findings.map(finding => finding.outcome)
+}
+
+fn State.counts_if(self, ruling: Ruling) -> List<[Int; 6]> {
+  final_marks(copy self, ruling).map(marks => marks.counts())
 }
 
 // The original has "ovir" for "over". Ann's mistake there is a dropped dot, and Bo's mirrors the
@@ -210,24 +224,6 @@ test "mending a misplaced space is upheld at both words, whatever was planted on
   planted = each(mistake(:missing_space, 3, ""), mistake(:mirrored_cell, 4, "⠋"))
   closed = closed_trial(typed, [flagger, flagger, Sitting { planted: [planted], corrected: meant }])
   expect final_marks(closed, :wrong).map(marks => marks.upheld_flags) == [2, 2, 2]
-}
-
-// These are in BRF. The candidate's copy has the four `typos`, and they hand in `corrected`.
-fn sitting(original: Str, typos: [Str], corrected: Str) -> Sitting {
-  planted = samples.planted_as(brf.cells(original), typos)
-  expect mistakes.is_fair(brf.cells(original), 1, planted)
-  Sitting { planted, corrected: brf.cells(corrected) }
-}
-
-fn State.queried(self) -> List<WordStart> { @trial().queries.map(query => query.word) }
-
-// What became of each of a candidate's mistakes.
-fn State.outcomes(self, candidate: Size) -> List<Outcome> {
-  access.opened_reports(self, "t")[candidate].compared.findings.map(finding => finding.outcome)
-}
-
-fn State.counts_if(self, ruling: Ruling) -> List<[Int; 6]> {
-  final_marks(copy self, ruling).map(marks => marks.counts())
 }
 
 test "adding a missing word doesn't cost the repair beside it" {

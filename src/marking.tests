@@ -1,5 +1,4 @@
 import random
-import ./planting
 import ./samples
 
 fn flagging(word: WordStart, reading: List<Cell> = [1]) -> Comparison {
@@ -81,7 +80,7 @@ test "whatever their copy, someone who mends the original's fault loses nothing 
   meant = braille.cells(samples.fox)
   fault = samples.some_fault(meant, edit rng)
   faulty = meant[..fault.at] + fault.typed + meant[fault.at + fault.length..]
-  made = planting.new_copy(faulty, rng.between(1, 2), [], edit rng) else panic("it's the first")
+  made = samples.first_copy(faulty, rng.between(1, 2), edit rng)
 
   // They miss some mistakes that are well clear of the fault, and mend everything else.
   reach = fault.typed.size + 8

@@ -1,3 +1,5 @@
+import ./samples { mistake }
+
 fn ways(kind: Kind, text: braille.Braille, at: Size) -> List<Text> {
   ways_to_plant(kind, braille.cells(text), at).map(cells => braille.text(cells))
 }
@@ -23,10 +25,6 @@ test "a space goes missing only where that joins two words" {
 test "a cell is doubled only if it stands alone" {
   expect ways(:doubled_cell, "⠁⠇", 1) == ["⠇⠇"]
   expect ways(:doubled_cell, each("⠁⠇⠇", "⠇⠇⠁", "⠁ ⠃"), 1).is_empty()
-}
-
-fn mistake(kind: Kind, at: Size, planted: braille.Braille) -> Mistake {
-  Mistake { kind, at, planted: braille.cells(planted) }
 }
 
 const passage = braille.cells("⠓⠑ ⠙⠊⠙ ⠝⠕⠞ ⠎⠑⠑ ⠓⠑⠗")

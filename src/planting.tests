@@ -34,12 +34,9 @@ fn kind_seen(original: Cell, planted: [Cell]) -> Kind? {
 }
 
 test "a passage with only just enough room always gets fair copies" (seed: Int) {
-  var rng = random.new(seed), passage = List<Cell>()
+  var rng = random.new(seed)
   per_kind = rng.between(1, 3)
-  while shortage(passage, per_kind) is not none {
-    passage.extend(samples.confusing_cells(1, edit rng))
-  }
-
+  (passage, _) = samples.crowded(per_kind, edit rng)
   made = copies(passage, per_kind, 4, seed)
   expect made.size == 4
   for each_copy in made {
@@ -92,20 +89,13 @@ test "a line end isn't a space that could go missing" {
 }
 
 test "a file with only just enough room always gets fair copies that fit its lines" (seed: Int) {
-  var rng = random.new(seed), file = ""
+  var rng = random.new(seed)
   per_kind = rng.between(1, 3)
-  loop {
-    file.add(samples.confusing_line(10, edit rng))
-    (passage, layout) = samples.laid_out(file, 10)
-    if shortage(passage, per_kind, layout) is not none { continue }
-
-    made = copies(passage, per_kind, 4, seed, layout)
-    expect made.size == 4
-    for each_copy in made {
-      expect mistakes.is_fair(passage, per_kind, each_copy.mistakes)
-      expect layout.has_room_for(each_copy.mistakes)
-    }
-
-    return
+  (passage, layout) = samples.crowded(per_kind, edit rng, width: 10)
+  made = copies(passage, per_kind, 4, seed, layout)
+  expect made.size == 4
+  for each_copy in made {
+    expect mistakes.is_fair(passage, per_kind, each_copy.mistakes)
+    expect layout?.has_room_for(each_copy.mistakes) == true
   }
 }

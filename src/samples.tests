@@ -1,6 +1,6 @@
-// Passages for the tests of planting and marking.
+// Passages, copies and mistakes for the tests of planting and marking.
 import random { Rng }
-import ./braille { Cell, blank }
+import ./braille { Braille, Cell, blank }
 import ./brf
 import ./layout { Layout, Width }
 import ./mistakes { Kind, Mistake }
@@ -29,26 +29,46 @@ pub fn confusing_cells(count: Int, edit rng: Rng) -> List<Cell> {
 }
 
 // Returns a line of at most `width` cells, with its line end. Many are full, or nearly so.
-pub fn confusing_line(width: Int, edit rng: Rng) -> Text {
+fn confusing_line(width: Int, edit rng: Rng) -> Text {
   size = if rng.below(4) == 0 { rng.below(width) } else { width - rng.below(3) }
   brf.text(confusing_cells(size, edit rng)) + ["\n", "\r\n", "\u{c}"][rng.below(3)]
 }
 
-pub data CopiedFile { passage: List<Cell>, layout: Layout, given: PlantedCopy }
-
-// A narrow file with only just enough room for its mistakes, and one copy of it.
-pub fn narrow_file(edit rng: Rng) -> CopiedFile {
-  var file = ""
-  (per_kind, width) = (rng.between(1, 3), rng.between(10, 14))
-  loop {
-    file.add(confusing_line(width, edit rng))
-    (passage, layout) = laid_out(file, width)
-    if planting.shortage(passage, per_kind, layout) is none {
-      given =
-        planting.new_copy(passage, per_kind, [], edit rng, layout) else panic("it's the first")
-      return CopiedFile { passage, layout, given }
+// Returns a confusing passage with only just enough room for its mistakes. With a `width`, it's a
+// file that has a layout.
+pub fn crowded(per_kind: Int, edit rng: Rng, width: Width? = none) -> (List<Cell>, Layout?) {
+  var file = "", passage = List<Cell>(), layout: Layout? = none
+  while planting.shortage(passage, per_kind, layout) is not none {
+    if width is some(cells) {
+      file.add(confusing_line(cells, edit rng))
+      (read, lines) = laid_out(file, cells)
+      passage = read
+      layout = lines
+    } else {
+      passage.extend(confusing_cells(1, edit rng))
     }
   }
+
+  (passage, layout)
+}
+
+pub fn first_copy(
+  passage: [Cell],
+  per_kind: Int,
+  edit rng: Rng,
+  layout: Layout? = none,
+) -> PlantedCopy {
+  planting.new_copy(passage, per_kind, [], edit rng, layout) else panic("no copy is taken yet")
+}
+
+pub data CopiedFile { passage: List<Cell>, layout: Layout, given: PlantedCopy }
+
+// A crowded file with narrow lines, and one copy of it.
+pub fn narrow_file(edit rng: Rng) -> CopiedFile {
+  (per_kind, width) = (rng.between(1, 3), rng.between(10, 14))
+  (passage, layout) = crowded(per_kind, edit rng, width)
+  given = first_copy(passage, per_kind, edit rng, layout)
+  CopiedFile { passage, layout: layout else panic("it has a width"), given }
 }
 
 // The examiner typed `typed` in place of the `length` cells at `at`.
@@ -71,6 +91,10 @@ pub fn some_fault(meant: [Cell], edit rng: Rng) -> Fault {
       typed: copy cell[..rng.below(2)],
     }
   }
+}
+
+pub fn mistake(kind: Kind, at: Size, planted: Braille) -> Mistake {
+  Mistake { kind, at, planted: braille.cells(planted) }
 }
 
 // Every mistake that could be planted in the passage.

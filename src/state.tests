@@ -59,7 +59,7 @@ test "an examiner has at most 1,000 trials" {
 
 fn some_copy(seed: Int) -> PlantedCopy {
   var rng = random.new(seed)
-  planting.new_copy(trial_of("eve").terms.passage, 1, [], edit rng) else panic("it's the first")
+  samples.first_copy(trial_of("eve").terms.passage, 1, edit rng)
 }
 
 test "a copy is fair, and never changes" {

@@ -4,12 +4,7 @@ import ../brf
 import ../comparison { Finding, Outcome }
 import ../marking { Marks }
 import ../mistakes { Kind }
-import ../planting
-import ../samples
-
-fn mistake(kind: Kind, at: Size, cells: braille.Braille) -> Mistake {
-  Mistake { kind, at, planted: braille.cells(cells) }
-}
+import ../samples { mistake }
 
 // Compares a correction of "⠓⠊ ⠙⠊⠙⠝⠕⠞ ⠎⠎⠑⠑ ⠓⠑⠇ ⠙⠕⠛".
 fn compared(corrected: braille.Braille) -> Comparison {
@@ -128,20 +123,16 @@ fn points_of(seen: Comparison) -> Int {
 }
 
 // Returns a confusing passage that's as full of mistakes as one can be, and those mistakes.
-fn crowded(edit rng: Rng) -> (List<Cell>, List<Mistake>) {
-  var cells = List<Cell>()
+fn crowded_copy(edit rng: Rng) -> (List<Cell>, List<Mistake>) {
   per_kind = rng.between(1, 3)
-  while planting.shortage(cells, per_kind) is not none {
-    cells.extend(samples.confusing_cells(1, edit rng))
-  }
-
-  made = planting.new_copy(cells, per_kind, [], edit rng) else panic("it's the first")
+  (cells, _) = samples.crowded(per_kind, edit rng)
+  made = samples.first_copy(cells, per_kind, edit rng)
   (cells, made.mistakes)
 }
 
 test "just the mistakes that were undone are repaired, with no false alarm" (seed: Int) {
   var rng = random.new(seed)
-  (cells, all) = crowded(edit rng)
+  (cells, all) = crowded_copy(edit rng)
   left = all.filter(_ => rng.chance(0.5))
   seen = compare(cells, all, mistakes.copy_with(cells, left))
   expect seen.flags.is_empty() and seen.findings.size == all.size
@@ -162,7 +153,7 @@ test "one slip in a perfect report costs at most a false alarm, and a mistake th
   slip: [Cell; 1],
 ) {
   var rng = random.new(seed)
-  (cells, all) = crowded(edit rng)
+  (cells, all) = crowded_copy(edit rng)
   at = rng.below(cells.size)
   corrected = cells[..at] + slip[..rng.below(2)] + cells[at + rng.below(2)..]
   seen = compare(cells, all, corrected)
@@ -187,7 +178,7 @@ test "one slip in a perfect report costs at most a false alarm, and a mistake th
 test "slips in other words are flagged there, and take no repair's credit away" (seed: Int) {
   var rng = random.new(seed)
   cells = braille.cells(samples.fox)
-  made = planting.new_copy(cells, rng.between(1, 3), [], edit rng) else panic("it's the first")
+  made = samples.first_copy(cells, rng.between(1, 3), edit rng)
   left = made.mistakes.filter(_ => rng.chance(0.5))
 
   // Each slip spoils the first cell of a word that has no mistake.
@@ -276,7 +267,7 @@ test "whichever two runs of words are swapped, the copy sways no repair or flag"
   (from, to) = (starts[rng.below(middle - 1)], starts[rng.between(middle + 2, starts.size - 1)])
   corrected = cells[..from] + cells[starts[middle]..to] + cells[from..starts[middle]] + cells[to..]
 
-  made = planting.new_copy(cells, 2, [], edit rng) else panic("it's the first")
+  made = samples.first_copy(cells, 2, edit rng)
   seen = compare(cells, made.mistakes, corrected)
   expect seen.findings.all(finding => finding.outcome == :repaired)
   expect seen.flags == compare(cells, [], corrected).flags
@@ -284,7 +275,7 @@ test "whichever two runs of words are swapped, the copy sways no repair or flag"
 
 test "changing every word on the off chance earns nothing" (seed: Int) {
   var rng = random.new(seed)
-  (cells, all) = crowded(edit rng)
+  (cells, all) = crowded_copy(edit rng)
   guesses = mistakes.copy_with(cells, all).flat_map(cell => [0, cell, 1, 8, 9, 3, 24, 2, 16])
   expect points_of(compare(cells, all, guesses)) <= 0
   expect points_of(compare(cells, all, [])) <= 0
