@@ -22,18 +22,23 @@ fn sign_up(name: Str) -> TestClient {
 // A scene starts at 09:00 on the day before this.
 const closing_time = "2027-03-02T09:00:00Z"
 
+// These two are the ways to send a trial's passage.
+fn as_cells(passage: Str = samples.fox) -> json.Writer { json.object().put("passage", passage) }
+
+fn as_file(file: Str = samples.fox_file, width: Int? = 20) -> json.Writer {
+  source = json.object().put("brf", file)
+  if width is some(cells) { source.put("width", cells) } else { source }
+}
+
+// Returns the body of a request that sets a trial.
 fn new_trial(
-  cells: Str = samples.fox,
+  take source: json.Writer = as_cells(),
   per_kind: Int = 1,
   closes_at: Str = closing_time,
   title: Str = "Spring trial",
   key: Str? = examiner_key,
 ) -> Text {
-  terms = json.object()
-    .put("title", title)
-    .put("passage", cells)
-    .put("mistakes_per_kind", per_kind)
-    .put("closes_at", closes_at)
+  terms = source.put("title", title).put("mistakes_per_kind", per_kind).put("closes_at", closes_at)
   if key is some(text) { terms.put("examiner_key", text).finish() } else { terms.finish() }
 }
 
@@ -46,14 +51,14 @@ test "a trial needs six-dot cells, some mistakes and a closing time to come" wit
     eve = sign_up("eve")
     expect eve.post("/trials", new_trial()).status() == 201
     expect anonymous().post("/trials", new_trial()).status() == 401
-    expect eve.post("/trials", new_trial("{samples.fox}⣿")).text_at("field") == "passage"
+    expect eve.post("/trials", new_trial(as_cells("{samples.fox}⣿"))).text_at("field") == "passage"
     expect eve.post("/trials", new_trial(per_kind: 0)).text_at("field") == "mistakes_per_kind"
     expect refusal(eve.post("/trials", new_trial(closes_at: "2027-03-01T08:00:00Z")))
       == "400 already_past"
 
     longest = "⠓⠑⠗⠑ ".repeat(1_000)
-    expect eve.post("/trials", new_trial(longest)).status() == 201
-    expect refusal(eve.post("/trials", new_trial("{longest}⠁"))) == "400 too_long"
+    expect eve.post("/trials", new_trial(as_cells(longest))).status() == 201
+    expect refusal(eve.post("/trials", new_trial(as_cells("{longest}⠁")))) == "400 too_long"
   })
 }
 
@@ -81,7 +86,8 @@ test "a wrong key is refused ahead of the passage and the closing time, and stor
     wrong: List<Text?> = [none, "", "a-long-examiner-kez", "a-long-examiner-ke", "{examiner_key} "]
     for key in wrong {
       for cells in [samples.fox, "⠁", "print", "⠓⠑⠗⠑ ".repeat(1_001)] {
-        expect refusal(eve.post("/trials", new_trial(cells, key: key))) == "403 not_an_examiner"
+        expect refusal(eve.post("/trials", new_trial(as_cells(cells), key: key)))
+          == "403 not_an_examiner"
       }
 
       past = new_trial(closes_at: "2027-03-01T08:00:00Z", key: key)
@@ -169,7 +175,7 @@ test "an invitation that's asked for twice with one idempotency key is made once
 test "invitations stop at 200, or when the passage has no new copy left" with scenarios {
   with_server(() => {
     eve = sign_up("eve")
-    (roomy, tiny) = (set_trial(eve), set_trial(eve, new_trial("⠑ ⠑ ⠑ ⠑ ⠑")))
+    (roomy, tiny) = (set_trial(eve), set_trial(eve, new_trial(as_cells("⠑ ⠑ ⠑ ⠑ ⠑"))))
     for _ in 0..200 { expect invite(eve, roomy).status() == 201 }
     expect refusal(invite(eve, roomy)) == "409 full"
 
@@ -241,9 +247,14 @@ fn report(candidate: TestClient, id: Str, corrections: [Text]) -> Reply {
   candidate.post("/entries/{id}/report", `{"corrections":[` + corrections.join(",") + "]}")
 }
 
-// Reports that the whole copy should read `text`. A copy is as long as the original.
-fn retype(candidate: TestClient, id: Str, text: Str) -> Reply {
-  report(candidate, id, [correction(0, samples.fox.char_count(), text)])
+// Returns the corrections that make the candidate's whole copy read `corrected`.
+fn retyping(candidate: TestClient, id: Str, corrected: Str) -> List<Text> {
+  given = candidate.get("/entries/{id}").text_at("passage")
+  [correction(0, given.char_count(), corrected)]
+}
+
+fn retype(candidate: TestClient, id: Str, corrected: Str) -> Reply {
+  report(candidate, id, retyping(candidate, id, corrected))
 }
 
 test "a report is sealed once, and one that can't be applied doesn't count" with scenarios {
@@ -279,7 +290,9 @@ test "of two reports sent at once, the one that's accepted is the one that's kep
     eve = sign_up("eve")
     id = set_trial(eve)
     (ann, texts) = (admit(eve, id, "ann"), ["⠁", "⠃"])
-    statuses = simulate(only: [], () => tasks.map_index(2, i => retype(ann, id, texts[i]).status()))
+    rivals = texts.map(text => retyping(ann, id, text))
+    statuses =
+      simulate(only: [], () => tasks.map_index(2, i => report(ann, id, rivals[i]).status()))
     expect statuses.sorted() == [201, 409]
     expect ann.get("/entries/{id}").text_at("report.corrected")
       == texts[if statuses[0] == 201 { 0 } else { 1 }]
@@ -352,9 +365,9 @@ fn finalize(examiner: TestClient, id: Str, rulings: [(Int, Str)] = []) -> Reply 
 fn disputed_trial(eve: TestClient) -> Text {
   meant = samples.fox.replace("⠉⠅ ", "⠉⠅  ")
   faulty = meant.replace("⠵⠽ ", "⠵⠽  ")
-  id = set_trial(eve, new_trial(faulty))
+  id = set_trial(eve, new_trial(as_cells(faulty)))
   for (name, text) in [("cy", faulty.replace("⠉⠅  ", "⠉⠅")), ("bo", samples.fox), ("ann", meant)] {
-    _ = report(admit(eve, id, name), id, [correction(0, faulty.char_count(), text)])
+    _ = retype(admit(eve, id, name), id, text)
   }
 
   expect refusal(finalize(eve, id)) == "409 still_open"
@@ -398,10 +411,8 @@ test "candidates who all mend the original's repeated word get the same marks" w
   with_server(() => {
     eve = sign_up("eve")
     faulty = samples.fox.replace("⠗ ⠞⠓⠑ ", "⠗ ⠞⠓⠑ ⠞⠓⠑ ")
-    id = set_trial(eve, new_trial(faulty, per_kind: 2))
-    for i in 0..6 {
-      _ = report(admit(eve, id, "ann{i}"), id, [correction(0, faulty.char_count(), samples.fox)])
-    }
+    id = set_trial(eve, new_trial(as_cells(faulty), per_kind: 2))
+    for i in 0..6 { _ = retype(admit(eve, id, "ann{i}"), id, samples.fox) }
 
     review = close(eve, id)
     expect review.int_at("queries.size") == 1 and review.int_at("queries.0.flagged_by") == 6
@@ -415,10 +426,8 @@ test "candidates who all mend the original's repeated word get the same marks" w
 test "candidates who all mend a wrong cell in the original get the same score" with scenarios {
   with_server(() => {
     eve = sign_up("eve")
-    id = set_trial(eve, new_trial("⠃ ⠅ ⠊ ⠆ ⠔"))
-    for i in 0..48 {
-      _ = report(admit(eve, id, "ann{i}"), id, [correction(0, 9, "⠃ ⠅ ⠑ ⠆ ⠔")])
-    }
+    id = set_trial(eve, new_trial(as_cells("⠃ ⠅ ⠊ ⠆ ⠔")))
+    for i in 0..48 { _ = retype(admit(eve, id, "ann{i}"), id, "⠃ ⠅ ⠑ ⠆ ⠔") }
 
     expect close(eve, id).int_at("queries.0.flagged_by") == 40
     final = finalize(eve, id, [(4, "wrong")])
@@ -502,31 +511,16 @@ test "corrections that restore the original earn the same, however they're writt
 
 // ## Trials from a file
 
-fn file_trial(
-  file: Str = samples.fox_file,
-  width: Int? = 20,
-  key: Str = examiner_key,
-  title: Str = "Spring trial",
-) -> Text {
-  terms = json.object()
-    .put("title", title)
-    .put("brf", file)
-    .put("mistakes_per_kind", 1)
-    .put("closes_at", closing_time)
-    .put("examiner_key", key)
-  if width is some(cells) { terms.put("width", cells).finish() } else { terms.finish() }
-}
-
 test "a trial is set from a file, and shows it as it would be embossed" with scenarios {
   with_server(() => {
     eve = sign_up("eve")
-    view = eve.get("/trials/{set_trial(eve, file_trial())}")
+    view = eve.get("/trials/{set_trial(eve, new_trial(as_file()))}")
     expect view.text_at("brf")
       == "THE QUICK BROWN FOX4\r\nJUMPS OVER THE\r\n\u{c}  LAZY DOG\r\n\u{c}"
     expect view.int_at("width") == 20
     expect braille.cells(view.text_at("passage"))
       == braille.cells("⠞⠓⠑ ⠟⠥⠊⠉⠅ ⠃⠗⠕⠺⠝ ⠋⠕⠭⠲ ⠚⠥⠍⠏⠎ ⠕⠧⠑⠗ ⠞⠓⠑   ⠇⠁⠵⠽ ⠙⠕⠛")
-    expect eve.post("/trials", file_trial(width: none)).int_at("width") == 40
+    expect eve.post("/trials", new_trial(as_file(width: none))).int_at("width") == 40
   })
 }
 
@@ -545,16 +539,14 @@ test "a file that can't be used is refused, with the place, but after a wrong ke
       ("\n{longest}", 40, "too_long", "5000 cells"),
     )
 
-    reply = eve.post("/trials", file_trial(file, width))
+    reply = eve.post("/trials", new_trial(as_file(file, width)))
     expect refusal(reply) == "400 {code}" and reply.text_at("message").contains(message)
-    expect refusal(eve.post("/trials", file_trial(file, width, "a-guess"))) == "403 not_an_examiner"
-    expect eve.post("/trials", file_trial(tight, 16)).status() == 201
-    expect eve.post("/trials", file_trial(longest, 40)).status() == 201
+    expect refusal(eve.post("/trials", new_trial(as_file(file, width), key: "a-guess")))
+      == "403 not_an_examiner"
+    expect eve.post("/trials", new_trial(as_file(tight, 16))).status() == 201
+    expect eve.post("/trials", new_trial(as_file(longest, 40))).status() == 201
   })
 }
-
-// Adds JSON members at the end of an object.
-fn extended(object: Str, members: Str) -> Text { object.trim_suffix("}") + ",{members}}" }
 
 test "a trial takes a passage or a file, and only a file has a width, from 10 to 100"
     with scenarios {
@@ -562,16 +554,16 @@ test "a trial takes a passage or a file, and only a file has a width, from 10 to
     eve = sign_up("eve")
     short_lines = "the quick\nbrown fox\njumps a\nlazy dog\nand runs"
     for width in [10, 100] {
-      expect eve.post("/trials", file_trial(short_lines, width)).status() == 201
+      expect eve.post("/trials", new_trial(as_file(short_lines, width))).status() == 201
     }
 
     for width in [9, 101] {
-      expect eve.post("/trials", file_trial(short_lines, width)).text_at("field") == "width"
+      expect eve.post("/trials", new_trial(as_file(short_lines, width))).text_at("field") == "width"
     }
 
-    neither = file_trial("", none).replace(`"brf":"",`, "")
-    both = extended(new_trial(), `"brf":` + json.quote(samples.fox_file))
-    for body in [neither, both, extended(new_trial(), `"width":40`)] {
+    neither = new_trial(json.object())
+    both = new_trial(as_cells().put("brf", samples.fox_file))
+    for body in [neither, both, new_trial(as_cells().put("width", 40))] {
       expect refusal(eve.post("/trials", body)) == "400 bad_request"
       expect refusal(eve.post("/trials", body.replace(examiner_key, "a-guess")))
         == "400 bad_request"
@@ -589,7 +581,7 @@ fn pages_of(file: Str) -> List<List<Text>> {
 test "each of fifty candidates gets their own file, with the original's lines" with scenarios {
   with_server(() => {
     eve = sign_up("eve")
-    id = set_trial(eve, file_trial())
+    id = set_trial(eve, new_trial(as_file()))
     for i in 0..50 {
       candidate = admit(eve, id, "ann{i}")
       (view, file) = (candidate.get("/entries/{id}"), candidate.get("/entries/{id}/copy"))
@@ -637,7 +629,7 @@ fn admit_with_copy(
 test "a report with a wrong place, character or form is refused, and isn't sealed" with scenarios {
   with_server(() => {
     eve = sign_up("eve")
-    id = set_trial(eve, file_trial())
+    id = set_trial(eve, new_trial(as_file()))
     ann = admit_with_copy(eve, id, 1, file => pages_of(file)[0][0].size == 19)[0]
     (least, most) = (Int.min_value(), Int.max_value())
     for (page, line, cell) in [
@@ -685,7 +677,7 @@ test "a report with a wrong place, character or form is refused, and isn't seale
 test "a null in a report counts as left out, except for a length" with scenarios {
   with_server(() => {
     eve = sign_up("eve")
-    id = set_trial(eve, file_trial(width: 100))
+    id = set_trial(eve, new_trial(as_file(width: 100)))
     ann = admit(eve, id, "ann")
     refused = report(ann, id, [`{"position": 0, "length": null, "brf": "A"}`])
     expect refusal(refused) == "400 bad_request"
@@ -702,13 +694,13 @@ test "a report that leaves nothing to read is refused, and the candidate may sen
     with scenarios {
   with_server(() => {
     eve = sign_up("eve")
-    id = set_trial(eve, file_trial(samples.letter, 100))
+    id = set_trial(eve, new_trial(as_file(samples.letter, 100)))
     ann = admit(eve, id, "ann")
     refused = [
       hand_in(ann, id, ""),
       hand_in(ann, id, "  \r\n\u{c}"),
-      report(ann, id, [correction(0, samples.letter.size, "")]),
-      report(ann, id, [correction(0, samples.letter.size, "   ")]),
+      retype(ann, id, ""),
+      retype(ann, id, "   "),
     ]
 
     for reply in refused { expect refusal(reply) == "400 nothing_left" }
@@ -765,9 +757,9 @@ test "a trial that was set with a passage has no files or places" with scenarios
 test "the true text earns the same by position, by place or as a file" with scenarios {
   with_server(() => {
     eve = sign_up("eve")
-    id = set_trial(eve, file_trial())
+    id = set_trial(eve, new_trial(as_file()))
     (ann, bo, cy) = (admit(eve, id, "ann"), admit(eve, id, "bo"), admit(eve, id, "cy"))
-    _ = report(ann, id, [correction(0, 46, eve.get("/trials/{id}").text_at("passage"))])
+    _ = retype(ann, id, eve.get("/trials/{id}").text_at("passage"))
 
     // Bo retypes each line of his own copy.
     pages = pages_of(bo.get("/entries/{id}/copy").body)
@@ -789,7 +781,7 @@ test "the true text earns the same by position, by place or as a file" with scen
 test "a query has its place in the original, and its cells as characters" with scenarios {
   with_server(() => {
     eve = sign_up("eve")
-    id = set_trial(eve, file_trial(samples.fox_file.replace("over", "ovir")))
+    id = set_trial(eve, new_trial(as_file(samples.fox_file.replace("over", "ovir"))))
     for candidate in admit_with_copy(eve, id, 3, file => file.contains(" OVIR ")) {
       expect hand_in(candidate, id, samples.fox_file).status() == 201
     }
@@ -815,7 +807,7 @@ test "a query about an indent is at the word before it, with the line end as a s
     with scenarios {
   with_server(() => {
     eve = sign_up("eve")
-    id = set_trial(eve, file_trial())
+    id = set_trial(eve, new_trial(as_file()))
     for name in ["ann", "bo"] {
       _ = hand_in(admit(eve, id, name), id, samples.fox_file.replace("  lazy", " lazy"))
     }
@@ -864,7 +856,7 @@ test "a code is withdrawn once, used or not, and only its candidate's view chang
 test "only the examiner withdraws a code, and only one of that trial's" with scenarios {
   with_server(() => {
     eve = sign_up("eve")
-    (id, other) = (set_trial(eve, file_trial(true_file, none)), set_trial(eve))
+    (id, other) = (set_trial(eve, new_trial(as_file(true_file, none))), set_trial(eve))
     (ann, code) = admit_with_code(eve, id, "ann")
     made_up = withdraw(eve, id, each("0123456789abcdef0123456789abcdef", ""))
     for reply in [withdraw(eve, id, invite(eve, other).text_at("code")), withdraw(ann, id, code)] {
@@ -915,7 +907,7 @@ test "a withdrawn candidate's report is refused, ahead of being late or a second
 test "a trial with nobody left in it doesn't close early" with scenarios {
   with_server(() => {
     eve = sign_up("eve")
-    id = set_trial(eve, file_trial(true_file, none))
+    id = set_trial(eve, new_trial(as_file(true_file, none)))
     _ = withdraw(eve, id, invite(eve, id).text_at("code"))
     expect refusal(close(eve, id)) == "409 reports_due"
     _ = hand_in(admit(eve, id, "bob"), id, true_file)
@@ -934,7 +926,7 @@ test "nobody waits for a code that's withdrawn unused, and none is withdrawn onc
     with scenarios {
   with_server(() => {
     eve = sign_up("eve")
-    id = set_trial(eve, file_trial(true_file, none))
+    id = set_trial(eve, new_trial(as_file(true_file, none)))
     ((ann, anns), bob) = (admit_with_code(eve, id, "ann"), admit(eve, id, "bob"))
     cys = invite(eve, id).text_at("code")
     for candidate in [ann, bob] { _ = hand_in(candidate, id, true_file) }
@@ -958,7 +950,7 @@ test "a candidate who entered stays withdrawn after a restart, and isn't in the 
     with scenarios {
   with_server(() => {
     eve = sign_up("eve")
-    id = set_trial(eve, file_trial(true_file, none))
+    id = set_trial(eve, new_trial(as_file(true_file, none)))
     (ann, (bob, code)) = (admit(eve, id, "ann"), admit_with_code(eve, id, "bob"))
     _ = hand_in(ann, id, true_file)
     _ = withdraw(eve, id, code)
@@ -977,7 +969,7 @@ test "a candidate who entered stays withdrawn after a restart, and isn't in the 
 // mistake in that word. Returns that trial's id, and their codes.
 fn misspelled_trial(examiner: TestClient, candidates: [(TestClient, Str)]) -> (Text, List<Text>) {
   loop {
-    id = set_trial(examiner, file_trial(true_file.replace("OVER", "OVIR"), none))
+    id = set_trial(examiner, new_trial(as_file(true_file.replace("OVER", "OVIR"), none)))
     codes = candidates.map(_ => invite(examiner, id).text_at("code"))
     views = List.filled_by(codes.size, i => enter(candidates[i].0, codes[i], candidates[i].1))
     if views.all(view => view.text_at("brf").contains(" OVIR ")) { return (id, codes) }
@@ -1226,10 +1218,10 @@ test "the examiner's key is in no reply, log or file, whatever is wrong with the
     eve = sign_up("eve").with_header("idempotency-key", "first")
     quoted = json.quote(examiner_key)
     bodies = [
-      new_trial("⠁"),
-      new_trial("print"),
-      file_trial("\t"),
-      file_trial(width: 19),
+      new_trial(as_cells("⠁")),
+      new_trial(as_cells("print")),
+      new_trial(as_file("\t")),
+      new_trial(as_file(width: 19)),
       new_trial(per_kind: 0),
       new_trial(key: "{examiner_key}!"),
       new_trial().replace(quoted, "[{quoted}]"),
@@ -1270,6 +1262,9 @@ test "a repeated request needs the key too, and nothing that's saved for it depe
 
 // ## Races and failures
 
+// A perfect report on the usual passage. `retype` would first fetch the copy, and that could fail.
+fn perfect() -> List<Text> { [correction(0, samples.fox.char_count(), samples.fox)] }
+
 test "a report that arrives just as the trial closes is either marked or refused" with scenarios {
   with_server(() => {
     eve = sign_up("eve")
@@ -1279,7 +1274,7 @@ test "a report that arrives just as the trial closes is either marked or refused
     wait(closes_at - Clock.now() - 1s)
     statuses = simulate(only: [], () => tasks.map_index(3, i => {
       wait(closes_at - Clock.now() + 2ms * (i - 1))
-      retype(candidates[i], id, samples.fox).status()
+      report(candidates[i], id, perfect()).status()
     }))
 
     wait(5s)
@@ -1297,14 +1292,14 @@ test "whatever fails, a report that was acknowledged is kept and is marked in fu
     id = set_trial(eve)
     candidates = [admit(eve, id, "ann"), admit(eve, id, "bo")]
     replies = simulate(() => {
-      sent = tasks.map_index(2, i => retype(candidates[i], id, samples.fox))
+      sent = tasks.map_index(2, i => report(candidates[i], id, perfect()))
       _ = close(eve, id)
       _ = finalize(eve, id)
       sent
     })
 
     for i, reply in replies {
-      retry = retype(candidates[i], id, samples.fox)
+      retry = report(candidates[i], id, perfect())
       if reply.end is :status(201) { expect refusal(retry) == "409 already_sealed" }
     }
 
@@ -1324,7 +1319,7 @@ test "an entry or a report that races its withdrawal is either counted by then o
     (ann, (bob, bobs)) = (admit(eve, id, "ann"), admit_with_code(eve, id, "bob"))
     cys = invite(eve, id).text_at("code")
     replies = simulate(only: [], () => tasks.map_index(5, i => match i {
-      0 => retype(bob, id, samples.fox)
+      0 => report(bob, id, perfect())
       1 => withdraw(eve, id, bobs)
       2 => withdraw(eve, id, cys)
       3 => enter(cy, cys)
@@ -1367,7 +1362,7 @@ fn set_up_customer(name: Str) -> Customer {
   _ = finalize(examiner, id)
 
   // They swap parts in a second trial, which is set from a file and stays open.
-  second = set_trial(candidate, file_trial(title: "{name}'s second trial"))
+  second = set_trial(candidate, new_trial(as_file(), title: "{name}'s second trial"))
   _ = enter(examiner, invite(candidate, second).text_at("code"), name)
   _ = withdraw(candidate, second, invite(candidate, second).text_at("code"))
   spare = as_user(name)
