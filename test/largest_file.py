@@ -1,18 +1,11 @@
 #!/usr/bin/env python3
-"""Takes files of 5,000 cells through the built server, with as many pages and queries as can be.
-
-It's run in an empty folder, with the program's path in PROGRAM and its address in URL.
-"""
+"""Takes files of 5,000 cells through the built server, with as many pages and queries as can be."""
 import json
-import os
-import subprocess
-import time
-import urllib.error
-import urllib.request
+
+from service import PER_KIND
+from service import call, close, enter, fetch, finalize, invite, join, running, set_trial, slowest
 
 INVITED = 200
-PER_KIND = 100
-KEY = "a-long-examiner-key"
 MAX_REPORT = 1 << 20
 FILES = {
     "most pages": "\r\n\f" * 3801 + "E R\r\n\f" * 300,
@@ -20,44 +13,10 @@ FILES = {
 }
 
 
-def fetch(path, token=None, body=None):
-    headers = {"content-type": "application/json"}
-    if token:
-        headers["authorization"] = "Bearer " + token
-    sent = None if body is None else json.dumps(body).encode()
-    request = urllib.request.Request(os.environ["URL"] + path, sent, headers)
-    began = time.monotonic()
-    with urllib.request.urlopen(request, timeout=60) as reply:
-        text = reply.read().decode()
-    route = path.split("/")[1] + "/" + "".join(path.split("/")[3:])
-    slowest[route] = max(slowest.get(route, 0), round(time.monotonic() - began, 2))
-    return text
-
-
-def call(path, token=None, body=None):
-    return json.loads(fetch(path, token, body))
-
-
-def join(name):
-    return call("/join", body={"name": name, "password": "a long password"})["token"]
-
-
-def set_trial(file):
-    terms = {
-        "title": "The largest file",
-        "brf": file,
-        "width": 10,
-        "mistakes_per_kind": PER_KIND,
-        "examiner_key": KEY,
-        "closes_at": "2999-01-01T00:00:00Z",
-    }
-    view = call("/trials", examiner, terms)
+def set_file_trial(file):
+    view = set_trial(examiner, brf=file, width=10)
     assert view["brf"] == file and len(view["passage"]) == 5000
     return view["id"]
-
-
-def invite(trial_id):
-    return call(f"/trials/{trial_id}/invitations", examiner, {})["code"]
 
 
 def pages_of(file):
@@ -97,37 +56,26 @@ def places_to_query(file, spoiled_copies):
     return places
 
 
-def close(trial_id):
-    """Tries until the reports have been compared, which goes on after they're sealed."""
-    give_up_at = time.monotonic() + 600
-    while True:
-        try:
-            return call(f"/trials/{trial_id}/close", examiner, {})
-        except urllib.error.HTTPError as refusal:
-            assert json.load(refusal)["error"] == "still_marking" and time.monotonic() < give_up_at
-
-
 def run(file):
-    crowded = set_trial(file)
+    crowded = set_file_trial(file)
     for _ in range(INVITED):
-        invite(crowded)
+        invite(examiner, crowded)
 
-    trial_id = set_trial(file)
+    trial_id = set_file_trial(file)
     copies = []
     for token in candidates:
-        call("/entries", token, {"code": invite(trial_id), "name": "A Candidate"})
+        enter(token, invite(examiner, trial_id))
         copy = fetch(f"/entries/{trial_id}/copy", token)
         assert len(pages_of(copy)) == len(pages_of(file))
         report = padded(file) if token == candidates[0] else spoiled(copy)
         call(f"/entries/{trial_id}/report", token, report)
         copies.append(copy)
 
-    queries = close(trial_id)["queries"]
-    places = [(query["page"], query["line"], query["cell"]) for query in queries]
+    review = close(examiner, trial_id)
+    places = [(query["page"], query["line"], query["cell"]) for query in review["queries"]]
     assert places == places_to_query(file, copies[1:])
 
-    rulings = [{"position": query["position"], "original": "right"} for query in queries]
-    call(f"/trials/{trial_id}/finalize", examiner, {"rulings": rulings})
+    finalize(examiner, review, "right")
     view = call(f"/entries/{trial_id}", candidates[0])
     assert view["result"]["marks"]["score"] == 8 * PER_KIND
 
@@ -137,16 +85,10 @@ def run(file):
         assert one["position"] == before + one["cell"] - 1
 
 
-settings = {**os.environ, "EXAMINER_KEY": KEY}
-server = subprocess.Popen([os.environ["PROGRAM"]], stdout=subprocess.PIPE, env=settings)
-try:
-    assert server.stdout.readline(), "the server didn't start"
-    slowest = {}  # seconds, by route
+with running():
     examiner = join("examiner")
     candidates = [join(f"candidate{number}") for number in range(4)]
     for name, file in FILES.items():
         slowest.clear()
         run(file)
         print(name, slowest, flush=True)
-finally:
-    server.kill()

@@ -1,66 +1,28 @@
 #!/usr/bin/env python3
-"""Has many candidates report on the longest passage just before closing, while one floods the server.
-
-It's run in an empty folder, with the program's path in PROGRAM and its address in URL.
-"""
-import json
-import os
-import subprocess
+"""Has many candidates report on the longest passage just before closing, while one floods the server."""
 import time
-import urllib.error
-import urllib.request
 from concurrent.futures import ThreadPoolExecutor
 from datetime import datetime, timezone
 
+from service import PASSAGE, PER_KIND, call, enter, invite, join, refusal_of, running, set_trial
+
 CANDIDATES = 60  # enough that some are still to be compared at the closing time
 REPEATS = 100
-PER_KIND = 100
-KEY = "a-long-examiner-key"
-SETTINGS = {**os.environ, "EXAMINER_KEY": KEY}
-PASSAGE = "".join("⠑⠗⠙⠓⠎"[i % 5] + "\u2800" for i in range(2500))
-
-
-def call(path, token=None, body=None):
-    """Returns the reply's body, even if it's a refusal."""
-    headers = {"content-type": "application/json"}
-    if token:
-        headers["authorization"] = "Bearer " + token
-    sent = None if body is None else json.dumps(body).encode()
-    request = urllib.request.Request(os.environ["URL"] + path, sent, headers)
-    try:
-        with urllib.request.urlopen(request, timeout=60) as reply:
-            return json.load(reply)
-    except urllib.error.HTTPError as refusal:
-        return json.load(refusal)
-
-
-def join(name):
-    return call("/join", body={"name": name, "password": "a long password"})["token"]
 
 
 def report(token, corrections):
-    reply = call(f"/entries/{trial_id}/report", token, {"corrections": corrections})
-    return reply.get("error", "sealed")
+    return refusal_of(f"/entries/{trial_id}/report", token, {"corrections": corrections}) or "sealed"
 
 
-server = subprocess.Popen([os.environ["PROGRAM"]], stdout=subprocess.PIPE, env=SETTINGS)
-try:
-    assert server.stdout.readline(), "the server didn't start"
+with running():
     examiner, rival = join("examiner"), join("rival")
     candidates = [join(f"candidate{number}") for number in range(CANDIDATES)]
 
     closes_at = time.time() + 15
-    terms = {
-        "title": "A rush",
-        "passage": PASSAGE,
-        "mistakes_per_kind": PER_KIND,
-        "examiner_key": KEY,
-        "closes_at": datetime.fromtimestamp(closes_at, timezone.utc).isoformat(),
-    }
-    trial_id = call("/trials", examiner, terms)["id"]
+    closing_time = datetime.fromtimestamp(closes_at, timezone.utc).isoformat()
+    trial_id = set_trial(examiner, closing_time, passage=PASSAGE)["id"]
     for token in [rival] + candidates:
-        code = call(f"/trials/{trial_id}/invitations", examiner, {})["code"]
-        call("/entries", token, {"code": code, "name": "A Candidate"})
+        enter(token, invite(examiner, trial_id))
 
     perfect = [{"position": 0, "length": len(PASSAGE), "cells": PASSAGE}]
     with ThreadPoolExecutor(REPEATS + CANDIDATES) as pool:
@@ -76,5 +38,3 @@ try:
         time.sleep(0.5)
     scores = [one["marks"]["score"] for one in review["candidates"]]
     assert scores == [8 * PER_KIND] * CANDIDATES + [0], scores
-finally:
-    server.kill()
