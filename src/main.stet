@@ -4,7 +4,7 @@
 // - A stranger sets a trial. `trials.create` claims to check the examiner's key before it saves,
 //   and main.tests searches for any other way in.
 // - The examiner's key gets out. Only access.stet may read the setting, and it keeps just a hash.
-//   main.tests looks for a request's key in the replies, the log and the files.
+//   scenes/secrets.tests looks for a request's key in the replies, the log and the files.
 // - A trial's passage or closing time changes under its candidates. `State.rules` refuses that.
 // - A copy has too few mistakes, or two that overlap. `State.rules` tests each one as it's saved,
 //   and `Terms.allows` claims what that test means.
@@ -14,13 +14,13 @@
 //   and `State.rules` keeps each seat to one member.
 // - A correction that restores the original goes uncredited. Only the corrected text is marked, and
 //   `marking.restoring_earns_credit` proves it for a report with no wrong edit.
-// - A restored word loses its repair to a change beside it. settling.stet credits it before any
-//   edit is counted, and comparison.tests draws such changes.
+// - A restored word loses its repair to a change beside it. reading/standing.stet credits it before
+//   any edit is counted, and reading/stages.tests draws such changes.
 // - One text earns different marks by position, by place or as a file. A `Report` holds nothing of
 //   its form, and submissions.tests checks that each form leaves the same text.
-// - A mistake that was left in earns credit. settling.stet withholds it wherever the text reads
-//   just as well that way, `with_shared_flags` claims that a second reading adds none, and
-//   comparison.tests checks the marks against a search of every alignment.
+// - A mistake that was left in earns credit. reading/standing.stet and reading/ties.stet withhold
+//   it wherever the text reads just as well that way, `with_shared_flags` claims that a second
+//   reading adds none, and reading/stages.tests checks the marks against every alignment.
 // - A report that leaves nothing to read is sealed. `Submission.corrected` claims to refuse it.
 // - A report is changed, or handed in late. `State.rules` refuses that.
 // - A report is late because the server was busy comparing others. package.stet keeps that work out

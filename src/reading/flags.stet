@@ -2,9 +2,9 @@
 // together.
 //
 // Deleted cells can often be read as either of two runs, and a mistake among them sways which is
-// cheaper. standing.stet can't settle such a mistake, as its word is gone. But queries and rulings
-// are about one word for everyone. So the candidate's own changes are read again, against the
-// original alone.
+// cheaper. standing.stet stops that if the mistake's word was restored, but not if the mistake was
+// deleted or left in. Queries and rulings are about one word for everyone, so the candidate's own
+// changes are read again, against the original alone.
 import ../braille { Cell, WordStart }
 import ../comparison { Comparison, Finding }
 import ../corrections { max_corrected_cells }

@@ -1,7 +1,7 @@
 // Comparing a candidate's corrected text with the original, to see what became of each mistake and
 // which words were flagged. `compare` has the stages in order, and each has a file in this folder.
 //
-// The examples are in BRF, and stages.tests shows that each goes wrong without its stage.
+// The examples are in BRF, and stages.tests shows what each stage makes of its own.
 part proofs/credit
 
 import ../braille { Cell }
