@@ -250,12 +250,23 @@ pub proof fn restoring_earns_credit(
   if corrections.apply(mistakes.copy_with(passage, planted), written) returns corrected
       and corrected == mistakes.copied(passage, left, passage.size)
       and stages.compare(passage, planted, corrected) returns report {
-    repairs_earn_two_each(report, planted, left)
+    repairs_earn_two_each(report, passage, planted, left)
   }
 }
 
-proof fn repairs_earn_two_each(report: Comparison, planted: [Mistake], left: [Mistake]) {
-  require stages.misses_only(report, planted, left)
+proof fn repairs_earn_two_each(
+  report: Comparison,
+  passage: [Cell],
+  planted: [Mistake],
+  left: List<Mistake>,
+) {
+  require stages.is_part_of(left, planted)
+  require stages.is_fair_reading(
+    report,
+    passage,
+    planted,
+    mistakes.copied(passage, left, passage.size),
+  )
   claim marks(report, Set(), Set()).score == 2 * planted.count(mistake => not left.has(mistake))
 
   prove every n in 0..planted.size + 1 {

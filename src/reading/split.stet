@@ -16,10 +16,7 @@ internal fn best_reading(words: [Word], settled: Settled, corrected: [Cell]) -> 
   proved require settled.is_empty() or not could_be(words, words.size, corrected, corrected.size)
   claim any pieces: List<Piece> { is_read_from(result, pieces, words, corrected) }
 
-  pieces = settled_split(words, settled, corrected)
-  seen = read_pieces(words, pieces, corrected)
-  prove is_read_from(seen, pieces, words, corrected)
-  seen
+  read_pieces(words, settled_split(words, settled, corrected), corrected)
 }
 
 // A settled mistake is left out of the search, and keeps the outcome that it was settled with.

@@ -28,10 +28,10 @@ pub fn compare(passage: [Cell], planted: [Mistake], corrected: [Cell]) -> Compar
   // A text that only undoes mistakes has one reading with no wrong edit, so it needs just stage 2.
   words = words_of(passage, planted)
   if only_undoes_mistakes(words, corrected) {
-    plain = split.best_reading(words, Settled(), corrected)
-    proof reading_is_fair(passage, planted, corrected, words, plain)
-    return plain
+    return split.best_reading(words, Settled(), corrected)
   }
+
+  proof every_copy_could_be(passage, planted, words, corrected)
 
   // 1. Settle each mistake whose word is plainly there, either restored or as it was copied. If
   // `ANOTHER TTOMORROW` is made `ANOTHER LETTER TOMORROW`, it's repaired, though stage 2 would
@@ -50,7 +50,6 @@ pub fn compare(passage: [Cell], planted: [Mistake], corrected: [Cell]) -> Compar
 
   // 4. Take back the credit for a mistake if the text reads just as well with it left in. Stage 2
   // takes `TOMORROWMMORNING` for a repair of `MMORNING`, with an `M` written over the space.
-  proof every_copy_could_be(passage, planted, words, corrected)
   ties.with_ties_missed(words, settled, corrected, aligned)
 }
 
